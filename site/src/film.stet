@@ -1,0 +1,145 @@
+// All that the volunteer enters about a film: what's heard, what's seen, and how to narrate it.
+import json { Json }
+import ./pace { Pace, words_in }
+import ./timecode { Time, tenths_per_minute }
+
+pub table SoundKind | label: Str {
+  dialogue          | "Dialogue"
+  protected         | "Protected sound"
+}
+
+// Something on the soundtrack that mustn't be talked over.
+pub data Sound {
+  key id: Int = 0,
+  start: Time,
+  end: Time,
+  kind: SoundKind = :dialogue,
+  text: Text = "",
+} where start < end
+
+pub table Importance | label: Str {
+  essential          | "Essential"
+  useful             | "Useful"
+  extra              | "Extra"
+}
+
+pub table Wording | label: Str {
+  long            | "Long wording"
+  short           | "Short wording"
+}
+
+// Something that's seen, and has to be described.
+pub data Event {
+  key id: Int = 0,
+  at: Time,
+  note: Text = "",
+  long: Text = "",
+  short: Text = "",
+  importance: Importance = :useful,
+  is_surprise: Bool = false,
+  may_freeze: Bool = false,
+}
+
+pub fn Event.text(self, wording: Wording) -> Text {
+  match wording {
+    :long => @long
+    :short => @short
+  }
+}
+
+pub fn Event.word_count(self, wording: Wording) -> Size { words_in(@text(wording)).size }
+
+// What to call the event in a list.
+pub fn Event.name(self) -> Text {
+  for text in [@note, @short, @long] {
+    words = words_in(text)
+    if not words.is_empty() { return words.join(" ") }
+  }
+
+  "Untitled event"
+}
+
+// A length of time of up to ten seconds.
+pub type Allowance = Int where 0 <= it <= 100
+
+pub data Limits {
+  // How long before its event a description may start, and how long after it.
+  early: Allowance = 20,
+  late: Allowance = 50,
+  longest_freeze: Allowance = 30,
+}
+
+// The sounds and the events are each in the order that they were added, so their ids rise.
+pub data Film {
+  title: Text,
+  length: Time = tenths_per_minute,
+  pace: Pace = Pace {},
+  limits: Limits = Limits {},
+  sounds: List<Sound> = [],
+  events: List<Event> = [],
+}
+
+pub Film is Json
+
+// Reads a saved film, which may have been damaged or changed by hand.
+pub fn read_film(text: Str) -> Film? {
+  film = try json.try_decode<Film>(text)
+  if not are_rising(film.sounds.map(sound => sound.id)) { return none }
+  if not are_rising(film.events.map(event => event.id)) { return none }
+  if film.length < film.last_moment() { return none }
+  film
+}
+
+fn are_rising(ids: [Int]) -> Bool {
+  for position in 1..ids.size {
+    if ids[position - 1] >= ids[position] { return false }
+  }
+
+  true
+}
+
+// The film can't be shorter than this without cutting off a sound or an event.
+pub fn Film.last_moment(self) -> Int {
+  max(@sounds.map(sound => sound.end).max() else 0, @events.map(event => event.at).max() else 0)
+}
+
+// Events at the same moment stay in the order that they were marked.
+pub fn Film.story(self) -> List<Event> {
+  claim is_permutation(result, @events)
+  claim every later in 0..result.size {
+    every earlier in 0..later { result[earlier].at <= result[later].at }
+  }
+
+  @events.sorted_by(event => event.at)
+}
+
+// Returns the id that the event was given.
+pub fn Film.add_event(edit self, event: Event) -> Int {
+  id = (@events.last()?.id else 0) + 1
+  @events.push(Event { ..event, id })
+  @length = max(@length, event.at)
+  id
+}
+
+pub fn Film.add_sound(edit self, sound: Sound) {
+  id = (@sounds.last()?.id else 0) + 1
+  @sounds.push(Sound { ..sound, id })
+  @length = max(@length, sound.end)
+}
+
+// Replaces the event that has the same id. There may be none, if another tab has removed it.
+pub fn Film.update_event(edit self, event: Event) {
+  position = @events.find_where(other => other.id == event.id) else return
+  @events[position] = event
+  @length = max(@length, event.at)
+}
+
+pub fn Film.update_sound(edit self, sound: Sound) {
+  position = @sounds.find_where(other => other.id == sound.id) else return
+  @sounds[position] = sound
+  @length = max(@length, sound.end)
+}
+
+pub fn Film.remove_event(edit self, id: Int) { @events.retain(event => event.id != id) }
+
+pub fn Film.remove_sound(edit self, id: Int) { @sounds.retain(sound => sound.id != id) }

@@ -1,0 +1,36 @@
+test "the story goes by time, and then by the order of marking" {
+  var film = Film { title: "" }
+  for at in [50, 20, 50, 10] { _ = film.add_event(Event { at }) }
+  expect film.story().map(event => event.id) == [4, 2, 1, 3]
+}
+
+test "a film grows to hold what's added to it" {
+  var film = Film { title: "", length: 100 }
+  film.add_sound(Sound { start: 90, end: 120 })
+  expect film.length == 120
+  id = film.add_event(Event { at: 130 })
+  expect film.length == 130
+  film.update_event(Event { id, at: 140 })
+  expect film.length == 140 and film.last_moment() == 140
+  film.remove_event(id)
+  expect film.length == 140 and film.last_moment() == 120
+}
+
+test "an event is named by its note, or else by a wording" {
+  expect Event { at: 0, note: " Gull\nlands ", short: "A gull." }.name() == "Gull lands"
+  expect Event { at: 0, note: " ", short: "A gull.", long: "A big gull." }.name() == "A gull."
+  expect Event { at: 0 }.name() == "Untitled event"
+}
+
+test "a saved film is refused if it's damaged" {
+  expect read_film(`{"title":"","events":[{"id":1,"at":0},{"id":2,"at":0}]}`) is not none
+  for text in [
+    `{}`,
+    `{"title":"","length":10,"events":[{"id":1,"at":11}]}`,
+    `{"title":"","events":[{"id":1,"at":0},{"id":1,"at":0}]}`,
+    `{"title":"","sounds":[{"id":1,"start":5,"end":5}]}`,
+    `{"title":"","pace":{"words_per_minute":0}}`,
+  ] {
+    expect read_film(text) is none
+  }
+}

@@ -1,0 +1,15 @@
+test "words are split at any kind of space" {
+  expect words_in("  A gull\nlands,\u{a0}wet. ") == ["A", "gull", "lands,", "wet."]
+  expect words_in(" \n\u{a0}").is_empty()
+}
+
+test "speaking time is rounded up, and ends with a breath" {
+  expect Pace { words_per_minute: 120, breath: 0 }.time_for(7) == 35
+  expect Pace { words_per_minute: 160, breath: 3 }.time_for(3) == 12 + 3
+}
+
+test "the words within a time fit it, and one more doesn't" (pace: Pace, time: u8) {
+  words = pace.words_within(time)
+  expect words == 0 or pace.time_for(words) <= time
+  expect pace.time_for(words + 1) > time
+}
