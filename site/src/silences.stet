@@ -1,0 +1,43 @@
+// The stretches of a film in which a narrator may speak.
+import ./film { Film }
+import ./timecode { Time }
+
+// It can be empty, as between two lines that touch. Nothing can be said there unless the picture
+// is frozen.
+pub data Span { start: Time, end: Time }
+
+pub fn Span.length(self) -> Int { @end - @start }
+
+// Whether this stretch is within the film, and no dialogue or protected sound is heard during it.
+pub spec fn is_quiet(film: Film, start: Int, end: Int) -> Bool {
+  0 <= start <= end <= film.length
+    and every sound in film.sounds { end <= sound.start or sound.end <= start }
+}
+
+// The sounds may overlap, and be in any order.
+pub fn find_silences(film: Film) -> List<Span> {
+  claim every silence in result { is_quiet(film, silence.start, silence.end) }
+
+  // No quiet is overlooked.
+  claim every start: Int {
+    every end: Int {
+      if is_quiet(film, start, end) {
+        any silence in result { silence.start <= start and end <= silence.end }
+      }
+    }
+  }
+
+  var silences = List<Span>(), quiet_from: Time = 0
+  sounds = film.sounds.sorted_by(sound => sound.start)
+  for position, sound in sounds {
+    invariant every passed in 0..position { sounds[passed].end <= quiet_from }
+    invariant every silence in silences { is_quiet(film, silence.start, silence.end) }
+
+    quiet_until = min(sound.start, film.length)
+    if quiet_from <= quiet_until { silences.push(Span { start: quiet_from, end: quiet_until }) }
+    quiet_from = max(quiet_from, sound.end)
+  }
+
+  if quiet_from <= film.length { silences.push(Span { start: quiet_from, end: film.length }) }
+  silences
+}
