@@ -14,18 +14,20 @@ pub spec fn is_quiet(film: Film, start: Int, end: Int) -> Bool {
     and every sound in film.sounds { end <= sound.start or sound.end <= start }
 }
 
-// The sounds may overlap, and be in any order.
-pub fn find_silences(film: Film) -> List<Span> {
-  claim every silence in result { is_quiet(film, silence.start, silence.end) }
-
-  // No quiet is overlooked.
-  claim every start: Int {
+// Each of these is quiet, and no quiet is overlooked.
+pub spec fn are_silences_of(film: Film, silences: [Span]) -> Bool {
+  (every silence in silences { is_quiet(film, silence.start, silence.end) }) and every start: Int {
     every end: Int {
       if is_quiet(film, start, end) {
-        any silence in result { silence.start <= start and end <= silence.end }
+        any silence in silences { silence.start <= start and end <= silence.end }
       }
     }
   }
+}
+
+// The sounds may overlap, and be in any order.
+pub fn find_silences(film: Film) -> List<Span> {
+  claim are_silences_of(film, result)
 
   var silences = List<Span>(), quiet_from: Time = 0
   sounds = film.sounds.sorted_by(sound => sound.start)

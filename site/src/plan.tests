@@ -1,0 +1,53 @@
+import ./samples { Sample, film_with }
+
+fn shortfall_of(film: Film, id: Int) -> Shortfall {
+  :left_out(shortfall) =
+    (fit(film).entry(id)?.outcome else :unwritten) else panic("it isn't left out")
+  shortfall
+}
+
+test "what's lacking is the quickest wording less the longest silence in reach" {
+  event = Event { at: 20, long: "a b c d e f", short: "a b c d" }
+  found = shortfall_of(film_with([(0, 20), (25, 30), (42, 80)], [event]), 1)
+  expect found.wording == :short and found.needed == 20
+  expect found.room == Span { start: 30, end: 42 }
+  expect found.lacks() == 8 and not found.is_crowded_out
+}
+
+test "a freeze counts only if there's somewhere to put it" {
+  event = Event { at: 20, long: "a b c d e f g h i j", may_freeze: true }
+  expect shortfall_of(film_with([(0, 20), (25, 100)], [event]), 1).lacks() == 50 - 5 - 30
+  expect shortfall_of(film_with([(0, 100)], [Event { ..event, at: 30 }]), 1).lacks() == 50
+
+  // This one can reach the very start of the film, where the first frame could be held.
+  expect shortfall_of(film_with([(0, 100)], [event]), 1).lacks() == 50 - 30
+}
+
+test "the descriptions on either side take their share of the room" {
+  first = Event { at: 20, short: "a b", importance: :essential }
+  middle = Event { at: 30, short: "a b c", importance: :extra }
+  last = Event { at: 34, short: "a b", importance: :essential }
+  found = shortfall_of(film_with([(0, 20), (44, 100)], [last, middle, first]), 2)
+  expect found.room == Span { start: 30, end: 34 }
+  expect found.lacks() == 11 and found.is_crowded_out
+}
+
+test "an event with no words is listed, and takes no time" {
+  expect fit(film_with([], [Event { at: 5, note: "Later" }])).entries.map(entry => entry.outcome)
+    == [:unwritten]
+}
+
+test "a description that's cut to the time available is then placed" (sample: Sample) {
+  film = sample.film(8)
+  for entry in fit(film).entries {
+    :left_out(shortfall) = entry.outcome else continue
+    words = film.pace.words_within(shortfall.available())
+    if words == 0 { continue }
+
+    var cut = copy film
+    cut.update_event(Event { ..entry.event, short: "word ".repeat(words) })
+    expect fit(cut).entry(entry.event.id)?.outcome is some(:placed(_))
+  }
+}
+
+test "any film can be fitted" (film: Film) { expect fit(film).entries.size == film.events.size }

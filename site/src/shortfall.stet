@@ -1,0 +1,111 @@
+// How much time a description lacks, when it's left out.
+import ./cues { freeze_allowed, is_near, keeps_surprises, reach_of, time_needed }
+import ./film { Event, Film, Wording }
+import ./silences { Span, are_silences_of, is_quiet }
+
+pub data Shortfall {
+  // The wording that's quickest to say, and how long that takes.
+  wording: Wording,
+  needed: Int,
+  // The longest silence that it could use, with the other descriptions left where they are.
+  room: Span?,
+  // How far a freeze could stretch that.
+  freeze: Int,
+  // Whether it would fit if it had the film to itself.
+  is_crowded_out: Bool,
+}
+
+pub fn Shortfall.available(self) -> Int { (@room?.length() else 0) + @freeze }
+
+pub fn Shortfall.lacks(self) -> Int { @needed - @available() }
+
+// Whether the event's description could run from `start` to `end`, if it were that long.
+spec fn is_room(film: Film, event: Event, free: Span, start: Int, end: Int) -> Bool {
+  is_quiet(film, start, end)
+    and is_near(film, event, start)
+    and keeps_surprises(film, event, start)
+    and free.start <= start
+    and end <= free.end
+}
+
+spec fn is_longest_room(film: Film, event: Event, free: Span, found: Span?) -> Bool {
+  (if found is some(room) { is_room(film, event, free, room.start, room.end) })
+    and every start: Int {
+      every end: Int {
+        if is_room(film, event, free, start, end) {
+          found is some(room) and end - start <= room.length()
+        }
+      }
+    }
+}
+
+// `free` runs from the description before this one to the one after it. The result is none if
+// neither wording has been written.
+pub fn find_shortfall(film: Film, silences: [Span], event: Event, free: Span) -> Shortfall? {
+  proved require are_silences_of(film, silences)
+  claim (result is none) == (event.word_count(:long) == 0 and event.word_count(:short) == 0)
+  claim if result is some(found) {
+    time_needed(film, event, found.wording) == found.needed and every wording: Wording {
+      if time_needed(film, event, wording) is some(needed) { found.needed <= needed }
+    }
+  }
+
+  claim if result is some(found) {
+    is_longest_room(film, event, free, found.room)
+      and found.freeze
+        == (if found.room is not none and event.may_freeze {
+          film.limits.longest_freeze
+        } else {
+          0
+        })
+  }
+
+  wording = try quickest_wording(film, event)
+  needed = try time_needed(film, event, wording)
+  freeze = freeze_allowed(film, event)
+  room = longest_room(film, silences, event, free)
+  room_alone = longest_room(film, silences, event, Span { start: 0, end: film.length })
+  Shortfall {
+    wording,
+    needed,
+    room,
+    // With no silence at all, there's nowhere to freeze without cutting into a sound.
+    freeze: if room is none { 0 } else { freeze },
+    is_crowded_out: room_alone is some(alone) and alone.length() + freeze >= needed,
+  }
+}
+
+// Nothing stops a volunteer from writing a short wording that's longer than the long one.
+fn quickest_wording(film: Film, event: Event) -> Wording? {
+  match (time_needed(film, event, :long), time_needed(film, event, :short)) {
+    (none, none) => none
+    (some(_), none) => :long
+    (some(long), some(short)) if long < short => :long
+    else => :short
+  }
+}
+
+fn longest_room(film: Film, silences: [Span], event: Event, free: Span) -> Span? {
+  proved require are_silences_of(film, silences)
+  claim is_longest_room(film, event, free, result)
+
+  reach = reach_of(film, event)
+  var longest: Span? = none
+  from = max(free.start, reach.earliest)
+  for position, silence in silences {
+    invariant if longest is some(room) { is_room(film, event, free, room.start, room.end) }
+    invariant every seen in silences[..position] {
+      if max(seen.start, from) <= min(min(seen.end, free.end), reach.latest) {
+        longest is some(room) and min(seen.end, free.end) - max(seen.start, from) <= room.length()
+      }
+    }
+
+    start = max(silence.start, from)
+    end = min(silence.end, free.end)
+    if start > reach.latest or start > end { continue }
+    if longest is some(room) and room.length() >= end - start { continue }
+    longest = Span { start, end }
+  }
+
+  longest
+}
