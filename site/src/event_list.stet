@@ -1,0 +1,47 @@
+// The events in story order, each with what became of it.
+import icons { Icon }
+import ./plan { Entry, Outcome }
+import ./project
+import ./timecode { show, show_length }
+
+pub view EventList() {
+  <ol class="events" aria-label="Events in story order">
+    for entry in project.plan.entries key entry.event.id { <EventRow entry={entry}/> }
+  </ol>
+}
+
+view EventRow(entry: Entry) {
+  event = entry.event
+
+  <li>
+    <button
+      class="plain event-row"
+      aria-current={project.selected?.event.id == event.id}
+      on.click={project.select(entry.event.id)}
+    >
+      <span class="event-name">{event.name()}</span>
+      <span class="event-facts">
+        "{show(event.at)} · {event.importance.label}"
+        if event.is_surprise { " · Surprise" }
+      </span>
+      <OutcomeBadge outcome={entry.outcome}/>
+    </button>
+  </li>
+}
+
+view OutcomeBadge(outcome: Outcome) {
+  match outcome {
+    :placed(cue) if cue.freeze > 0 => {
+      <span class="badge frozen">
+        <Icon name={icons.snowflake}/>"Freeze {show_length(cue.freeze)}"
+      </span>
+    }
+    :placed(cue) => <span class="badge placed">
+      if cue.wording == :long { "Long" } else { "Short" }
+    </span>
+    :left_out(shortfall) => <span class="badge danger">
+      "Lacks {show_length(shortfall.lacks())}"
+    </span>
+    :unwritten => <span class="badge">"No words yet"</span>
+  }
+}
