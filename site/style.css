@@ -10,5 +10,8 @@
   --freeze: #7fe0f2;
   --lacking: #ff7d70;
   --font-size: 14px;
+  --font-spoken: "Iowan Old Style", Charter, Georgia, "Liberation Serif", serif;
   font-variant-numeric: tabular-nums;
 }
+
+.time-field { width: 6rem }

@@ -127,13 +127,14 @@ pub fn Film.add_sound(edit self, sound: Sound) {
   @length = max(@length, sound.end)
 }
 
-// Replaces the event that has the same id. There may be none, if another tab has removed it.
-pub fn Film.update_event(edit self, event: Event) {
-  position = @events.find_where(other => other.id == event.id) else return
-  @events[position] = event
-  @length = max(@length, event.at)
+// There may be no such event, if another tab has removed it.
+pub fn Film.change_event(edit self, id: Int, make_change: fn(edit Event)) {
+  position = @events.find_where(event => event.id == id) else return
+  make_change(edit @events[position])
+  @length = max(@length, @events[position].at)
 }
 
+// Replaces the sound that has the same id.
 pub fn Film.update_sound(edit self, sound: Sound) {
   position = @sounds.find_where(other => other.id == sound.id) else return
   @sounds[position] = sound

@@ -10,7 +10,7 @@ test "a film grows to hold what's added to it" {
   expect film.length == 120
   id = film.add_event(Event { at: 130 })
   expect film.length == 130
-  film.update_event(Event { id, at: 140 })
+  film.change_event(id, event => event.at = 140)
   expect film.length == 140 and film.last_moment() == 140
   film.remove_event(id)
   expect film.length == 140 and film.last_moment() == 120

@@ -45,7 +45,7 @@ test "a description that's cut to the time available is then placed" (sample: Sa
     if words == 0 { continue }
 
     var cut = copy film
-    cut.update_event(Event { ..entry.event, short: "word ".repeat(words) })
+    cut.change_event(entry.event.id, event => event.short = "word ".repeat(words))
     expect fit(cut).entry(entry.event.id)?.outcome is some(:placed(_))
   }
 }

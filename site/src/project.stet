@@ -1,16 +1,73 @@
 // The film that's being worked on, which is saved in the browser, and its plan.
 import storage
+import extra/undo
 import ./example { example_film }
-import ./film { read_film }
+import ./film { Event, Film, read_film }
 import ./plan { fit }
 
-live store = storage.slot("film", example_film(), from_text: read_film)
+// Undo would erase another tab's work, so the history ends there.
+live store = storage.slot("film", example_film(), from_text: read_film, on.outside_change: forget())
+var history = undo.History<Film>.new(max_steps: 200)
+var latest_burst = ""
 var chosen_id = 0
 
 pub live film = @store.value
 pub live plan = fit(@film)
+pub live can_undo = @history.can_undo()
+pub live can_redo = @history.can_redo()
 
 // While there are any events, one of them is selected.
 pub live selected = @plan.entry(@chosen_id) else @plan.entries.first()
 
 pub fn select(id: Int) { @chosen_id = id }
+
+// Changes that follow one another with the same `burst`, such as the keys typed in one field, are
+// undone together.
+pub fn change(make_change: fn(edit Film), burst: Str = "") {
+  @store.read_again()
+  var changed = copy @store.value
+  make_change(edit changed)
+  if changed == @store.value { return }
+
+  if burst.is_empty() or burst != @latest_burst { @history.record(@store.value) }
+  @latest_burst = burst
+  @store.set(changed)
+}
+
+pub fn change_event(id: Int, make_change: fn(edit Event), burst: Str = "") {
+  // The event stays selected even if the change moves it away from the top of the list.
+  select(id)
+  change(
+    it => it.change_event(id, make_change),
+    burst: if burst.is_empty() { "" } else { "{burst} {id}" },
+  )
+}
+
+// The selection moves to a neighbor, so that the volunteer keeps their place in the story.
+pub fn remove_event(id: Int) {
+  position = @plan.entries.find_where(entry => entry.event.id == id) else return
+  change(it => it.remove_event(id))
+  if (@plan.entries.get(position) else @plan.entries.last()) is some(neighbor) {
+    select(neighbor.event.id)
+  }
+}
+
+pub fn undo_change() {
+  var restored = copy @store.value
+  if @history.undo(edit restored) { restore(restored) }
+}
+
+pub fn redo_change() {
+  var restored = copy @store.value
+  if @history.redo(edit restored) { restore(restored) }
+}
+
+fn restore(restored: Film) {
+  @latest_burst = ""
+  @store.set(restored)
+}
+
+fn forget() {
+  @latest_burst = ""
+  @history.clear()
+}

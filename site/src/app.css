@@ -1,0 +1,25 @@
+.app { display: grid; grid-template-rows: auto minmax(0, 1fr); height: 100dvh }
+
+.top-bar {
+  display: flex;
+  gap: 0.25rem;
+  align-items: center;
+  padding: 0.5rem 1rem;
+  border-bottom: 1px solid var(--border);
+}
+
+h1 { display: flex; gap: 0.5rem; align-items: center; margin: 0 0.75rem 0 0; font-size: 1.0625rem; white-space: nowrap }
+
+.film-title {
+  flex: 1;
+  min-width: 0;
+  border-color: transparent;
+  background: none;
+  box-shadow: none;
+  font-family: var(--font-spoken);
+  font-size: 1.125rem;
+}
+
+.film-title:hover { border-color: var(--border) }
+
+.events-panel { display: grid; grid-template-columns: minmax(15rem, 2fr) 3fr; height: 100% }

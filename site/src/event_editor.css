@@ -1,0 +1,10 @@
+.editor { display: grid; gap: 0.875rem; align-content: start; padding: 1rem 1.25rem; overflow-y: auto }
+.heading { display: grid; grid-template-columns: auto minmax(0, 1fr) auto; gap: 0.625rem; align-items: end }
+
+.wording { position: relative }
+.wording textarea { min-height: 0; font-family: var(--font-spoken); font-size: 1.0625rem; resize: none }
+.wording.used textarea { box-shadow: inset 4px 0 var(--narration) }
+.measure { position: absolute; inset: 0.1rem 0 auto auto; color: var(--muted-foreground) }
+.measure strong { color: var(--foreground) }
+
+.choices { display: flex; flex-wrap: wrap; gap: 0.5rem 1rem; align-items: center }

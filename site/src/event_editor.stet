@@ -1,0 +1,103 @@
+// The form for the selected event. Each change is fitted as it's made.
+import icons { Icon }
+import ./cues { time_needed }
+import ./film { Event, Importance, Wording }
+import ./plan { Entry }
+import ./project { change_event }
+import ./time_field { TimeField }
+import ./timecode { show_length }
+import ./verdict { Verdict }
+
+pub view EventEditor(entry: Entry) {
+  live id = entry.event.id
+
+  <section class="editor" aria-label="Selected event">
+    <div class="heading">
+      <label>
+        "Seen at"
+        // Rounding this down could let a surprise out early.
+        <TimeField
+          time={entry.event.at}
+          rounding={:later}
+          on.set={change_event(@id, it => it.at = value)}
+        />
+      </label>
+      <label>
+        "What happens"
+        <input
+          id="event-note"
+          autocomplete="off"
+          placeholder="A note for yourself"
+          value={entry.event.note}
+          on.input={change_event(@id, it => it.note = copy value, burst: "note")}
+        />
+      </label>
+      <button
+        class="ghost icon"
+        aria-label="Delete event"
+        data-tip="Delete event"
+        on.click={project.remove_event(@id)}
+      >
+        <Icon name={icons.trash}/>
+      </button>
+    </div>
+    for wording in Wording.all { <WordingField entry={entry} wording={wording}/> }
+    <Choices chosen={entry.event}/>
+    <Verdict entry={entry}/>
+  </section>
+}
+
+view WordingField(entry: Entry, wording: Wording) {
+  live is_used = entry.outcome is :placed(cue) and cue.wording == wording
+
+  fn write(text: Str) {
+    change_event(entry.event.id, burst: wording.name, it => match wording {
+      :long => it.long = text
+      :short => it.short = text
+    })
+  }
+
+  <div class="wording" class.used={@is_used}>
+    <label>
+      {wording.label}
+      <textarea rows="1" value={entry.event.text(wording)} on.input={write(value)}></textarea>
+    </label>
+    if time_needed(project.film, entry.event, wording) is some(needed) {
+      <small class="measure">
+        if @is_used { <strong>"Spoken"</strong> " · " }
+        "{entry.event.word_count(wording).with_noun("word", "words")} · {show_length(needed)}"
+      </small>
+    }
+  </div>
+}
+
+view Choices(chosen: Event) {
+  <div class="choices">
+    <div class="segmented" role="group" aria-label="Importance">
+      for importance in Importance.all {
+        <button
+          aria-pressed={chosen.importance == importance}
+          on.click={change_event(chosen.id, it => it.importance = importance)}
+        >
+          {importance.label}
+        </button>
+      }
+    </div>
+    <label data-tip="Nothing from this event on is described before it's seen">
+      <input
+        type="checkbox"
+        checked={chosen.is_surprise}
+        on.change={change_event(chosen.id, it => it.is_surprise = checked)}
+      />
+      "Surprise"
+    </label>
+    <label data-tip="The picture may be held, if there's no other way to fit this in">
+      <input
+        type="checkbox"
+        checked={chosen.may_freeze}
+        on.change={change_event(chosen.id, it => it.may_freeze = checked)}
+      />
+      "May freeze"
+    </label>
+  </div>
+}

@@ -1,0 +1,87 @@
+import test_tabs { css, open_tab }
+import ./helpers { choose_event, enter, outcomes, verdict_of }
+
+with test_tabs
+
+test "the editor measures each wording, and says which is spoken and when" {
+  tab = open_tab("/")
+  choose_event(tab, "Nell lights a candle")
+  expect tab.value("Seen at") == "0:10.5"
+  expect tab.texts(css(".measure")) == ["13 words · 5.2 s", "Spoken · 6 words · 2.6 s"]
+  expect verdict_of(tab)
+    == ["The short wording fits", "It starts at 0:11.4, 0.9 s after the event."]
+
+  choose_event(tab, "The cat stares")
+  expect verdict_of(tab)[1] == "It starts at 0:16.6, 0.6 s before the event."
+}
+
+test "a description that doesn't fit says what it lacks, and fits once it's cut as advised" {
+  tab = open_tab("/")
+  choose_event(tab, "Rain on the window")
+  expect verdict_of(tab) == [
+    "It doesn't fit, and lacks 0.8 s",
+    "The short wording needs 2.2 s. The longest free silence near the event is 1.4 s, at 0:25.2. There's time for 2 words.",
+  ]
+
+  tab.type("Short wording", "Rain lashes down.")
+  expect outcomes(tab)[3] == "Lacks 0.1 s"
+  tab.type("Short wording", "Rain falls.")
+  expect outcomes(tab)[3] == "Short"
+}
+
+test "a freeze is offered only where it would be enough" {
+  tab = open_tab("/")
+  choose_event(tab, "Rain on the window")
+  tab.click("Allow a freeze")
+  expect tab.is_checked("May freeze")
+  expect verdict_of(tab)[1]
+    == "It starts at 0:25.2, 1.4 s after the event. The picture freezes at 0:26.4 for 1.0 s, to let it finish."
+
+  tab.type("Long wording", "")
+  tab.type("Short wording", "word ".repeat(12))
+  expect verdict_of(tab)[1]
+    == "The short wording needs 4.8 s. The longest free silence near the event is 1.4 s, at 0:25.2, and a freeze can add 3.0 s. There's time for 10 words."
+  tab.click("May freeze")
+  expect outcomes(tab)[3] == "Lacks 3.4 s" and not tab.is_visible("Allow a freeze")
+}
+
+test "marking a surprise stops it from starting early" {
+  tab = open_tab("/")
+  choose_event(tab, "The cat stares")
+  tab.click("Surprise")
+  expect verdict_of(tab) == ["The short wording fits", "It starts at 0:17.2, right on the event."]
+}
+
+test "importance decides which of two events gets a silence" {
+  tab = open_tab("/")
+  choose_event(tab, "The cat stares")
+  enter(tab, "Seen at", "11")
+  expect outcomes(tab)[1..3] == ["Short", "Lacks 1.5 s"]
+  expect verdict_of(tab)[1]
+    .ends_with("but for the descriptions around it, so try shortening those.")
+
+  tab.click("Essential")
+  choose_event(tab, "Nell lights a candle")
+  tab.click("Extra")
+  expect outcomes(tab)[1].starts_with("Lacks") and outcomes(tab)[2] == "Short"
+}
+
+test "a new time moves the event in the story, and one that can't be read changes nothing" {
+  tab = open_tab("/")
+  enter(tab, "Seen at", "soon")
+  expect tab.is_visible("“soon” isn't a time. Write one like 1:02.5, up to three hours.")
+  expect tab.value("Seen at") == "0:00.3" and tab.is_disabled("Undo")
+
+  enter(tab, "Seen at", "12.01")
+  expect tab.value("Seen at") == "0:12.1" and tab.value("What happens") == "The lighthouse"
+  expect tab.texts(css(".event-name"))[..2] == ["Nell lights a candle", "The lighthouse"]
+}
+
+test "deleting an event selects the next, until there are none" {
+  tab = open_tab("/")
+  choose_event(tab, "The cat stares")
+  tab.click("Delete event")
+  expect tab.value("What happens") == "Rain on the window"
+  for _ in 0..8 { tab.click("Delete event") }
+  expect tab.is_visible("No events yet")
+}

@@ -1,0 +1,41 @@
+import test_tabs { open_tab }
+import ./helpers { choose_event }
+
+with test_tabs
+
+test "a burst of typing in one field is undone in one step" {
+  tab = open_tab("/")
+  for text in ["D", "Du", "Dusk."] { tab.type("Short wording", text) }
+  choose_event(tab, "The cat stares")
+  tab.type("Short wording", "A cat.")
+
+  tab.click("Undo")
+  expect tab.value("Short wording") == "Her cat stares."
+  choose_event(tab, "The lighthouse")
+  expect tab.value("Short wording") == "Dusk."
+  tab.click("Undo")
+  expect tab.value("Short wording") == "Dusk. A lighthouse on a rock." and tab.is_disabled("Undo")
+  tab.click("Redo")
+  expect tab.value("Short wording") == "Dusk."
+
+  tab.type("Short wording", "Dawn.")
+  expect tab.is_disabled("Redo")
+  tab.click("Undo")
+  expect tab.value("Short wording") == "Dusk."
+}
+
+test "the film is still there after a reload" {
+  tab = open_tab("/")
+  tab.type("Film title", "Low Tide")
+  tab.reload()
+  expect tab.value("Film title") == "Low Tide"
+}
+
+test "two tabs keep each other's changes, and neither can undo the other's" {
+  first = open_tab("/")
+  second = open_tab("/")
+  first.type("Film title", "Low Tide")
+  second.type("Short wording", "Dusk.")
+  expect first.value("Short wording") == "Dusk." and second.value("Film title") == "Low Tide"
+  expect first.is_disabled("Undo") and second.is_enabled("Undo")
+}
