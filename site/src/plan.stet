@@ -84,3 +84,7 @@ fn free_time(film: Film, cues: [Cue?], position: Size) -> Span {
 }
 
 pub fn Plan.entry(self, id: Int) -> Entry? { @entries.first_where(entry => entry.event.id == id) }
+
+pub fn Plan.cues(self) -> List<Cue> {
+  @entries.filter_map(entry => if entry.outcome is :placed(cue) { some(cue) } else { none })
+}

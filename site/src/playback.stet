@@ -1,0 +1,82 @@
+// The film and its narration played together.
+//
+// There are two clocks. Film time is the original's, and stands still during a freeze. Running time
+// is what a listener's watch would say, so each freeze puts it further ahead.
+import ./cues { Cue }
+import ./film { Event, Sound }
+import ./plan { Plan }
+
+// A description that's being spoken, and how long ago it began.
+pub data Narration { event: Event, cue: Cue, elapsed: Int }
+
+pub data Frame {
+  film_time: Int,
+  // How much longer the picture will be held, or zero while it's moving.
+  freeze_left: Int = 0,
+  narration: Narration? = none,
+  heard: List<Sound> = [],
+}
+
+pub fn frame_at(plan: Plan, running_time: Int) -> Frame {
+  // The narrator is never heard at the same time as the soundtrack.
+  claim if result.narration is not none {
+    result.heard.is_empty()
+      and (result.freeze_left > 0
+        or every sound in plan.film.sounds { not (sound.start <= result.film_time < sound.end) })
+  }
+
+  // Nor is a surprise narrated before the picture has reached it.
+  claim if result.narration is some(now) and now.event.is_surprise {
+    result.film_time >= now.event.at
+  }
+
+  var frozen_so_far = 0
+  for entry in plan.entries {
+    :placed(cue) = entry.outcome else continue
+    elapsed = running_time - frozen_so_far - cue.start
+    if elapsed < 0 { break }
+    if elapsed < cue.length() {
+      is_frozen = cue.start + elapsed >= cue.end
+      film_time = min(cue.start + elapsed, cue.end)
+      return Frame {
+        film_time,
+        freeze_left: if is_frozen { cue.length() - elapsed } else { 0 },
+        narration: Narration { event: entry.event, cue, elapsed },
+        heard: if is_frozen { [] } else { sounds_at(plan, film_time) },
+      }
+    }
+
+    frozen_so_far += cue.freeze
+  }
+
+  film_time = running_time - frozen_so_far
+  Frame { film_time, heard: sounds_at(plan, film_time) }
+}
+
+fn sounds_at(plan: Plan, film_time: Int) -> List<Sound> {
+  plan.film.sounds.filter(sound => sound.start <= film_time < sound.end)
+}
+
+// The running time at which the picture first reaches this film time.
+pub fn running_time_of(plan: Plan, film_time: Int) -> Int {
+  film_time + plan.cues().sum(cue => if cue.end < film_time { cue.freeze } else { 0 })
+}
+
+pub fn total_freeze(plan: Plan) -> Int { plan.cues().sum(cue => cue.freeze) }
+
+pub fn running_length(plan: Plan) -> Int { plan.film.length + total_freeze(plan) }
+
+// A place to play from. Unlike a running time, it stays on the same picture when an edit adds or
+// removes a freeze before it. `held` is how long that picture has been frozen.
+pub data Playhead { film_time: Int = 0, held: Int = 0 }
+
+pub fn playhead_at(plan: Plan, running_time: Int) -> Playhead {
+  film_time = frame_at(plan, running_time).film_time
+  Playhead { film_time, held: running_time - running_time_of(plan, film_time) }
+}
+
+pub fn Playhead.running_time(self, plan: Plan) -> Int {
+  film_time = @film_time.clamp(0, plan.film.length)
+  freeze_here = plan.cues().sum(cue => if cue.end == film_time { cue.freeze } else { 0 })
+  running_time_of(plan, film_time) + min(@held, freeze_here)
+}

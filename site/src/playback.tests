@@ -1,0 +1,47 @@
+import ./plan { fit }
+import ./samples { Sample, film_with }
+
+// The description runs from 2.0 s to 3.0 s, and then the picture is held for 1.0 s.
+fn frozen_plan() -> Plan {
+  fit(film_with([(0, 20), (30, 100)], [Event { at: 20, short: "a b c d", may_freeze: true }]))
+}
+
+test "a freeze holds the picture, and the next line waits for it" {
+  frames = [19, 20, 29, 30, 39, 40, 41].map(time => frame_at(frozen_plan(), time))
+  expect frames.map(frame => frame.film_time) == [19, 20, 29, 30, 30, 30, 31]
+  expect frames.map(frame => frame.freeze_left) == [0, 0, 0, 10, 1, 0, 0]
+  expect frames.map(frame => frame.narration?.elapsed else -1) == [-1, 0, 9, 10, 19, -1, -1]
+  expect frames.map(frame => frame.heard.size) == [1, 0, 0, 0, 0, 1, 1]
+  expect running_length(frozen_plan()) == 110
+}
+
+test "the playhead stays on its picture when a freeze goes" {
+  unfrozen = fit(film_with([], []))
+  expect playhead_at(frozen_plan(), 60).running_time(unfrozen) == 50
+  expect playhead_at(frozen_plan(), 35).running_time(unfrozen) == 30
+}
+
+test "playing through shows each picture once, and gives everything its full time" (
+  sample: Sample,
+) {
+  plan = fit(sample.film(8))
+  frames = List.filled_by(running_length(plan), time => frame_at(plan, time))
+  expect frames.filter(frame => frame.freeze_left == 0).map(frame => frame.film_time)
+    == List.filled_by(plan.film.length, time => time)
+
+  for sound in plan.film.sounds {
+    expect frames.count(frame => frame.heard.has(sound)) == sound.end - sound.start
+  }
+
+  for entry in plan.entries {
+    expected = if entry.outcome is :placed(cue) {
+      entry.event.word_count(cue.wording) * 3
+    } else {
+      0
+    }
+
+    expect frames.count(frame => frame.narration?.event == entry.event) == expected
+  }
+
+  for time in 0..=running_length(plan) { expect playhead_at(plan, time).running_time(plan) == time }
+}
