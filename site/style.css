@@ -9,6 +9,7 @@
   --protected: #b79af0;
   --freeze: #7fe0f2;
   --lacking: #ff7d70;
+  --booth: #131b24;
   --font-size: 14px;
   --font-spoken: "Iowan Old Style", Charter, Georgia, "Liberation Serif", serif;
   font-variant-numeric: tabular-nums;

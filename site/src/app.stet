@@ -4,17 +4,35 @@ import widgets/toasts
 import widgets/tooltips
 import ./event_editor { EventEditor }
 import ./event_list { EventList }
+import ./player
+import ./preview { Preview }
 import ./project
+import ./timecode
 
 view Page() {
   <div class="app">
     <TopBar/>
     <main>
-      <div class="work"><EventsPanel/></div>
+      <div class="work">
+        <div class="work-bar">
+          <button class="primary" on.click={mark_event()}>
+            <Icon name={icons.map_pin_plus}/>"Mark event at {timecode.show(player.frame.film_time)}"
+          </button>
+        </div>
+        <EventsPanel/>
+      </div>
+      <div class="side dark"><Preview/></div>
     </main>
     <toasts.ToastList/>
     <tooltips.Tooltips/>
   </div>
+}
+
+// The preview stops, since the volunteer is about to write.
+fn mark_event() {
+  player.pause()
+  project.add_event(player.frame.film_time)
+  Window.focus("event-note")
 }
 
 view TopBar() {
@@ -55,6 +73,10 @@ view EventsPanel() {
       <EventEditor key={entry.event.id} entry={entry}/>
     </div>
   } else {
-    <div class="empty"><h2>"No events yet"</h2></div>
+    <div class="empty">
+      <Icon name={icons.eye}/>
+      <h2>"No events yet"</h2>
+      <p>"Move the preview to a moment that a blind viewer would miss, and mark an event there."</p>
+    </div>
   }
 }

@@ -1,6 +1,7 @@
 // The events in story order, each with what became of it.
 import icons { Icon }
 import ./plan { Entry, Outcome }
+import ./player
 import ./project
 import ./timecode { show, show_length }
 
@@ -17,7 +18,7 @@ view EventRow(entry: Entry) {
     <button
       class="plain event-row"
       aria-current={project.selected?.event.id == event.id}
-      on.click={project.select(entry.event.id)}
+      on.click={player.visit(entry)}
     >
       <span class="event-name">{event.name()}</span>
       <span class="event-facts">

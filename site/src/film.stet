@@ -17,6 +17,11 @@ pub data Sound {
   text: Text = "",
 } where start < end
 
+// Times can be pasted without their words.
+pub fn Sound.caption(self) -> Text {
+  if @text.is_blank() { "{@kind.label}" } else { @text }
+}
+
 pub table Importance | label: Str {
   essential          | "Essential"
   useful             | "Useful"

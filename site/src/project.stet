@@ -4,6 +4,7 @@ import extra/undo
 import ./example { example_film }
 import ./film { Event, Film, read_film }
 import ./plan { fit }
+import ./timecode { Time }
 
 // Undo would erase another tab's work, so the history ends there.
 live store = storage.slot("film", example_film(), from_text: read_film, on.outside_change: forget())
@@ -41,6 +42,11 @@ pub fn change_event(id: Int, make_change: fn(edit Event), burst: Str = "") {
     it => it.change_event(id, make_change),
     burst: if burst.is_empty() { "" } else { "{burst} {id}" },
   )
+}
+
+pub fn add_event(at: Time) {
+  change(it => _ = it.add_event(Event { at }))
+  if @film.events.last() is some(added) { select(added.id) }
 }
 
 // The selection moves to a neighbor, so that the volunteer keeps their place in the story.

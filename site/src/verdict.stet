@@ -3,6 +3,7 @@ import icons { Icon }
 import ./cues { Cue }
 import ./film { Event }
 import ./plan { Entry }
+import ./player
 import ./project
 import ./shortfall { Shortfall }
 import ./timecode { show, show_length }
@@ -15,7 +16,12 @@ pub view Verdict(entry: Entry) {
     role="status"
   >
     match entry.outcome {
-      :placed(cue) => <Placed seen={entry.event} cue={cue}/>
+      :placed(cue) => {
+        <Placed seen={entry.event} cue={cue}/>
+        <button class="small" on.click={player.audition(entry)}>
+          <Icon name={icons.play}/>"Play it in context"
+        </button>
+      }
       :left_out(shortfall) => <LeftOut seen={entry.event} shortfall={shortfall}/>
       :unwritten => {
         <strong>"No words yet"</strong>

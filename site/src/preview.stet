@@ -1,0 +1,83 @@
+// The film as text: what's seen, what's heard, and the narrator's words as they're spoken.
+import icons { Icon }
+import ./film { Sound }
+import ./pace { words_in }
+import ./playback { Narration }
+import ./player
+import ./project
+import ./timecode { show, show_length, tenths_per_minute }
+
+pub view Preview() {
+  <section class="preview" aria-label="Preview">
+    <Screen/>
+    <Transport/>
+  </section>
+}
+
+view Screen() {
+  live frame = player.frame
+  live latest = project.plan.entries.last_where(entry => entry.event.at <= @frame.film_time)
+
+  <div class="screen" class.frozen={@frame.freeze_left > 0}>
+    <div class="overlay">
+      <span class="film-time">"Film {show(@frame.film_time)}"</span>
+      if @frame.freeze_left > 0 {
+        <span class="freeze-left">
+          <Icon name={icons.snowflake}/>"Frozen, {show_length(@frame.freeze_left)} left"
+        </span>
+      }
+    </div>
+    <div class="picture">
+      if @latest is some(entry) {
+        <small>"On screen"</small>
+        <p>{entry.event.name()}</p>
+      } else {
+        <small>"Text preview"</small>
+        <p>{project.film.title}</p>
+      }
+    </div>
+    <div class="captions">
+      for sound in @frame.heard { <Caption sound={sound}/> }
+      if @frame.narration is some(narration) { <NarratorCaption narration={narration}/> }
+    </div>
+  </div>
+}
+
+view Caption(sound: Sound) {
+  <p class="caption {sound.kind.name}">
+    if sound.kind == :protected { "[{sound.caption()}]" } else { {sound.caption()} }
+  </p>
+}
+
+// Each word lights up when the narrator would reach it.
+view NarratorCaption(narration: Narration) {
+  live reached = narration.elapsed * project.film.pace.words_per_minute / tenths_per_minute
+
+  <p class="caption narrator">
+    for position, word in words_in(narration.event.text(narration.cue.wording)) key position {
+      <span class.said={position <= @reached}>"{word} "</span>
+    }
+  </p>
+}
+
+view Transport() {
+  <div class="transport">
+    <button
+      class="play"
+      aria-label={if player.is_playing { "Pause" } else { "Play" }}
+      on.click={player.play_or_pause()}
+    >
+      <Icon name={if player.is_playing { icons.pause } else { icons.play }}/>
+    </button>
+    <input
+      type="range"
+      aria-label="Position"
+      aria-valuetext={show(player.running_time)}
+      min="0"
+      max={player.length}
+      value={player.running_time}
+      on.input={player.seek(value)}
+    />
+    <span class="clock">"{show(player.running_time)} / {show(player.length)}"</span>
+  </div>
+}

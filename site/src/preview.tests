@@ -1,0 +1,64 @@
+import test_tabs { css, open_tab, wait }
+import ./helpers { choose_event, outcomes }
+
+with test_tabs
+
+test "the preview plays narration, dialogue and sounds in turn" {
+  tab = open_tab("/")
+  expect tab.texts(css(".clock")) == ["0:00.0 / 1:14.5"]
+  expect tab.texts(css(".picture p")) == ["The Keeper's Birthday"]
+
+  tab.click("Play")
+  wait(1550ms)
+  expect tab.texts(css(".picture p")) == ["The lighthouse"]
+  expect tab.texts(css(".said")) == ["Dusk.", "A", "white", "lighthouse"]
+  wait(5s)
+  expect tab.texts(css(".caption")) == ["RADIO: Rockall, Malin. Gale eight, rain later."]
+  wait(8s)
+  expect tab.texts(css(".caption")) == ["[Foghorn]"]
+
+  tab.click("Pause")
+  wait(5s)
+  expect tab.texts(css(".clock")) == ["0:14.5 / 1:14.5"]
+}
+
+test "during a freeze the film's clock stops, and the narrator goes on" {
+  tab = open_tab("/")
+  tab.type("Position", "425")
+  expect tab.texts(css(".overlay > span")) == ["Film 0:42.1", "Frozen, 1.1 s left"]
+  expect tab.texts(css(".caption")) == ["The whole village, in paper hats."]
+
+  tab.type("Position", "440")
+  expect tab.texts(css(".overlay > span")) == ["Film 0:42.5"]
+  expect tab.texts(css(".caption")) == ["ALL: Happy birthday, Nell!"]
+}
+
+test "playing stops at the end, and Play then starts again" {
+  tab = open_tab("/")
+  tab.type("Position", "740")
+  tab.click("Play")
+  wait(2s)
+  expect tab.texts(css(".clock")) == ["1:14.5 / 1:14.5"]
+  tab.click("Play")
+  wait(1050ms)
+  expect tab.texts(css(".clock")) == ["0:01.0 / 1:14.5"]
+}
+
+test "a description is played with a run-up, and choosing another doesn't interrupt it" {
+  tab = open_tab("/")
+  choose_event(tab, "Tom's cake")
+  expect tab.texts(css(".film-time")) == ["Film 0:50.5"]
+  tab.click("Play it in context")
+  choose_event(tab, "The lighthouse")
+  wait(1050ms)
+  expect tab.texts(css(".film-time")) == ["Film 0:49.5"]
+}
+
+test "an event is marked in film time, ready to be written" {
+  tab = open_tab("/")
+  tab.type("Position", "715")
+  tab.click("Play")
+  tab.click("Mark event at 1:10.0")
+  expect tab.value("Seen at") == "1:10.0" and tab.is_focused("What happens")
+  expect outcomes(tab).last() == "No words yet" and tab.is_visible("Play")
+}
