@@ -7,7 +7,9 @@ import ./event_list { EventList }
 import ./player
 import ./preview { Preview }
 import ./project
+import ./summary { Summary }
 import ./timecode
+import ./timeline { Timeline }
 
 view Page() {
   <div class="app">
@@ -22,6 +24,7 @@ view Page() {
         <EventsPanel/>
       </div>
       <div class="side dark"><Preview/></div>
+      <Timeline><Summary/></Timeline>
     </main>
     <toasts.ToastList/>
     <tooltips.Tooltips/>

@@ -17,7 +17,7 @@ view EventRow(entry: Entry) {
   <li>
     <button
       class="plain event-row"
-      aria-current={project.selected?.event.id == event.id}
+      aria-current={project.is_selected(event.id)}
       on.click={player.visit(entry)}
     >
       <span class="event-name">{event.name()}</span>

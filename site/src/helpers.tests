@@ -12,3 +12,16 @@ pub fn enter(tab: BrowserTab, field: Str, text: Str) {
 pub fn outcomes(tab: BrowserTab) -> List<Text> { tab.texts(css(".event-row .badge")) }
 
 pub fn verdict_of(tab: BrowserTab) -> List<Text> { tab.texts(css(".verdict strong, .verdict p")) }
+
+// The film times at the left and right edges of each of these things on the timeline, as measured
+// in the browser.
+pub fn drawn_times(tab: BrowserTab, selector: Str, length: Int = 730) -> List<(Int, Int)> {
+  track = tab.bounding_box(css("#track"))
+  tab.bounding_boxes(css(selector)).map(
+    box => (
+      ((box.x - track.x) / track.width * F64(length)).round().to_int_clamped(-99, 99_999),
+      ((box.x + box.width - track.x) / track.width * F64(length)).round()
+        .to_int_clamped(-99, 99_999),
+    )
+  )
+}

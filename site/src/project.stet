@@ -20,6 +20,8 @@ pub live can_redo = @history.can_redo()
 // While there are any events, one of them is selected.
 pub live selected = @plan.entry(@chosen_id) else @plan.entries.first()
 
+pub fn is_selected(id: Int) -> Bool { @selected?.event.id == id }
+
 pub fn select(id: Int) { @chosen_id = id }
 
 // Changes that follow one another with the same `burst`, such as the keys typed in one field, are

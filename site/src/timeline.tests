@@ -1,0 +1,62 @@
+import test_tabs { css, open_tab, wait }
+import ./helpers { choose_event, drawn_times }
+
+with test_tabs
+
+test "the timeline draws each thing at its time" {
+  tab = open_tab("/")
+  expect drawn_times(tab, ".cue")
+    == [(3, 55), (114, 140), (166, 196), (311, 352), (410, 421), (534, 549), (592, 629), (672, 717)]
+  expect drawn_times(tab, ".sound.protected") == [(140, 165), (266, 290), (392, 406), (630, 668)]
+  expect drawn_times(tab, ".sound.dialogue")[..2] == [(55, 86), (89, 114)]
+  expect drawn_times(tab, ".freeze").map(edges => edges.0) == [421]
+  expect drawn_times(tab, ".pin.lacking").map(edges => (edges.0 + edges.1) / 2) == [238]
+  expect drawn_times(tab, ".tick").map(edges => edges.0) == [0, 100, 200, 300, 400, 500, 600, 700]
+  expect tab.texts(css(".tick"))[6] == "1:00"
+
+  choose_event(tab, "The cat stares")
+  expect drawn_times(tab, ".reach") == [(152, 222)]
+  choose_event(tab, "The village at the door")
+  expect drawn_times(tab, ".reach") == [(410, 460)]
+}
+
+test "the summary counts each kind of outcome" {
+  tab = open_tab("/")
+  expect tab.texts(css(".summary li")) == ["8 of 9 placed", "1 not fitting", "1.5 s frozen"]
+  choose_event(tab, "The village at the door")
+  tab.click("May freeze")
+  tab.click("Mark event at 0:41.0")
+  expect tab.texts(css(".summary li")) == ["7 of 10 placed", "2 not fitting", "1 still to write"]
+}
+
+test "a pin or a description selects its event" {
+  tab = open_tab("/")
+  tab.click("Tom's cake at 0:50.5")
+  expect tab.value("What happens") == "Tom's cake"
+  tab.click(css(".cue", text: "A fat ginger cat stares at her."))
+  expect tab.value("What happens") == "The cat stares"
+}
+
+test "the ruler moves the playhead only while it's pressed" {
+  tab = open_tab("/")
+  ruler = css(".ruler")
+  width = tab.bounding_box(ruler).width
+  tab.point_at(ruler, width * 0.2, 8.0)
+  tab.pointer_down()
+  expect tab.texts(css(".film-time")) == ["Film 0:14.6"]
+  tab.point_at(ruler, width * 0.8, 8.0)
+  tab.pointer_up()
+  tab.point_at(ruler, width * 0.5, 8.0)
+  expect tab.texts(css(".film-time, .clock")) == ["Film 0:58.4", "0:59.9 / 1:14.5"]
+}
+
+test "when it's zoomed in, the timeline scrolls to keep the playhead in sight" {
+  tab = open_tab("/")
+  for _ in 0..3 { tab.click("Zoom in") }
+  expect tab.is_disabled("Zoom in")
+  choose_event(tab, "Nell hides the pan")
+  wait(100ms)
+  expect tab.bounding_box(css("#playhead")).overlaps(tab.bounding_box(css("#scroller")))
+  for _ in 0..3 { tab.click("Zoom out") }
+  expect tab.is_disabled("Zoom out") and not tab.overflows_horizontally(css("#scroller"))
+}
