@@ -16,6 +16,8 @@
   box-shadow: 0 0 0 2px var(--booth);
   color: #14100a;
   translate: -50%;
+  cursor: grab;
+  touch-action: none;
 }
 
 .pin :global(svg) { width: calc(var(--size) * 0.6); height: calc(var(--size) * 0.6) }

@@ -1,26 +1,81 @@
-// The events on the timeline.
+// The events on the timeline. Dragging one refits the film as it goes.
 import icons { Icon }
+import page
 import ./plan { Entry }
 import ./player
 import ./project
-import ./scale { percent_of }
-import ./timecode { show }
+import ./scale { percent_of, time_at }
+import ./timecode { show, tenths_per_second }
+
+// A hand that moves fewer pixels than this is clicking.
+const least_drag = 4.0
+
+data Grip { pointer: Int, client_x: F64, at: Int }
 
 pub view Pins() {
   <div class="pins">
-    for entry in project.plan.entries key entry.event.id { <Pin entry={entry}/> }
+    // A pin would lose the pointer if it changed places with another, so they aren't in story
+    // order.
+    for entry in project.plan.entries.sorted_by(entry => entry.event.id) key entry.event.id {
+      <Pin entry={entry}/>
+    }
   </div>
 }
 
 view Pin(entry: Entry) {
+  var grip: Grip? = none
+
+  fn grab(pointer: PointerEvent) {
+    if pointer.button != 0 { return }
+    @grip = Grip { pointer: pointer.id, client_x: pointer.client_x, at: entry.event.at }
+    project.select(entry.event.id)
+  }
+
+  fn drag(pointer: PointerEvent) {
+    held = @grip else return
+    distance = pointer.client_x - held.client_x
+    if pointer.id != held.pointer { return }
+    if distance.abs() < least_drag and not project.is_moving { return }
+
+    track = page.rect("#track") else return
+    length = project.film.length
+    fraction = percent_of(held.at, length) / 100.0 + distance / track.width
+    project.try_move(entry.event.id, time_at(fraction, length))
+  }
+
+  fn let_go(is_kept: Bool) {
+    if replace(edit @grip, none) is none { return }
+    if is_kept { project.keep_move() } else { project.cancel_move() }
+  }
+
+  fn nudge(key: KeyEvent) {
+    direction = match key.key {
+      "ArrowLeft" => -1
+      "ArrowRight" => 1
+      else => return
+    }
+
+    key.prevent_default()
+    key.stop_propagation()
+    step = if key.shift { tenths_per_second } else { 1 }
+    at = (entry.event.at + direction * step).clamp(0, project.film.length)
+    project.change_event(entry.event.id, it => it.at = at, burst: "nudge")
+  }
+
   <button
     class="plain pin {entry.event.importance.name}"
     class.placed={entry.outcome is :placed(_)}
     class.lacking={entry.outcome is :left_out(_)}
     aria-label="{entry.event.name()} at {show(entry.event.at)}"
     aria-current={project.is_selected(entry.event.id)}
+    tabindex={if project.is_selected(entry.event.id) { 0 } else { -1 }}
     style.left="{percent_of(entry.event.at, project.film.length)}%"
     on.click={player.visit(entry)}
+    on.pointerdown={grab(event)}
+    on.pointermove={drag(event)}
+    on.pointerup={let_go(true)}
+    on.pointercancel={let_go(false)}
+    on.keydown={if event.key == "Escape" { let_go(false) } else { nudge(event) }}
   >
     match entry.outcome {
       :placed(_) => <Icon name={if entry.event.is_surprise { icons.zap } else { icons.eye }}/>

@@ -12,7 +12,11 @@ var history = undo.History<Film>.new(max_steps: 200)
 var latest_burst = ""
 var chosen_id = 0
 
-pub live film = @store.value
+// An event that's being dragged, and where it has got to. It isn't saved until it's dropped.
+var move: (Int, Time)? = none
+
+pub live film = with_move(@store.value, @move)
+pub live is_moving = @move is not none
 pub live plan = fit(@film)
 pub live can_undo = @history.can_undo()
 pub live can_redo = @history.can_redo()
@@ -27,6 +31,7 @@ pub fn select(id: Int) { @chosen_id = id }
 // Changes that follow one another with the same `burst`, such as the keys typed in one field, are
 // undone together.
 pub fn change(make_change: fn(edit Film), burst: Str = "") {
+  cancel_move()
   @store.read_again()
   var changed = copy @store.value
   make_change(edit changed)
@@ -60,6 +65,20 @@ pub fn remove_event(id: Int) {
   }
 }
 
+pub fn try_move(id: Int, at: Time) { @move = (id, at) }
+
+pub fn keep_move() {
+  (id, at) = @move else return
+  change_event(id, event => event.at = at)
+}
+
+pub fn cancel_move() { @move = none }
+
+fn with_move(take saved: Film, moved: (Int, Time)?) -> Film {
+  if moved is some((id, at)) { saved.change_event(id, event => event.at = at) }
+  saved
+}
+
 pub fn undo_change() {
   var restored = copy @store.value
   if @history.undo(edit restored) { restore(restored) }
@@ -71,11 +90,13 @@ pub fn redo_change() {
 }
 
 fn restore(restored: Film) {
+  cancel_move()
   @latest_burst = ""
   @store.set(restored)
 }
 
 fn forget() {
+  cancel_move()
   @latest_burst = ""
   @history.clear()
 }

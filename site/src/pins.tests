@@ -1,0 +1,67 @@
+import test_tabs { BrowserTab, css, open_blank_tab, open_tab }
+import ./helpers { outcomes }
+
+with test_tabs
+
+const track = css("#track")
+
+// How far along the track a time in the example film is, in pixels.
+fn x_of(tab: BrowserTab, time: Int) -> F64 { tab.bounding_box(track).width * F64(time) / 730.0 }
+
+fn drag_rain_to(tab: BrowserTab, time: Int) {
+  tab.point_at(track, x_of(tab, 238), 45.0)
+  tab.pointer_down()
+  tab.point_at(track, x_of(tab, 300), 45.0)
+  tab.point_at(track, x_of(tab, time), 45.0)
+}
+
+test "a dragged event is refitted as it goes, past other events, and is one step to undo" {
+  tab = open_tab("/")
+  drag_rain_to(tab, 700)
+  expect tab.value("Seen at") == "1:10.0" and outcomes(tab)[8] == "Long"
+  expect tab.is_disabled("Undo")
+
+  tab.pointer_up()
+  tab.point_at(track, 5.0, 45.0)
+  expect tab.value("Seen at") == "1:10.0"
+  tab.click("Undo")
+  expect tab.value("Seen at") == "0:23.8" and tab.is_disabled("Undo")
+}
+
+test "Escape abandons a drag" {
+  tab = open_tab("/")
+  drag_rain_to(tab, 700)
+  tab.press("escape")
+  tab.point_at(track, x_of(tab, 600), 45.0)
+  tab.pointer_up()
+  expect tab.value("Seen at") == "0:23.8" and tab.is_disabled("Undo")
+}
+
+test "so does a touch that the browser cancels" {
+  tab = open_blank_tab()
+  tab.add_touch_screen()
+  tab.visit("/")
+  tab.finger_down(track, x_of(tab, 238), 45.0)
+  tab.finger_move(track, x_of(tab, 400), 45.0)
+  expect tab.value("Seen at") == "0:40.0"
+  tab.cancel_touch()
+  expect tab.value("Seen at") == "0:23.8" and tab.is_disabled("Undo")
+}
+
+test "an unsteady click moves nothing" {
+  tab = open_tab("/")
+  tab.point_at(track, x_of(tab, 238), 45.0)
+  tab.pointer_down()
+  tab.point_at(track, x_of(tab, 238) + 3.0, 45.0)
+  tab.pointer_up()
+  expect tab.value("Seen at") == "0:23.8" and tab.is_disabled("Undo")
+}
+
+test "the arrow keys nudge a pin, as far as the start of the film" {
+  tab = open_tab("/")
+  tab.press_in("The lighthouse at 0:00.3", "right")
+  tab.press("shift+right")
+  expect tab.value("Seen at") == "0:01.4"
+  for _ in 0..2 { tab.press("shift+left") }
+  expect tab.value("Seen at") == "0:00.0"
+}
