@@ -16,3 +16,10 @@
 }
 
 .time-field { width: 6rem }
+
+.grows { width: 100% }
+.sound-table { max-height: 100%; border: 0; border-radius: 0 }
+.sound-table td { padding: 0.2rem 0.25rem }
+.sound-table :is(input, select):not(:hover, :focus) { border-color: transparent; background-color: transparent; box-shadow: none }
+.sound-table select { width: 10.5rem }
+.sound-table .grows input { width: 100% }

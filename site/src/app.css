@@ -22,9 +22,5 @@ h1 { display: flex; gap: 0.5rem; align-items: center; margin: 0 0.75rem 0 0; fon
 
 .film-title:hover { border-color: var(--border) }
 
-.events-panel { display: grid; grid-template-columns: minmax(15rem, 2fr) 3fr; height: 100% }
-
 main { display: grid; grid-template: minmax(0, 1fr) auto / minmax(0, 1fr) minmax(22rem, 35%) }
-.work { display: grid; grid-template: auto minmax(0, 1fr) / minmax(0, 1fr) }
-.work-bar { display: flex; gap: 0.5rem; align-items: center; justify-content: space-between; padding: 0.5rem 1rem; border-bottom: 1px solid var(--border) }
 .side { display: grid; grid-template-rows: minmax(0, 1fr) auto; gap: 1rem; padding: 1rem; background: var(--booth); color: var(--foreground) }

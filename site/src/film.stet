@@ -1,4 +1,5 @@
 // All that the volunteer enters about a film: what's heard, what's seen, and how to narrate it.
+import fields
 import json { Json }
 import ./pace { Pace, words_in }
 import ./timecode { Time, tenths_per_minute }
@@ -16,6 +17,8 @@ pub data Sound {
   kind: SoundKind = :dialogue,
   text: Text = "",
 } where start < end
+
+pub Sound is fields.Fields
 
 // Times can be pasted without their words.
 pub fn Sound.caption(self) -> Text {

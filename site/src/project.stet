@@ -2,7 +2,7 @@
 import storage
 import extra/undo
 import ./example { example_film }
-import ./film { Event, Film, read_film }
+import ./film { Event, Film, Sound, read_film }
 import ./plan { fit }
 import ./timecode { Time }
 
@@ -49,6 +49,10 @@ pub fn change_event(id: Int, make_change: fn(edit Event), burst: Str = "") {
     it => it.change_event(id, make_change),
     burst: if burst.is_empty() { "" } else { "{burst} {id}" },
   )
+}
+
+pub fn change_sound(sound: Sound, burst: Str = "") {
+  change(it => it.update_sound(sound), burst: burst)
 }
 
 pub fn add_event(at: Time) {

@@ -1,0 +1,107 @@
+// The dialogue and the protected sounds, each of which can be corrected where it stands.
+import icons { Icon }
+import extra/data_table
+import widgets/toasts
+import ./film { Sound, SoundKind }
+import ./player
+import ./project { change_sound }
+import ./time_field { TimeField }
+import ./timecode { Time, longest_film, show, tenths_per_second }
+
+pub view SoundTable() {
+  live columns = [
+    data_table.column("start", "Starts"),
+    data_table.column("end", "Ends"),
+    data_table.column("kind", "Kind"),
+    data_table.column("text", "What's heard", cell_class: "grows"),
+    data_table.actions_column("Delete"),
+  ]
+  live table = data_table.table(
+    project.film.sounds,
+    sound => "{sound.id}",
+    @columns,
+    default_sort: "start",
+    is_paged: false,
+  )
+
+  <data_table.Table table={@table} label="Dialogue and protected sounds" class="sound-table">
+    view cell(sound, field) { <SoundCell sound={sound} field={field}/> }
+  </data_table.Table>
+}
+
+view SoundCell(sound: Sound, field: Str) {
+  name = "the sound at {show(sound.start)}"
+
+  match field {
+    "start" => <TimeField
+      aria-label="Start of {name}"
+      time={sound.start}
+      rounding={:earlier}
+      on.set={set_start(sound, value)}
+    />
+    "end" => <TimeField
+      aria-label="End of {name}"
+      time={sound.end}
+      rounding={:later}
+      on.set={set_end(sound, value)}
+    />
+    "kind" => {
+      <select
+        aria-label="Kind of {name}"
+        value={sound.kind}
+        on.change={change_sound(Sound { ..sound, kind: value })}
+      >
+        for kind in SoundKind.all { <option value={kind.name}>{kind.label}</option> }
+      </select>
+    }
+    "text" => {
+      <input
+        id="sound-{sound.id}"
+        aria-label="Words of {name}"
+        autocomplete="off"
+        value={sound.text}
+        on.input={change_sound(Sound { ..sound, text: value }, burst: "sound {sound.id}")}
+      />
+    }
+    else => {
+      <button
+        class="ghost icon small"
+        aria-label="Delete {name}"
+        on.click={project.change(it => it.remove_sound(sound.id))}
+      >
+        <Icon name={icons.trash}/>
+      </button>
+    }
+  }
+}
+
+// A start that's past the end moves the whole sound, so the two can be typed in their usual order.
+fn set_start(sound: Sound, start: Time) {
+  end = if start < sound.end { sound.end } else { start + sound.end - sound.start }
+  if end > longest_film {
+    return toasts.show("A film can't be over three hours long.", kind: :error)
+  }
+
+  change_sound(Sound { ..sound, start, end })
+}
+
+fn set_end(sound: Sound, end: Time) {
+  if end <= sound.start {
+    return toasts.show("A sound has to end after it starts.", kind: :error)
+  }
+
+  change_sound(Sound { ..sound, end })
+}
+
+// Protects a second from the playhead on, for the volunteer to name and adjust.
+pub fn protect_sound() {
+  player.pause()
+  start = min(player.frame.film_time, longest_film - tenths_per_second)
+  project.change(it => it.add_sound(Sound {
+    start,
+    end: start + tenths_per_second,
+    kind: :protected,
+  }))
+
+  if project.film.sounds.last() is some(added) { Window.focus("sound-{added.id}") }
+}

@@ -1,0 +1,93 @@
+// The steps of the job, each on a tab.
+import icons { Icon }
+import widgets/tabs
+import ./event_editor { EventEditor }
+import ./event_list { EventList }
+import ./player
+import ./project
+import ./sound_table { SoundTable, protect_sound }
+import ./timecode { show }
+
+pub table Step | label: Str {
+  soundtrack   | "Soundtrack"
+  events       | "Events"
+}
+
+var step = Step.events
+
+pub fn go_to(next: Step) { @step = next }
+
+// The preview stops, since the volunteer is about to write.
+pub fn mark_event() {
+  player.pause()
+  project.add_event(player.frame.film_time)
+  go_to(:events)
+  Window.focus("event-note")
+}
+
+pub view Workbench() {
+  <div class="workbench">
+    <div class="bar">
+      <tabs.Tabs
+        id="steps"
+        aria-label="Steps"
+        items={Step.all}
+        selected={@step}
+        on.select={go_to(value)}
+      >
+        view label(item) {
+          <span class="step-number" aria-hidden="true">"{Int(item) + 1}"</span> {item.label}
+        }
+      </tabs.Tabs>
+      <div class="actions"><StepActions/></div>
+    </div>
+    <tabs.Panel id="steps" class="panel">
+      match @step {
+        :soundtrack => <SoundtrackPanel/>
+        :events => <EventsPanel/>
+      }
+    </tabs.Panel>
+  </div>
+}
+
+view StepActions() {
+  match @step {
+    :soundtrack => {
+      <button on.click={protect_sound()}><Icon name={icons.shield}/>"Protect a sound"</button>
+    }
+    :events => {
+      <button class="primary" on.click={mark_event()}>
+        <Icon name={icons.map_pin_plus}/>"Mark event at {show(player.frame.film_time)}"
+      </button>
+    }
+  }
+}
+
+view SoundtrackPanel() {
+  if project.film.sounds.is_empty() {
+    <div class="empty">
+      <Icon name={icons.captions}/>
+      <h2>"No dialogue yet"</h2>
+      <p>
+        "Paste the film's subtitles or a list of times, and the descriptions will keep clear of every line."
+      </p>
+    </div>
+  } else {
+    <SoundTable/>
+  }
+}
+
+view EventsPanel() {
+  if project.selected is some(entry) {
+    <div class="events-panel">
+      <EventList/>
+      <EventEditor key={entry.event.id} entry={entry}/>
+    </div>
+  } else {
+    <div class="empty">
+      <Icon name={icons.eye}/>
+      <h2>"No events yet"</h2>
+      <p>"Move the preview to a moment that a blind viewer would miss, and mark an event there."</p>
+    </div>
+  }
+}
