@@ -135,6 +135,13 @@ pub fn Film.add_sound(edit self, sound: Sound) {
   @length = max(@length, sound.end)
 }
 
+// Pasting the same list twice doesn't double it.
+pub fn Film.add_new_sounds(edit self, sounds: [Sound]) {
+  for sound in sounds {
+    if not @sounds.any(other => other == Sound { ..sound, id: other.id }) { @add_sound(sound) }
+  }
+}
+
 // There may be no such event, if another tab has removed it.
 pub fn Film.change_event(edit self, id: Int, make_change: fn(edit Event)) {
   position = @events.find_where(event => event.id == id) else return

@@ -3,6 +3,7 @@ import icons { Icon }
 import widgets/tabs
 import ./event_editor { EventEditor }
 import ./event_list { EventList }
+import ./paste_dialog { PasteDialog }
 import ./player
 import ./project
 import ./sound_table { SoundTable, protect_sound }
@@ -14,6 +15,7 @@ pub table Step | label: Str {
 }
 
 var step = Step.events
+var is_pasting = false
 
 pub fn go_to(next: Step) { @step = next }
 
@@ -47,6 +49,7 @@ pub view Workbench() {
         :events => <EventsPanel/>
       }
     </tabs.Panel>
+    if @is_pasting { <PasteDialog on.close={@is_pasting = false}/> }
   </div>
 }
 
@@ -54,6 +57,7 @@ view StepActions() {
   match @step {
     :soundtrack => {
       <button on.click={protect_sound()}><Icon name={icons.shield}/>"Protect a sound"</button>
+      <button class="primary" on.click={@is_pasting = true}><Icon name={icons.clipboard_paste}/>"Paste dialogue"</button>
     }
     :events => {
       <button class="primary" on.click={mark_event()}>

@@ -1,0 +1,6 @@
+.paste { width: 42rem; max-width: calc(100vw - 2rem) }
+form { gap: 0.75rem }
+h2, p { margin: 0 }
+textarea { height: min(16rem, 35dvh); field-sizing: fixed; font-family: ui-monospace, monospace; font-size: 0.875rem }
+.findings { min-height: 1.5rem }
+footer > :global(:first-child) { margin-inline-end: auto }
