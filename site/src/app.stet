@@ -4,6 +4,7 @@ import widgets/toasts
 import widgets/tooltips
 import ./preview { Preview }
 import ./project
+import ./settings { FilmLength, Settings }
 import ./summary { Summary }
 import ./timeline { Timeline }
 import ./workbench { Workbench }
@@ -13,7 +14,10 @@ view Page() {
     <TopBar/>
     <main>
       <Workbench/>
-      <div class="side dark"><Preview/></div>
+      <div class="side dark">
+        <Preview/>
+        <Settings/>
+      </div>
       <Timeline><Summary/></Timeline>
     </main>
     <toasts.ToastList/>
@@ -31,6 +35,7 @@ view TopBar() {
       value={project.film.title}
       on.input={project.change(it => it.title = copy value, burst: "title")}
     />
+    <FilmLength/>
     <button
       class="ghost icon"
       aria-label="Undo"

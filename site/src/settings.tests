@@ -1,0 +1,43 @@
+import test_tabs { css, open_tab }
+import ./helpers { choose_event, enter, outcomes, verdict_of }
+
+with test_tabs
+
+test "a faster narrator fits more, and a slower one less" {
+  tab = open_tab("/")
+  tab.type("Speaking rate", "240")
+  expect tab.is_visible("240 words a minute")
+  expect outcomes(tab)[3] == "Lacks 0.2 s"
+  tab.type("Speaking rate", "120")
+  expect outcomes(tab)[..4] == ["Short", "Lacks 0.7 s", "Short", "Lacks 1.4 s"]
+  tab.click("Undo")
+  expect tab.value("Speaking rate") == "160"
+}
+
+test "each limit does what its label says" {
+  tab = open_tab("/")
+  tab.click("Limits")
+  tab.type("Longest freeze", "10")
+  expect outcomes(tab)[5] == "Lacks 0.5 s"
+  tab.type("Start before an event by up to", "5")
+  expect outcomes(tab)[2] == "Short"
+  tab.type("Start after an event by up to", "25")
+  expect outcomes(tab)[6] == "Lacks 1.5 s"
+  tab.type("Breath after each description", "0")
+  expect outcomes(tab)[3] == "Lacks 0.5 s"
+  expect tab.texts(css(".amount"))[1..] == ["0.5 s", "2.5 s", "1.0 s", "0.0 s"]
+}
+
+test "the film can be shortened as far as its last sound or event" {
+  tab = open_tab("/")
+  enter(tab, "Length", "1:07")
+  expect tab.is_visible("The film has a sound or an event as late as 1:07.2.")
+  expect tab.value("Length") == "1:13.0"
+
+  tab.type("Position", "745")
+  enter(tab, "Length", "1:08.5")
+  expect tab.texts(css(".clock")) == ["1:10.0 / 1:10.0"]
+  choose_event(tab, "The lamp turns")
+  expect verdict_of(tab)
+    == ["The short wording fits", "It starts at 1:07.0, 0.2 s before the event."]
+}
