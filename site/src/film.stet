@@ -106,6 +106,11 @@ fn are_rising(ids: [Int]) -> Bool {
   true
 }
 
+pub fn Film.name(self) -> Text {
+  words = words_in(@title)
+  if words.is_empty() { "Untitled film" } else { words.join(" ") }
+}
+
 // The film can't be shorter than this without cutting off a sound or an event.
 pub fn Film.last_moment(self) -> Int {
   max(@sounds.map(sound => sound.end).max() else 0, @events.map(event => event.at).max() else 0)

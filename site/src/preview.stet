@@ -33,7 +33,7 @@ view Screen() {
         <p>{entry.event.name()}</p>
       } else {
         <small>"Text preview"</small>
-        <p>{project.film.title}</p>
+        <p>{project.film.name()}</p>
       }
     </div>
     <div class="captions">

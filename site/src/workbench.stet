@@ -6,12 +6,14 @@ import ./event_list { EventList }
 import ./paste_dialog { PasteDialog }
 import ./player
 import ./project
+import ./script_view { ScriptView }
 import ./sound_table { SoundTable, protect_sound }
 import ./timecode { show }
 
 pub table Step | label: Str {
   soundtrack   | "Soundtrack"
   events       | "Events"
+  script | "Script"
 }
 
 var step = Step.events
@@ -25,6 +27,11 @@ pub fn mark_event() {
   project.add_event(player.frame.film_time)
   go_to(:events)
   Window.focus("event-note")
+}
+
+fn open_event(id: Int) {
+  player.visit(project.plan.entry(id) else return)
+  go_to(:events)
 }
 
 pub view Workbench() {
@@ -47,6 +54,7 @@ pub view Workbench() {
       match @step {
         :soundtrack => <SoundtrackPanel/>
         :events => <EventsPanel/>
+        :script => <ScriptView on.open_event={open_event(value)}/>
       }
     </tabs.Panel>
     if @is_pasting { <PasteDialog on.close={@is_pasting = false}/> }
@@ -64,6 +72,7 @@ view StepActions() {
         <Icon name={icons.map_pin_plus}/>"Mark event at {show(player.frame.film_time)}"
       </button>
     }
+    :script => {}
   }
 }
 

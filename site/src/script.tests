@@ -1,0 +1,35 @@
+import ./film { Event }
+import ./plan { fit }
+import ./playback { frame_at }
+import ./samples { Sample, film_with }
+
+test "a prompt is the end of a sound that has just finished" {
+  var film = film_with(
+    [],
+    [
+      Event { at: 10, short: "One" },
+      Event { at: 16, short: "Two" },
+      Event { at: 45, short: "Three" },
+      Event { at: 91, short: "Four" },
+    ],
+  )
+  film.add_sound(Sound { start: 0, end: 10, text: "Is there anybody in there?" })
+  film.add_sound(Sound { start: 30, end: 40, kind: :protected, text: "Knock" })
+  film.add_sound(Sound { start: 60, end: 70, text: "Long ago" })
+  expect write_script(fit(film)).lines.map(line => line.prompt)
+    == ["After “…there anybody in there?”", "", "After [Knock]", ""]
+}
+
+test "two freezes on one picture are read one after the other" {
+  event = Event { at: 30, short: "a\nb", may_freeze: true }
+  lines = write_script(fit(film_with([(0, 30), (30, 100)], [event, event]))).lines
+  expect lines.map(line => (line.running_start, line.words)) == [(30, "a b"), (40, "a b")]
+}
+
+test "the preview starts each line when the script says" (sample: Sample) {
+  plan = fit(sample.film(8))
+  for line in write_script(plan).lines {
+    narration = frame_at(plan, line.running_start).narration else panic("the narrator is silent")
+    expect narration.cue == line.cue and narration.elapsed == 0
+  }
+}
