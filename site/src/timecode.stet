@@ -53,6 +53,12 @@ pub fn show_whole(time: Int) -> Text {
   "{hours}:{minutes.zero_pad(2)}:{seconds.zero_pad(2)}"
 }
 
+// As WebVTT has it, as in "00:01:02.500".
+pub fn show_subtitle(time: Int) -> Text {
+  (hours, minutes, seconds) = split(time)
+  "{hours.zero_pad(2)}:{minutes.zero_pad(2)}:{seconds.zero_pad(2)}.{time % tenths_per_second}00"
+}
+
 // A length of time, as in "2.5 s".
 pub fn show_length(length: Int) -> Text {
   "{length / tenths_per_second}.{length % tenths_per_second} s"

@@ -29,6 +29,7 @@ test "times and lengths are shown to a tenth" {
 
 test "a time reads back as it's shown" (time: Time, rounding: Rounding) {
   expect read(show(time), rounding) == time
+  expect read(show_subtitle(time), rounding) == time
 }
 
 test "no text makes the reader panic" (text: Text, rounding: Rounding) { _ = read(text, rounding) }

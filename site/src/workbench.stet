@@ -3,6 +3,7 @@ import icons { Icon }
 import widgets/tabs
 import ./event_editor { EventEditor }
 import ./event_list { EventList }
+import ./files { ScriptActions }
 import ./paste_dialog { PasteDialog }
 import ./player
 import ./project
@@ -72,7 +73,7 @@ view StepActions() {
         <Icon name={icons.map_pin_plus}/>"Mark event at {show(player.frame.film_time)}"
       </button>
     }
-    :script => {}
+    :script => <ScriptActions/>
   }
 }
 
