@@ -1,7 +1,9 @@
 // An editor that fits spoken descriptions into the silences of a film.
 import icons { Icon }
+import widgets/dialog
 import widgets/toasts
 import widgets/tooltips
+import ./files { FilmActions }
 import ./preview { Preview }
 import ./project
 import ./settings { FilmLength, Settings }
@@ -20,6 +22,7 @@ view Page() {
       </div>
       <Timeline><Summary/></Timeline>
     </main>
+    <dialog.ConfirmDialog/>
     <toasts.ToastList/>
     <tooltips.Tooltips/>
   </div>
@@ -36,6 +39,7 @@ view TopBar() {
       on.input={project.change(it => it.title = copy value, burst: "title")}
     />
     <FilmLength/>
+    <FilmActions/>
     <button
       class="ghost icon"
       aria-label="Undo"

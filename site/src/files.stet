@@ -1,10 +1,74 @@
-// Getting work out of the page.
+// Getting work into and out of the page.
 import browser
 import icons { Icon }
+import json
+import uploads
+import widgets/dialog
 import widgets/menus
 import widgets/toasts
+import ./example { example_film }
 import ./exports { Format, write_as }
+import ./film { Film, read_film }
+import ./player
 import ./project
+import ./workbench
+
+pub view FilmActions() {
+  <button class="ghost" on.click={start_film()}><Icon name={icons.file_plus}/>"New film"</button>
+  <uploads.FileButton
+    class="ghost"
+    accept=".json"
+    multiple={false}
+    on.files={for file in value { open_film(file) }}
+  >
+    <Icon name={icons.folder_open}/>"Open"
+  </uploads.FileButton>
+  <button class="ghost" on.click={download(json.encode(project.film), "json")}>
+    <Icon name={icons.save}/>"Save a copy"
+  </button>
+}
+
+action start_film() {
+  skip if running
+
+  if await switch_to(Film { title: "" }) { workbench.go_to(:soundtrack) }
+}
+
+action open_film(file: File) {
+  skip if running
+
+  opened = read_film(await Files.read_text(file) else "") else return toasts.show(
+    "That isn't a film that was saved here. For subtitles, use Paste dialogue.",
+    kind: :error,
+  )
+
+  _ = await switch_to(opened)
+}
+
+// The browser keeps one film, and Undo doesn't outlast a reload, so this asks before replacing
+// work.
+fn switch_to(next: Film) -> Bool {
+  has_work = project.film != example_film()
+    and not (project.film.sounds.is_empty() and project.film.events.is_empty())
+  if has_work {
+    detail = "This browser keeps one film at a time. To come back to this one, save a copy first."
+    question = "Replace “{project.film.name()}”?"
+    if not await dialog.confirm(
+      question,
+      detail: detail,
+      accept: "Replace it",
+      is_destructive: true,
+    ) {
+      return false
+    }
+  }
+
+  player.pause()
+  project.change(film => film = next)
+  project.select_first()
+  player.seek(0)
+  true
+}
 
 pub view ScriptActions() {
   <button on.click={copy_script()}><Icon name={icons.clipboard_copy}/>"Copy"</button>

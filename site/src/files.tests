@@ -1,5 +1,6 @@
-import test_tabs { open_tab }
+import test_tabs { BrowserTab, css, open_tab }
 import ./exports { Format }
+import ./helpers { outcomes }
 
 with test_tabs
 
@@ -20,4 +21,45 @@ test "the script is copied, and downloaded in each format" {
 
   tab.click("Copy")
   expect tab.copied() == files[0].text()
+}
+
+fn open_file(tab: BrowserTab, contents: [u8]) {
+  tab.add_file("film.json", "application/json", contents)
+  tab.type(css("header input[type=file]"), "film.json")
+}
+
+test "a new film starts empty on the first step, and can be undone" {
+  tab = open_tab("/")
+  tab.type("Position", "300")
+  tab.click("New film")
+  expect tab.is_visible("No dialogue yet")
+  expect tab.texts(css(".summary li, .clock")) == ["0:00.0 / 1:00.0", "0 of 0 placed"]
+  tab.click("Script")
+  expect tab.is_visible("Nothing has been placed yet.")
+  tab.click("Undo")
+  expect tab.value("Film title") == "The Keeper's Birthday"
+}
+
+test "work is replaced only after asking, and a saved copy brings it back" {
+  tab = open_tab("/")
+  tab.type("Speaking rate", "120")
+  before = outcomes(tab)
+  tab.click("Save a copy")
+  tab.click("New film")
+  tab.click("Cancel")
+  expect outcomes(tab) == before
+
+  tab.click("New film")
+  tab.click("Replace it")
+  expect tab.value("Speaking rate") == "160"
+  open_file(tab, tab.downloads()[0].body)
+  tab.click("Events")
+  expect outcomes(tab) == before and tab.value("Speaking rate") == "120"
+}
+
+test "a file that isn't a film changes nothing" {
+  tab = open_tab("/")
+  open_file(tab, "0:01 - 0:02 Hello".bytes)
+  expect tab.is_visible("That isn't a film that was saved here. For subtitles, use Paste dialogue.")
+  expect tab.is_disabled("Undo")
 }

@@ -28,6 +28,10 @@ pub fn is_selected(id: Int) -> Bool { @selected?.event.id == id }
 
 pub fn select(id: Int) { @chosen_id = id }
 
+pub fn select_first() {
+  @chosen_id = 0
+}
+
 // Changes that follow one another with the same `burst`, such as the keys typed in one field, are
 // undone together.
 pub fn change(make_change: fn(edit Film), burst: Str = "") {
