@@ -1,4 +1,4 @@
-.app { display: grid; grid-template-rows: auto minmax(0, 1fr); height: 100dvh }
+.app { display: flex; flex-direction: column; height: 100dvh }
 
 .top-bar {
   display: flex;
@@ -22,5 +22,5 @@ h1 { display: flex; gap: 0.5rem; align-items: center; margin: 0 0.75rem 0 0; fon
 
 .film-title:hover { border-color: var(--border) }
 
-main { display: grid; grid-template: minmax(0, 1fr) auto / minmax(0, 1fr) minmax(22rem, 35%) }
+main { display: grid; flex: 1; min-height: 0; grid-template: minmax(0, 1fr) auto / minmax(0, 1fr) minmax(22rem, 35%) }
 .side { display: grid; grid-template-rows: minmax(0, 1fr) auto; gap: 1rem; padding: 1rem; background: var(--booth); color: var(--foreground) }

@@ -3,7 +3,9 @@ import icons { Icon }
 import widgets/dialog
 import widgets/toasts
 import widgets/tooltips
+import ./commands { handle_key }
 import ./files { FilmActions }
+import ./help { Help, Welcome }
 import ./preview { Preview }
 import ./project
 import ./settings { FilmLength, Settings }
@@ -12,8 +14,9 @@ import ./timeline { Timeline }
 import ./workbench { Workbench }
 
 view Page() {
-  <div class="app">
+  <div class="app" on.keydown={handle_key(event)}>
     <TopBar/>
+    <Welcome/>
     <main>
       <Workbench/>
       <div class="side dark">
@@ -58,5 +61,6 @@ view TopBar() {
     >
       <Icon name={icons.redo_2}/>
     </button>
+    <Help/>
   </header>
 }

@@ -6,6 +6,14 @@ import ./project
 import ./timecode { show, show_length }
 
 pub view EventList() {
+  // An event can be selected from the timeline or by a key, while its row is out of sight.
+  task reveal_selected {
+    restart on project.selected?.event.id
+
+    await next_draw()
+    if project.selected is some(entry) { Window.scroll_into_view("event-{entry.event.id}") }
+  }
+
   <ol class="events" aria-label="Events in story order">
     for entry in project.plan.entries key entry.event.id { <EventRow entry={entry}/> }
   </ol>
@@ -14,7 +22,7 @@ pub view EventList() {
 view EventRow(entry: Entry) {
   event = entry.event
 
-  <li>
+  <li id="event-{event.id}">
     <button
       class="plain event-row"
       aria-current={project.is_selected(event.id)}

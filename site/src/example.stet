@@ -2,6 +2,8 @@
 // protected sounds, a surprise, a freeze, and a description that doesn't fit.
 import ./film { Event, Film, Sound }
 
+pub const example_title = "The Keeper's Birthday"
+
 const sounds = [
   Sound { start: 55, end: 86, text: "RADIO: Rockall, Malin. Gale eight, rain later." },
   Sound { start: 89, end: 114, text: "NELL: Seventy today, and not one card." },
@@ -85,7 +87,7 @@ const events = [
 ]
 
 pub fn example_film() -> Film {
-  var film = Film { title: "The Keeper's Birthday", length: 730 }
+  var film = Film { title: example_title, length: 730 }
   for sound in sounds { film.add_sound(sound) }
   for event in events { _ = film.add_event(event) }
   film

@@ -34,6 +34,12 @@ action start_film() {
   if await switch_to(Film { title: "" }) { workbench.go_to(:soundtrack) }
 }
 
+pub action open_example() {
+  skip if running
+
+  if await switch_to(example_film()) { workbench.go_to(:events) }
+}
+
 action open_film(file: File) {
   skip if running
 

@@ -1,0 +1,44 @@
+// The keyboard shortcuts. They're letters, so that Space and the arrows still work the controls.
+import widgets/shortcuts { Command }
+import ./help
+import ./player
+import ./project
+import ./timecode { tenths_per_second }
+import ./workbench
+
+pub type Action = play | back | forward | mark | next_event | previous_event | undo | redo | help
+
+pub const commands: List<Command<Action>> = [
+  Command { id: :play, label: "Play or pause", keys: "k" },
+  Command { id: :back, label: "Back a second", keys: "j" },
+  Command { id: :forward, label: "Forward a second", keys: "l" },
+  Command { id: :mark, label: "Mark an event", keys: "m" },
+  Command { id: :next_event, label: "Next event", keys: "n" },
+  Command { id: :previous_event, label: "Previous event", keys: "p" },
+  Command { id: :undo, label: "Undo", keys: "mod+z" },
+  Command { id: :redo, label: "Redo", keys: "mod+shift+z" },
+  Command { id: :help, label: "Help", keys: "?" },
+]
+
+var listener = shortcuts.Listener()
+
+pub fn handle_key(key: KeyEvent) {
+  chosen = @listener.press(key, commands) else return
+  match chosen {
+    :play => player.play_or_pause()
+    :back => player.seek(player.running_time - tenths_per_second)
+    :forward => player.seek(player.running_time + tenths_per_second)
+    :mark => workbench.mark_event()
+    :next_event => step_through_story(1)
+    :previous_event => step_through_story(-1)
+    :undo => project.undo_change()
+    :redo => project.redo_change()
+    :help => help.open()
+  }
+}
+
+fn step_through_story(step: Int) {
+  entries = project.plan.entries
+  position = entries.find_where(entry => project.is_selected(entry.event.id)) else return
+  player.visit(entries.get(position + step) else return)
+}
