@@ -17,9 +17,11 @@
 
 .time-field { width: 6rem }
 
-.grows { width: 100% }
-.sound-table { max-height: 100%; border: 0; border-radius: 0 }
-.sound-table td { padding: 0.2rem 0.25rem }
+/* The table is Stet's own, so it's restyled from here. Its fields look like text until they're used. */
+.sound-table { max-height: 100%; margin: 0; padding: 0; border: 0; border-radius: 0 }
+.sound-table :is(input, select) { width: 100% }
 .sound-table :is(input, select):not(:hover, :focus) { border-color: transparent; background-color: transparent; box-shadow: none }
-.sound-table select { width: 10.5rem }
-.sound-table .grows input { width: 100% }
+.sound-table table { min-width: 46rem }
+.sound-table td { padding: 0.125rem 0.25rem }
+.sound-table .time-field { text-align: end }
+.sound-table th:nth-child(n + 3) { padding-inline-start: 1rem; text-align: start }

@@ -11,7 +11,10 @@ import ./project
 import ./settings { FilmLength, Settings }
 import ./summary { Summary }
 import ./timeline { Timeline }
+import ./voice { BrowserVoice, Voice }
 import ./workbench { Workbench }
+
+with Voice = BrowserVoice {}
 
 view Page() {
   <div class="app" on.keydown={handle_key(event)}>

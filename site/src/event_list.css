@@ -1,4 +1,4 @@
-.events { margin: 0; padding: 0.375rem; list-style: none; overflow-y: auto; border-right: 1px solid var(--border) }
+.events { margin: 0; padding: 0.375rem; list-style: none; overflow-y: auto; box-shadow: 0 0 0 1px var(--border) }
 .events li { margin: 0 }
 
 .event-row {

@@ -10,6 +10,8 @@ pub view EventList() {
   task reveal_selected {
     restart on project.selected?.event.id
 
+    // In the stacked layout this would scroll the whole page, perhaps in the middle of a drag.
+    if Window.matches_media("(width < 62rem)") { return }
     await next_draw()
     if project.selected is some(entry) { Window.scroll_into_view("event-{entry.event.id}") }
   }

@@ -14,17 +14,18 @@ import ./project
 import ./workbench
 
 pub view FilmActions() {
-  <button class="ghost" on.click={start_film()}><Icon name={icons.file_plus}/>"New film"</button>
+  <button class="ghost" aria-label="New film" on.click={start_film()}><Icon name={icons.file_plus}/><span class="wide-only">"New film"</span></button>
   <uploads.FileButton
     class="ghost"
+    aria-label="Open"
     accept=".json"
     multiple={false}
     on.files={for file in value { open_film(file) }}
   >
-    <Icon name={icons.folder_open}/>"Open"
+    <Icon name={icons.folder_open}/><span class="wide-only">"Open"</span>
   </uploads.FileButton>
-  <button class="ghost" on.click={download(json.encode(project.film), "json")}>
-    <Icon name={icons.save}/>"Save a copy"
+  <button class="ghost" aria-label="Save a copy" on.click={download(json.encode(project.film), "json")}>
+    <Icon name={icons.save}/><span class="wide-only">"Save a copy"</span>
   </button>
 }
 

@@ -10,3 +10,7 @@ footer { display: flex; gap: 0.5rem; justify-content: end; margin-top: 1rem }
 @media (max-width: 40rem) {
   .parts { grid-template-columns: 1fr }
 }
+
+@media print {
+  .welcome { display: none }
+}

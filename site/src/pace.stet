@@ -31,3 +31,8 @@ pub fn Pace.time_for(self, words: Size) -> Int {
 pub fn Pace.words_within(self, time: Int) -> Int {
   max(time - @breath, 0) * @words_per_minute / tenths_per_minute
 }
+
+// How many words the narrator has begun, this long after starting.
+pub fn Pace.words_begun(self, elapsed: Int) -> Int {
+  elapsed * @words_per_minute / tenths_per_minute + 1
+}

@@ -1,4 +1,4 @@
-.preview { display: grid; grid-template-rows: minmax(0, 1fr) auto; gap: 0.75rem; min-height: 0 }
+.preview { display: grid; grid-template: minmax(0, 1fr) auto / minmax(0, 1fr); gap: 0.75rem; min-height: 0 }
 
 .screen {
   display: grid;

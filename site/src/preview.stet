@@ -5,7 +5,8 @@ import ./pace { words_in }
 import ./playback { Narration }
 import ./player
 import ./project
-import ./timecode { show, show_length, tenths_per_minute }
+import ./timecode { show, show_length }
+import ./voice { VoiceButton }
 
 pub view Preview() {
   <section class="preview" aria-label="Preview">
@@ -51,11 +52,11 @@ view Caption(sound: Sound) {
 
 // Each word lights up when the narrator would reach it.
 view NarratorCaption(narration: Narration) {
-  live reached = narration.elapsed * project.film.pace.words_per_minute / tenths_per_minute
+  live begun = project.film.pace.words_begun(narration.elapsed)
 
   <p class="caption narrator">
     for position, word in words_in(narration.event.text(narration.cue.wording)) key position {
-      <span class.said={position <= @reached}>"{word} "</span>
+      <span class.said={position < @begun}>"{word} "</span>
     }
   </p>
 }
@@ -79,5 +80,6 @@ view Transport() {
       on.input={player.seek(value)}
     />
     <span class="clock">"{show(player.running_time)} / {show(player.length)}"</span>
+    <VoiceButton/>
   </div>
 }

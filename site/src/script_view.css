@@ -2,7 +2,7 @@
 h2 { font: 1.5rem var(--font-spoken) }
 hgroup { margin-bottom: 0.75rem }
 
-.narration { display: grid; justify-items: start; padding: 0.125rem 0.5rem; border-radius: 0.25rem; white-space: normal; overflow-wrap: anywhere }
+.narration { display: grid; justify-items: start; margin-inline: -0.5rem; padding: 0.125rem 0.5rem; border-radius: 0.25rem; white-space: normal; overflow-wrap: anywhere }
 .words { font: 1.125rem/1.35 var(--font-spoken) }
 .prompt { color: var(--muted-foreground) }
 .freeze-note { padding: 0 0.375rem; border-radius: 0.25rem; background: color-mix(in srgb, var(--freeze) 35%, transparent); color: var(--foreground) }

@@ -12,11 +12,18 @@ pub view ScriptView(on.open_event: Int) {
 
   // With no freezes the two clocks agree, so one column is enough.
   live columns = [
-    data_table.column("number", "Cue", sortable: false),
-    data_table.column("running_start", "Start", sortable: false),
-    data_table.column("cue.start", "Film time", sortable: false),
-    data_table.column("length", "Length", sortable: false, has_data: false),
-    data_table.column("words", "Narration", sortable: false, cell_class: "grows"),
+    data_table.column("number", "Cue", sortable: false, width: 48),
+    data_table.column("running_start", "Start", sortable: false, width: 84),
+    data_table.column("cue.start", "Film time", sortable: false, width: 88),
+    data_table.column(
+      "length",
+      "Length",
+      sortable: false,
+      width: 76,
+      numeric: true,
+      has_data: false,
+    ),
+    data_table.column("words", "Narration", sortable: false),
   ].filter(column => column.field != "cue.start" or @frozen > 0)
   live table = data_table.table(@script.lines, line => "{line.number}", @columns, is_paged: false)
 

@@ -3,3 +3,8 @@
 .slider input { grid-column: 1 / -1; width: 100% }
 .amount { color: var(--muted-foreground) }
 .length { display: flex; gap: 0.5rem; align-items: center; margin-inline: 0.5rem; color: var(--muted-foreground) }
+
+@media (width < 40rem) {
+  .length { margin: 0 }
+  .length :global(input) { width: 5rem }
+}

@@ -10,10 +10,10 @@ import ./timecode { Time, longest_film, show, tenths_per_second }
 
 pub view SoundTable() {
   live columns = [
-    data_table.column("start", "Starts"),
-    data_table.column("end", "Ends"),
-    data_table.column("kind", "Kind"),
-    data_table.column("text", "What's heard", cell_class: "grows"),
+    data_table.column("start", "Starts", width: 104),
+    data_table.column("end", "Ends", width: 96),
+    data_table.column("kind", "Kind", width: 176),
+    data_table.column("text", "What's heard", sortable: false),
     data_table.actions_column("Delete"),
   ]
   live table = data_table.table(
@@ -24,7 +24,7 @@ pub view SoundTable() {
     is_paged: false,
   )
 
-  <data_table.Table table={@table} label="Dialogue and protected sounds" class="sound-table">
+  <data_table.Table table={@table} label="Dialogue and protected sounds" class="sound-table" cards={false}>
     view cell(sound, field) { <SoundCell sound={sound} field={field}/> }
   </data_table.Table>
 }

@@ -41,6 +41,7 @@
   font-size: 0.6875rem;
   line-height: 1.25;
   text-align: start;
+  container-type: inline-size;
   overflow: hidden;
 }
 
@@ -57,3 +58,30 @@
 .playhead { position: absolute; inset-block: 0; border-left: 2px solid white; translate: -1px; pointer-events: none }
 .playhead::before { content: ""; position: absolute; left: -7px; border: 6px solid transparent; border-top: 8px solid white }
 .playhead.moving { transition: left 0.1s linear }
+
+/* A letter or two would only be clutter. The tooltip still has the words. */
+@container (width < 2rem) {
+  .block span { opacity: 0 }
+}
+
+@media (height < 48rem) {
+  .timeline { --lanes: 1.25rem 2.25rem 1rem 2.25rem 2.25rem }
+  .bar { padding-block: 0.125rem }
+  .scroller { padding-bottom: 0.25rem }
+  .block { height: 2rem }
+  .reach { top: 1.25rem }
+  .freeze { height: 2.5rem }
+}
+
+@media (width < 62rem) {
+  .timeline { order: -1 }
+}
+
+@media (width < 40rem) {
+  .timeline { grid-template-columns: minmax(0, 1fr) }
+  .lane-names { display: none }
+}
+
+@media print {
+  .timeline { display: none }
+}

@@ -11,9 +11,10 @@ import ./scale { percent_of, tick_step, time_at }
 import ./timecode { show, show_length, show_whole }
 
 const closest_view = 100
+const narrow_window = 700
 
 // How much of the film fits across the window, if the film is that long.
-var zoom = 900
+var zoom = if Window.size().0 < narrow_window { 300 } else { 900 }
 live in_view = min(@zoom, max(project.film.length, 1))
 
 pub view Timeline(children: view()) {

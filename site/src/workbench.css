@@ -27,3 +27,16 @@
 .panel { display: grid; grid-template: minmax(0, 1fr) / minmax(0, 1fr); margin: 0; padding: 0 }
 .empty { align-self: center; border: 0 }
 .events-panel { display: grid; grid-template: minmax(0, 1fr) / minmax(15rem, 2fr) minmax(0, 3fr) }
+
+@media (width < 62rem) {
+  .panel { min-height: 20rem }
+}
+
+@media (width < 40rem) {
+  .events-panel { grid-template: fit-content(15rem) auto / minmax(0, 1fr) }
+}
+
+@media print {
+  .workbench, .panel { display: block }
+  .bar { display: none }
+}
