@@ -1,4 +1,6 @@
+import json
 import test_tabs { css, open_tab }
+import ./samples { long_film }
 
 with test_tabs
 
@@ -28,4 +30,21 @@ test "a printout has just the script" {
   for part in [".top-bar", ".welcome", ".preview", ".timeline", "[role=tablist]"] {
     expect not tab.is_visible(css(part))
   }
+}
+
+test "a half-hour film can be edited, and its whole script printed" {
+  set_time_limit(120s)
+  tab = open_tab("/")
+  tab.store(:local, "film", json.encode(long_film(30)))
+  expect tab.count(css(".event-row")) == 300
+  tab.type("Long wording", "Dawn.")
+  tab.click("Script")
+  tab.set_printing(true)
+  expect tab.texts(css(".words"))[0] == "Dawn."
+  expect tab.count(css(".words")) + tab.count(css(".omissions li")) == 300
+}
+
+test "no run of clicks and keys breaks the page" {
+  set_time_limit(120s)
+  open_tab("/").run_random_steps(150)
 }

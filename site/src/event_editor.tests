@@ -23,6 +23,8 @@ test "a description that doesn't fit says what it lacks, and fits once it's cut 
     "The short wording needs 2.2 s. The longest free silence near the event is 1.4 s, at 0:25.2. There's time for 2 words.",
   ]
 
+  expect tab.attribute(css(".gauge span"), "style")?.contains("63%") == true
+
   tab.type("Short wording", "Rain lashes down.")
   expect outcomes(tab)[3] == "Lacks 0.1 s"
   tab.type("Short wording", "Rain falls.")

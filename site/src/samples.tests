@@ -56,3 +56,24 @@ pub fn film_with(sounds: [(Int, Int)], events: [Event]) -> Film {
   for event in events { _ = film.add_event(event) }
   film
 }
+
+// A film of this many minutes, which has a line every four seconds and an event every six.
+pub fn long_film(minutes: Int) -> Film {
+  var film = Film { title: "Long", length: minutes * 600 }
+  for start in 0..film.length by 40 {
+    film.add_sound(Sound { start, end: start + 10 + start % 23, text: "Line {start}" })
+  }
+
+  for at in 0..film.length by 60 {
+    _ = film.add_event(Event {
+      at,
+      long: "word ".repeat(7 + at % 7),
+      short: "word ".repeat(2 + at % 7),
+      importance: Importance.all[at / 60 % 3],
+      is_surprise: at % 11 == 0,
+      may_freeze: at % 120 == 0,
+    })
+  }
+
+  film
+}

@@ -7,6 +7,7 @@ test "the timeline draws each thing at its time" {
   tab = open_tab("/")
   expect drawn_times(tab, ".cue")
     == [(3, 55), (114, 140), (166, 196), (311, 352), (410, 421), (534, 549), (592, 629), (672, 717)]
+  expect drawn_times(tab, ".threads path")[1..4] == [(105, 114), (166, 172), (311, 318)]
   expect drawn_times(tab, ".sound.protected") == [(140, 165), (266, 290), (392, 406), (630, 668)]
   expect drawn_times(tab, ".sound.dialogue")[..2] == [(55, 86), (89, 114)]
   expect drawn_times(tab, ".freeze").map(edges => edges.0) == [421]
