@@ -26,7 +26,7 @@ test "the text has the times, prompts, freezes and omissions" {
        (Freeze the picture at film time 0:03.0 for 1.0 s)
 
     2. 0:08.5, for 1.5 s (film time 0:07.5)
-       (After “Line”)
+       (0.5 s after “Line”)
        She waves, "bye".
 
     Not in the script

@@ -63,12 +63,14 @@ pub fn introduction(plan: Plan) -> Text {
   "{pace} The film runs for {length}, with {show_length(total_freeze(plan))} frozen. Start times include the freezes, and film times don't."
 }
 
-// There's no prompt if the narrator has spoken since the sound.
+// A prompt says how long to wait, or a narrator who went by it could start a surprise early.
+// There's none if they have spoken since the sound.
 fn prompt_for(film: Film, cue: Cue, previous_end: Int) -> Text {
   since = max(cue.start - longest_wait, previous_end + 1)
   recent = film.sounds.filter(sound => since <= sound.end <= cue.start)
   sound = recent.max_by(it => it.end) else return ""
-  "After {ending_of(sound)}"
+  if sound.end == cue.start { return "After {ending_of(sound)}" }
+  "{show_length(cue.start - sound.end)} after {ending_of(sound)}"
 }
 
 fn ending_of(sound: Sound) -> Text {

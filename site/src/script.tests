@@ -17,7 +17,7 @@ test "a prompt is the end of a sound that has just finished" {
   film.add_sound(Sound { start: 30, end: 40, kind: :protected, text: "Knock" })
   film.add_sound(Sound { start: 60, end: 70, text: "Long ago" })
   expect write_script(fit(film)).lines.map(line => line.prompt)
-    == ["After “…there anybody in there?”", "", "After [Knock]", ""]
+    == ["After “…there anybody in there?”", "", "0.5 s after [Knock]", ""]
 }
 
 test "two freezes on one picture are read one after the other" {

@@ -19,6 +19,7 @@ test "the script gives each line's times on both clocks, and lists what's left o
   expect column(tab, 4) == ["5.2 s", "2.6 s", "3.0 s", "4.1 s", "2.6 s", "1.5 s", "3.7 s", "4.5 s"]
   expect tab.texts(css(".words"))[1..3]
     == ["The keeper lights a single candle.", "A fat ginger cat stares at her."]
+  expect tab.texts(css(".prompt"))[3] == "0.4 s after [The door creaks]"
   expect tab.texts(css(".freeze-note")) == ["Freeze the picture at film time 0:42.1 for 1.5 s"]
   expect tab.texts(css(".omissions li"))
     == ["Rain on the window, at film time 0:23.8, lacks 0.8 s."]
