@@ -14,7 +14,11 @@ pub fn open() {
 }
 
 pub view Welcome() {
-  if project.film.title == example_title {
+  if project.is_unreadable {
+    <p class="welcome" role="alert">
+      "The film that this browser kept can't be read, so here is the example. If you saved a copy, open that."
+    </p>
+  } else if project.film.title == example_title {
     <p class="welcome">
       "Gap Fitter places spoken descriptions for blind viewers in a film's silences. This is an example: "
       "play it, drag an event along the timeline, or mend the one that doesn't fit."

@@ -18,6 +18,7 @@ var move: (Int, Time)? = none
 pub live film = with_move(@store.value, @move)
 pub live is_moving = @move is not none
 pub live plan = fit(@film)
+pub live is_unreadable = @store.is_unreadable
 pub live can_undo = @history.can_undo()
 pub live can_redo = @history.can_redo()
 
@@ -28,9 +29,7 @@ pub fn is_selected(id: Int) -> Bool { @selected?.event.id == id }
 
 pub fn select(id: Int) { @chosen_id = id }
 
-pub fn select_first() {
-  @chosen_id = 0
-}
+pub fn select_first() { @chosen_id = 0 }
 
 // Changes that follow one another with the same `burst`, such as the keys typed in one field, are
 // undone together.

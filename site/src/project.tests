@@ -1,4 +1,4 @@
-import test_tabs { open_tab }
+import test_tabs { open_tab, role }
 import ./helpers { choose_event }
 
 with test_tabs
@@ -38,4 +38,11 @@ test "two tabs keep each other's changes, and neither can undo the other's" {
   second.type("Short wording", "Dusk.")
   expect first.value("Short wording") == "Dusk." and second.value("Film title") == "Low Tide"
   expect first.is_disabled("Undo") and second.is_enabled("Undo")
+}
+
+test "the page says so if the saved film is damaged" {
+  tab = open_tab("/")
+  tab.store(:local, "film", `{"title":"Cut sho`)
+  tab.reload()
+  expect tab.has_text(role(:alert), "The film that this browser kept can't be read")
 }

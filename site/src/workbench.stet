@@ -83,7 +83,7 @@ view SoundtrackPanel() {
       <Icon name={icons.captions}/>
       <h2>"No dialogue yet"</h2>
       <p>
-        "Paste the film's subtitles or a list of times, and the descriptions will keep clear of every line."
+        "Set the film's length at the top of the page. Then paste its subtitles or a list of times, and the descriptions will keep clear of every line."
       </p>
     </div>
   } else {
