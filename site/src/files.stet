@@ -14,7 +14,9 @@ import ./project
 import ./workbench
 
 pub view FilmActions() {
-  <button class="ghost" aria-label="New film" on.click={start_film()}><Icon name={icons.file_plus}/><span class="wide-only">"New film"</span></button>
+  <button class="ghost" aria-label="New film" on.click={start_film()}>
+    <Icon name={icons.file_plus}/><span class="wide-only">"New film"</span>
+  </button>
   <uploads.FileButton
     class="ghost"
     aria-label="Open"
@@ -24,7 +26,11 @@ pub view FilmActions() {
   >
     <Icon name={icons.folder_open}/><span class="wide-only">"Open"</span>
   </uploads.FileButton>
-  <button class="ghost" aria-label="Save a copy" on.click={download(json.encode(project.film), "json")}>
+  <button
+    class="ghost"
+    aria-label="Save a copy"
+    on.click={download(json.encode(project.film), "json")}
+  >
     <Icon name={icons.save}/><span class="wide-only">"Save a copy"</span>
   </button>
 }

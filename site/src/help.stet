@@ -9,9 +9,7 @@ import ./project
 
 var is_open = false
 
-pub fn open() {
-  @is_open = true
-}
+pub fn open() { @is_open = true }
 
 pub view Welcome() {
   if project.is_unreadable {
@@ -27,7 +25,9 @@ pub view Welcome() {
 }
 
 pub view Help() {
-  <button class="ghost icon" aria-label="Help" data-tip="Help" on.click={open()}><Icon name={icons.circle_question_mark}/></button>
+  <button class="ghost icon" aria-label="Help" data-tip="Help" on.click={open()}>
+    <Icon name={icons.circle_question_mark}/>
+  </button>
   if @is_open {
     <dialog.Dialog class="help" aria-label="How Gap Fitter works" on.close={@is_open = false}>
       <h2 tabindex="-1" autofocus>"How Gap Fitter works"</h2>
@@ -36,7 +36,9 @@ pub view Help() {
         <div>
           <h3>"Keys"</h3>
           <shortcuts.Sheet commands={commands.commands}/>
-          <p class="muted">"On the timeline, the arrow keys nudge an event by a tenth, or with Shift by a second."</p>
+          <p class="muted">
+            "On the timeline, the arrow keys nudge an event by a tenth, or with Shift by a second."
+          </p>
         </div>
       </div>
       <footer>
@@ -58,8 +60,12 @@ view Guide() {
   <div>
     <h3>"What you do"</h3>
     <ol>
-      <li>"Set the film's length, paste its dialogue times, and protect any sound that matters."</li>
-      <li>"Mark each thing that a blind viewer would miss, and write a long and a short wording."</li>
+      <li>
+        "Set the film's length, paste its dialogue times, and protect any sound that matters."
+      </li>
+      <li>
+        "Mark each thing that a blind viewer would miss, and write a long and a short wording."
+      </li>
       <li>"Play the preview, mend what doesn't fit, and send the script to the narrator."</li>
     </ol>
     <h3>"What it keeps to"</h3>

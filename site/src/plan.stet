@@ -4,6 +4,7 @@ import ./film { Event, Film }
 import ./search { best_cues }
 import ./shortfall { Shortfall, find_shortfall }
 import ./silences { Span, are_silences_of, find_silences }
+import ./timecode { tenths_per_minute }
 
 pub type Outcome = placed(Cue) | left_out(Shortfall) | unwritten
 
@@ -44,6 +45,11 @@ pub proof fn does_no_harm(plan: Plan, entry: Entry, cue: Cue, moment: Int) {
   claim every surprise in plan.film.events {
     if surprise.is_surprise and cue.start < surprise.at { entry.event.at < surprise.at }
   }
+
+  // The narrator has something to say, and time to say it at the chosen pace.
+  spec words = entry.event.word_count(cue.wording)
+  spec speaking = cue.end - cue.start + cue.freeze - plan.film.pace.breath
+  claim words > 0 and speaking * plan.film.pace.words_per_minute >= words * tenths_per_minute
 
   // The picture is never held without permission, or for longer than the limit.
   claim if cue.freeze != 0 {

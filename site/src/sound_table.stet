@@ -24,7 +24,12 @@ pub view SoundTable() {
     is_paged: false,
   )
 
-  <data_table.Table table={@table} label="Dialogue and protected sounds" class="sound-table" cards={false}>
+  <data_table.Table
+    table={@table}
+    label="Dialogue and protected sounds"
+    class="sound-table"
+    cards={false}
+  >
     view cell(sound, field) { <SoundCell sound={sound} field={field}/> }
   </data_table.Table>
 }

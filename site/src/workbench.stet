@@ -14,7 +14,7 @@ import ./timecode { show }
 pub table Step | label: Str {
   soundtrack   | "Soundtrack"
   events       | "Events"
-  script | "Script"
+  script       | "Script"
 }
 
 var step = Step.events
@@ -66,7 +66,9 @@ view StepActions() {
   match @step {
     :soundtrack => {
       <button on.click={protect_sound()}><Icon name={icons.shield}/>"Protect a sound"</button>
-      <button class="primary" on.click={@is_pasting = true}><Icon name={icons.clipboard_paste}/>"Paste dialogue"</button>
+      <button class="primary" on.click={@is_pasting = true}>
+        <Icon name={icons.clipboard_paste}/>"Paste dialogue"
+      </button>
     }
     :events => {
       <button class="primary" on.click={mark_event()}>
