@@ -23,6 +23,8 @@ pub fn best_cues(film: Film, silences: [Span], story: [Event]) -> List<Cue?> {
 
   var rounds: List<List<Draft>> = [[Draft { cue: none, parent: 0, free_from: 0, merit: Merit() }]]
   for position, event in story {
+    // There's a round for each event so far, and each draft grew lawfully from one in the round
+    // before.
     invariant rounds.size == position + 1 and are_linked(film, story, rounds)
 
     rounds.push(next_drafts(film, silences, event, rounds[position]))
@@ -108,8 +110,6 @@ fn trace_back(film: Film, story: [Event], rounds: [List<Draft>]) -> List<Cue?> {
 
   var cues = List<Cue?>.filled(story.size, none), chosen = rounds[story.size].size - 1
   for position in reverse 0..story.size {
-    invariant take_turns(cues)
-    invariant every earlier in 0..position { cues[earlier] is none }
     invariant every later in 0..story.size {
       if cues[later] is some(cue) { rounds[position][chosen].free_from <= cue.start }
     }

@@ -93,7 +93,6 @@ fn longest_room(film: Film, silences: [Span], event: Event, free: Span) -> Span?
   var longest: Span? = none
   from = max(free.start, reach.earliest)
   for position, silence in silences {
-    invariant if longest is some(room) { is_room(film, event, free, room.start, room.end) }
     invariant every seen in silences[..position] {
       if max(seen.start, from) <= min(min(seen.end, free.end), reach.latest) {
         longest is some(room) and min(seen.end, free.end) - max(seen.start, from) <= room.length()

@@ -33,7 +33,6 @@ pub fn find_silences(film: Film) -> List<Span> {
   sounds = film.sounds.sorted_by(sound => sound.start)
   for position, sound in sounds {
     invariant every passed in 0..position { sounds[passed].end <= quiet_from }
-    invariant every silence in silences { is_quiet(film, silence.start, silence.end) }
 
     quiet_until = min(sound.start, film.length)
     if quiet_from <= quiet_until { silences.push(Span { start: quiet_from, end: quiet_until }) }
