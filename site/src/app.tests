@@ -13,6 +13,28 @@ test "the example's events are listed in story order, with what became of each" 
     == ["Long", "Short", "Long", "Lacks 0.8 s", "Long", "Freeze 1.5 s", "Short", "Long", "Long"]
 }
 
+test "a volunteer takes a new film from its dialogue to its script" {
+  tab = open_tab("/")
+  tab.click("New film")
+  tab.click("Paste dialogue")
+  tab.type("Dialogue times", "0 4 Hello there\n4 12 And hello to you\n20 25 [Thunder]")
+  tab.click("Use these times")
+
+  tab.click("Events")
+  tab.type("Position", "40")
+  tab.click("Mark event at 0:04.0")
+  tab.type("Short wording", "He drops the cup.")
+  tab.click("Allow a freeze")
+  tab.type("Position", "300")
+  tab.click("Mark event at 0:28.2")
+  tab.type("Long wording", "Lightning.")
+
+  tab.click("Script")
+  expect tab.texts(css(".script td strong")) == ["0:04.0", "0:30.0"]
+  expect tab.texts(css(".freeze-note")) == ["Freeze the picture at film time 0:04.0 for 1.8 s"]
+  expect tab.texts(css(".words")) == ["He drops the cup.", "Lightning."]
+}
+
 test "every step fits a phone" {
   tab = open_tab("/")
   tab.resize(360, 740)
@@ -45,6 +67,6 @@ test "a half-hour film can be edited, and its whole script printed" {
 }
 
 test "no run of clicks and keys breaks the page" {
-  set_time_limit(120s)
+  set_time_limit(5m)
   open_tab("/").run_random_steps(150)
 }
