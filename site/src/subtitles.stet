@@ -3,90 +3,100 @@
 // A line that's lost here would be talked over, so whatever isn't understood is reported.
 import ./film { Sound }
 import ./pace { words_in }
-import ./timecode { Time }
+import ./timings { Timing, arrow, read_timing }
 
-const arrow = "-->"
-const time_characters = ascii_set("0123456789:.,")
-const separators = [arrow, "->", "-", "–", "—", "→", "to "]
 const comment_words = ["WEBVTT", "NOTE", "STYLE", "REGION"]
-const layout_settings = ["align:", "line:", "position:", "region:", "size:", "vertical:"]
 const entities = [("&lt;", "<"), ("&gt;", ">"), ("&nbsp;", " "), ("&amp;", "&")]
 
 pub table Mistake | advice: Str {
   no_times        | "needs a start and an end, as in 0:04 - 0:07.5"
   backward        | "has to end after it starts"
+  extra_times     | "has more than one pair of numbers that could be its times. Take out any row number, give each sound a line of its own, and spell out numbers that are spoken"
+  unclear         | "could be times or words. If it's times, begin it with them, below a blank line. If it's words, spell its numbers out"
 }
 
 pub data Problem { line_number: Int, mistake: Mistake }
 pub data Pasted { sounds: List<Sound> = [], problems: List<Problem> = [] }
 
-data Timing { start: Time, end: Time, rest: Text }
+// What a line of plain words belongs to. Prose can have numbers in it, but in a list, a line that
+// has one is taken for a row.
+table Within     | is_prose: Bool {
+  nothing        | false
+  // A row such as "0:01 --> 0:03 Hello", whose words may run on as a subtitle's do.
+  arrow_row      | false
+  note_in_list   | false
+  subtitle       | true
+  webvtt_comment | true
+}
 
-// What a line of plain words belongs to.
-type Within = nothing | subtitle | skipped_block
+// A label is a subtitle's number or name.
+type Role = blank | sound(Timing) | words | label | comment | mistake(Mistake)
 
 pub fn read_pasted(text: Str) -> Pasted {
-  lines = text.replace("\u{feff}", "").replace("\r\n", "\n").replace("\r", "\n").lines().map(tidy)
-  var pasted = Pasted {}, within = Within.nothing
+  lines = lines_of(text)
+  is_webvtt = lines.first_where(line => not line.is_empty())?.starts_with("WEBVTT") else false
+  var sounds = List<Sound>(), problems = List<Problem>(), within = Within.nothing
   for position, line in lines {
     is_above_arrow = lines.get(position + 1)?.contains(arrow) else false
-    if line.is_empty() {
-      within = :nothing
-    } else if is_timing(line, within) {
-      within = pasted.add(line, position + 1)
-    } else if within == :subtitle {
-      is_next_number = is_above_arrow and line.parse_digits(10) is not none
-      if not is_next_number { pasted.sounds[pasted.sounds.size - 1].text.add(" {line}") }
-    } else if comment_words.has(line.cut(' ').0) {
-      within = :skipped_block
-    } else if within == :nothing and not is_above_arrow {
-      pasted.problems.push(Problem { line_number: position + 1, mistake: :no_times })
+    role = role_of(line, within, is_above_arrow, is_webvtt)
+    match role {
+      :sound(timing) =>
+        sounds.push(Sound { start: timing.start, end: timing.end, text: timing.rest })
+      :words => if problems.is_empty() { sounds[sounds.size - 1].text.add(" {line}") }
+      :mistake(mistake) => problems.push(Problem { line_number: position + 1, mistake })
+      :blank | :label | :comment => {}
     }
+
+    within = within.after(line, role, is_webvtt)
   }
 
-  Pasted { ..pasted, sounds: pasted.sounds.map(finished) }
+  if not problems.is_empty() { return Pasted { problems } }
+  Pasted { sounds: sounds.map(finished) }
 }
 
-// Among a subtitle's words, "3 2 1 go!" isn't a pair of times, but "0:03 - 0:05 Go!" is.
-fn is_timing(line: Str, within: Within) -> Bool {
-  line.contains(arrow)
-    or (read_timing(line) is not none and (within == :nothing or split_time(line).0.has(':')))
+fn lines_of(text: Str) -> List<Text> {
+  text.replace("\u{feff}", "").replace("\r\n", "\n").replace("\r", "\n").lines().map(tidy)
 }
 
-// Returns what the lines after this one belong to.
-fn Pasted.add(edit self, line: Str, line_number: Int) -> Within {
-  timing = read_timing(line)
-  if timing is some(found) and found.start < found.end {
-    @sounds.push(Sound { start: found.start, end: found.end, text: found.rest })
-    return if line.contains(arrow) { :subtitle } else { :nothing }
+fn role_of(line: Str, within: Within, is_above_arrow: Bool, is_webvtt: Bool) -> Role {
+  if line.is_empty() { return :blank }
+
+  // In prose, "2 to 3 days" may not be a pair of times, but "0:03 - 0:05 Go!" is.
+  is_row =
+    read_timing(line) is not none and (not within.is_prose or timings.starts_with_clock_time(line))
+  if is_row or line.contains(arrow) { return role_of_row(line) }
+
+  is_label =
+    is_above_arrow and (line.parse_digits(10) is not none or (is_webvtt and within == :nothing))
+  is_heading = within != :subtitle and comment_words.has(line.cut(' ').0)
+  runs_on = within.is_prose or (within != :nothing and not timings.has_digit(line))
+  if not (is_label or is_heading or runs_on) { return :mistake(:no_times) }
+  if timings.has_clock_times(line) { return :mistake(:unclear) }
+  if is_label { return :label }
+  if timings.could_be_row(line) { return :mistake(:unclear) }
+  if is_heading or within is :note_in_list | :webvtt_comment { :comment } else { :words }
+}
+
+fn role_of_row(line: Str) -> Role {
+  timing = read_timing(line) else return :mistake(:no_times)
+  if timings.has_rival_times(line) { return :mistake(:extra_times) }
+  if timing.start < timing.end { :sound(timing) } else { :mistake(:backward) }
+}
+
+// What the lines after this one belong to.
+fn Within.after(self, line: Str, role: Role, is_webvtt: Bool) -> Within {
+  match role {
+    :sound(timing) if line.contains(arrow) => if timing.rest.is_empty() {
+      :subtitle
+    } else {
+      :arrow_row
+    }
+    // The words under a subtitle's broken times aren't further mistakes.
+    :mistake(_) if line.contains(arrow) => :subtitle
+    :comment => if is_webvtt { :webvtt_comment } else { :note_in_list }
+    :words | :mistake(:unclear) => self
+    :blank | :label | :sound(_) | :mistake(_) => :nothing
   }
-
-  @problems.push(Problem {
-    line_number,
-    mistake: if timing is none { :no_times } else { :backward },
-  })
-
-  if line.contains(arrow) { :skipped_block } else { :nothing }
-}
-
-// The times are rounded outward, so that the sound is covered in full.
-fn read_timing(line: Str) -> Timing? {
-  (start, between) = split_time(line)
-  separator = separators.first_where(it => between.starts_with(it)) else ""
-  (end, rest) = split_time(between[separator.size..].trim())
-  words = words_in(rest).filter(word => not layout_settings.any(it => word.starts_with(it)))
-  Timing {
-    start: try timecode.read(start, :earlier),
-    end: try timecode.read(end, :later),
-    rest: words.join(" "),
-  }
-}
-
-// Splits off the time that begins this text, less any colon or comma that follows it.
-fn split_time(text: Str) -> (Text, Text) {
-  size = text.bytes.skip(0, time_characters)
-  time = text[..size]
-  (time.strip_suffix(":") else time.strip_suffix(",") else time, text[size..].trim())
 }
 
 // By the custom of subtitles, brackets mark a sound that isn't speech, and a note marks music.

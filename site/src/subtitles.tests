@@ -1,4 +1,4 @@
-import ./timecode { show }
+import ./timecode { Time, show }
 
 fn sounds_in(text: Str) -> List<Text> {
   pasted = read_pasted(text)
@@ -57,6 +57,72 @@ test "each line that can't be read is reported" {
     == [(2, :no_times), (3, :backward), (4, :no_times), (5, :backward), (6, :no_times)]
   expect problems_in("1\n00:00:0x,000 --> 00:00:02,000\nHello\nthere") == [(2, :no_times)]
   expect problems_in("").is_empty()
+}
+
+test "a note doesn't swallow the rows below it" {
+  expect sounds_in("0:01 - 0:02 A\nNOTE check these\n4 - 7 Hello\n9 - 11 There")
+    == ["10-20 dialogue: A", "40-70 dialogue: Hello", "90-110 dialogue: There"]
+  expect sounds_in("NOTE checked on the 8th\nby Ann\n4 7 Hello") == ["40-70 dialogue: Hello"]
+  expect problems_in("NOTE check these\n0:10 Only a start") == [(2, :no_times)]
+  expect problems_in("NOTE check these\nNELL 4 - 7 Hello") == [(2, :no_times)]
+  expect problems_in("WEBVTT\n\nNOTE check these\n4 - 7 Hello") == [(4, :unclear)]
+}
+
+test "nor does a row that has an arrow" {
+  expect sounds_in("0:01 --> 0:03 Hello\n5 - 7 There\n9 - 11 Again")
+    == ["10-30 dialogue: Hello", "50-70 dialogue: There", "90-110 dialogue: Again"]
+  expect sounds_in("0:01 --> 0:03 Hello\nthere") == ["10-30 dialogue: Hello there"]
+  expect problems_in("0:01 --> 0:03 Hello\n7 - 5 There") == [(2, :backward)]
+  expect problems_in("0:01 --> 0:03 Hello\n5 - There") == [(2, :no_times)]
+}
+
+test "a row's number isn't taken for its start" {
+  expect problems_in("1 0:04 0:07 Hello\n2 0:09 0:11 There")
+    == [(1, :extra_times), (2, :extra_times)]
+  for row in [
+    "1 4 7 Hi", "1 4 - 7 Hi", "1 - 0:04 0:07", "1, 4.5, 7.5", "1: 0:04 --> 0:07", "9 4 7",
+  ] {
+    expect problems_in(row) == [(1, :extra_times)]
+  }
+
+  expect sounds_in("4 - 7 3 blind mice\n0:08 0:09 3 2 1 go!\n0:10 - 0:11 10:30 already?") == [
+    "40-70 dialogue: 3 blind mice",
+    "80-90 dialogue: 3 2 1 go!",
+    "100-110 dialogue: 10:30 already?",
+  ]
+}
+
+test "two rows that have run together are reported" {
+  for row in ["1 - 2 A 4 - 7 B", "0:01 - 0:02 A\u{2028}0:04 0:07 B", "0:01 --> 0:02 A 4 --> 7 B"] {
+    expect problems_in(row) == [(1, :extra_times)]
+  }
+}
+
+test "what could be times among a subtitle's words is reported" {
+  for line in ["5 - 7 There", "5 7", "2) 5 - 7 There", "NELL 0:05 - 0:07 Hi", "0:05 - 0:0x There"] {
+    expect problems_in("1\n0:01 --> 0:03\nHello\n{line}\nand so on") == [(4, :unclear)]
+  }
+
+  for line in ["9 to 5", "9-1-1, hello?", "10:30, you said.", "Wait 2 to 3 days.", "NOTE TO SELF"] {
+    expect sounds_in("1\n0:01 --> 0:03 X1:40 X2:600\n{line}") == ["10-30 dialogue: {line}"]
+  }
+}
+
+test "only WebVTT gives its subtitles names" {
+  for line in ["Hello", "5 - There", "0:05 - 0:0x There"] {
+    expect problems_in("{line}\n0:09 --> 0:11 Again") == [(1, :no_times)]
+  }
+
+  for name in ["1 - Title crawl", "5a3f0c12-1034-4711-9d0e-77b1c2/12-0"] {
+    expect sounds_in("WEBVTT\n\n{name}\n0:09 --> 0:11\nAgain") == ["90-110 dialogue: Again"]
+  }
+
+  expect problems_in("WEBVTT\n\n0:05 - 0:0x There\n0:09 --> 0:11") == [(3, :unclear)]
+}
+
+test "a letter in an end time doesn't cut the sound short" {
+  expect problems_in("1 - 2O Hello\n0:04 - 0:07.5x") == [(1, :no_times), (2, :no_times)]
+  expect sounds_in("8 to 9:Hello") == ["80-90 dialogue: Hello"]
 }
 
 test "any times that are written out are read back" (spans: List<(Time, Time)>, is_subrip: Bool) {

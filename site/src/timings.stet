@@ -1,0 +1,96 @@
+// Finds the times in one line of a paste, and the numbers that could be mistaken for them.
+import ./pace { words_in }
+import ./timecode { Time }
+
+pub const arrow = "-->"
+const digits = ascii_set("0123456789")
+const time_characters = ascii_set("0123456789:.,")
+const separators = [arrow, "->", "-", "–", "—", "→", "to "]
+const webvtt_settings = ["align:", "line:", "position:", "region:", "size:", "vertical:"]
+const subrip_settings = ["X1:", "X2:", "Y1:", "Y2:"]
+
+pub data Timing { start: Time, end: Time, rest: Text }
+
+// Two numbers that stand side by side, and so could be a start and an end.
+data Pair { start: Str, end: Str, has_separator: Bool, rest: Str }
+
+// Reads the times that begin a line. They're rounded outward, so that the sound is covered in full.
+pub fn read_timing(line: Str) -> Timing? {
+  pair = try leading_pair(line)
+
+  // A slip such as "1 - 2O" would otherwise cut the sound short.
+  if pair.rest.bytes.first() is some('a'..='z' | 'A'..='Z') { return none }
+  Timing {
+    start: try timecode.read(pair.start, :earlier),
+    end: try timecode.read(pair.end, :later),
+    rest: words_in(without_mark(pair.rest)).filter(word => not is_layout(word)).join(" "),
+  }
+}
+
+fn is_layout(word: Str) -> Bool {
+  webvtt_settings.any(it => word.starts_with(it)) or subrip_settings.any(it => word.starts_with(it))
+}
+
+pub fn has_digit(line: Str) -> Bool { line.bytes.find_in(digits) is not none }
+
+pub fn starts_with_clock_time(line: Str) -> Bool { split_number(line).0.has(':') }
+
+// Whether two times such as 0:04 and 0:07 stand together anywhere in this text.
+pub fn has_clock_times(text: Str) -> Bool {
+  pairs_in(text).any(pair => pair.start.has(':') and pair.end.has(':'))
+}
+
+// "5 - 7 There" and "2) 5 7 There" could be rows of a list, but "3 2 1 go!" and "9 to 5" couldn't.
+pub fn could_be_row(line: Str) -> Bool {
+  not split_number(line).0.is_empty() and pairs_in(line).any(pair => pair.is_rising())
+}
+
+// Whether a later pair of numbers has as good a claim to be the line's times as its first pair, as
+// in "1 0:04 0:07 Hello", or where two rows have run together.
+pub fn has_rival_times(line: Str) -> Bool {
+  first = leading_pair(line) else return false
+  first.rest.contains(arrow)
+    or has_clock_times(first.rest)
+    or pairs_in(split_number(line).1).any(pair => pair.likeness() >= first.likeness())
+}
+
+// How much these look like a start and an end.
+fn Pair.likeness(self) -> Int {
+  are_fine = @start.parse_digits(10) is none and @end.parse_digits(10) is none
+  (if are_fine { 2 } else { 0 }) + (if @has_separator { 1 } else { 0 })
+}
+
+fn Pair.is_rising(self) -> Bool {
+  timecode.read(@start, :earlier) is some(start)
+    and timecode.read(@end, :later) is some(end)
+    and start < end
+}
+
+fn pairs_in(text: Str) -> List<Pair> {
+  var pairs = List<Pair>(), rest = text
+  while rest.bytes.find_in(digits) is some(at) {
+    if leading_pair(rest[at..]) is some(pair) { pairs.push(pair) }
+    rest = split_number(rest[at..]).1
+  }
+
+  pairs
+}
+
+fn leading_pair(text: Str) -> Pair? {
+  (start, after_start) = split_number(text)
+  between = without_mark(after_start).trim_start()
+  separator = separators.first_where(it => between.starts_with(it)) else ""
+  (end, rest) = split_number(between[separator.size..].trim_start())
+  if start.is_empty() or end.is_empty() { return none }
+  Pair { start, end, has_separator: not separator.is_empty(), rest }
+}
+
+// Splits off the number or time that begins this text, less any colon or comma that ends it.
+fn split_number(text: Str) -> (Str, Str) {
+  if text.bytes.first() is not some('0'..='9') { return ("", text) }
+  run = text[..text.bytes.skip(0, time_characters)]
+  number = run.strip_suffix(":") else run.strip_suffix(",") else run
+  (number, text[number.size..])
+}
+
+fn without_mark(text: Str) -> Str { text.strip_prefix(":") else text.strip_prefix(",") else text }
