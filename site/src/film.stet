@@ -142,6 +142,13 @@ pub fn Film.add_sound(edit self, sound: Sound) {
 
 // Pasting the same list twice doesn't double it.
 pub fn Film.add_new_sounds(edit self, sounds: [Sound]) {
+  // Each of them is then on the soundtrack, and so is all that was there before.
+  claim every sound in sounds {
+    any added in @sounds { added == Sound { ..sound, id: added.id } }
+  }
+
+  claim every sound in old @sounds { @sounds.has(sound) }
+
   for sound in sounds {
     if not @sounds.any(other => other == Sound { ..sound, id: other.id }) { @add_sound(sound) }
   }

@@ -40,6 +40,19 @@ test "nothing is taken while a line can't be read" {
   expect tab.count(css(".sound")) == 14 and tab.is_disabled("Undo")
 }
 
+test "numbered rows are turned down, and taken once their numbers are gone" {
+  tab = start_pasting()
+  tab.type("Dialogue times", "1 0:04 0:07 Hello\n0:09 0:11 There")
+  expect tab.has_text(css(".findings p"), "Line 1 has more than one pair of numbers")
+  expect tab.is_disabled("Use these times")
+
+  tab.type("Dialogue times", "0:04 0:07 Hello\nNOTE check this\n9 - 11 There")
+  tab.click("Replace the 14 sounds already there")
+  tab.click("Use these times")
+  expect tab.value("End of the sound at 0:04.0") == "0:07.0"
+  expect tab.value("End of the sound at 0:09.0") == "0:11.0"
+}
+
 test "a subtitle file is added to what's there, and only once" {
   tab = start_pasting()
   tab.add_file("film.srt", "text/plain", "1\n00:00:01,000 --> 00:00:02,000\nHello\n".bytes)

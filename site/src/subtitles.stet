@@ -32,11 +32,56 @@ table Within     | is_prose: Bool {
 // A label is a subtitle's number or name.
 type Role = blank | sound(Timing) | words | label | comment | mistake(Mistake)
 
+// Whether a line may be saying when something is heard, whatever the lines around it are.
+spec fn may_hold_times(line: Str) -> Bool {
+  opaque
+  not line.is_empty()
+    and (line.contains(arrow)
+      or timings.has_clock_times(line)
+      or (read_timing(line) is some(timing) and timing.start < timing.end))
+}
+
+// These are the line's times, and it has no others that it could have meant.
+spec fn is_read_from(line: Str, start: Int, end: Int) -> Bool {
+  opaque
+  read_timing(line) is some(timing)
+    and (timing.start, timing.end) == (start, end)
+    and not timings.has_rival_times(line)
+}
+
+spec fn is_plain_row(line: Str) -> Bool {
+  opaque
+  line.is_empty()
+    or (read_timing(line) is some(timing)
+      and timing.start < timing.end
+      and not timings.has_rival_times(line)
+      and not line.contains(arrow))
+}
+
+// There's a sound for each line that may hold times, in order, and there are no others.
+spec fn has_times_of(lines: [Text], sounds: [Sound]) -> Bool {
+  rows = lines.filter(line => may_hold_times(line))
+  sounds.size == rows.size
+    and every position, sound in sounds { is_read_from(rows[position], sound.start, sound.end) }
+}
+
 pub fn read_pasted(text: Str) -> Pasted {
+  // It's all or nothing. No line's times are lost, and no sound's times are made up.
+  claim result.problems.is_empty() or result.sounds.is_empty()
+  claim if result.problems.is_empty() { has_times_of(lines_of(text), result.sounds) }
+
+  // A list of good rows is never refused.
+  claim if every line in lines_of(text) { is_plain_row(line) } { result.problems.is_empty() }
+
   lines = lines_of(text)
   is_webvtt = lines.first_where(line => not line.is_empty())?.starts_with("WEBVTT") else false
   var sounds = List<Sound>(), problems = List<Problem>(), within = Within.nothing
   for position, line in lines {
+    invariant if problems.is_empty() { has_times_of(lines[..position], sounds) }
+    invariant if every row in lines { is_plain_row(row) } {
+      problems.is_empty() and within == :nothing
+    }
+
     is_above_arrow = lines.get(position + 1)?.contains(arrow) else false
     role = role_of(line, within, is_above_arrow, is_webvtt)
     match role {
@@ -59,6 +104,15 @@ fn lines_of(text: Str) -> List<Text> {
 }
 
 fn role_of(line: Str, within: Within, is_above_arrow: Bool, is_webvtt: Bool) -> Role {
+  claim if may_hold_times(line) { result is :sound(_) | :mistake(_) }
+  claim if result is :sound(timing) {
+    may_hold_times(line) and is_read_from(line, timing.start, timing.end)
+  }
+
+  claim if is_plain_row(line) and within == :nothing {
+    result is :sound(_) | :blank and not line.contains(arrow)
+  }
+
   if line.is_empty() { return :blank }
 
   // In prose, "2 to 3 days" may not be a pair of times, but "0:03 - 0:05 Go!" is.
@@ -66,14 +120,16 @@ fn role_of(line: Str, within: Within, is_above_arrow: Bool, is_webvtt: Bool) -> 
     read_timing(line) is not none and (not within.is_prose or timings.starts_with_clock_time(line))
   if is_row or line.contains(arrow) { return role_of_row(line) }
 
-  is_label =
-    is_above_arrow and (line.parse_digits(10) is not none or (is_webvtt and within == :nothing))
+  is_name = is_above_arrow and is_webvtt and within == :nothing
+  is_label = is_name or (is_above_arrow and line.parse_digits(10) is not none)
   is_heading = within != :subtitle and comment_words.has(line.cut(' ').0)
   runs_on = within.is_prose or (within != :nothing and not timings.has_digit(line))
   if not (is_label or is_heading or runs_on) { return :mistake(:no_times) }
-  if timings.has_clock_times(line) { return :mistake(:unclear) }
+  if timings.has_clock_times(line) or (timings.could_be_row(line) and not is_name) {
+    return :mistake(:unclear)
+  }
+
   if is_label { return :label }
-  if timings.could_be_row(line) { return :mistake(:unclear) }
   if is_heading or within is :note_in_list | :webvtt_comment { :comment } else { :words }
 }
 
@@ -101,6 +157,8 @@ fn Within.after(self, line: Str, role: Role, is_webvtt: Bool) -> Within {
 
 // By the custom of subtitles, brackets mark a sound that isn't speech, and a note marks music.
 fn finished(sound: Sound) -> Sound {
+  claim result.start == sound.start and result.end == sound.end
+
   var text = tidy(without(without(sound.text, '<', '>'), '{', '}'))
   for (entity, character) in entities { text = text.replace(entity, character) }
   if (inside(text, '[', ']') else inside(text, '(', ')')) is some(noise) {

@@ -144,3 +144,69 @@ test "any times that are written out are read back" (spans: List<(Time, Time)>, 
 test "no text makes the reader panic" (words: Text) {
   for text in [words, "1 --> 2\n{words}", "1 2 [{words}", "1{words}2"] { _ = read_pasted(text) }
 }
+
+// The proof goes by the reader's own idea of which lines hold times. These tests go by the
+// writer's.
+table Written       | pattern: Str                              | is_fit_for_list: Bool {
+  clock_row         | "0:$1 - 0:$2 Hello"                       | true
+  seconds_row       | "$1 - $2 Hello"                           | true
+  spaced_row        | "$1\t$2"                                  | true
+  worded_row        | "$1 to $2: [Bang]"                        | true
+  arrow_row         | "0:$1 --> 0:$2 Hello"                     | true
+  subtitle          | "0:$1 --> 0:$2\nHello"                    | false
+  numbered_subtitle | "7\n00:00:$1,000 --> 00:00:$2,000\nHello" | false
+  numbered_row      | "1 0:$1 0:$2 Hello"                       | false
+  numbered_seconds  | "1 $1 $2 Hello"                           | false
+  listed_row        | "1) $1 - $2 Hello"                        | false
+  spoken_row        | "NELL 0:$1 - 0:$2 Hello"                  | false
+  joined_rows       | "0:01 - 0:02 Hi 0:$1 - 0:$2 Hello"        | false
+  blank             | ""                                        | true
+  note              | "NOTE check these"                        | true
+  header            | "WEBVTT"                                  | false
+  words             | "and so on"                               | false
+  number            | "8"                                       | false
+}
+
+test "whatever three things follow one another, a paste has all their times or is refused" {
+  for first in Written.all {
+    for second in Written.all {
+      for third in Written.all { expect_nothing_lost([first, second, third], "\n") }
+    }
+  }
+}
+
+type Mixture = List<Written> where it.size <= 12
+
+test "and so does a longer mixture, with any line ending" (parts: Mixture) {
+  expect_nothing_lost(parts, each("\n", "\r\n", "\r"))
+  expect_nothing_lost(parts.filter(part => part.is_fit_for_list), "\n")
+}
+
+fn expect_nothing_lost(parts: [Written], line_ending: Str) {
+  var text = "", expected = List<(Time, Time)>()
+  for position, part in parts {
+    (start, end) = (10 + position * 4, 13 + position * 4)
+    line = part.pattern.replace("$1", "{start}").replace("$2", "{end}")
+    text.add("{line}\n".replace("\n", line_ending))
+    if part.pattern.contains("$1") { expected.push((start * 10, end * 10)) }
+  }
+
+  pasted = read_pasted(text)
+  if parts.all(part => part.is_fit_for_list) { expect pasted.problems.is_empty() }
+  if pasted.problems.is_empty() {
+    expect pasted.sounds.map(sound => (sound.start, sound.end)) == expected
+  }
+}
+
+test "a sound covers all of its subtitle, and less than a tenth more at each end" (
+  from: u16,
+  length: u16,
+) {
+  to = Int(from) + length + 1
+  sound = read_pasted("{in_seconds(from)} --> {in_seconds(to)}\nHello").sounds[0]
+  expect Int(from) - 100 < sound.start * 100 <= from and to <= sound.end * 100 < to + 100
+}
+
+fn in_seconds(milliseconds: Int) -> Text {
+  "{milliseconds / 1000},{(milliseconds % 1000).zero_pad(3)}"
+}

@@ -42,6 +42,8 @@ pub fn has_clock_times(text: Str) -> Bool {
 
 // "5 - 7 There" and "2) 5 7 There" could be rows of a list, but "3 2 1 go!" and "9 to 5" couldn't.
 pub fn could_be_row(line: Str) -> Bool {
+  claim if read_timing(line) is some(timing) and timing.start < timing.end { result }
+
   not split_number(line).0.is_empty() and pairs_in(line).any(pair => pair.is_rising())
 }
 
@@ -67,8 +69,14 @@ fn Pair.is_rising(self) -> Bool {
 }
 
 fn pairs_in(text: Str) -> List<Pair> {
+  claim if leading_pair(text) is some(first) { result.first() == first }
+
   var pairs = List<Pair>(), rest = text
   while rest.bytes.find_in(digits) is some(at) {
+    invariant if leading_pair(text) is some(first) {
+      if pairs.is_empty() { rest == text } else { pairs[0] == first }
+    }
+
     if leading_pair(rest[at..]) is some(pair) { pairs.push(pair) }
     rest = split_number(rest[at..]).1
   }
