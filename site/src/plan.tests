@@ -1,4 +1,4 @@
-import ./samples { Sample, film_with }
+import ./samples { Sample, Scene, film_with }
 
 fn shortfall_of(film: Film, id: Int) -> Shortfall {
   :left_out(shortfall) =
@@ -38,7 +38,15 @@ test "an event with no words is listed, and takes no time" {
 }
 
 test "a description that's cut to the time available is then placed" (sample: Sample) {
-  film = sample.film(8)
+  expect_cuts_to_fit(sample.film(8))
+}
+
+test "and so it is in a minute of film, at any settings" (scene: Scene) {
+  set_time_limit(5m)
+  expect_cuts_to_fit(scene.film())
+}
+
+fn expect_cuts_to_fit(film: Film) {
   for entry in fit(film).entries {
     :left_out(shortfall) = entry.outcome else continue
     words = film.pace.words_within(shortfall.available())
@@ -51,3 +59,15 @@ test "a description that's cut to the time available is then placed" (sample: Sa
 }
 
 test "any film can be fitted" (film: Film) { expect fit(film).entries.size == film.events.size }
+
+test "the generated films are crowded enough to have every outcome" {
+  outcomes = List
+    .filled_by(20, seed => Scene { seed: u32(seed), settings: none })
+    .flat_map(scene => fit(scene.film()).entries.map(entry => entry.outcome))
+  expect outcomes.count(it => it is :placed(cue) and cue.wording == :long) >= 10
+  expect outcomes.count(it => it is :placed(cue) and cue.wording == :short) >= 10
+  expect outcomes.count(it => it is :placed(cue) and cue.freeze > 0) >= 10
+  expect outcomes.count(it => it is :left_out(why) and why.is_crowded_out) >= 10
+  expect outcomes.count(it => it is :left_out(why) and not why.is_crowded_out) >= 10
+  expect outcomes.has(:unwritten)
+}

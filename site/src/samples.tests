@@ -1,5 +1,6 @@
-// Small, crowded films for the tests, in which descriptions have to compete.
-import ./film { Event, Film, Importance, Limits, Sound }
+// Crowded films for the tests, in which descriptions have to compete.
+import random
+import ./film { Event, Film, Importance, Limits, Sound, SoundKind }
 import ./pace { Pace }
 
 type Moment = Int where 0 <= it <= 30
@@ -43,6 +44,40 @@ pub fn Sample.film(self, most_events: Size) -> Film {
       importance: event.importance,
       is_surprise: event.is_surprise,
       may_freeze: event.may_freeze,
+    })
+  }
+
+  film
+}
+
+// Any settings that the page allows, or the ones that it starts with, and a film to try them on.
+pub data Scene { seed: u32, settings: (Pace, Limits)? }
+
+// A minute of film, with sounds and wordings of the usual lengths. Some sounds touch or overlap,
+// and some events come at the same moment, or right at the edge of a sound.
+pub fn Scene.film(self) -> Film {
+  var rng = random.new(@seed), film = Film { title: "Scene" }
+  if @settings is some((pace, limits)) { film = Film { ..film, pace, limits } }
+
+  var start = rng.below(30)
+  while start < film.length - 45 {
+    end = start + 5 + rng.below(40)
+    film.add_sound(Sound { start, end, kind: SoundKind.all[rng.below(2)], text: "Line {start}" })
+    start = end + [-3, 0, rng.below(20), rng.below(50), rng.below(80)][rng.below(5)]
+  }
+
+  for number in 0..6 + rng.below(10) {
+    sound = film.sounds[rng.below(film.sounds.size)]
+    anywhere = rng.below(film.length + 1)
+    at = [anywhere, anywhere, sound.start, sound.end, film.events.last()?.at else 0][rng.below(5)]
+    _ = film.add_event(Event {
+      at,
+      note: "Event {number}",
+      long: "long{number} ".repeat(rng.below(18)),
+      short: "short{number} ".repeat(rng.below(9)),
+      importance: Importance.all[rng.below(3)],
+      is_surprise: rng.below(4) == 0,
+      may_freeze: rng.below(3) == 0,
     })
   }
 

@@ -1,5 +1,7 @@
-import ./film { Wording }
-import ./samples { Sample, film_with }
+import ./example { example_film }
+import ./film { Limits, Wording }
+import ./pace { Pace }
+import ./samples { Sample, Scene, film_with, long_film }
 import ./silences { find_silences }
 
 fn search(film: Film) -> List<Cue?> { best_cues(film, find_silences(film), film.story()) }
@@ -49,8 +51,8 @@ test "a surprise that's left out isn't given away by the next description" {
   expect arrange([(35, 100)], [bear, picnic]) == ["out", "out"]
 }
 
-// The rest of this file is a slow model, which tries every arrangement. It's written from the
-// README, and shares no code with the search.
+// The rest of this file compares the search with two slow models. They're written from the README,
+// and share no code with it.
 type Score = List<Int>
 
 fn score_of(event: Event, cue: Cue) -> Score {
@@ -64,12 +66,19 @@ fn score_of(event: Event, cue: Cue) -> Score {
 
 fn added(a: Score, b: Score) -> Score { List.filled_by(8, field => a[field] + b[field]) }
 
+fn time_to_say(words: Int, pace: Pace) -> Int {
+  var tenths = 0
+  while tenths * pace.words_per_minute < words * 600 { tenths += 1 }
+  tenths + pace.breath
+}
+
 fn every_cue(film: Film, event: Event) -> List<Cue> {
   var cues = List<Cue>()
   longest_freeze = if event.may_freeze { film.limits.longest_freeze } else { 0 }
   for (wording, text) in [(Wording.long, event.long), (Wording.short, event.short)] {
-    needed = text.size / "word ".size * 3
-    if needed == 0 { continue }
+    words = text.split(' ').list().count(word => not word.is_empty())
+    if words == 0 { continue }
+    needed = time_to_say(words, film.pace)
     for start in max(event.at - film.limits.early, 0)..=event.at + film.limits.late {
       if film.events.any(other => other.is_surprise and start < other.at <= event.at) { continue }
       for freeze in 0..=min(needed, longest_freeze) {
@@ -87,6 +96,7 @@ fn every_cue(film: Film, event: Event) -> List<Cue> {
   cues
 }
 
+// This model tries every arrangement, so it can only take a few events.
 fn best_score(choices: [(Event, List<Cue>)], free_from: Int) -> Score {
   max_depth 10
 
@@ -101,14 +111,61 @@ fn best_score(choices: [(Event, List<Cue>)], free_from: Int) -> Score {
   best
 }
 
-test "no arrangement is better than the one that's found" (sample: Sample) {
-  set_time_limit(120s)
-  film = sample.film(4)
+// This one works back from the last event, and keeps the best score that's still to be had from
+// each tenth of the film on.
+fn best_score_by_table(film: Film) -> Score {
+  var best_from = List.filled(film.length + 1, List.filled(8, 0))
+  for event in film.events.sorted_by(it => (it.at, it.id)).reversed() {
+    var next = copy best_from
+    for cue in every_cue(film, event) {
+      score = added(score_of(event, cue), best_from[cue.end])
+      if score > next[cue.start] { next[cue.start] = score }
+    }
+
+    for time in reverse 0..film.length {
+      if next[time + 1] > next[time] { next[time] = next[time + 1] }
+    }
+
+    best_from = next
+  }
+
+  best_from[0]
+}
+
+fn score_found(film: Film) -> Score {
   story = film.story()
   var score = List.filled(8, 0)
   for position, found in search(film) {
     if found is some(cue) { score = added(score, score_of(story[position], cue)) }
   }
 
-  expect score == best_score(story.map(event => (event, every_cue(film, event))), 0)
+  score
+}
+
+test "no arrangement is better than the one that's found" (sample: Sample) {
+  set_time_limit(120s)
+  film = sample.film(4)
+  best = best_score(film.story().map(event => (event, every_cue(film, event))), 0)
+  expect score_found(film) == best and best_score_by_table(film) == best
+}
+
+test "nor is any in a minute of film, at any settings" (scene: Scene) {
+  set_time_limit(5m)
+  film = scene.film()
+  expect score_found(film) == best_score_by_table(film)
+}
+
+test "nor in the example, at the page's own settings and at each extreme" {
+  set_time_limit(120s)
+  var film = example_film()
+  expect score_found(film) == best_score_by_table(film)
+
+  film.pace = Pace { words_per_minute: each(80, 240), breath: each(0, 10) }
+  film.limits = Limits { early: each(0, 100), late: each(0, 100), longest_freeze: each(0, 100) }
+  expect score_found(film) == best_score_by_table(film)
+}
+
+test "nor in a film with fifty events" {
+  set_time_limit(120s)
+  expect score_found(long_film(5)) == best_score_by_table(long_film(5))
 }
