@@ -1,6 +1,6 @@
 // Where one description may go, leaving aside the others.
 import ./film { Event, Film, Wording }
-import ./silences { Span, is_quiet }
+import ./silences { Span, are_silences_of, is_quiet }
 import ./timecode { Time }
 
 // Freezes grow by half a second at a time. That's easier to cut, and there are fewer to try.
@@ -35,6 +35,14 @@ pub spec fn is_allowed(film: Film, event: Event, cue: Cue) -> Bool {
     and time_needed(film, event, cue.wording) == cue.length()
 }
 
+// A freeze is a whole number of steps, or else as long as it can be.
+pub spec fn is_candidate(film: Film, event: Event, cue: Cue) -> Bool {
+  is_allowed(film, event, cue)
+    and (cue.freeze % freeze_step == 0
+      or cue.freeze == freeze_allowed(film, event)
+      or cue.start == cue.end)
+}
+
 pub fn freeze_allowed(film: Film, event: Event) -> Int {
   if event.may_freeze { film.limits.longest_freeze } else { 0 }
 }
@@ -62,20 +70,80 @@ pub fn reach_of(film: Film, event: Event) -> Reach {
 
 // The ways to give an event's description: each wording, at each start, with each freeze.
 pub fn possible_cues(film: Film, silences: [Span], event: Event) -> List<Cue> {
-  proved require every silence in silences { is_quiet(film, silence.start, silence.end) }
-  claim every cue in result { is_allowed(film, event, cue) }
+  proved require are_silences_of(film, silences)
+  claim every cue in result { is_candidate(film, event, cue) }
+  claim every cue: Cue {
+    if is_candidate(film, event, cue) { result.has(cue) }
+  }
 
   reach = reach_of(film, event)
   var cues = List<Cue>()
-  for wording in Wording.all {
+  for done, wording in Wording.all {
+    invariant every cue: Cue {
+      if is_candidate(film, event, cue) and Wording.all[..done].has(cue.wording) { cues.has(cue) }
+    }
+
     needed = time_needed(film, event, wording) else continue
-    for freeze in freezes_up_to(min(needed, freeze_allowed(film, event))) {
-      running = needed - freeze
-      for silence in silences {
-        for start in max(silence.start, reach.earliest)..=min(silence.end - running, reach.latest) {
-          cues.push(Cue { wording, start, end: start + running, freeze })
+    freezes = freezes_up_to(min(needed, freeze_allowed(film, event)))
+    spec before = cues
+    for tried, freeze in freezes {
+      invariant every cue in before { cues.has(cue) }
+      invariant every cue: Cue {
+        if is_candidate(film, event, cue)
+            and cue.wording == wording
+            and freezes[..tried].has(cue.freeze) {
+          cues.has(cue)
         }
       }
+
+      cues.append(cues_at_each_start(silences, reach, wording, needed - freeze, freeze))
+    }
+  }
+
+  cues
+}
+
+// The picture runs for `running` under each of these.
+fn cues_at_each_start(
+  silences: [Span],
+  reach: Reach,
+  wording: Wording,
+  running: Size,
+  freeze: Int,
+) -> List<Cue> {
+  claim every cue: Cue {
+    result.has(cue)
+      == (cue.wording == wording
+        and cue.freeze == freeze
+        and cue.end == cue.start + running
+        and reach.earliest <= cue.start <= reach.latest
+        and any silence in silences { silence.start <= cue.start and cue.end <= silence.end })
+  }
+
+  var cues = List<Cue>()
+  for seen, silence in silences {
+    invariant every cue: Cue {
+      cues.has(cue)
+        == (cue.wording == wording
+          and cue.freeze == freeze
+          and cue.end == cue.start + running
+          and reach.earliest <= cue.start <= reach.latest
+          and any other in silences[..seen] { other.start <= cue.start and cue.end <= other.end })
+    }
+
+    first = max(silence.start, reach.earliest)
+    spec before = cues
+    for start in first..min(silence.end - running, reach.latest) + 1 {
+      invariant every cue: Cue {
+        cues.has(cue)
+          == (before.has(cue)
+            or (cue.wording == wording
+              and cue.freeze == freeze
+              and cue.end == cue.start + running
+              and first <= cue.start < start))
+      }
+
+      cues.push(Cue { wording, start, end: start + running, freeze })
     }
   }
 
@@ -83,7 +151,13 @@ pub fn possible_cues(film: Film, silences: [Span], event: Event) -> List<Cue> {
 }
 
 fn freezes_up_to(longest: Size) -> List<Int> {
-  claim every freeze in result { 0 <= freeze <= longest }
+  claim every freeze: Int {
+    result.has(freeze)
+      == (0 <= freeze <= longest and (freeze % freeze_step == 0 or freeze == longest))
+  }
 
-  List.filled_by(longest.ceil_div(freeze_step) + 1, steps => min(steps * freeze_step, longest))
+  freezes =
+    List.filled_by(longest.ceil_div(freeze_step) + 1, steps => min(steps * freeze_step, longest))
+  prove every freeze in 0..=longest { freezes[freeze.ceil_div(freeze_step)] >= freeze }
+  freezes
 }

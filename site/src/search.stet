@@ -5,7 +5,7 @@
 import ./cues { Cue, is_allowed, possible_cues, reach_of }
 import ./film { Event, Film }
 import ./merit { Merit }
-import ./silences { Span, is_quiet }
+import ./silences { Span, are_silences_of }
 
 // An arrangement of the events so far. It holds the latest event's cue, if that has one, and the
 // position of the draft that it grew from, among those for the event before.
@@ -13,7 +13,7 @@ data Draft { cue: Cue?, parent: Size, free_from: Int, merit: Merit }
 
 // Gives the cue for each event of the story, or none for one that's left out.
 pub fn best_cues(film: Film, silences: [Span], story: [Event]) -> List<Cue?> {
-  proved require every silence in silences { is_quiet(film, silence.start, silence.end) }
+  proved require are_silences_of(film, silences)
   claim result.size == story.size
   claim every position in 0..story.size {
     if result[position] is some(cue) { is_allowed(film, story[position], cue) }
@@ -59,7 +59,7 @@ spec fn are_linked(film: Film, story: [Event], rounds: [List<Draft>]) -> Bool {
 }
 
 fn next_drafts(film: Film, silences: [Span], event: Event, parents: [Draft]) -> List<Draft> {
-  proved require every silence in silences { is_quiet(film, silence.start, silence.end) }
+  proved require are_silences_of(film, silences)
   claim every draft in result { grows_from(film, event, draft, parents) }
   claim if parents.size > 0 { result.size > 0 }
 
