@@ -55,6 +55,8 @@ pub fn time_needed(film: Film, event: Event, wording: Wording) -> Int? {
 }
 
 pub fn reach_of(film: Film, event: Event) -> Reach {
+  claim never panics
+  claim result.earliest <= event.at <= result.latest
   claim every start: Int {
     (result.earliest <= start <= result.latest)
       == (start >= 0 and is_near(film, event, start) and keeps_surprises(film, event, start))

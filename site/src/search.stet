@@ -2,10 +2,12 @@
 //
 // It takes the events in story order. All that matters to the later ones is when the narrator is
 // next free, so after each event it keeps only the best draft for each such time.
-import ./cues { Cue, is_allowed, possible_cues, reach_of }
+import ./cues { Cue, is_candidate, is_near, keeps_surprises, possible_cues, reach_of }
 import ./film { Event, Film }
-import ./merit { Merit }
+import ./merit { Merit, Score, cue_score, total_score }
 import ./silences { Span, are_silences_of }
+
+part proofs/search
 
 // An arrangement of the events so far. It holds the latest event's cue, if that has one, and the
 // position of the draft that it grew from, among those for the event before.
@@ -13,80 +15,106 @@ data Draft { cue: Cue?, parent: Size, free_from: Int, merit: Merit }
 
 // Gives the cue for each event of the story, or none for one that's left out.
 pub fn best_cues(film: Film, silences: [Span], story: [Event]) -> List<Cue?> {
-  proved require are_silences_of(film, silences)
-  claim result.size == story.size
-  claim every position in 0..story.size {
-    if result[position] is some(cue) { is_allowed(film, story[position], cue) }
-  }
-
-  claim take_turns(result)
+  proved require are_silences_of(film, silences) and is_in_order(story)
+  claim is_arrangement(film, story, result) and is_best(film, story, result)
 
   var rounds: List<List<Draft>> = [[Draft { cue: none, parent: 0, free_from: 0, merit: Merit() }]]
   for position, event in story {
-    // There's a round for each event so far, and each draft grew lawfully from one in the round
-    // before.
+    // There's a round for each event so far, and each follows from the round before.
     invariant rounds.size == position + 1 and are_linked(film, story, rounds)
 
     rounds.push(next_drafts(film, silences, event, rounds[position]))
   }
 
-  trace_back(film, story, rounds)
+  cues = trace_back(film, story, rounds)
+  prove every rival: List<Cue?> {
+    if is_arrangement(film, story, rival) {
+      total_score(story, rival).is_at_most(total_score(story, cues))
+    }
+  } by {
+    cannot_overtake(film, story, rounds, rival, 0, rounds[0][0])
+  }
+
+  cues
 }
 
-// Each cue ends before any later one starts.
-pub spec fn take_turns(cues: [Cue?]) -> Bool {
-  every later in 0..cues.size {
-    every earlier in 0..later {
-      if cues[earlier] is some(first) and cues[later] is some(second) { first.end <= second.start }
-    }
+pub spec fn is_in_order(story: [Event]) -> Bool {
+  every later in 0..story.size {
+    every earlier in 0..later { story[earlier].at <= story[later].at }
   }
 }
 
-spec fn grows_from(film: Film, event: Event, draft: Draft, parents: [Draft]) -> Bool {
-  draft.parent < parents.size
-    and parents[draft.parent].free_from <= draft.free_from
-    and if draft.cue is some(cue) {
-      is_allowed(film, event, cue)
-        and parents[draft.parent].free_from <= cue.start
-        and cue.end == draft.free_from
+// Each event has a lawful cue or none, and each cue ends before any later one starts.
+pub spec fn is_arrangement(film: Film, story: [Event], cues: [Cue?]) -> Bool {
+  cues.size == story.size
+    and (every position in 0..story.size {
+      if cues[position] is some(cue) { is_candidate(film, story[position], cue) }
+    })
+    and every later in 0..cues.size {
+      every earlier in 0..later {
+        if cues[earlier] is some(first) and cues[later] is some(second) {
+          first.end <= second.start
+        }
+      }
     }
 }
 
-spec fn are_linked(film: Film, story: [Event], rounds: [List<Draft>]) -> Bool {
-  (every round in 0..rounds.size { rounds[round].size > 0 }) and every round in 1..rounds.size {
-    every draft in rounds[round] { grows_from(film, story[round - 1], draft, rounds[round - 1]) }
+pub spec fn is_best(film: Film, story: [Event], cues: [Cue?]) -> Bool {
+  every rival: List<Cue?> {
+    if is_arrangement(film, story, rival) {
+      total_score(story, rival).is_at_most(total_score(story, cues))
+    }
   }
 }
 
 fn next_drafts(film: Film, silences: [Span], event: Event, parents: [Draft]) -> List<Draft> {
-  proved require are_silences_of(film, silences)
+  proved require are_silences_of(film, silences) and merits_rise(parents)
   claim every draft in result { grows_from(film, event, draft, parents) }
+  claim miss_nothing(film, event, result, parents) and merits_rise(result)
   claim if parents.size > 0 { result.size > 0 }
 
   // No description from here on can start before this, so being free any sooner is of no use.
   earliest = reach_of(film, event).earliest
   var drafts = List<Draft>()
   for parent, before in parents {
+    invariant every draft in drafts { grows_from(film, event, draft, parents) }
+    invariant drafts.size == parent and begin_with_skips(drafts, parents[..parent], earliest)
+
     drafts.push(Draft { ..before, cue: none, parent, free_from: max(before.free_from, earliest) })
   }
 
-  for cue in possible_cues(film, silences, event) {
+  cues = possible_cues(film, silences, event)
+  for tried, cue in cues {
+    invariant every draft in drafts { grows_from(film, event, draft, parents) }
+    invariant begin_with_skips(drafts, parents, earliest)
+    invariant match_each_cue(drafts, parents, event, cues[..tried])
+
     parent = parents.find_last_where(before => before.free_from <= cue.start) else continue
     merit = parents[parent].merit.plus(event, cue)
     drafts.push(Draft { cue, parent, free_from: cue.end, merit })
   }
 
-  worth_keeping(drafts)
+  kept = worth_keeping(drafts)
+  proof misses_nothing(film, event, parents, cues, drafts, kept)
+  kept
 }
 
 // A draft that keeps the narrator busy for longer than another has to be better than it. So in the
 // result, both the times and the merits rise.
 fn worth_keeping(drafts: [Draft]) -> List<Draft> {
   claim every draft in result { drafts.has(draft) }
-  claim if drafts.size > 0 { result.size > 0 }
+  claim every draft in drafts { can_match(result, draft.free_from, draft.merit.score()) }
+  claim merits_rise(result)
 
   var kept = List<Draft>()
-  for draft in drafts.sorted_by(draft => draft.free_from) {
+  sorted = drafts.sorted_by(draft => draft.free_from)
+  for seen, draft in sorted {
+    invariant merits_rise(kept)
+    invariant every other in kept { sorted[..seen].has(other) }
+    invariant every other in sorted[..seen] {
+      can_match(kept, other.free_from, other.merit.score())
+    }
+
     if kept.last() is some(best) {
       if draft.merit <= best.merit { continue }
       if draft.free_from == best.free_from { _ = kept.pop() }
@@ -101,18 +129,18 @@ fn worth_keeping(drafts: [Draft]) -> List<Draft> {
 // Follows the best of the last drafts back through its parents.
 fn trace_back(film: Film, story: [Event], rounds: [List<Draft>]) -> List<Cue?> {
   proved require rounds.size == story.size + 1 and are_linked(film, story, rounds)
-  claim result.size == story.size
-  claim every position in 0..story.size {
-    if result[position] is some(cue) { is_allowed(film, story[position], cue) }
-  }
-
-  claim take_turns(result)
+  claim is_arrangement(film, story, result)
+  claim total_score(story, result) == best_score_in(rounds)
 
   var cues = List<Cue?>.filled(story.size, none), chosen = rounds[story.size].size - 1
   for position in reverse 0..story.size {
     invariant every later in 0..story.size {
       if cues[later] is some(cue) { rounds[position][chosen].free_from <= cue.start }
     }
+
+    invariant rounds[position][chosen].merit.score()
+        .plus(total_score(story[position..], cues[position..]))
+      == best_score_in(rounds)
 
     draft = rounds[position + 1][chosen]
     cues[position] = draft.cue

@@ -53,9 +53,9 @@ test "a surprise that's left out isn't given away by the next description" {
 
 // The rest of this file compares the search with two slow models. They're written from the README,
 // and share no code with it.
-type Score = List<Int>
+type Points = List<Int>
 
-fn score_of(event: Event, cue: Cue) -> Score {
+fn score_of(event: Event, cue: Cue) -> Points {
   var score = List.filled(8, 0)
   score[Int(event.importance)] = 1
   score[3] = -cue.freeze
@@ -64,7 +64,7 @@ fn score_of(event: Event, cue: Cue) -> Score {
   score
 }
 
-fn added(a: Score, b: Score) -> Score { List.filled_by(8, field => a[field] + b[field]) }
+fn added(a: Points, b: Points) -> Points { List.filled_by(8, field => a[field] + b[field]) }
 
 fn time_to_say(words: Int, pace: Pace) -> Int {
   var tenths = 0
@@ -97,7 +97,7 @@ fn every_cue(film: Film, event: Event) -> List<Cue> {
 }
 
 // This model tries every arrangement, so it can only take a few events.
-fn best_score(choices: [(Event, List<Cue>)], free_from: Int) -> Score {
+fn best_score(choices: [(Event, List<Cue>)], free_from: Int) -> Points {
   max_depth 10
 
   (event, cues) = choices.first() else return List.filled(8, 0)
@@ -113,7 +113,7 @@ fn best_score(choices: [(Event, List<Cue>)], free_from: Int) -> Score {
 
 // This one works back from the last event, and keeps the best score that's still to be had from
 // each tenth of the film on.
-fn best_score_by_table(film: Film) -> Score {
+fn best_score_by_table(film: Film) -> Points {
   var best_from = List.filled(film.length + 1, List.filled(8, 0))
   for event in film.events.sorted_by(it => (it.at, it.id)).reversed() {
     var next = copy best_from
@@ -132,7 +132,7 @@ fn best_score_by_table(film: Film) -> Score {
   best_from[0]
 }
 
-fn score_found(film: Film) -> Score {
+fn score_found(film: Film) -> Points {
   story = film.story()
   var score = List.filled(8, 0)
   for position, found in search(film) {
