@@ -123,6 +123,8 @@ pub fn Film.story(self) -> List<Event> {
     every earlier in 0..later { result[earlier].at <= result[later].at }
   }
 
+  claim keeps_ties(result, @events, (first, second) => first.at < second.at)
+
   @events.sorted_by(event => event.at)
 }
 

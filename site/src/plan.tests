@@ -32,6 +32,21 @@ test "the descriptions on either side take their share of the room" {
   expect found.lacks() == 11 and found.is_crowded_out
 }
 
+test "the neighbors are the nearest that are placed, on each side" {
+  events = [
+    Event { at: 10, short: "a b", importance: :essential },
+    Event { at: 20, short: "a b", importance: :essential },
+    Event { at: 25 },
+    Event { at: 30, short: "word ".repeat(30) },
+    Event { at: 35, short: "word ".repeat(31) },
+    Event { at: 42, short: "a b", importance: :essential },
+    Event { at: 60, short: "a b", importance: :essential },
+  ]
+  found = [4, 5].map(id => shortfall_of(film_with([], events), id))
+  expect found.all(it => it.room == Span { start: 30, end: 42 } and not it.is_crowded_out)
+  expect found.map(it => it.lacks()) == [150 - 12, 155 - 12]
+}
+
 test "an event with no words is listed, and takes no time" {
   expect fit(film_with([], [Event { at: 5, note: "Later" }])).entries.map(entry => entry.outcome)
     == [:unwritten]

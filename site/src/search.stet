@@ -44,27 +44,32 @@ pub spec fn is_in_order(story: [Event]) -> Bool {
   }
 }
 
-// Each event has a lawful cue or none, and each cue ends before any later one starts.
+// Each event has a lawful cue, or none.
 pub spec fn is_arrangement(film: Film, story: [Event], cues: [Cue?]) -> Bool {
   cues.size == story.size
     and (every position in 0..story.size {
       if cues[position] is some(cue) { is_candidate(film, story[position], cue) }
     })
-    and every later in 0..cues.size {
-      every earlier in 0..later {
-        if cues[earlier] is some(first) and cues[later] is some(second) {
-          first.end <= second.start
-        }
-      }
+    and take_turns(cues)
+}
+
+// Each cue ends before any later one starts.
+pub spec fn take_turns(cues: [Cue?]) -> Bool {
+  every later in 0..cues.size {
+    every earlier in 0..later {
+      if cues[earlier] is some(first) and cues[later] is some(second) { first.end <= second.start }
     }
+  }
 }
 
 pub spec fn is_best(film: Film, story: [Event], cues: [Cue?]) -> Bool {
-  every rival: List<Cue?> {
-    if is_arrangement(film, story, rival) {
-      total_score(story, rival).is_at_most(total_score(story, cues))
-    }
-  }
+  every rival: List<Cue?> { not beats(film, story, rival, cues) }
+}
+
+pub spec fn beats(film: Film, story: [Event], rival: [Cue?], cues: [Cue?]) -> Bool {
+  opaque
+  is_arrangement(film, story, rival)
+    and not total_score(story, rival).is_at_most(total_score(story, cues))
 }
 
 fn next_drafts(film: Film, silences: [Span], event: Event, parents: [Draft]) -> List<Draft> {

@@ -20,7 +20,7 @@ pub fn Shortfall.available(self) -> Int { (@room?.length() else 0) + @freeze }
 pub fn Shortfall.lacks(self) -> Int { @needed - @available() }
 
 // Whether the event's description could run from `start` to `end`, if it were that long.
-spec fn is_room(film: Film, event: Event, free: Span, start: Int, end: Int) -> Bool {
+pub spec fn is_room(film: Film, event: Event, free: Span, start: Int, end: Int) -> Bool {
   is_quiet(film, start, end)
     and is_near(film, event, start)
     and keeps_surprises(film, event, start)
@@ -28,7 +28,7 @@ spec fn is_room(film: Film, event: Event, free: Span, start: Int, end: Int) -> B
     and end <= free.end
 }
 
-spec fn is_longest_room(film: Film, event: Event, free: Span, found: Span?) -> Bool {
+pub spec fn is_longest_room(film: Film, event: Event, free: Span, found: Span?) -> Bool {
   (if found is some(room) { is_room(film, event, free, room.start, room.end) })
     and every start: Int {
       every end: Int {
@@ -39,26 +39,30 @@ spec fn is_longest_room(film: Film, event: Event, free: Span, found: Span?) -> B
     }
 }
 
+pub spec fn is_shortfall_of(film: Film, event: Event, free: Span, found: Shortfall) -> Bool {
+  time_needed(film, event, found.wording) == found.needed
+    and (every wording: Wording {
+      if time_needed(film, event, wording) is some(needed) { found.needed <= needed }
+    })
+    and is_longest_room(film, event, free, found.room)
+    and found.freeze
+      == (if found.room is not none and event.may_freeze { film.limits.longest_freeze } else { 0 })
+    and found.is_crowded_out == would_fit_alone(film, event, found.needed)
+}
+
+pub spec fn would_fit_alone(film: Film, event: Event, needed: Int) -> Bool {
+  any room: Span {
+    is_room(film, event, Span { start: 0, end: film.length }, room.start, room.end)
+      and room.length() + freeze_allowed(film, event) >= needed
+  }
+}
+
 // `free` runs from the description before this one to the one after it. The result is none if
 // neither wording has been written.
 pub fn find_shortfall(film: Film, silences: [Span], event: Event, free: Span) -> Shortfall? {
   proved require are_silences_of(film, silences)
   claim (result is none) == (event.word_count(:long) == 0 and event.word_count(:short) == 0)
-  claim if result is some(found) {
-    time_needed(film, event, found.wording) == found.needed and every wording: Wording {
-      if time_needed(film, event, wording) is some(needed) { found.needed <= needed }
-    }
-  }
-
-  claim if result is some(found) {
-    is_longest_room(film, event, free, found.room)
-      and found.freeze
-        == (if found.room is not none and event.may_freeze {
-          film.limits.longest_freeze
-        } else {
-          0
-        })
-  }
+  claim if result is some(found) { is_shortfall_of(film, event, free, found) }
 
   wording = try quickest_wording(film, event)
   needed = try time_needed(film, event, wording)
