@@ -1,11 +1,14 @@
 // The narrator's timed script.
 import fields
-import ./cues { Cue }
+import ./cues { Cue, is_allowed }
+import ./cut { are_in_turn, played_at, reached_at, spoken_at }
 import ./film { Film, Sound }
 import ./pace { words_in }
-import ./plan { Plan }
+import ./plan { Entry, Plan }
 import ./playback { running_length, total_freeze }
 import ./timecode { show, show_length }
+
+part proofs/script
 
 // A sound that ended longer ago than this is no use as a prompt.
 const longest_wait = 20
@@ -29,13 +32,56 @@ pub data Omission { key id: Int, at: Int, name: Text, lacks: Int? }
 
 pub data Script { lines: List<Line>, omissions: List<Omission> }
 
+// The line has its own event's words, in the wording that there's time for.
+spec fn is_line_for(entry: Entry, line: Line) -> Bool {
+  entry.outcome == :placed(line.cue)
+    and line.words == words_in(entry.event.text(line.cue.wording)).join(" ")
+}
+
+spec fn is_omission_for(entry: Entry, omission: Omission) -> Bool {
+  omission.id == entry.event.id
+    and omission.at == entry.event.at
+    and omission.name == entry.event.name()
+    and match entry.outcome {
+      :placed(_) => false
+      :left_out(shortfall) => omission.lacks == shortfall.lacks()
+      :unwritten => omission.lacks is none
+    }
+}
+
+// Each entry has just one line or one omission, and they're in the entries' order.
+spec fn are_lines_for(entries: [Entry], lines: [Line]) -> Bool {
+  placed = entries.filter(entry => entry.outcome is :placed(_))
+  lines.size == placed.size
+    and every position, line in lines { is_line_for(placed[position], line) }
+}
+
+spec fn are_omissions_for(entries: [Entry], omissions: [Omission]) -> Bool {
+  others = entries.filter(entry => entry.outcome is not :placed(_))
+  omissions.size == others.size
+    and every position, omission in omissions { is_omission_for(others[position], omission) }
+}
+
+spec fn are_timed(lines: [Line]) -> Bool {
+  every position, line in lines {
+    line.number == position + 1
+      and line.running_start == line.cue.start + lines[..position].sum(it => it.cue.freeze)
+  }
+}
+
 pub fn write_script(plan: Plan) -> Script {
   // Each entry of the plan is either a line or an omission, and the lines keep the plan's times.
   claim result.lines.size + result.omissions.size == plan.entries.size
   claim result.lines.map(line => line.cue) == plan.cues()
+  claim are_lines_for(plan.entries, result.lines) and are_timed(result.lines)
+  claim are_omissions_for(plan.entries, result.omissions)
 
   var lines = List<Line>(), omissions = List<Omission>(), frozen_so_far = 0
-  for entry in plan.entries {
+  for done, entry in plan.entries {
+    invariant are_lines_for(plan.entries[..done], lines) and are_timed(lines)
+    invariant are_omissions_for(plan.entries[..done], omissions)
+    invariant frozen_so_far == lines.sum(line => line.cue.freeze)
+
     event = entry.event
     if entry.outcome is :placed(cue) {
       lines.push(Line {
@@ -54,6 +100,65 @@ pub fn write_script(plan: Plan) -> Script {
   }
 
   Script { lines, omissions }
+}
+
+// What mustn't happen to a narrator who goes by the Start times, once the script's freezes have
+// been cut into the film.
+pub proof fn is_safe_to_read(plan: Plan, script: Script, position: Size, moment: Int) {
+  require script == write_script(plan) and position < script.lines.size
+
+  spec cues = script.lines.map(line => line.cue)
+  spec event = plan.entries.filter(entry => entry.outcome is :placed(_))[position].event
+  spec start = script.lines[position].running_start
+  spec end = start + script.lines[position].cue.length()
+
+  // No moment of a sound is played while they speak, and no freeze comes in the middle of one.
+  claim every sound in plan.film.sounds {
+    if sound.start <= moment < sound.end {
+      not (start <= played_at(cues, moment) < end)
+        and played_at(cues, moment) - played_at(cues, sound.start) == moment - sound.start
+    }
+  }
+
+  // The picture has reached this event, if it's a surprise, and every surprise before it.
+  claim if event.is_surprise { reached_at(cues, event.at) <= start }
+  claim every surprise in plan.film.events {
+    if surprise.is_surprise and surprise.at <= event.at { reached_at(cues, surprise.at) <= start }
+  }
+
+  // The picture is near the event when they start.
+  claim reached_at(cues, event.at - plan.film.limits.early)
+    <= start
+    <= played_at(cues, event.at + plan.film.limits.late)
+
+  // They finish before any later line, and before the film does.
+  claim every later in position + 1..script.lines.size { end <= script.lines[later].running_start }
+  claim end <= played_at(cues, plan.film.length)
+
+  follows_the_plan(plan, script.lines)
+  prove start == spoken_at(cues, position)
+  cut.keeps_order(cues, position, moment)
+  cut.keeps_order(cues, position, event.at)
+  cut.keeps_order(cues, position, event.at - plan.film.limits.early)
+  cut.keeps_order(cues, position, event.at + plan.film.limits.late)
+  cut.keeps_order(cues, position, plan.film.length)
+  prove every surprise in plan.film.events {
+    if surprise.at <= cues[position].start { reached_at(cues, surprise.at) <= start }
+  } by {
+    cut.keeps_order(cues, position, surprise.at)
+  }
+
+  prove every later in position + 1..cues.size { end <= script.lines[later].running_start } by {
+    cut.speak_in_turn(cues, position, later)
+  }
+
+  prove every sound in plan.film.sounds {
+    if sound.start <= moment < sound.end {
+      played_at(cues, moment) - played_at(cues, sound.start) == moment - sound.start
+    }
+  } by {
+    cut.plays_straight_through(cues, sound.start, moment)
+  }
 }
 
 pub fn introduction(plan: Plan) -> Text {
