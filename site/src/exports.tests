@@ -1,6 +1,6 @@
-import ./film { Event }
+import ./film { Event, Film }
 import ./plan { fit }
-import ./samples { film_with }
+import ./samples { Scene, film_with }
 
 fn written_as(format: Format) -> Text {
   film = film_with(
@@ -68,4 +68,126 @@ test "the spreadsheet has a row for each event, and no formulas" {
   }
 
   expect rows[2].note == "Not in the script: Credits --> end, at film time 0:09.9, lacks 3.0 s."
+}
+
+// The proofs end at the script's lines. The rest of this file reads each download back, cuts its
+// freezes into the film as an editor would, and goes through the result a tenth at a time.
+data Reading { start: Int, length: Int, words: Text }
+
+data Download {
+  readings: List<Reading> = [],
+  freezes: List<(Int, Int)> = [],
+  omitted: List<Text> = [],
+}
+
+fn time_in(text: Str) -> Int {
+  timecode.read(text.trim_suffix(" s"), :earlier) else panic("“{text}” isn't a time")
+}
+
+fn between(text: Str, before: Str, after: Str) -> Text {
+  (text.cut_text(before).1 else panic("“{text}” has no “{before}”")).cut_text(after).0
+}
+
+fn Download.take_note(edit self, note: Str) {
+  if note.contains("Freeze") {
+    @freezes.push(
+      (time_in(between(note, "film time ", " for")), time_in(between(note, " for ", " s")))
+    )
+  } else if note.contains("Event ") {
+    @omitted.push(note.trim_prefix("- ").trim_prefix("NOTE ").trim_prefix("Not in the script: "))
+  }
+}
+
+fn read_back(format: Format, text: Str) -> Download {
+  var download = Download {}
+  if format == :spreadsheet {
+    for row in csv.decode<Row>(text, ',') {
+      download.take_note(row.note)
+      if row.start.is_empty() { continue }
+      download.readings.push(Reading {
+        start: time_in(row.start),
+        length: time_in(row.length),
+        words: row.narration,
+      })
+    }
+
+    return download
+  }
+
+  var start = 0, length = 0
+  for line in text.lines().map(it => "{it.trim()}") {
+    download.take_note(line)
+    if line.cut_text(" --> ") is (from, some(to)) {
+      start = time_in(from)
+      length = time_in(to) - start
+    } else if line.contains(", for ") and line.bytes[0].is_digit() {
+      start = time_in(between(line, ". ", ", for"))
+      length = time_in(between(line, ", for ", " s"))
+    } else if line.starts_with("long") or line.starts_with("short") {
+      download.readings.push(Reading { start, length, words: line })
+    }
+  }
+
+  download
+}
+
+// The film time that's on screen at each tenth of the cut film, and whether it's frozen.
+fn cut_in(film: Film, freezes: [(Int, Int)]) -> List<(Int, Bool)> {
+  var frames = List<(Int, Bool)>()
+  for time in 0..=film.length {
+    for (at, length) in freezes {
+      if at == time { frames.grow_by(length, (time, true)) }
+    }
+
+    if time < film.length { frames.push((time, false)) }
+  }
+
+  frames
+}
+
+test "a narrator who follows any download keeps every rule" (scene: Scene, format: Format) {
+  set_time_limit(120s)
+  film = scene.film()
+  plan = fit(film)
+  download = read_back(format, write_as(format, plan))
+  frames = cut_in(film, download.freezes)
+  var described = List<Event>(), free_from = 0, frozen = 0
+  for reading in download.readings {
+    words = reading.words.words().list()
+    event = film.events.first_where(
+      it => it.long.trim() == reading.words or it.short.trim() == reading.words
+    ) else panic("these words are nobody's")
+    expect (reading.length - film.pace.breath) * film.pace.words_per_minute >= words.size * 600
+    expect reading.start >= free_from
+
+    seen = frames[reading.start].0
+    expect event.at - film.limits.early <= seen <= event.at + film.limits.late
+    expect not film.events.any(it => it.is_surprise and seen < it.at <= event.at)
+
+    under = frames[reading.start..reading.start + reading.length]
+    for (time, is_frozen) in under {
+      expect not film.sounds.any(
+        it => it.start < time < it.end or (time == it.start and not is_frozen)
+      )
+    }
+
+    held = under.count(frame => frame.1)
+    expect held <= (if event.may_freeze { film.limits.longest_freeze } else { 0 })
+    frozen += held
+    free_from = reading.start + reading.length
+    described.push(event)
+  }
+
+  expect frames.size == film.length + frozen
+
+  story = film.events.sorted_by(event => (event.at, event.id))
+  expect described == story.filter(event => described.has(event))
+  expect download.omitted == story.filter(event => not described.has(event)).map(event => {
+    reason = match plan.entry(event.id)?.outcome {
+      some(:left_out(shortfall)) => "lacks {show_length(shortfall.lacks())}"
+      else => "has no words yet"
+    }
+
+    "{event.note}, at film time {show(event.at)}, {reason}."
+  })
 }

@@ -1,7 +1,7 @@
 import ./film { Event }
 import ./plan { fit }
 import ./playback { frame_at }
-import ./samples { Sample, film_with }
+import ./samples { Sample, Scene, film_with }
 
 test "a prompt is the end of a sound that has just finished" {
   var film = film_with(
@@ -26,10 +26,24 @@ test "two freezes on one picture are read one after the other" {
   expect lines.map(line => (line.running_start, line.words)) == [(30, "a b"), (40, "a b")]
 }
 
-test "the preview starts each line when the script says" (sample: Sample) {
-  plan = fit(sample.film(8))
+test "the preview starts each line when the script says" (sample: Sample, scene: Scene) {
+  set_time_limit(120s)
+  for plan in [fit(sample.film(8)), fit(scene.film())] {
+    for line in write_script(plan).lines {
+      narration = frame_at(plan, line.running_start).narration else panic("the narrator is silent")
+      expect narration.cue == line.cue and narration.elapsed == 0
+    }
+  }
+}
+
+test "a narrator who goes by a prompt starts at the Start time" (scene: Scene) {
+  set_time_limit(120s)
+  plan = fit(scene.film())
   for line in write_script(plan).lines {
-    narration = frame_at(plan, line.running_start).narration else panic("the narrator is silent")
-    expect narration.cue == line.cue and narration.elapsed == 0
+    if line.prompt.is_empty() { continue }
+    wait = timecode.read(line.prompt.cut(' ').0, :earlier) else 0
+    last_heard = frame_at(plan, line.running_start - wait - 1).heard
+    next_heard = frame_at(plan, line.running_start - wait).heard
+    expect last_heard.any(sound => line.prompt.contains(sound.text) and not next_heard.has(sound))
   }
 }
