@@ -87,6 +87,10 @@ pub fn possible_cues(film: Film, silences: [Span], event: Event) -> List<Cue> {
 
     needed = time_needed(film, event, wording) else continue
     freezes = freezes_up_to(min(needed, freeze_allowed(film, event)))
+    prove every cue: Cue {
+      if is_candidate(film, event, cue) and cue.wording == wording { freezes.has(cue.freeze) }
+    }
+
     spec before = cues
     for tried, freeze in freezes {
       invariant every cue in before { cues.has(cue) }
@@ -98,58 +102,55 @@ pub fn possible_cues(film: Film, silences: [Span], event: Event) -> List<Cue> {
         }
       }
 
-      cues.append(cues_at_each_start(silences, reach, wording, needed - freeze, freeze))
+      add_each_start(edit cues, silences, reach, Shape {
+        wording,
+        running: needed - freeze,
+        freeze,
+      })
     }
   }
 
   cues
 }
 
-// The picture runs for `running` under each of these.
-fn cues_at_each_start(
-  silences: [Span],
-  reach: Reach,
-  wording: Wording,
-  running: Size,
-  freeze: Int,
-) -> List<Cue> {
+// A cue that has yet to be given a start. The picture runs under it for `running`.
+data Shape { wording: Wording, running: Size, freeze: Int }
+
+spec fn has_shape(cue: Cue, shape: Shape) -> Bool {
+  cue.wording == shape.wording
+    and cue.end == cue.start + shape.running
+    and cue.freeze == shape.freeze
+}
+
+spec fn lies_in(cue: Cue, silences: [Span], reach: Reach) -> Bool {
+  reach.earliest <= cue.start <= reach.latest
+    and any silence in silences { silence.start <= cue.start and cue.end <= silence.end }
+}
+
+fn add_each_start(edit cues: List<Cue>, silences: [Span], reach: Reach, shape: Shape) {
   claim every cue: Cue {
-    result.has(cue)
-      == (cue.wording == wording
-        and cue.freeze == freeze
-        and cue.end == cue.start + running
-        and reach.earliest <= cue.start <= reach.latest
-        and any silence in silences { silence.start <= cue.start and cue.end <= silence.end })
+    cues.has(cue)
+      == ((old cues).has(cue) or (has_shape(cue, shape) and lies_in(cue, silences, reach)))
   }
 
-  var cues = List<Cue>()
+  Shape { wording, running, freeze } = shape
   for seen, silence in silences {
     invariant every cue: Cue {
       cues.has(cue)
-        == (cue.wording == wording
-          and cue.freeze == freeze
-          and cue.end == cue.start + running
-          and reach.earliest <= cue.start <= reach.latest
-          and any other in silences[..seen] { other.start <= cue.start and cue.end <= other.end })
+        == ((old cues).has(cue)
+          or (has_shape(cue, shape) and lies_in(cue, silences[..seen], reach)))
     }
 
     first = max(silence.start, reach.earliest)
     spec before = cues
     for start in first..min(silence.end - running, reach.latest) + 1 {
       invariant every cue: Cue {
-        cues.has(cue)
-          == (before.has(cue)
-            or (cue.wording == wording
-              and cue.freeze == freeze
-              and cue.end == cue.start + running
-              and first <= cue.start < start))
+        cues.has(cue) == (before.has(cue) or (has_shape(cue, shape) and first <= cue.start < start))
       }
 
       cues.push(Cue { wording, start, end: start + running, freeze })
     }
   }
-
-  cues
 }
 
 fn freezes_up_to(longest: Size) -> List<Int> {
