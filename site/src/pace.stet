@@ -1,5 +1,6 @@
 // How long the narrator takes to say something.
 import json { Json }
+import unicode
 import ./timecode { tenths_per_minute }
 
 pub type WordsPerMinute = Int where 80 <= it <= 240
@@ -11,11 +12,8 @@ pub data Pace is Json {
   breath: Breath = 3,
 }
 
-// Text that's pasted from a document can have no-break spaces between its words.
-pub fn words_in(text: Str) -> List<Text> {
-  spaced = text.replace("\u{a0}", " ").replace("\u{202f}", " ")
-  spaced.words().list().map(word => "{word}")
-}
+// Text that's pasted from a document can have no-break, thin or wide spaces between its words.
+pub fn words_in(text: Str) -> List<Str> { unicode.words(text) }
 
 // The time for this many words and the breath after them.
 pub fn Pace.time_for(self, words: Size) -> Int {
