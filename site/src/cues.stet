@@ -91,9 +91,7 @@ pub fn possible_cues(film: Film, silences: [Span], event: Event) -> List<Cue> {
       if is_candidate(film, event, cue) and cue.wording == wording { freezes.has(cue.freeze) }
     }
 
-    spec before = cues
     for tried, freeze in freezes {
-      invariant every cue in before { cues.has(cue) }
       invariant every cue: Cue {
         if is_candidate(film, event, cue)
             and cue.wording == wording
@@ -134,13 +132,7 @@ fn add_each_start(edit cues: List<Cue>, silences: [Span], reach: Reach, shape: S
   }
 
   Shape { wording, running, freeze } = shape
-  for seen, silence in silences {
-    invariant every cue: Cue {
-      cues.has(cue)
-        == ((old cues).has(cue)
-          or (has_shape(cue, shape) and lies_in(cue, silences[..seen], reach)))
-    }
-
+  for silence in silences {
     first = max(silence.start, reach.earliest)
     spec before = cues
     for start in first..min(silence.end - running, reach.latest) + 1 {

@@ -40,9 +40,6 @@ pub proof fn keeps_order(cues: [Cue], position: Size, film_time: Int) {
   }
 
   holds_no_more(cues, position, film_time)
-  holds_no_more(cues, position, film_time + 1)
-  holds_no_less(cues, position, film_time + 1)
-  holds_no_less(cues, position + 1, film_time + 1)
 }
 
 pub proof fn speak_in_turn(cues: [Cue], earlier: Size, later: Size) {
@@ -62,12 +59,5 @@ proof fn holds_no_more(cues: [Cue], count: Int, film_time: Int) {
   require are_in_turn(cues) and 0 <= count <= cues.size
   claim if every cue in cues[count..] { cue.end >= film_time } {
     held_before(cues, film_time) <= cues[..count].sum(cue => cue.freeze)
-  }
-}
-
-proof fn holds_no_less(cues: [Cue], count: Int, film_time: Int) {
-  require are_in_turn(cues) and 0 <= count <= cues.size
-  claim if every cue in cues[..count] { cue.end < film_time } {
-    held_before(cues, film_time) >= cues[..count].sum(cue => cue.freeze)
   }
 }

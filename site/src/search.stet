@@ -91,7 +91,6 @@ fn next_drafts(film: Film, silences: [Span], event: Event, parents: [Draft]) -> 
   cues = possible_cues(film, silences, event)
   for tried, cue in cues {
     invariant every draft in drafts { grows_from(film, event, draft, parents) }
-    invariant begin_with_skips(drafts, parents, earliest)
     invariant match_each_cue(drafts, parents, event, cues[..tried])
 
     parent = parents.find_last_where(before => before.free_from <= cue.start) else continue

@@ -26,8 +26,6 @@ proof fn has_too_little_room(
       freeze,
     }
 
-    prove is_candidate(film, story[position], cue)
-    prove is_in_turn(cues, position, cue.start, cue.end)
     has_no_better_cue(film, story, cues, position, cue)
   }
 }
@@ -39,7 +37,6 @@ proof fn has_no_better_cue(film: Film, story: [Event], cues: [Cue?], position: S
   claim cue_score(story[position], cue).is_at_most(cue_score(story[position], cues[position]))
 
   rival = cues.with_item_at(position, some(cue))
-  prove is_arrangement(film, story, rival)
   prove not beats(film, story, rival, cues)
   differs_by_one_cue(story, cues, rival, position)
 }
@@ -50,9 +47,7 @@ proof fn differs_by_one_cue(story: [Event], cues: [Cue?], rival: [Cue?], positio
   claim total_score(story, cues).plus(cue_score(story[position], rival[position]))
     == total_score(story, rival).plus(cue_score(story[position], cues[position]))
 
-  if position == 0 {
-    prove identical(cues[1..], rival[1..])
-  } else {
+  if position > 0 {
     differs_by_one_cue(story[1..], cues[1..], rival[1..], position - 1)
   }
 }

@@ -86,16 +86,6 @@ proof fn misses_nothing(
   require match_each_cue(drafts, parents, event, cues)
   require every draft in drafts { can_match(kept, draft.free_from, draft.merit.score()) }
   claim miss_nothing(film, event, kept, parents)
-
-  prove every position in 0..parents.size {
-    can_match(kept, drafts[position].free_from, drafts[position].merit.score())
-  }
-
-  prove every parent in parents {
-    can_match(kept, max(parent.free_from, reach_of(film, event).earliest), parent.merit.score())
-  }
-
-  prove match_each_cue(kept, parents, event, cues)
 }
 
 spec fn best_score_in(rounds: [List<Draft>]) -> Score {
@@ -150,7 +140,4 @@ proof fn cannot_overtake(
 proof fn starts_in_reach(film: Film, event: Event, later: Event, cue: Cue) {
   require event.at <= later.at and is_candidate(film, later, cue)
   claim reach_of(film, event).earliest <= cue.start
-
-  start = min(cue.start, event.at)
-  prove is_near(film, event, start) and keeps_surprises(film, event, start)
 }
