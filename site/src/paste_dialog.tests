@@ -43,7 +43,7 @@ test "nothing is taken while a line can't be read" {
 test "numbered rows are turned down, and taken once their numbers are gone" {
   tab = start_pasting()
   tab.type("Dialogue times", "1 0:04 0:07 Hello\n0:09 0:11 There")
-  expect tab.has_text(css(".findings p"), "Line 1 has more than one pair of numbers")
+  expect tab.has_text(css(".findings p"), "Line 1 may have a row number")
   expect tab.is_disabled("Use these times")
 
   tab.type("Dialogue times", "0:04 0:07 Hello\nNOTE check this\n9 - 11 There")

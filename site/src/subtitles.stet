@@ -11,8 +11,8 @@ const entities = [("&lt;", "<"), ("&gt;", ">"), ("&nbsp;", " "), ("&amp;", "&")]
 pub table Mistake | advice: Str {
   no_times        | "needs a start and an end, as in 0:04 - 0:07.5"
   backward        | "has to end after it starts"
-  extra_times     | "has more than one pair of numbers that could be its times. Take out any row number, give each sound a line of its own, and spell out numbers that are spoken"
-  unclear         | "could be times or words. If it's times, begin it with them, below a blank line. If it's words, spell its numbers out"
+  doubtful        | "may have a row number, or a second pair of times. Write it like 0:04 - 0:07.5 Hello"
+  unclear         | "could be times or words. Put times first, below a blank line, and spell out spoken numbers"
 }
 
 pub data Problem { line_number: Int, mistake: Mistake }
@@ -46,7 +46,7 @@ spec fn is_read_from(line: Str, start: Int, end: Int) -> Bool {
   opaque
   read_timing(line) is some(timing)
     and (timing.start, timing.end) == (start, end)
-    and not timings.has_rival_times(line)
+    and not timings.has_doubtful_times(line)
 }
 
 spec fn is_plain_row(line: Str) -> Bool {
@@ -54,7 +54,7 @@ spec fn is_plain_row(line: Str) -> Bool {
   line.is_empty()
     or (read_timing(line) is some(timing)
       and timing.start < timing.end
-      and not timings.has_rival_times(line)
+      and not timings.has_doubtful_times(line)
       and not line.contains(arrow))
 }
 
@@ -135,7 +135,7 @@ fn role_of(line: Str, within: Within, is_above_arrow: Bool, is_webvtt: Bool) -> 
 
 fn role_of_row(line: Str) -> Role {
   timing = read_timing(line) else return :mistake(:no_times)
-  if timings.has_rival_times(line) { return :mistake(:extra_times) }
+  if timings.has_doubtful_times(line) { return :mistake(:doubtful) }
   if timing.start < timing.end { :sound(timing) } else { :mistake(:backward) }
 }
 

@@ -77,14 +77,15 @@ test "nor does a row that has an arrow" {
 }
 
 test "a row's number isn't taken for its start" {
-  expect problems_in("1 0:04 0:07 Hello\n2 0:09 0:11 There")
-    == [(1, :extra_times), (2, :extra_times)]
+  expect problems_in("1 0:04 0:07 Hello\n2 0:09 0:11 There") == [(1, :doubtful), (2, :doubtful)]
   for row in [
     "1 4 7 Hi", "1 4 - 7 Hi", "1 - 0:04 0:07", "1, 4.5, 7.5", "1: 0:04 --> 0:07", "9 4 7",
   ] {
-    expect problems_in(row) == [(1, :extra_times)]
+    expect problems_in(row) == [(1, :doubtful)]
   }
 
+  expect problems_in("1 0:04 Only a start\n2 0:09 / 0:11 There") == [(1, :doubtful), (2, :doubtful)]
+  expect sounds_in("58 - 1:02 Hello") == ["580-620 dialogue: Hello"]
   expect sounds_in("4 - 7 3 blind mice\n0:08 0:09 3 2 1 go!\n0:10 - 0:11 10:30 already?") == [
     "40-70 dialogue: 3 blind mice",
     "80-90 dialogue: 3 2 1 go!",
@@ -94,7 +95,7 @@ test "a row's number isn't taken for its start" {
 
 test "two rows that have run together are reported" {
   for row in ["1 - 2 A 4 - 7 B", "0:01 - 0:02 A\u{2028}0:04 0:07 B", "0:01 --> 0:02 A 4 --> 7 B"] {
-    expect problems_in(row) == [(1, :extra_times)]
+    expect problems_in(row) == [(1, :doubtful)]
   }
 }
 

@@ -47,11 +47,13 @@ pub fn could_be_row(line: Str) -> Bool {
   not split_number(line).0.is_empty() and pairs_in(line).any(pair => pair.is_rising())
 }
 
-// Whether a later pair of numbers has as good a claim to be the line's times as its first pair, as
-// in "1 0:04 0:07 Hello", or where two rows have run together.
-pub fn has_rival_times(line: Str) -> Bool {
+// Whether a line's first two numbers may not be its times. The first could be a row's number, as in
+// "1 0:04 Hello", or a later pair could be just as likely, as where two rows have run together.
+pub fn has_doubtful_times(line: Str) -> Bool {
   first = leading_pair(line) else return false
-  first.rest.contains(arrow)
+  is_numbered = first.start.parse_digits(10) is not none and first.end.has(':') and not first.has_separator
+  is_numbered
+    or first.rest.contains(arrow)
     or has_clock_times(first.rest)
     or pairs_in(split_number(line).1).any(pair => pair.likeness() >= first.likeness())
 }
