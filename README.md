@@ -18,24 +18,39 @@ The browser keeps one film at a time. Save a copy to keep another, or to pass it
 
 ## The rules, and what's proved
 
-These are proved for every film. Most are claims on `Plan`, in site/src/plan.stet, from which the timeline, the preview and the script are all drawn.
+These are proved for every film and every paste. A proof covers a call that finishes. None says that the page never panics, or how long it takes.
+
+**The paste** (site/src/subtitles.stet)
+
+- A paste is all or nothing. If it's taken, it gives one sound for each line that may hold times, with that line's times and in that order, and no other sounds. A line may hold times if it has `-->`, has two clock times side by side, or begins with a start and a later end.
+- A list that has only good rows and blank lines, and no `-->`, is never refused.
+- Adding a paste's sounds to the film loses none of them, and none that was there.
+- The proof stops at the single line. Splitting the text into lines, finding and rounding a line's times, spotting a row number or a second pair of times, and a sound's words are only tested. So is accepting SRT and WebVTT.
+
+**The plan** (site/src/plan.stet), from which the timeline, the preview and the script are all drawn
 
 - A description never overlaps dialogue or a protected sound, and ends within the film.
 - A surprise's description never starts before its event. Nor does that of any event at or after the surprise, which could give it away just as well.
-- Every event appears in the plan once, in story order: placed, not fitting, or with no words yet. No two descriptions overlap.
+- Every event appears in the plan once, in story order: placed, not fitting, or with no words yet. Events at the same moment keep the film's order. No two descriptions overlap.
 - A description starts within the set distance of its event, and has time for its words at the speaking rate. Counting the words is only tested.
-- The picture freezes only for an event that allows it, for no longer than the limit, and never in the middle of a sound.
-- For a description that doesn't fit, the fitter finds its quickest wording, and the longest silence in reach between its two neighbors. What it lacks is the difference, less any freeze that it's allowed. Finding the neighbors, and that subtraction, are only tested.
-- The preview's frames never have the narrator and the soundtrack together, or a surprise narrated before its moment.
-- The script has the plan's cues in order, and as many omissions as there are other events. Its words, and its times with the freezes added, are only tested.
+- The picture freezes only for an event that allows it, for no longer than the limit, and never in the middle of a sound. It never freezes for a description that could do without it, with the others left where they are.
+- No arrangement is better, in the order of preference given below. That's among those whose freezes are whole half seconds, or as long as they can be.
+- A description is never listed as not fitting when there's room for it between its neighbors: after every earlier event's description, and before every later one's. What it lacks is its quickest wording, less the longest silence in reach there, less any freeze that it's allowed. With no such silence, it lacks all of its time. It's said to be crowded out just when it would fit by itself.
 
-One rule is checked on every fit, and isn't proved: a description is never listed as not fitting when there's room for it between its neighbors.
+**The script** (site/src/script.stet) **and the preview** (site/src/playback.stet)
+
+- Each placed event has one line, in order, with its own words in the wording that was fitted. Each other event has one omission, with its own name, time and shortfall.
+- The rules hold at the Start times, in the film with the script's freezes cut in. No line overlaps a sound or another line, or runs past the end. No freeze splits a sound. Each line starts near its event, and not before a surprise that it has to wait for.
+- The preview's frames never have the narrator and the soundtrack together, or a surprise narrated before its moment.
+- The proofs stop at the script's lines and the preview's frames, before they're drawn or written to a file.
 
 These are only tested:
 
-- **That the arrangement is the best.** It's compared with a search of every arrangement, on small generated films.
+- The downloads. Each kind is read back for generated films, its freezes are cut in, and the rules are checked a tenth at a time.
+- The script's prompts, and that the preview starts each line when the script says.
 - That cutting a description to the advised number of words gets it placed.
-- Reading pasted times, playing, the downloads, saving, undo and all that the page draws. Page tests read the figures and the timeline back, against answers worked out by hand.
+- That the proof's order of preference is the one below. The search is compared with two slow models that share no code with it: one tries every arrangement of a tiny film, and the other takes realistic films at any settings.
+- Playing, saving, undo and all that the page draws. Page tests read the figures and the timeline back, against answers worked out by hand.
 - Reading aloud, against a fake voice. Nobody has listened to it, and a browser's voice only roughly keeps to the speaking rate.
 
 ## What was decided
@@ -48,17 +63,18 @@ The brief leaves these open.
 - **The time that a description lacks** is measured with the others left where they are. Cutting that much is enough, and less may do if they can move.
 - **Times are in tenths of a second,** up to three hours. Sounds are rounded outward and events later, so rounding can't break a rule. Events at the same moment go in the order that they were marked.
 - **Speaking time** goes by the number of words between spaces, so write numbers out. It won't suit a language that's written without spaces.
-- **A paste is all or nothing.** A line that can't be read has to be mended first, since it would otherwise be talked over.
+- **A paste is all or nothing.** A line that can't be read has to be mended first, since it would otherwise be talked over. So does one that could be read two ways: a numbered row, two rows on one line, or a line of a subtitle or a comment that could be a row, such as "2 to 3 days" or "Open 9:00 to 17:00". Only WebVTT may name its subtitles.
+- **Some lines are taken for words,** under a subtitle's times or in a WebVTT comment, since real dialogue looks the same. Those are lines whose plain seconds come after a word ("NELL 5 - 7") or run backward ("9 to 5"), and lines with just one time. So leave a blank line between a subtitle and a row.
 
 ## The code
 
-It's all in site/src, with each file's tests and styles beside it.
+It's all in site/src, with each file's tests and styles beside it. The longer proofs are in site/src/proofs. The proofs folder at the top is the prover's own.
 
 | Part | Files |
 |-|-|
-| What's entered | timecode, pace, film, subtitles, example |
+| What's entered | timecode, pace, film, timings, subtitles, example |
 | The fitting, in order | silences, cues, merit, search, shortfall, plan |
-| What comes of it | playback, script, exports |
+| What comes of it | playback, cut, script, exports |
 | The page's state | project, player |
 | The views | app, and the rest |
 
