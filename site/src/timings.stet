@@ -51,7 +51,8 @@ pub fn could_be_row(line: Str) -> Bool {
 // "1 0:04 Hello", or a later pair could be just as likely, as where two rows have run together.
 pub fn has_doubtful_times(line: Str) -> Bool {
   first = leading_pair(line) else return false
-  is_numbered = first.start.parse_digits(10) is not none and first.end.has(':') and not first.has_separator
+  is_numbered =
+    first.start.parse_digits(10) is not none and first.end.has(':') and not first.has_separator
   is_numbered
     or first.rest.contains(arrow)
     or has_clock_times(first.rest)
