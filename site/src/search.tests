@@ -51,6 +51,17 @@ test "a surprise that's left out isn't given away by the next description" {
   expect arrange([(35, 100)], [bear, picnic]) == ["out", "out"]
 }
 
+test "a freeze doesn't tell a surprise ahead of the sound that comes with it" {
+  shot = Event { at: 40, short: "He shoots her", is_surprise: true, may_freeze: true }
+  expect arrange([(40, 50), (50, 100)], [shot]) == ["short 50-50+15"]
+  expect arrange([(40, 100)], [shot]) == ["out"]
+
+  falls = Event { at: 42, short: "She falls", may_freeze: true }
+  expect arrange([(40, 50), (50, 100)], [Event { ..shot, short: "" }, falls])
+    == ["out", "short 50-50+10"]
+  expect arrange([(40, 100)], [Event { ..shot, is_surprise: false }]) == ["short 40-40+15"]
+}
+
 // The rest of this file compares the search with two slow models. They're written from the README,
 // and share no code with it.
 type Points = List<Int>
