@@ -164,6 +164,12 @@ test "a narrator who follows any download keeps every rule" (scene: Scene, forma
     expect event.at - film.limits.early <= seen <= event.at + film.limits.late
     expect not film.events.any(it => it.is_surprise and seen < it.at <= event.at)
 
+    // The listener has heard all that begins by the time of a surprise.
+    if film.events.filter(it => it.is_surprise and it.at <= event.at).max_by(it => it.at)
+        is some(surprise) {
+      expect not film.sounds.any(it => it.start <= surprise.at and seen < it.end)
+    }
+
     under = frames[reading.start..reading.start + reading.length]
     for (time, is_frozen) in under {
       expect not film.sounds.any(

@@ -96,6 +96,15 @@ pub proof fn does_no_harm(plan: Plan, entry: Entry, cue: Cue, moment: Int) {
     if surprise.is_surprise and cue.start < surprise.at { entry.event.at < surprise.at }
   }
 
+  // Nor is it heard before any sound that has begun by then, such as the bang that goes with it.
+  claim every surprise in plan.film.events {
+    every sound in plan.film.sounds {
+      if surprise.is_surprise and sound.start <= surprise.at <= entry.event.at {
+        sound.end <= cue.start
+      }
+    }
+  }
+
   // The narrator has something to say, and time to say it at the chosen pace.
   spec words = entry.event.word_count(cue.wording)
   spec speaking = cue.end - cue.start + cue.freeze - plan.film.pace.breath

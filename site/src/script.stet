@@ -126,6 +126,17 @@ pub proof fn is_safe_to_read(plan: Plan, script: Script, position: Size, moment:
     if surprise.is_surprise and surprise.at <= event.at { reached_at(cues, surprise.at) <= start }
   }
 
+  // The listener has heard all of any sound that had begun by such a surprise.
+  claim every surprise in plan.film.events {
+    every sound in plan.film.sounds {
+      if surprise.is_surprise
+          and sound.start <= surprise.at <= event.at
+          and sound.start <= moment < sound.end {
+        played_at(cues, moment) < start
+      }
+    }
+  }
+
   // The picture is near the event when they start.
   claim reached_at(cues, event.at - plan.film.limits.early)
     <= start
