@@ -30,7 +30,7 @@ These are proved for every film and every paste. A proof covers a call that fini
 **The plan** (site/src/plan.stet), from which the timeline, the preview and the script are all drawn
 
 - A description never overlaps dialogue or a protected sound, and ends within the film.
-- A surprise's description never starts before its event. Nor does that of any event at or after the surprise, which could give it away just as well.
+- A surprise's description never starts before its event. Nor does that of any event at or after the surprise, which could give it away just as well. They also wait for the end of any sound that has begun by the surprise, so a freeze can't put "He shoots her" ahead of the shot.
 - Every event appears in the plan once, in story order: placed, not fitting, or with no words yet. Events at the same moment keep the film's order. No two descriptions overlap.
 - A description starts within the set distance of its event, and has time for its words at the speaking rate. Counting the words is only tested.
 - The picture freezes only for an event that allows it, for no longer than the limit, and never in the middle of a sound. It never freezes for a description that could do without it, with the others left where they are.
@@ -40,7 +40,7 @@ These are proved for every film and every paste. A proof covers a call that fini
 **The script** (site/src/script.stet) **and the preview** (site/src/playback.stet)
 
 - Each placed event has one line, in order, with its own words in the wording that was fitted. Each other event has one omission, with its own name, time and shortfall.
-- The rules hold at the Start times, in the film with the script's freezes cut in. No line overlaps a sound or another line, or runs past the end. No freeze splits a sound. Each line starts near its event, and not before a surprise that it has to wait for.
+- The rules hold at the Start times, in the film with the script's freezes cut in. No line overlaps a sound or another line, or runs past the end. No freeze splits a sound. Each line starts near its event, and not before a surprise, or a surprise's sound, that it has to wait for.
 - The preview's frames never have the narrator and the soundtrack together, or a surprise narrated before its moment.
 - The proofs stop at the script's lines and the preview's frames, before they're drawn or written to a file.
 

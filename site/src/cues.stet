@@ -12,7 +12,7 @@ pub data Cue { wording: Wording, start: Time, end: Time, freeze: Int }
 
 pub fn Cue.length(self) -> Int { @end - @start + @freeze }
 
-// The times at which an event's description may start, including both ends.
+// The times at which an event's description may start, including both ends. There may be none.
 pub data Reach { earliest: Int, latest: Int }
 
 pub spec fn is_near(film: Film, event: Event, start: Int) -> Bool {
@@ -20,10 +20,16 @@ pub spec fn is_near(film: Film, event: Event, start: Int) -> Bool {
 }
 
 // What follows a surprise could give it away too: "The bear eats the picnic" mustn't be heard
-// before the bear appears. So a surprise holds back every description from its moment on.
+// before the bear appears. So a surprise holds back every description from its moment on. A blind
+// listener meets it by ear, so they also wait for any sound that has begun by then, which a freeze
+// could otherwise put off until after them.
 pub spec fn keeps_surprises(film: Film, event: Event, start: Int) -> Bool {
   every other in film.events {
-    if other.is_surprise and other.at <= event.at { other.at <= start }
+    if other.is_surprise and other.at <= event.at {
+      other.at <= start and every sound in film.sounds {
+        if sound.start <= other.at { sound.end <= start }
+      }
+    }
   }
 }
 
@@ -56,18 +62,46 @@ pub fn time_needed(film: Film, event: Event, wording: Wording) -> Int? {
 
 pub fn reach_of(film: Film, event: Event) -> Reach {
   claim never panics
-  claim result.earliest <= event.at <= result.latest
+  claim result.latest == event.at + film.limits.late
   claim every start: Int {
-    (result.earliest <= start <= result.latest)
-      == (start >= 0 and is_near(film, event, start) and keeps_surprises(film, event, start))
+    (result.earliest <= start)
+      == (start >= max(event.at - film.limits.early, 0) and keeps_surprises(film, event, start))
   }
 
   var earliest = max(event.at - film.limits.early, 0)
-  for other in film.events {
-    if other.is_surprise and other.at <= event.at { earliest = max(earliest, other.at) }
+  if latest_surprise(film, event.at) is some(surprise) {
+    earliest = max(earliest, surprise)
+    spec least = earliest
+    for done, sound in film.sounds {
+      invariant every start: Int {
+        (earliest <= start)
+          == (least <= start and every heard in film.sounds[..done] {
+            if heard.start <= surprise { heard.end <= start }
+          })
+      }
+
+      if sound.start <= surprise { earliest = max(earliest, sound.end) }
+    }
   }
 
   Reach { earliest, latest: event.at + film.limits.late }
+}
+
+fn latest_surprise(film: Film, until: Time) -> Time? {
+  claim if result is some(time) {
+    time <= until and any event in film.events { event.is_surprise and event.at == time }
+  }
+
+  claim every event in film.events {
+    if event.is_surprise and event.at <= until { result is some(time) and event.at <= time }
+  }
+
+  var latest: Time? = none
+  for event in film.events {
+    if event.is_surprise and event.at <= until { latest = max(latest else 0, event.at) }
+  }
+
+  latest
 }
 
 // The ways to give an event's description: each wording, at each start, with each freeze.

@@ -39,6 +39,10 @@ test "a freeze makes up the difference, as far as the limit" {
 test "a surprise holds back what comes with it and after it, but not what comes before" {
   var film = crowded_film()
   _ = film.add_event(Event { at: 50, is_surprise: true })
-  earliest = [10, 49, 50, 60, 80].map(at => reach_of(film, Event { at }).earliest)
-  expect earliest == [0, 29, 50, 50, 60]
+  times = [10, 49, 50, 60, 80]
+  expect times.map(at => reach_of(film, Event { at }).earliest) == [0, 29, 100, 100, 100]
+
+  // With no sound under way, only the surprise itself is waited for.
+  film.remove_sound(2)
+  expect times.map(at => reach_of(film, Event { at }).earliest) == [0, 29, 50, 50, 60]
 }

@@ -59,7 +59,7 @@ test "a freeze doesn't tell a surprise ahead of the sound that comes with it" {
   falls = Event { at: 42, short: "She falls", may_freeze: true }
   expect arrange([(40, 50), (50, 100)], [Event { ..shot, short: "" }, falls])
     == ["out", "short 50-50+10"]
-  expect arrange([(40, 100)], [Event { ..shot, is_surprise: false }]) == ["short 40-40+15"]
+  expect arrange([(0, 40), (40, 100)], [Event { ..shot, is_surprise: false }]) == ["short 40-40+15"]
 }
 
 // The rest of this file compares the search with two slow models. They're written from the README,
@@ -86,12 +86,17 @@ fn time_to_say(words: Int, pace: Pace) -> Int {
 fn every_cue(film: Film, event: Event) -> List<Cue> {
   var cues = List<Cue>()
   longest_freeze = if event.may_freeze { film.limits.longest_freeze } else { 0 }
+  surprises = film.events.filter(other => other.is_surprise and other.at <= event.at)
   for (wording, text) in [(Wording.long, event.long), (Wording.short, event.short)] {
     words = text.split(' ').list().count(word => not word.is_empty())
     if words == 0 { continue }
     needed = time_to_say(words, film.pace)
     for start in max(event.at - film.limits.early, 0)..=event.at + film.limits.late {
-      if film.events.any(other => other.is_surprise and start < other.at <= event.at) { continue }
+      if surprises.any(it => start < it.at) { continue }
+      if surprises.any(it => film.sounds.any(sound => sound.start <= it.at and start < sound.end)) {
+        continue
+      }
+
       for freeze in 0..=min(needed, longest_freeze) {
         end = start + needed - freeze
         if freeze % 5 != 0 and freeze != min(needed, longest_freeze) { continue }

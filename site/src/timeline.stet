@@ -116,6 +116,8 @@ view Ruler() {
 view ReachBand(seen: Event) {
   reach = reach_of(project.film, seen)
 
+  if reach.earliest > reach.latest { return }
+
   <div
     class="reach"
     style.left="{across(reach.earliest)}%"

@@ -19,6 +19,14 @@ test "the timeline draws each thing at its time" {
   expect drawn_times(tab, ".reach") == [(152, 222)]
   choose_event(tab, "The village at the door")
   expect drawn_times(tab, ".reach") == [(410, 460)]
+
+  // This surprise comes in the middle of a line.
+  choose_event(tab, "Tom's cake")
+  tab.click("Surprise")
+  expect drawn_times(tab, ".reach") == [(534, 555)]
+  tab.click("Limits")
+  tab.type("Start after an event by up to", "25")
+  expect tab.count(css(".reach")) == 0
 }
 
 test "the summary counts each kind of outcome" {
