@@ -121,6 +121,22 @@ test "only WebVTT gives its subtitles names" {
   expect problems_in("WEBVTT\n\n0:05 - 0:0x There\n0:09 --> 0:11") == [(3, :unclear)]
 }
 
+test "a subtitle whose arrow has been changed isn't taken for words" {
+  expect problems_in("WEBVTT\n00:04.000 —> 00:06.000\nThere\n\n00:07.000 --> 00:08.000\nHi")
+    == [(2, :unclear)]
+  expect problems_in("0:01 --> 0:03\nHello\n2\n0:04 => 0:06\nThere") == [(4, :unclear)]
+}
+
+test "a second row on a line is reported, however plainly it's written" {
+  for row in ["4.5 - 7.5, 9 - 11, 14 - 16", "0:04 - 0:07.5 Hello 9 - 11 There"] {
+    expect problems_in(row) == [(1, :doubtful)]
+  }
+}
+
+test "a numbered row isn't taken for a subtitle's name" {
+  expect problems_in("WEBVTT\n\n1) 5 - 7 There\n0:31 --> 0:33\nHello") == [(3, :unclear)]
+}
+
 test "a letter in an end time doesn't cut the sound short" {
   expect problems_in("1 - 2O Hello\n0:04 - 0:07.5x") == [(1, :no_times), (2, :no_times)]
   expect sounds_in("8 to 9:Hello") == ["80-90 dialogue: Hello"]
