@@ -1,3 +1,4 @@
+import unicode
 import ./timecode { Time, show }
 
 fn sounds_in(text: Str) -> List<Text> {
@@ -187,7 +188,10 @@ table Written       | pattern: Str                              | is_fit_for_lis
 test "whatever three things follow one another, a paste has all their times or is refused" {
   for first in Written.all {
     for second in Written.all {
-      for third in Written.all { expect_nothing_lost([first, second, third], "\n") }
+      for third in Written.all {
+        expect_nothing_lost([first, second, third], "\n")
+        expect_nothing_lost([:header, first, second, third], "\n")
+      }
     }
   }
 }
@@ -213,6 +217,32 @@ fn expect_nothing_lost(parts: [Written], line_ending: Str) {
   if pasted.problems.is_empty() {
     expect pasted.sounds.map(sound => (sound.start, sound.end)) == expected
   }
+}
+
+test "two clock times aren't lost, whatever marks stand between them" (marks: List<Char>) {
+  drawn = marks.filter(unicode.is_punctuation_or_symbol).map(mark => "{mark}").join("")
+  between = each(drawn, "--", "- ->", "–>", "=>", "➔", "\u{f0e0}", "/")
+  above = each("", "WEBVTT\n", "NOTE check\n", "0:01 --> 0:02\nHi\n", "0:01 - 0:02 Hi ")
+  expect_kept_or_refused("{above}0:14 {between} 0:17\n0:20 --> 0:21")
+}
+
+test "nor is the second of two rows on a line, however each is written" {
+  forms = ["$1 - $2", "$1 $2", "$1 to $2", "$1.0-$2.0", "$1 - $2.0", "0:$1 - 0:$2", "0:$1 --> 0:$2"]
+  for first in forms {
+    for second in forms {
+      for between in [" ", ", ", "; ", " Hello ", "\u{2028}"] {
+        row = first.replace("$1", "10").replace("$2", "12")
+        expect_kept_or_refused("{row}{between}{second.replace("$1", "14").replace("$2", "17")}")
+      }
+    }
+  }
+}
+
+// The text says that something is heard from 0:14 to 0:17.
+fn expect_kept_or_refused(text: Str) {
+  pasted = read_pasted(text)
+  expect not pasted.problems.is_empty()
+    or pasted.sounds.any(it => it.start == 140 and it.end == 170)
 }
 
 test "a sound covers all of its subtitle, and less than a tenth more at each end" (
