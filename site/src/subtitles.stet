@@ -11,7 +11,7 @@ const entities = [("&lt;", "<"), ("&gt;", ">"), ("&nbsp;", " "), ("&amp;", "&")]
 pub table Mistake | advice: Str {
   no_times        | "needs a start and an end, as in 0:04 - 0:07.5"
   backward        | "has to end after it starts"
-  doubtful        | "may have a row number, or a second pair of times. Write it like 0:04 - 0:07.5 Hello"
+  doubtful        | "may have a row number, or a second pair of times. Write it like 0:04 - 0:07.5 Hello, and spell out spoken numbers"
   unclear         | "could be times or words. Put times first, below a blank line, and spell out spoken numbers"
 }
 
@@ -125,7 +125,10 @@ fn role_of(line: Str, within: Within, is_above_arrow: Bool, is_webvtt: Bool) -> 
   is_heading = within != :subtitle and comment_words.has(line.cut(' ').0)
   runs_on = within.is_prose or (within != :nothing and not timings.has_digit(line))
   if not (is_label or is_heading or runs_on) { return :mistake(:no_times) }
-  if timings.has_clock_times(line) or (timings.could_be_row(line) and not is_name) {
+
+  // A name that a program made up, such as "5a3f0c12-1034", has no spaces.
+  is_code = is_name and not line.has(' ')
+  if timings.has_clock_times(line) or (timings.could_be_row(line) and not is_code) {
     return :mistake(:unclear)
   }
 

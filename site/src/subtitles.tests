@@ -27,7 +27,7 @@ test "WebVTT is read, less its header, notes, names and layout" {
 
     opening
     00:01.000 --> 00:02.500 align:start position:10%
-    <v Nell>Fish &amp; chips?
+    <v Nell>Fish<00:01.500> <00:01.600>&amp; chips?
 
     00:03.000 --> 00:04.000
     ♪ La la ♪

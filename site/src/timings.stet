@@ -1,4 +1,5 @@
 // Finds the times in one line of a paste, and the numbers that could be mistaken for them.
+import unicode
 import ./pace { words_in }
 import ./timecode { Time }
 
@@ -38,7 +39,27 @@ pub fn starts_with_clock_time(line: Str) -> Bool { split_number(line).0.has(':')
 // Whether two times such as 0:04 and 0:07 stand together anywhere in this text.
 pub fn has_clock_times(text: Str) -> Bool {
   pairs_in(text).any(pair => pair.start.has(':') and pair.end.has(':'))
+    or has_clock_times_between_marks(text)
 }
+
+// A word processor or a slip can turn an arrow into any other marks.
+fn has_clock_times_between_marks(text: Str) -> Bool {
+  var rest = text, follows_clock_time = false
+  while rest.bytes.find_in(digits) is some(at) {
+    between = rest[..at]
+    (number, after) = split_number(rest[at..])
+
+    // WebVTT can time each word of a subtitle, with a tag such as <00:01.500>.
+    is_clock_time = number.has(':') and not between.ends_with("<")
+    if is_clock_time and follows_clock_time and not has_letter(between) { return true }
+    follows_clock_time = is_clock_time
+    rest = after
+  }
+
+  false
+}
+
+fn has_letter(text: Str) -> Bool { text.chars.list().any(unicode.is_letter) }
 
 // "5 - 7 There" and "2) 5 7 There" could be rows of a list, but "3 2 1 go!" and "9 to 5" couldn't.
 pub fn could_be_row(line: Str) -> Bool {
@@ -48,7 +69,7 @@ pub fn could_be_row(line: Str) -> Bool {
 }
 
 // Whether a line's first two numbers may not be its times. The first could be a row's number, as in
-// "1 0:04 Hello", or a later pair could be just as likely, as where two rows have run together.
+// "1 0:04 Hello", or a later pair could be times too, as where two rows have run together.
 pub fn has_doubtful_times(line: Str) -> Bool {
   first = leading_pair(line) else return false
   is_numbered =
@@ -56,6 +77,7 @@ pub fn has_doubtful_times(line: Str) -> Bool {
   is_numbered
     or first.rest.contains(arrow)
     or has_clock_times(first.rest)
+    or pairs_in(first.rest).any(pair => pair.is_rising())
     or pairs_in(split_number(line).1).any(pair => pair.likeness() >= first.likeness())
 }
 
