@@ -138,6 +138,12 @@ test "a numbered row isn't taken for a subtitle's name" {
   expect problems_in("WEBVTT\n\n1) 5 - 7 There\n0:31 --> 0:33\nHello") == [(3, :unclear)]
 }
 
+test "a subtitle's words, its name and a comment don't become sounds of their own" {
+  expect problems_in("1\n0:01 --> 0:03\n9:00 to 17:00, every day.") == [(3, :unclear)]
+  expect problems_in("WEBVTT\n\n1-20\n0:31 --> 0:33\nHello") == [(3, :unclear)]
+  expect problems_in("WEBVTT\n\nNOTE to do\n0:10 - 0:50 needs checking") == [(4, :unclear)]
+}
+
 test "a letter in an end time doesn't cut the sound short" {
   expect problems_in("1 - 2O Hello\n0:04 - 0:07.5x") == [(1, :no_times), (2, :no_times)]
   expect sounds_in("8 to 9:Hello") == ["80-90 dialogue: Hello"]
