@@ -244,6 +244,37 @@ test "nor is the second of two rows on a line, however each is written" {
   }
 }
 
+type Phrase = List<Token> where 1 <= it.size <= 5
+
+table Token | text: Str {
+  word      | "Hello "
+  low       | "2"
+  high      | "30"
+  morning   | "9:00"
+  evening   | "17:00"
+  space     | " "
+  dash      | "-"
+  to        | " to "
+  comma     | ", "
+}
+
+test "a good subtitle file gives just its subtitles, whatever they say, or is refused" (
+  phrase: Phrase,
+) {
+  said = "{each("", "2-", "9:00 to ")}{phrase.map(token => token.text).join("")}"
+  for text in [
+    "1\n00:00:01,000 --> 00:00:03,000\n{said}\n",
+    "1\n00:00:01,000 --> 00:00:03,000\nHello\n{said}\n",
+    "WEBVTT\n\n{said}\n00:01.000 --> 00:03.000\nHello\n",
+    "WEBVTT\n\nNOTE\n{said}\n\n00:01.000 --> 00:03.000\nHello\n",
+  ] {
+    pasted = read_pasted(text)
+    if pasted.problems.is_empty() {
+      expect pasted.sounds.map(it => (it.start, it.end)) == [(10, 30)]
+    }
+  }
+}
+
 // The text says that something is heard from 0:14 to 0:17.
 fn expect_kept_or_refused(text: Str) {
   pasted = read_pasted(text)
