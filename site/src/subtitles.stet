@@ -109,18 +109,21 @@ fn role_of(line: Str, within: Within, is_above_arrow: Bool, is_webvtt: Bool) -> 
     may_hold_times(line) and is_read_from(line, timing.start, timing.end)
   }
 
-  claim if is_plain_row(line) and within == :nothing {
+  claim if is_plain_row(line) and within == :nothing and not is_above_arrow {
     result is :sound(_) | :blank and not line.contains(arrow)
   }
 
   if line.is_empty() { return :blank }
 
-  // In prose, "2 to 3 days" may not be a pair of times, but "0:03 - 0:05 Go!" is.
-  is_row =
-    read_timing(line) is not none and (not within.is_prose or timings.starts_with_clock_time(line))
-  if is_row or line.contains(arrow) { return role_of_row(line) }
+  if line.contains(arrow) { return role_of_row(line) }
 
+  // In prose or as a name, "9:00 to 17:00" could be a row or just words.
   is_name = is_above_arrow and is_webvtt and within == :nothing
+  if read_timing(line) is not none {
+    if not (within.is_prose or is_name) { return role_of_row(line) }
+    if is_name or timings.starts_with_clock_time(line) { return :mistake(:unclear) }
+  }
+
   is_label = is_name or (is_above_arrow and line.parse_digits(10) is not none)
   is_heading = within != :subtitle and comment_words.has(line.cut(' ').0)
   runs_on = within.is_prose or (within != :nothing and not timings.has_digit(line))

@@ -48,8 +48,9 @@ test "a plain list can be written in many ways" {
 }
 
 test "missing blank lines lose no dialogue" {
-  text = "1\n0:01 --> 0:02\n3 2 1 go!\n2\n0:03 --> 0:04\nTwo\n0:05 - 0:06 Three"
-  expect sounds_in(text)
+  text = "1\n0:01 --> 0:02\n3 2 1 go!\n2\n0:03 --> 0:04\nTwo\n"
+  expect problems_in("{text}0:05 - 0:06 Three") == [(7, :unclear)]
+  expect sounds_in("{text}\n0:05 - 0:06 Three")
     == ["10-20 dialogue: 3 2 1 go!", "30-40 dialogue: Two", "50-60 dialogue: Three"]
 }
 
