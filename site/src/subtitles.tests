@@ -150,6 +150,14 @@ test "a letter in an end time doesn't cut the sound short" {
   expect sounds_in("8 to 9:Hello") == ["80-90 dialogue: Hello"]
 }
 
+test "nor does any other slip in it" {
+  for row in ["0:04 - 0:07;9 Hi", "1 - 2\u{41e} Hi", "1 - 2½ Hi", "0:01,000 --> 0:03, 900"] {
+    expect problems_in(row) == [(1, :no_times)]
+  }
+
+  expect sounds_in("8-9[Bang]\n10 - 11; Hi") == ["80-90 protected: Bang", "100-110 dialogue: ; Hi"]
+}
+
 test "any times that are written out are read back" (spans: List<(Time, Time)>, is_subrip: Bool) {
   expected = spans.filter(span => span.0 < span.1)
   var text = ""
