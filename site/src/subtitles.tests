@@ -158,6 +158,12 @@ test "nor does any other slip in it" {
   expect sounds_in("8-9[Bang]\n10 - 11; Hi") == ["80-90 protected: Bang", "100-110 dialogue: ; Hi"]
 }
 
+test "an end time that's taken is taken whole, whatever is typed in it" (drawn: Char) {
+  slip = each("{drawn}", ";", "'", "·", ", ", ": ", "é", "\u{ff15}")
+  if tidy(slip).is_empty() or slip == "\u{feff}" { return }
+  for sound in read_pasted("0:10 - 0:17{slip}5").sounds { expect sound.text.is_empty() }
+}
+
 test "any times that are written out are read back" (spans: List<(Time, Time)>, is_subrip: Bool) {
   expected = spans.filter(span => span.0 < span.1)
   var text = ""
