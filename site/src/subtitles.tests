@@ -151,10 +151,8 @@ test "a letter in an end time doesn't cut the sound short" {
 }
 
 test "nor does any other slip in it" {
-  for row in ["0:04 - 0:07;9 Hi", "1 - 2\u{41e} Hi", "1 - 2½ Hi", "0:01,000 --> 0:03, 900"] {
-    expect problems_in(row) == [(1, :no_times)]
-  }
-
+  expect problems_in("1 - 2\u{41e} Hi\n1 - 2½ Hi") == [(1, :no_times), (2, :no_times)]
+  expect problems_in("0:04 - 0:07;9 Hi\n0:01,000 --> 0:03, 900") == [(1, :doubtful), (2, :doubtful)]
   expect sounds_in("8-9[Bang]\n10 - 11; Hi") == ["80-90 protected: Bang", "100-110 dialogue: ; Hi"]
 }
 

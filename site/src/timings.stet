@@ -20,7 +20,10 @@ pub fn read_timing(line: Str) -> Timing? {
   pair = try leading_pair(line)
 
   // A slip such as "1 - 2O" would otherwise cut the sound short.
-  if pair.rest.bytes.first() is some('a'..='z' | 'A'..='Z') { return none }
+  if first_char(pair.rest) is some(next) and next != ' ' and not unicode.is_punctuation_or_symbol(next) {
+    return none
+  }
+
   Timing {
     start: try timecode.read(pair.start, :earlier),
     end: try timecode.read(pair.end, :later),
@@ -75,11 +78,20 @@ pub fn has_doubtful_times(line: Str) -> Bool {
   is_numbered =
     first.start.parse_digits(10) is not none and first.end.has(':') and not first.has_separator
   is_numbered
+    or could_continue_time(first.rest)
     or first.rest.contains(arrow)
     or has_clock_times(first.rest)
     or pairs_in(first.rest).any(pair => pair.is_rising())
     or pairs_in(split_number(line).1).any(pair => pair.likeness() >= first.likeness())
 }
+
+// Whether what follows a time could be more of it, as in "0:07;9" or "0:03, 900".
+fn could_continue_time(rest: Str) -> Bool {
+  mark = first_char(rest) else return false
+  mark != ' ' and rest["{mark}".size..].trim_start().bytes.first() is some('0'..='9')
+}
+
+fn first_char(text: Str) -> Char? { text.chars.list().first() }
 
 // How much these look like a start and an end.
 fn Pair.likeness(self) -> Int {
