@@ -35,6 +35,11 @@ test "WebVTT is read, less its header, notes, names and layout" {
   expect sounds_in(text) == ["10-25 dialogue: Fish & chips?", "30-40 protected: ♪ La la ♪"]
 }
 
+test "words that only look like layout or styling are kept" {
+  expect sounds_in("0:04 - 0:07 The bottom line: we leave\n8 - 9 If x < 3 then <i>y</i> > 2")
+    == ["40-70 dialogue: The bottom line: we leave", "80-90 dialogue: If x < 3 then y > 2"]
+}
+
 test "a plain list can be written in many ways" {
   text =
     "0:04-0:07.5 Hello\n8 to 9: [sighs] Well [coughs]\n\n10\t11.5\t(Thunder)\n12 – 13\n14, 15, Yes"
