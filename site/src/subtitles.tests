@@ -293,6 +293,25 @@ test "a good subtitle file gives just its subtitles, whatever they say, or is re
   }
 }
 
+table Spoken | text: Str {
+  plain      | "we"
+  line       | "line:"
+  position   | "position:"
+  size       | "size:"
+  less       | "<"
+  more       | ">"
+  open       | "\{"
+  close      | "}"
+  and_sign   | "&"
+}
+
+test "what's said is kept word for word, in a row or a subtitle" (words: List<Spoken>) {
+  said = (["So"] + words.map(word => "{word.text}")).join(" ")
+  for text in ["1 - 2 {said}", "1 --> 2 {said}", "1 --> 2 line:0 size:50%\n<i>{said}</i>"] {
+    expect sounds_in(text) == ["10-20 dialogue: {said}"]
+  }
+}
+
 // The text says that something is heard from 0:14 to 0:17.
 fn expect_kept_or_refused(text: Str) {
   pasted = read_pasted(text)
