@@ -179,12 +179,14 @@ fn inside(text: Str, open: u8, close: u8) -> Text? {
   text[1..text.size - 1].trim()
 }
 
-// Removes styling, such as <i> or {\an8}.
+// Removes styling, such as <i> or {\an8}. A sign that has a space after it, as in "x < 3", is said.
 fn without(text: Str, open: u8, close: u8) -> Text {
   var kept = "", rest = text
   while rest.find(open) is some(from) and rest[from..].find(close) is some(length) {
-    kept.add(rest[..from])
-    rest = rest[from + length + 1..]
+    tag = rest[from..from + length + 1]
+    is_styling = tag[1] != ' ' and tag.find_last(open) == 0
+    kept.add(rest[..if is_styling { from } else { from + 1 }])
+    rest = rest[if is_styling { from + tag.size } else { from + 1 }..]
   }
 
   kept + rest

@@ -7,8 +7,8 @@ pub const arrow = "-->"
 const digits = ascii_set("0123456789")
 const time_characters = ascii_set("0123456789:.,")
 const separators = [arrow, "->", "-", "–", "—", "→", "to "]
-const webvtt_settings = ["align:", "line:", "position:", "region:", "size:", "vertical:"]
-const subrip_settings = ["X1:", "X2:", "Y1:", "Y2:"]
+const webvtt_settings = ["align", "line", "position", "region", "size", "vertical"]
+const subrip_settings = ["X1", "X2", "Y1", "Y2"]
 
 pub data Timing { start: Time, end: Time, rest: Text }
 
@@ -31,8 +31,10 @@ pub fn read_timing(line: Str) -> Timing? {
   }
 }
 
+// A setting has its value right after the colon, unlike the end of "the bottom line:".
 fn is_layout(word: Str) -> Bool {
-  webvtt_settings.any(it => word.starts_with(it)) or subrip_settings.any(it => word.starts_with(it))
+  (name, value) = word.cut(':')
+  value is some(given) and not given.is_empty() and (webvtt_settings.has(name) or subrip_settings.has(name))
 }
 
 pub fn has_digit(line: Str) -> Bool { line.bytes.find_in(digits) is not none }
