@@ -20,6 +20,15 @@ test "a prompt is the end of a sound that has just finished" {
     == ["After “…there anybody in there?”", "", "0.5 s after [Knock]", ""]
 }
 
+test "there's no prompt where the narrator could take an earlier sound for it" {
+  var film = film_with([], [Event { at: 45, short: "A bear", is_surprise: true }])
+  for start in [10, 30] {
+    film.add_sound(Sound { start, end: start + 10, kind: :protected, text: "Knock" })
+  }
+
+  expect write_script(fit(film)).lines.map(line => line.prompt) == [""]
+}
+
 test "two freezes on one picture are read one after the other" {
   event = Event { at: 30, short: "a\nb", may_freeze: true }
   lines = write_script(fit(film_with([(0, 30), (30, 100)], [event, event]))).lines
