@@ -56,3 +56,26 @@ test "a narrator who goes by a prompt starts at the Start time" (scene: Scene) {
     expect last_heard.any(sound => line.prompt.contains(sound.text) and not next_heard.has(sound))
   }
 }
+
+test "and so does one who goes at the first sound that matches it, where sounds repeat" (
+  scene: Scene,
+) {
+  set_time_limit(120s)
+  var film = scene.film()
+  for edit sound in film.sounds {
+    sound.text = ["", "No.", "Oh, no.", "Is it you, or no?", "Now is it you, or no?"][sound.end % 5]
+  }
+
+  var listening_from = 0
+  for line in write_script(fit(film)).lines {
+    if not line.prompt.is_empty() {
+      wait = timecode.read(line.prompt.cut(' ').0, :earlier) else 0
+      ends = film.sounds
+        .filter(sound => sound.end > listening_from and line.prompt.ends_with(ending_of(sound)))
+        .map(sound => sound.end + wait)
+      expect ends.min() == line.cue.start
+    }
+
+    listening_from = line.cue.end
+  }
+}
