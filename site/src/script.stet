@@ -180,13 +180,16 @@ pub fn introduction(plan: Plan) -> Text {
 }
 
 // A prompt says how long to wait, or a narrator who went by it could start a surprise early.
-// There's none if they have spoken since the sound.
+// There's none if they have spoken since the sound, or could take an earlier sound for it.
 fn prompt_for(film: Film, cue: Cue, previous_end: Int) -> Text {
-  since = max(cue.start - longest_wait, previous_end + 1)
-  recent = film.sounds.filter(sound => since <= sound.end <= cue.start)
-  sound = recent.max_by(it => it.end) else return ""
-  if sound.end == cue.start { return "After {ending_of(sound)}" }
-  "{show_length(cue.start - sound.end)} after {ending_of(sound)}"
+  heard = film.sounds.filter(sound => previous_end < sound.end <= cue.start)
+  sound = heard.max_by(it => it.end) else return ""
+  (wait, ending) = (cue.start - sound.end, ending_of(sound))
+  if wait > longest_wait or heard.any(it => it.end < sound.end and ending_of(it) == ending) {
+    return ""
+  }
+
+  if wait == 0 { "After {ending}" } else { "{show_length(wait)} after {ending}" }
 }
 
 fn ending_of(sound: Sound) -> Text {
