@@ -22,6 +22,11 @@ test "an event is named by its note, or else by a wording" {
   expect Event { at: 0 }.name() == "Untitled event"
 }
 
+test "words that are joined by a dash or dots are each given time" {
+  expect Event { at: 0, long: "Door opens—nobody there…silence...then/now" }.word_count(:long) == 7
+  expect Event { at: 0, long: "“Nell's well-worn hat,” she says." }.word_count(:long) == 5
+}
+
 test "a saved film is refused if it's damaged" {
   expect read_film(`{"title":"","events":[{"id":1,"at":0},{"id":2,"at":0}]}`) is not none
   for text in [
