@@ -1,3 +1,5 @@
+import unicode
+
 test "the story goes by time, and then by the order of marking" {
   var film = Film { title: "" }
   for at in [50, 20, 50, 10] { _ = film.add_event(Event { at }) }
@@ -25,6 +27,16 @@ test "an event is named by its note, or else by a wording" {
 test "words that are joined by a dash or dots are each given time" {
   expect Event { at: 0, long: "Door opens—nobody there…silence...then/now" }.word_count(:long) == 7
   expect Event { at: 0, long: "“Nell's well-worn hat,” she says." }.word_count(:long) == 5
+}
+
+test "a wording has as many words as were written, whatever marks are between them" (
+  marks: List<Char>,
+) {
+  joiners = ['-', '\u{2010}', '\u{2011}', '\'', '’']
+  breaks = marks.filter(it => unicode.is_punctuation_or_symbol(it) and not joiners.has(it))
+  gaps = breaks.map(mark => "{mark}{each("", " ")}") + [each("--", "—", "...", " ")]
+  wording = "(It's{gaps.map(gap => "{gap}far-off").join("")}.)"
+  expect Event { at: 0, short: wording }.word_count(:short) == gaps.size + 1
 }
 
 test "a saved film is refused if it's damaged" {
