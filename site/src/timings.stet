@@ -20,7 +20,9 @@ pub fn read_timing(line: Str) -> Timing? {
   pair = try leading_pair(line)
 
   // A slip such as "1 - 2O" would otherwise cut the sound short.
-  if first_char(pair.rest) is some(next) and next != ' ' and not unicode.is_punctuation_or_symbol(next) {
+  if first_char(pair.rest) is some(next)
+      and next != ' '
+      and not unicode.is_punctuation_or_symbol(next) {
     return none
   }
 
@@ -34,7 +36,9 @@ pub fn read_timing(line: Str) -> Timing? {
 // A setting has its value right after the colon, unlike the end of "the bottom line:".
 fn is_layout(word: Str) -> Bool {
   (name, value) = word.cut(':')
-  value is some(given) and not given.is_empty() and (webvtt_settings.has(name) or subrip_settings.has(name))
+  value is some(given)
+    and not given.is_empty()
+    and (webvtt_settings.has(name) or subrip_settings.has(name))
 }
 
 pub fn has_digit(line: Str) -> Bool { line.bytes.find_in(digits) is not none }
