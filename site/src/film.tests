@@ -34,7 +34,8 @@ test "a wording has as many words as were written, whatever marks are between th
 ) {
   joiners = ['-', '\u{2010}', '\u{2011}', '\'', '’']
   breaks = marks.filter(it => unicode.is_punctuation_or_symbol(it) and not joiners.has(it))
-  gaps = breaks.map(mark => "{mark}{each("", " ")}") + [each("--", "—", "...", " ")]
+  space = each("", " ")
+  gaps = breaks.map(mark => "{mark}{space}") + [each("--", "—", "...", " ")]
   wording = "(It's{gaps.map(gap => "{gap}far-off").join("")}.)"
   expect Event { at: 0, short: wording }.word_count(:short) == gaps.size + 1
 }

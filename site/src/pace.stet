@@ -15,6 +15,37 @@ pub data Pace is Json {
 // Text that's pasted from a document can have no-break, thin or wide spaces between its words.
 pub fn words_in(text: Str) -> List<Str> { unicode.words(text) }
 
+// A hyphen or an apostrophe is part of a word.
+const joiners = ["-", "\u{2010}", "\u{2011}", "'", "’"]
+
+// The words that each take time to say. Any other marks separate them as a space does, as in
+// "opens—nobody". Each keeps the marks and the space after it, so they join up with nothing
+// between.
+pub fn spoken_words(text: Str) -> List<Text> {
+  var words = List<Text>()
+  for run in words_in(text) {
+    var word = "", marks = ""
+    for character in run.chars {
+      if unicode.is_punctuation_or_symbol(character) {
+        marks.push_char(character)
+      } else {
+        // Marks that open a word, such as a quote, have no word before them to end.
+        if word.size > marks.size > 0 and not joiners.has(marks) {
+          words.push(replace(edit word, ""))
+        }
+
+        marks.clear()
+      }
+
+      word.push_char(character)
+    }
+
+    words.push("{word} ")
+  }
+
+  words
+}
+
 // The time for this many words and the breath after them.
 pub fn Pace.time_for(self, words: Size) -> Int {
   // The narrator never has to go faster than the pace, and has less than a tenth to spare.

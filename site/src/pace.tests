@@ -8,6 +8,10 @@ test "words are split at any kind of space" {
   }
 }
 
+test "the spoken words join up into the text again" (text: Text) {
+  expect spoken_words(text).join("").trim() == words_in(text).join(" ")
+}
+
 test "speaking time is rounded up, and ends with a breath" {
   expect Pace { words_per_minute: 120, breath: 0 }.time_for(7) == 35
   expect Pace { words_per_minute: 160, breath: 3 }.time_for(3) == 12 + 3

@@ -1,7 +1,7 @@
 // The film as text: what's seen, what's heard, and the narrator's words as they're spoken.
 import icons { Icon }
 import ./film { Sound }
-import ./pace { words_in }
+import ./pace { spoken_words }
 import ./playback { Narration }
 import ./player
 import ./project
@@ -55,8 +55,8 @@ view NarratorCaption(narration: Narration) {
   live begun = project.film.pace.words_begun(narration.elapsed)
 
   <p class="caption narrator">
-    for position, word in words_in(narration.event.text(narration.cue.wording)) key position {
-      <span class.said={position < @begun}>"{word} "</span>
+    for position, word in spoken_words(narration.event.text(narration.cue.wording)) key position {
+      <span class.said={position < @begun}>{word}</span>
     }
   </p>
 }

@@ -22,6 +22,14 @@ test "the preview plays narration, dialogue and sounds in turn" {
   expect tab.texts(css(".clock")) == ["0:14.5 / 1:14.5"]
 }
 
+test "words that a dash joins light up one at a time, and read as they were written" {
+  tab = open_tab("/")
+  tab.type("Long wording", "Dusk—a rock—a tower.")
+  tab.type("Position", "7")
+  expect tab.texts(css(".said")) == ["Dusk—", "a"]
+  expect tab.texts(css(".caption")) == ["Dusk—a rock—a tower."]
+}
+
 test "during a freeze the film's clock stops, and the narrator goes on" {
   tab = open_tab("/")
   tab.type("Position", "425")

@@ -1,7 +1,7 @@
 // Reads the descriptions aloud during the preview, in the browser's own voice.
 import browser
 import icons { Icon }
-import ./pace { words_in }
+import ./pace { spoken_words }
 import ./player
 import ./project
 
@@ -42,9 +42,9 @@ task narrate {
   if @due is none { return }
   narration = player.frame.narration else return
   pace = project.film.pace
-  words = words_in(narration.event.text(narration.cue.wording))
+  words = spoken_words(narration.event.text(narration.cue.wording))
   Voice.say(
-    words[min(pace.words_begun(narration.elapsed), words.size) - 1..].join(" "),
+    words[min(pace.words_begun(narration.elapsed), words.size) - 1..].join("").trim(),
     pace.words_per_minute,
   )
   @is_speaking = true
