@@ -57,6 +57,16 @@ test "an unsteady click moves nothing" {
   expect tab.value("Seen at") == "0:23.8" and tab.is_disabled("Undo")
 }
 
+test "a time that has been typed is kept when another event's pin is pressed" {
+  tab = open_tab("/")
+  tab.type("Seen at", "0:02")
+  tab.point_at(track, x_of(tab, 505), 45.0)
+  tab.pointer_down()
+  tab.pointer_up()
+  expect tab.texts(css(".event-facts"))[0] == "0:02.0 · Essential"
+  expect tab.value("What happens") == "Tom's cake"
+}
+
 test "the arrow keys nudge a pin, as far as the start of the film" {
   tab = open_tab("/")
   tab.press_in("The lighthouse at 0:00.3", "right")
