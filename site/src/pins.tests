@@ -1,5 +1,5 @@
 import test_tabs { BrowserTab, css, open_blank_tab, open_tab }
-import ./helpers { outcomes }
+import ./helpers { choose_event, outcomes }
 
 with test_tabs
 
@@ -65,6 +65,43 @@ test "a time that has been typed is kept when another event's pin is pressed" {
   tab.pointer_up()
   expect tab.texts(css(".event-facts"))[0] == "0:02.0 · Essential"
   expect tab.value("What happens") == "Tom's cake"
+}
+
+type Leaving = click(Text) | tap(Text) | drag | touch_drag
+
+test "and it's kept however the field is left" {
+  set_time_limit(5m)
+  targets = [
+    ".pin.lacking", ".cue:nth-of-type(3)", ".ruler", "#event-3 button", "[role=tab]:first-child",
+  ]
+  ways = targets.map(it => Leaving.click(it)) + [:tap(".pin.lacking"), :drag, :touch_drag]
+  tab = open_blank_tab()
+  tab.add_touch_screen()
+  tab.visit("/")
+  for tenths, way in ways {
+    tab.click("Events")
+    choose_event(tab, "The lighthouse")
+    tab.type("Seen at", "1.{tenths}")
+    pin = css(".pin.lacking")
+    match way {
+      :click(target) => tab.click(css(target))
+      :tap(target) => tab.tap(css(target))
+      :drag => {
+        tab.point_at(pin, 10.0, 10.0)
+        tab.pointer_down()
+        tab.point_at(pin, 16.0, 10.0)
+        tab.pointer_up()
+      }
+      :touch_drag => {
+        tab.finger_down(pin, 10.0, 10.0)
+        tab.finger_move(pin, -20.0, 10.0)
+        tab.finger_up()
+      }
+    }
+
+    tab.click("Events")
+    expect tab.texts(css(".event-facts"))[0] == "0:01.{tenths} · Essential"
+  }
 }
 
 test "the arrow keys nudge a pin, as far as the start of the film" {
