@@ -28,7 +28,10 @@ view Pin(entry: Entry) {
   fn grab(pointer: PointerEvent) {
     if pointer.button != 0 { return }
     @grip = Grip { pointer: pointer.id, client_x: pointer.client_x, at: entry.event.at }
-    project.select(entry.event.id)
+
+    // Selecting replaces the editor, so a time that's being typed there has to be entered first. A
+    // finger doesn't move the focus by itself.
+    Window.focus("pin-{entry.event.id}")
   }
 
   fn drag(pointer: PointerEvent) {
@@ -40,6 +43,7 @@ view Pin(entry: Entry) {
     track = page.rect("#track") else return
     length = project.film.length
     fraction = percent_of(held.at, length) / 100.0 + distance / track.width
+    project.select(entry.event.id)
     project.try_move(entry.event.id, time_at(fraction, length))
   }
 
@@ -63,6 +67,7 @@ view Pin(entry: Entry) {
   }
 
   <button
+    id="pin-{entry.event.id}"
     class="plain pin {entry.event.importance.name}"
     class.placed={entry.outcome is :placed(_)}
     class.lacking={entry.outcome is :left_out(_)}
