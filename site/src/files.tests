@@ -57,6 +57,14 @@ test "work is replaced only after asking, and a saved copy brings it back" {
   expect outcomes(tab) == before and tab.value("Speaking rate") == "120"
 }
 
+test "a film that has only a title isn't replaced without asking" {
+  tab = open_tab("/")
+  tab.click("New film")
+  tab.type("Film title", "Low Tide")
+  tab.click("New film")
+  expect tab.is_visible("Replace “Low Tide”?")
+}
+
 test "a file that isn't a film changes nothing" {
   tab = open_tab("/")
   open_file(tab, "0:01 - 0:02 Hello".bytes)

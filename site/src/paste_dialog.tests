@@ -40,6 +40,19 @@ test "nothing is taken while a line can't be read" {
   expect tab.count(css(".sound")) == 14 and tab.is_disabled("Undo")
 }
 
+test "times that are being typed outlast Escape, until they're used or canceled" {
+  tab = start_pasting()
+  for ending in ["Use these times", "Cancel"] {
+    tab.type("Dialogue times", "1 - 2 Hello")
+    tab.press("escape")
+    tab.click("Paste dialogue")
+    expect tab.value("Dialogue times") == "1 - 2 Hello"
+    tab.click(ending)
+    tab.click("Paste dialogue")
+    expect tab.value("Dialogue times") == ""
+  }
+}
+
 test "numbered rows are turned down, and taken once their numbers are gone" {
   tab = start_pasting()
   tab.type("Dialogue times", "1 0:04 0:07 Hello\n0:09 0:11 There")
