@@ -1,6 +1,6 @@
 import test_tabs { BrowserTab, css, open_tab }
 import ./exports { Format }
-import ./helpers { outcomes }
+import ./helpers { enter, outcomes }
 
 with test_tabs
 
@@ -63,6 +63,25 @@ test "a film that has only a title isn't replaced without asking" {
   tab.type("Film title", "Low Tide")
   tab.click("New film")
   expect tab.is_visible("Replace “Low Tide”?")
+}
+
+test "whatever has been set, and whatever would replace it, the page asks first" {
+  tab = open_tab("/")
+  if each(true, false) { tab.click("New film") }
+  (field, text) = each(("Film title", "Low Tide"), ("Length", "9:00"), ("Speaking rate", "120"))
+  enter(tab, field, text)
+  before = tab.value(field)
+  match each("new", "open", "example") {
+    "new" => tab.click("New film")
+    "open" => open_file(tab, `{"title":"Other"}`.bytes)
+    else => {
+      tab.click("Help")
+      tab.click("Open the example")
+    }
+  }
+
+  tab.click("Cancel")
+  expect tab.value(field) == before
 }
 
 test "a file that isn't a film changes nothing" {
