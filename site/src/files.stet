@@ -35,10 +35,12 @@ pub view FilmActions() {
   </button>
 }
 
+fn blank_film() -> Film { Film { title: "" } }
+
 action start_film() {
   skip if running
 
-  if await switch_to(Film { title: "" }) { workbench.go_to(:soundtrack) }
+  if await switch_to(blank_film()) { workbench.go_to(:soundtrack) }
 }
 
 pub action open_example() {
@@ -61,9 +63,7 @@ action open_film(file: File) {
 // The browser keeps one film, and Undo doesn't outlast a reload, so this asks before replacing
 // work.
 fn switch_to(next: Film) -> Bool {
-  has_work = project.film != example_film()
-    and not (project.film.sounds.is_empty() and project.film.events.is_empty())
-  if has_work {
+  if project.film != example_film() and project.film != blank_film() {
     detail = "This browser keeps one film at a time. To come back to this one, save a copy first."
     question = "Replace “{project.film.name()}”?"
     if not await dialog.confirm(

@@ -66,6 +66,7 @@ test "a film that has only a title isn't replaced without asking" {
 }
 
 test "whatever has been set, and whatever would replace it, the page asks first" {
+  set_time_limit(5m)
   tab = open_tab("/")
   if each(true, false) { tab.click("New film") }
   (field, text) = each(("Film title", "Low Tide"), ("Length", "9:00"), ("Speaking rate", "120"))

@@ -10,8 +10,10 @@ import ./timecode { show }
 const most_problems_shown = 4
 const sample = "0:04 - 0:07.5 NELL: Who's there?\n0:09 - 0:11 [Three slow knocks]"
 
+// This outlasts the dialog, so that a stray Escape doesn't lose rows that were typed or mended.
+var text = ""
+
 pub view PasteDialog(on.close) {
-  var text = ""
   var replaces = false
   live pasted = read_pasted(@text)
 
@@ -35,6 +37,11 @@ pub view PasteDialog(on.close) {
       film.add_new_sounds(@pasted.sounds)
     })
 
+    finish()
+  }
+
+  fn finish() {
+    @text = ""
     on.close()
   }
 
@@ -67,7 +74,7 @@ pub view PasteDialog(on.close) {
         >
           <Icon name={icons.folder_open}/>"Open a subtitle file"
         </uploads.FileButton>
-        <button type="button" on.click={on.close()}>"Cancel"</button>
+        <button type="button" on.click={finish()}>"Cancel"</button>
         <button class="primary" disabled={not @is_ready}>"Use these times"</button>
       </footer>
     </form>
