@@ -41,3 +41,13 @@ test "the film can be shortened as far as its last sound or event" {
   expect verdict_of(tab)
     == ["The short wording fits", "It starts at 1:07.0, 0.2 s before the event."]
 }
+
+test "the page says when a mistyped time has lengthened the film" {
+  tab = open_tab("/")
+  choose_event(tab, "The lamp turns")
+  enter(tab, "Seen at", "11:07.2")
+  enter(tab, "Seen at", "1:07.2")
+  expect tab.is_visible(
+    "That's past the film's end, so its length has gone from 1:13.0 to 11:07.2. Check that it's right."
+  )
+}

@@ -44,3 +44,11 @@ test "a protected sound pushes a description aside until it's deleted" {
   tab.click("Events")
   expect outcomes(tab)[0] == "Long"
 }
+
+test "protecting a sound at the very end doesn't lengthen the film" {
+  tab = open_soundtrack()
+  tab.type("Position", "745")
+  tab.click("Protect a sound")
+  expect tab.value("Length") == "1:13.0"
+  expect tab.value("End of the sound at 1:12.0") == "1:13.0"
+}
