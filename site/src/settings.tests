@@ -51,3 +51,44 @@ test "the page says when a mistyped time has lengthened the film" {
     "That's past the film's end, so its length has gone from 1:13.0 to 11:07.2. Check that it's right."
   )
 }
+
+table Edit       | does_grow: Bool {
+  move_event     | true
+  end_sound      | true
+  move_sound     | true
+  paste          | true
+  mark_at_end    | false
+  protect_at_end | false
+  set_length     | false
+  open_longer    | false
+}
+
+test "whatever is done, the film is only lengthened on request, or with a warning" {
+  set_time_limit(5m)
+  made = each(Edit.all)
+  tab = open_tab("/")
+  tab.type("Position", "740")
+  if made is :end_sound | :move_sound | :paste | :protect_at_end { tab.click("Soundtrack") }
+  match made {
+    :move_event => enter(tab, "Seen at", "2:00")
+    :end_sound => enter(tab, "End of the sound at 0:14.0", "2:00")
+    :move_sound => enter(tab, "Start of the sound at 0:14.0", "1:57.5")
+    :paste => {
+      tab.click("Paste dialogue")
+      tab.type("Dialogue times", "1:50 - 2:00 Bye")
+      tab.click("Use these times")
+    }
+    :mark_at_end => tab.click("Mark event at 1:12.5")
+    :protect_at_end => tab.click("Protect a sound")
+    :set_length => enter(tab, "Length", "2:00")
+    :open_longer => {
+      saved = `{"title":"","length":1200,"events":[{"id":1,"at":1200}]}`
+      tab.add_file("film.json", "application/json", saved.bytes)
+      tab.type(css("header input[type=file]"), "film.json")
+    }
+  }
+
+  expect tab.value("Length")
+    == (if made is :mark_at_end | :protect_at_end { "1:13.0" } else { "2:00.0" })
+  expect tab.screen().contains("its length has gone from 1:13.0 to 2:00.0") == made.does_grow
+}
