@@ -1,10 +1,11 @@
 // The film that's being worked on, which is saved in the browser, and its plan.
 import storage
 import extra/undo
+import widgets/toasts
 import ./example { example_film }
 import ./film { Event, Film, Sound, read_film }
 import ./plan { fit }
-import ./timecode { Time }
+import ./timecode { Time, show }
 
 // Undo would erase another tab's work, so the history ends there.
 live store = storage.slot("film", example_film(), from_text: read_film, on.outside_change: forget())
@@ -33,12 +34,24 @@ pub fn select_first() { @chosen_id = 0 }
 
 // Changes that follow one another with the same `burst`, such as the keys typed in one field, are
 // undone together.
-pub fn change(make_change: fn(edit Film), burst: Str = "") {
+//
+// A film grows to hold what's put in it. If that's a slip, descriptions would be placed past its
+// real end, so the page says so unless the change `sets_length` on purpose.
+pub fn change(make_change: fn(edit Film), burst: Str = "", sets_length: Bool = false) {
   cancel_move()
   @store.read_again()
   var changed = copy @store.value
   make_change(edit changed)
   if changed == @store.value { return }
+
+  if changed.length > @store.value.length and not sets_length {
+    lengths = "from {show(@store.value.length)} to {show(changed.length)}"
+    toasts.show(
+      "That's past the film's end, so its length has gone {lengths}. Check that it's right.",
+      kind: :warning,
+      duration: 15s,
+    )
+  }
 
   if burst.is_empty() or burst != @latest_burst { @history.record(@store.value) }
   @latest_burst = burst

@@ -93,7 +93,7 @@ pub view FilmLength() {
       )
     }
 
-    change(film => film.length = length)
+    change(film => film.length = length, sets_length: true)
   }
 
   <label class="length">

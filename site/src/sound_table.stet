@@ -98,10 +98,11 @@ fn set_end(sound: Sound, end: Time) {
   change_sound(Sound { ..sound, end })
 }
 
-// Protects a second from the playhead on, for the volunteer to name and adjust.
+// Protects a second from the playhead on, or else the film's last, for the volunteer to name and
+// adjust.
 pub fn protect_sound() {
   player.pause()
-  start = min(player.frame.film_time, longest_film - tenths_per_second)
+  start = min(player.frame.film_time, max(project.film.length - tenths_per_second, 0))
   project.change(it => it.add_sound(Sound {
     start,
     end: start + tenths_per_second,
