@@ -85,6 +85,13 @@ test "whatever has been set, and whatever would replace it, the page asks first"
   expect tab.value(field) == before
 }
 
+test "a file that was changed by hand can be added to, whatever its ids are" {
+  tab = open_tab("/")
+  open_file(tab, `{"title":"","events":[{"id":9223372036854775807,"at":0}]}`.bytes)
+  tab.click("Mark event at 0:00.0")
+  expect tab.count(css(".event-row")) == 2
+}
+
 test "a file that isn't a film changes nothing" {
   tab = open_tab("/")
   open_file(tab, "0:01 - 0:02 Hello".bytes)
