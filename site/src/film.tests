@@ -52,3 +52,29 @@ test "a saved film is refused if it's damaged" {
     expect read_film(text) is none
   }
 }
+
+type Change = add_event(Time) | add_sound(Sound) | move_event(u8, Time) | remove(u8)
+
+// Otherwise the next visit would find the example in place of the volunteer's work.
+test "any film that's opened can be changed, and is then read back as it was saved" (
+  given: Film,
+  changes: List<Change>,
+) {
+  var saved = Film { ..given, length: timecode.longest_film }
+  saved.sounds.truncate(1)
+  saved.events.truncate(1)
+  var film = read_film(json.encode(saved)) else panic("it was refused")
+  for change in changes {
+    match change {
+      :add_event(at) => _ = film.add_event(Event { at })
+      :add_sound(sound) => film.add_sound(sound)
+      :move_event(id, at) => film.change_event(id, event => event.at = at)
+      :remove(id) => {
+        film.remove_event(id)
+        film.remove_sound(id)
+      }
+    }
+  }
+
+  expect read_film(json.encode(film)) == film
+}
