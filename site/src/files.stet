@@ -8,7 +8,7 @@ import widgets/menus
 import widgets/toasts
 import ./example { example_film }
 import ./exports { Format, write_as }
-import ./film { Film, read_film }
+import ./film { Film, read_copy }
 import ./player
 import ./project
 import ./workbench
@@ -52,7 +52,7 @@ pub action open_example() {
 action open_film(file: File) {
   skip if running
 
-  opened = read_film(await Files.read_text(file) else "") else return toasts.show(
+  opened = read_copy(await Files.read_text(file) else "") else return toasts.show(
     "That isn't a film that was saved here. For subtitles, use Paste dialogue.",
     kind: :error,
   )

@@ -98,6 +98,14 @@ pub fn read_film(text: Str) -> Film? {
   film
 }
 
+// Reads a film from a file. It's numbered afresh, so that there's always a next id.
+pub fn read_copy(text: Str) -> Film? {
+  var film = try read_film(text)
+  for position, edit sound in film.sounds { sound.id = position + 1 }
+  for position, edit event in film.events { event.id = position + 1 }
+  film
+}
+
 fn are_rising(ids: [Int]) -> Bool {
   for position in 1..ids.size {
     if ids[position - 1] >= ids[position] { return false }

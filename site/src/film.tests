@@ -63,7 +63,7 @@ test "any film that's opened can be changed, and is then read back as it was sav
   var saved = Film { ..given, length: timecode.longest_film }
   saved.sounds.truncate(1)
   saved.events.truncate(1)
-  var film = read_film(json.encode(saved)) else panic("it was refused")
+  var film = read_copy(json.encode(saved)) else panic("it was refused")
   for change in changes {
     match change {
       :add_event(at) => _ = film.add_event(Event { at })
