@@ -33,7 +33,7 @@ These are proved for every film and every paste. A proof covers a call that fini
 - A surprise's description never starts before its event. Nor does that of any event at or after the surprise, which could give it away just as well. They also wait for the end of any sound that has begun by the surprise, so a freeze can't put "He shoots her" ahead of the shot.
 - Every event appears in the plan once, in story order: placed, not fitting, or with no words yet. Events at the same moment keep the film's order. No two descriptions overlap.
 - A description starts within the set distance of its event, and has time for its words at the speaking rate. Counting the words is only tested.
-- The picture freezes only for an event that allows it, for no longer than the limit, and never in the middle of a sound. It never freezes for a description that could do without it, with the others left where they are.
+- The picture freezes only for an event that allows it, for no longer than the limit for each description, and never in the middle of a sound. It never freezes for a description that could do without it, with the others left where they are.
 - No arrangement is better, in the order of preference given below. That's among those whose freezes are whole half seconds, or as long as they can be.
 - A description is never listed as not fitting when there's room for it between its neighbors: after every earlier event's description, and before every later one's. What it lacks is its quickest wording, less the longest silence in reach there, less any freeze that it's allowed. With no such silence, it lacks all of its time. It's said to be crowded out just when it would fit by itself.
 

@@ -41,7 +41,7 @@ view Limits() {
       on.slide={change(film => film.limits.late = value, burst: "late")}
     />
     <TimeSlider
-      label="Longest freeze"
+      label="Freeze for a description by up to"
       time={@limits.longest_freeze}
       on.slide={change(film => film.limits.longest_freeze = value, burst: "freeze")}
     />

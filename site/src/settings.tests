@@ -17,7 +17,7 @@ test "a faster narrator fits more, and a slower one less" {
 test "each limit does what its label says" {
   tab = open_tab("/")
   tab.click("Limits")
-  tab.type("Longest freeze", "10")
+  tab.type("Freeze for a description by up to", "10")
   expect outcomes(tab)[5] == "Lacks 0.5 s"
   tab.type("Start before an event by up to", "5")
   expect outcomes(tab)[2] == "Short"
