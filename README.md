@@ -8,6 +8,16 @@ It's written in Stet. Stet's pages are experimental, and this one has been tried
     stet release        # writes the site to site/dist
     stet prove --thorough && stet test --thorough --scripts
 
+## Questions for the owner
+
+The brief doesn't settle these, and the proofs allow each of them.
+
+1. **Should freezes in one gap share the limit?** It's for each description, so three that may freeze can hold one picture for 9 s at a limit of 3 s. The script then has three notes for the same film time, and each has to be cut in. A shared limit would leave more descriptions out.
+2. **May the picture freeze between two subtitles that touch?** It does, though they may be halves of one sentence or one song. Asking for a real pause would leave more descriptions out. For now, protect a sound across the join.
+3. **Should a surprise wait for a sound that comes just after it?** It waits only for sounds that have begun by its moment. If the bang comes a few tenths later, a freeze can still put the words first. For now, mark the surprise at the bang.
+4. **Should numbers, and languages without spaces, get more time?** "1984" is timed as one word, and so is a Japanese sentence that has no punctuation, so the narrator would overrun. That needs a rate in syllables or characters.
+5. **Should a paste be refused when a subtitle's words have two plain numbers after a word?** They're taken for words, so a row such as "NELL 5 - 7" right under a subtitle is lost. Refusing it would also refuse real lines, such as "Wait 2 to 3 days".
+
 ## Using it
 
 1. **Soundtrack.** Choose New film and set its length. Paste SRT or WebVTT subtitles, or lines such as `0:04 - 0:07.5 Who's there?`. Words in [brackets] become a protected sound, and you can add others by hand.
@@ -22,14 +32,14 @@ These are proved for every film and every paste. A proof covers a call that fini
 
 **The paste** (site/src/subtitles.stet)
 
-- A paste is all or nothing. If it's taken, it gives one sound for each line that may hold times, with that line's times and in that order, and no other sounds. A line may hold times if it has `-->`, has two clock times side by side, or begins with a start and a later end.
+- A paste is all or nothing. If it's taken, it gives one sound for each line that may hold times, with that line's times and in that order, and no other sounds. A line may hold times if it has `-->`, has two clock times with only marks or "to" between them, or begins with a start and a later end.
 - A list that has only good rows and blank lines, and no `-->`, is never refused.
 - Adding a paste's sounds to the film loses none of them, and none that was there.
-- The proof stops at the single line. Splitting the text into lines, finding and rounding a line's times, spotting a row number or a second pair of times, and a sound's words are only tested. So is accepting SRT and WebVTT.
+- The proof stops at the single line. Splitting the text into lines, finding and rounding a line's times, spotting a row number or a second pair of times, and a sound's words are only tested. So is accepting SRT and WebVTT, and that a subtitle's own words never become another sound.
 
 **The plan** (site/src/plan.stet), from which the timeline, the preview and the script are all drawn
 
-- A description never overlaps dialogue or a protected sound, and ends within the film.
+- A description never overlaps dialogue or a protected sound, and ends within the film's length as it's set.
 - A surprise's description never starts before its event. Nor does that of any event at or after the surprise, which could give it away just as well. They also wait for the end of any sound that has begun by the surprise, so a freeze can't put "He shoots her" ahead of the shot.
 - Every event appears in the plan once, in story order: placed, not fitting, or with no words yet. Events at the same moment keep the film's order. No two descriptions overlap.
 - A description starts within the set distance of its event, and has time for its words at the speaking rate. Counting the words is only tested.
@@ -47,7 +57,7 @@ These are proved for every film and every paste. A proof covers a call that fini
 These are only tested:
 
 - The downloads. Each kind is read back for generated films, its freezes are cut in, and the rules are checked a tenth at a time.
-- The script's prompts, and that the preview starts each line when the script says.
+- The script's prompts, and that the preview plays each line and sound, when the script says.
 - That cutting a description to the advised number of words gets it placed.
 - That the proof's order of preference is the one below. The search is compared with two slow models that share no code with it: one tries every arrangement of a tiny film, and the other takes realistic films at any settings.
 - Playing, saving, undo and all that the page draws. Page tests read the figures and the timeline back, against answers worked out by hand.
@@ -58,13 +68,15 @@ These are only tested:
 The brief leaves these open.
 
 - **The best arrangement** places the most essential events, then the most useful ones, and then the most extras. After that it freezes for the least time, then uses the most long wordings, by importance, and last keeps closest to the events. So a freeze is never used just to make room for a long wording. To insist on a long wording, clear the short one.
-- **Near** means starting from 2 s before the event to 5 s after it. That, the longest freeze (3 s) and the breath after each description (0.3 s) are under Limits.
+- **Near** means starting from 2 s before the event to 5 s after it. That, the longest freeze for a description (3 s) and the breath after each description (0.3 s) are under Limits.
 - **A freeze** comes at the end of its description, and grows by half a second at a time. The script gives each start with the freezes cut in, and in the original film too. WebVTT has only the first.
 - **The time that a description lacks** is measured with the others left where they are. Cutting that much is enough, and less may do if they can move.
+- **A prompt** names the sound that ended up to 2 s before a line. There's none if the same sound has already come since the narrator last spoke.
+- **The film grows** to hold a sound or an event that's put past its end, and the page warns of it. It doesn't shrink again, except by Undo or by setting its length.
 - **Times are in tenths of a second,** up to three hours. Sounds are rounded outward and events later, so rounding can't break a rule. Events at the same moment go in the order that they were marked.
-- **Speaking time** goes by the number of words between spaces, so write numbers out. It won't suit a language that's written without spaces.
-- **A paste is all or nothing.** A line that can't be read has to be mended first, since it would otherwise be talked over. So does one that could be read two ways: a numbered row, two rows on one line, or a line of a subtitle or a comment that could be a row, such as "2 to 3 days" or "Open 9:00 to 17:00". Only WebVTT may name its subtitles.
-- **Some lines are taken for words,** under a subtitle's times or in a WebVTT comment, since real dialogue looks the same. Those are lines whose plain seconds come after a word ("NELL 5 - 7") or run backward ("9 to 5"), and lines with just one time. So leave a blank line between a subtitle and a row.
+- **Speaking time** goes by the number of words, so write numbers out. Spaces and marks separate words, except for a hyphen or an apostrophe.
+- **A paste is all or nothing.** A line that can't be read has to be mended first, since it would otherwise be talked over. So does one that could be read two ways: a numbered row, a row with a second pair of times or of rising numbers, an end time that runs on ("0:07;9"), or a subtitle's line or name or a comment that could be a row, such as "2 to 3 days" or "Open 9:00 to 17:00". Only WebVTT may name its subtitles. What's typed in the dialog is kept until it's used or canceled, or the page is reloaded.
+- **Some lines are taken for words,** under a subtitle's times, in a WebVTT name or comment, or on a NOTE line, since real dialogue looks the same. Those are lines whose plain seconds come after a word ("NELL 5 - 7") or run backward ("9 to 5"), and lines with just one time. So leave a blank line between a subtitle and a row.
 
 ## The code
 
