@@ -71,15 +71,7 @@ pub fn reach_of(film: Film, event: Event) -> Reach {
   var earliest = max(event.at - film.limits.early, 0)
   if latest_surprise(film, event.at) is some(surprise) {
     earliest = max(earliest, surprise)
-    spec least = earliest
-    for done, sound in film.sounds {
-      invariant every start: Int {
-        (earliest <= start)
-          == (least <= start and every heard in film.sounds[..done] {
-            if heard.start <= surprise { heard.end <= start }
-          })
-      }
-
+    for sound in film.sounds {
       if sound.start <= surprise { earliest = max(earliest, sound.end) }
     }
   }

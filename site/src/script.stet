@@ -159,6 +159,7 @@ pub proof fn is_safe_to_read(plan: Plan, script: Script, position: Size, moment:
     cut.keeps_order(cues, position, surprise.at)
   }
 
+  // The freezes before a later line include this line's own, so the two can't overlap.
   prove every later in position + 1..cues.size { end <= script.lines[later].running_start } by {
     cut.speak_in_turn(cues, position, later)
   }
