@@ -32,7 +32,7 @@ These are proved for every film and every paste. A proof covers a call that fini
 
 **The paste** (site/src/subtitles.stet)
 
-- A paste is all or nothing. If it's taken, it gives one sound for each line that may hold times, with that line's times and in that order, and no other sounds. A line may hold times if it has `-->`, has two clock times with only marks or "to" between them, or begins with a start and a later end.
+- A paste is all or nothing. If it's taken, it gives one sound for each line that may hold times, with that line's times and in that order, and no other sounds. A line may hold times if it has `-->`, has two clock times with only marks or "to" between them (WebVTT's `<00:01.500>` tags aside), or begins with a start and a later end.
 - A list that has only good rows and blank lines, and no `-->`, is never refused.
 - Adding a paste's sounds to the film loses none of them, and none that was there.
 - The proof stops at the single line. Splitting the text into lines, finding and rounding a line's times, spotting a row number or a second pair of times, and a sound's words are only tested. So is accepting SRT and WebVTT, and that a subtitle's own words never become another sound.
