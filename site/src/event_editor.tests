@@ -1,5 +1,6 @@
 import test_tabs { css, open_tab }
-import ./helpers { choose_event, enter, outcomes, verdict_of }
+import ./film { Film, Sound }
+import ./helpers { choose_event, enter, open_with, outcomes, verdict_of }
 
 with test_tabs
 
@@ -29,6 +30,27 @@ test "a description that doesn't fit says what it lacks, and fits once it's cut 
   expect outcomes(tab)[3] == "Lacks 0.1 s"
   tab.type("Short wording", "Rain falls.")
   expect outcomes(tab)[3] == "Short"
+}
+
+test "a number is given time for each digit, and the script has it as it was written" {
+  tab = open_with(Film {
+    title: "",
+    length: 200,
+    sounds: [Sound { id: 1, start: 0, end: 40 }, Sound { id: 2, start: 55, end: 200 }],
+    events: [Event { id: 1, at: 40, long: "London, 1984." }],
+  })
+
+  expect tab.texts(css(".measure")) == ["5 words · 2.2 s"]
+  expect verdict_of(tab) == [
+    "It doesn't fit, and lacks 0.7 s",
+    "The long wording needs 2.2 s. The longest free silence near the event is 1.5 s, at 0:04.0. There's time for 3 words.",
+  ]
+
+  tab.click("Soundtrack")
+  enter(tab, "Start of the sound at 0:05.5", "0:06.2")
+  tab.click("Script")
+  expect tab.texts(css(".script td"))[..3] == ["1", "0:04.0", "2.2 s"]
+  expect tab.texts(css(".words")) == ["London, 1984."]
 }
 
 test "a freeze is offered only where it would be enough" {

@@ -29,6 +29,11 @@ test "words that are joined by a dash or dots are each given time" {
   expect Event { at: 0, long: "“Nell's well-worn hat,” she says." }.word_count(:long) == 5
 }
 
+test "a word that has digits counts as one word for each, and its letters add nothing" {
+  wordings = ["London, 1984.", "Room 7.", "221B", "A 25-year-old", "10:30", "The 1st door"]
+  expect wordings.map(long => Event { at: 0, long }.word_count(:long)) == [5, 2, 3, 3, 4, 3]
+}
+
 test "a wording has as many words as were written, whatever marks are between them" (
   marks: List<Char>,
 ) {

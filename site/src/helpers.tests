@@ -1,5 +1,14 @@
 // What the page tests share.
-import test_tabs { BrowserTab, css }
+import json
+import test_tabs { BrowserTab, css, open_tab }
+import ./film { Film }
+
+// Opens the page on this film, in place of the example.
+pub fn open_with(film: Film) -> BrowserTab {
+  tab = open_tab("/")
+  tab.store(:local, "film", json.encode(film))
+  tab
+}
 
 pub fn choose_event(tab: BrowserTab, name: Str) { tab.click(css(".event-name", text: name)) }
 

@@ -30,6 +30,19 @@ test "words that a dash joins light up one at a time, and read as they were writ
   expect tab.texts(css(".caption")) == ["Dusk—a rock—a tower."]
 }
 
+test "a number lights up whole, and the next word waits for all of its digits" {
+  tab = open_tab("/")
+  tab.type("Long wording", "In 1984, at dusk.")
+
+  // The description starts at 0.3 s, and each word or digit takes 0.375 s.
+  for (position, said) in [(6, "In"), (7, "In 1984,"), (21, "In 1984,"), (22, "In 1984, at")] {
+    tab.type("Position", "{position}")
+    expect tab.texts(css(".said")).join(" ") == said
+  }
+
+  expect tab.texts(css(".caption")) == ["In 1984, at dusk."]
+}
+
 test "during a freeze the film's clock stops, and the narrator goes on" {
   tab = open_tab("/")
   tab.type("Position", "425")

@@ -22,6 +22,17 @@ test "the voice waits to be asked, and stops when the narrator must"
     == ["160: a heaving sea.", "hush", "160: The keeper lights a single candle.", "hush"]
 }
 
+test "a voice that joins in partway through a number says all of it"
+    with test_tabs, Voice = FakeVoice {} {
+  tab = open_tab("/")
+  tab.type("Long wording", "In 1984, at dusk.")
+  tab.click("Read descriptions aloud")
+  tab.type("Position", "20")
+  tab.click("Play")
+  tab.click("Pause")
+  expect Voice.heard == ["160: 1984, at dusk.", "hush"]
+}
+
 test "the browser's own voice can be started and stopped" with test_tabs {
   browser_only()
   tab = open_tab("/")
