@@ -1,6 +1,6 @@
 import ./film { Event, Film }
 import ./plan { fit }
-import ./samples { Scene, film_with }
+import ./samples { Scene, film_with, words_to_say }
 
 fn written_as(format: Format) -> Text {
   film = film_with(
@@ -153,11 +153,11 @@ test "a narrator who follows any download keeps every rule" (scene: Scene, forma
   frames = cut_in(film, download.freezes)
   var described = List<Event>(), free_from = 0, frozen = 0
   for reading in download.readings {
-    words = reading.words.words().list()
+    words = words_to_say(reading.words)
     event = film.events.first_where(
       it => it.long.trim() == reading.words or it.short.trim() == reading.words
     ) else panic("these words are nobody's")
-    expect (reading.length - film.pace.breath) * film.pace.words_per_minute >= words.size * 600
+    expect (reading.length - film.pace.breath) * film.pace.words_per_minute >= words * 600
     expect reading.start >= free_from
 
     seen = frames[reading.start].0

@@ -45,6 +45,27 @@ test "a wording has as many words as were written, whatever marks are between th
   expect Event { at: 0, short: wording }.word_count(:short) == gaps.size + 1
 }
 
+table Piece    | text: Str  | digits: Int {
+  letters      | "th"       | 0
+  accented     | "é"        | 0
+  hyphenated   | "-year"    | 0
+  possessive   | "’s"       | 0
+  zero         | "0"        | 1
+  year         | "1984"     | 4
+  arabic_digit | "\u{667}"  | 1
+  wide_digit   | "\u{ff17}" | 1
+}
+
+test "each word counts once for each digit in it, or else once" (
+  words: List<(Piece, List<Piece>)>,
+) {
+  gap = each(" ", ", ", ":", "—")
+  written = words.map(((first, rest)) => [first] + rest)
+  wording = written.map(pieces => pieces.map(piece => piece.text).join("")).join(gap)
+  expect Event { at: 0, long: wording }.word_count(:long)
+    == written.sum(pieces => max(pieces.sum(piece => piece.digits), 1))
+}
+
 test "a saved film is refused if it's damaged" {
   expect read_film(`{"title":"","events":[{"id":1,"at":0},{"id":2,"at":0}]}`) is not none
   for text in [

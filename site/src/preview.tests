@@ -1,5 +1,7 @@
 import test_tabs { css, open_tab, wait }
-import ./helpers { choose_event, outcomes }
+import ./film { Event }
+import ./helpers { choose_event, open_with, outcomes }
+import ./samples { film_with, words_to_say }
 
 with test_tabs
 
@@ -41,6 +43,18 @@ test "a number lights up whole, and the next word waits for all of its digits" {
   }
 
   expect tab.texts(css(".caption")) == ["In 1984, at dusk."]
+}
+
+test "each word lights up once there has been time for those before it" {
+  words: List<Text> = [each("Go", "7", "221B"), each("on", "1984,", "25-year-old"), "now", "10"]
+  tab = open_with(film_with([], [Event { at: 0, long: words.join(" ") }]))
+  for done in 1..words.size {
+    due = words_to_say(words[..done].join(" ")) * 5
+    tab.type("Position", "{due - 1}")
+    expect tab.texts(css(".said")) == words[..done]
+    tab.type("Position", "{due}")
+    expect tab.texts(css(".said")) == words[..done + 1]
+  }
 }
 
 test "during a freeze the film's clock stops, and the narrator goes on" {

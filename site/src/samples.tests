@@ -54,7 +54,8 @@ pub fn Sample.film(self, most_events: Size) -> Film {
 pub data Scene { seed: u32, settings: (Pace, Limits)? }
 
 // A minute of film, with sounds and wordings of the usual lengths. Some sounds touch or overlap,
-// and some events come at the same moment, or right at the edge of a sound.
+// and some events come at the same moment, or right at the edge of a sound. The words have one digit
+// or two.
 pub fn Scene.film(self) -> Film {
   var rng = random.new(@seed), film = Film { title: "Scene" }
   if @settings is some((pace, limits)) { film = Film { ..film, pace, limits } }
@@ -82,6 +83,11 @@ pub fn Scene.film(self) -> Film {
   }
 
   film
+}
+
+// How many words a sample's wording counts as, worked out without the page's code.
+pub fn words_to_say(text: Str) -> Int {
+  text.words().list().sum(word => max(word.bytes.count(byte => byte.is_digit()), 1))
 }
 
 // A ten-second film in which each word takes half a second.

@@ -1,7 +1,7 @@
 import ./example { example_film }
 import ./film { Limits, Wording }
 import ./pace { Pace }
-import ./samples { Sample, Scene, film_with, long_film }
+import ./samples { Sample, Scene, film_with, long_film, words_to_say }
 import ./silences { find_silences }
 
 fn search(film: Film) -> List<Cue?> { best_cues(film, find_silences(film), film.story()) }
@@ -88,7 +88,7 @@ fn every_cue(film: Film, event: Event) -> List<Cue> {
   longest_freeze = if event.may_freeze { film.limits.longest_freeze } else { 0 }
   surprises = film.events.filter(other => other.is_surprise and other.at <= event.at)
   for (wording, text) in [(Wording.long, event.long), (Wording.short, event.short)] {
-    words = text.split(' ').list().count(word => not word.is_empty())
+    words = words_to_say(text)
     if words == 0 { continue }
     needed = time_to_say(words, film.pace)
     for start in max(event.at - film.limits.early, 0)..=event.at + film.limits.late {
