@@ -15,8 +15,7 @@ The brief doesn't settle these, and the proofs allow each of them.
 1. **Should freezes in one gap share the limit?** It's for each description, so three that may freeze can hold one picture for 9 s at a limit of 3 s. The script then has three notes for the same film time, and each has to be cut in. A shared limit would leave more descriptions out.
 2. **May the picture freeze between two subtitles that touch?** It does, though they may be halves of one sentence or one song. Asking for a real pause would leave more descriptions out. For now, protect a sound across the join.
 3. **Should a surprise wait for a sound that comes just after it?** It waits only for sounds that have begun by its moment. If the bang comes a few tenths later, a freeze can still put the words first. For now, mark the surprise at the bang.
-4. **Should numbers, and languages without spaces, get more time?** "1984" is timed as one word, and so is a Japanese sentence that has no punctuation, so the narrator would overrun. That needs a rate in syllables or characters.
-5. **Should a paste be refused when a subtitle's words have two plain numbers after a word?** They're taken for words, so a row such as "NELL 5 - 7" right under a subtitle is lost. Refusing it would also refuse real lines, such as "Wait 2 to 3 days".
+4. **Should a paste be refused when a subtitle's words have two plain numbers after a word?** They're taken for words, so a row such as "NELL 5 - 7" right under a subtitle is lost. Refusing it would also refuse real lines, such as "Wait 2 to 3 days".
 
 ## Using it
 
@@ -74,7 +73,8 @@ The brief leaves these open.
 - **A prompt** names the sound that ended up to 2 s before a line. There's none if the same sound has already come since the narrator last spoke.
 - **The film grows** to hold a sound or an event that's put past its end, and the page warns of it. It doesn't shrink again, except by Undo or by setting its length.
 - **Times are in tenths of a second,** up to three hours. Sounds are rounded outward and events later, so rounding can't break a rule. Events at the same moment go in the order that they were marked.
-- **Speaking time** goes by the number of words, so write numbers out. Spaces and marks separate words, except for a hyphen or an apostrophe.
+- **Speaking time** goes by the number of words. Spaces and marks separate words, except for a hyphen or an apostrophe. A word that has digits, in any script, counts as one word for each digit, and its letters add nothing, so "1984" is four and "25-year-old" is two. It's still shown and spoken whole, as it was written.
+- **Languages without spaces aren't timed properly.** A Japanese sentence that has no punctuation counts as one word, so the narrator would overrun.
 - **A paste is all or nothing.** A line that can't be read has to be mended first, since it would otherwise be talked over. So does one that could be read two ways: a numbered row, a row with a second pair of times or of rising numbers, an end time that runs on ("0:07;9"), or a subtitle's line or name or a comment that could be a row, such as "2 to 3 days" or "Open 9:00 to 17:00". Only WebVTT may name its subtitles. What's typed in the dialog is kept until it's used or canceled, or the page is reloaded.
 - **Some lines are taken for words,** under a subtitle's times, in a WebVTT name or comment, or on a NOTE line, since real dialogue looks the same. Those are lines whose plain seconds come after a word ("NELL 5 - 7") or run backward ("9 to 5"), and lines with just one time. So leave a blank line between a subtitle and a row.
 

@@ -1,7 +1,7 @@
 // All that the volunteer enters about a film: what's heard, what's seen, and how to narrate it.
 import fields
 import json { Json }
-import ./pace { Pace, spoken_words, words_in }
+import ./pace { Pace, count_words, spoken_words, words_in }
 import ./timecode { Time, tenths_per_minute }
 
 pub table SoundKind | label: Str {
@@ -55,7 +55,9 @@ pub fn Event.text(self, wording: Wording) -> Text {
   }
 }
 
-pub fn Event.word_count(self, wording: Wording) -> Size { spoken_words(@text(wording)).size }
+pub fn Event.word_count(self, wording: Wording) -> Size {
+  count_words(spoken_words(@text(wording)))
+}
 
 // What to call the event in a list.
 pub fn Event.name(self) -> Text {

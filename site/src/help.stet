@@ -80,5 +80,6 @@ view Guide() {
       "It fits in as many events as it can, the essential ones first. Then it freezes as little as it can, "
       "then it uses long wordings, and then it starts each one as near its event as it can."
     </p>
+    <p>"A number counts as one word for each digit, so “1984” takes the time of four."</p>
   </div>
 }

@@ -46,6 +46,12 @@ pub fn spoken_words(text: Str) -> List<Text> {
   words
 }
 
+// How many words these count as. A number is slow to say, so each digit counts as a word, and any
+// letters that go with it add nothing.
+pub fn count_words(words: [Text]) -> Size { words.sum(weight_of) }
+
+fn weight_of(word: Str) -> Size { max(word.chars.list().count(unicode.is_digit), 1) }
+
 // The time for this many words and the breath after them.
 pub fn Pace.time_for(self, words: Size) -> Int {
   // The narrator never has to go faster than the pace, and has less than a tenth to spare.
@@ -61,7 +67,13 @@ pub fn Pace.words_within(self, time: Int) -> Int {
   max(time - @breath, 0) * @words_per_minute / tenths_per_minute
 }
 
-// How many words the narrator has begun, this long after starting.
-pub fn Pace.words_begun(self, elapsed: Int) -> Int {
-  elapsed * @words_per_minute / tenths_per_minute + 1
+// How many of these words the narrator has begun, this long after starting.
+pub fn Pace.words_begun(self, words: [Text], elapsed: Int) -> Size {
+  var counted = 0
+  for position, word in words {
+    if counted * tenths_per_minute > elapsed * @words_per_minute { return position }
+    counted += weight_of(word)
+  }
+
+  words.size
 }

@@ -52,10 +52,11 @@ view Caption(sound: Sound) {
 
 // Each word lights up when the narrator would reach it.
 view NarratorCaption(narration: Narration) {
-  live begun = project.film.pace.words_begun(narration.elapsed)
+  live words = spoken_words(narration.event.text(narration.cue.wording))
+  live begun = project.film.pace.words_begun(@words, narration.elapsed)
 
   <p class="caption narrator">
-    for position, word in spoken_words(narration.event.text(narration.cue.wording)) key position {
+    for position, word in @words key position {
       <span class.said={position < @begun}>{word}</span>
     }
   </p>

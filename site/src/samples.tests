@@ -54,8 +54,8 @@ pub fn Sample.film(self, most_events: Size) -> Film {
 pub data Scene { seed: u32, settings: (Pace, Limits)? }
 
 // A minute of film, with sounds and wordings of the usual lengths. Some sounds touch or overlap,
-// and some events come at the same moment, or right at the edge of a sound. The words have one digit
-// or two.
+// and some events come at the same moment, or right at the edge of a sound. The words have one
+// digit or two.
 pub fn Scene.film(self) -> Film {
   var rng = random.new(@seed), film = Film { title: "Scene" }
   if @settings is some((pace, limits)) { film = Film { ..film, pace, limits } }

@@ -44,7 +44,7 @@ task narrate {
   pace = project.film.pace
   words = spoken_words(narration.event.text(narration.cue.wording))
   Voice.say(
-    words[min(pace.words_begun(narration.elapsed), words.size) - 1..].join("").trim(),
+    words[pace.words_begun(words, narration.elapsed) - 1..].join("").trim(),
     pace.words_per_minute,
   )
   @is_speaking = true
