@@ -1,5 +1,5 @@
 import test_tabs { css, open_tab }
-import ./film { Film, Sound }
+import ./film { Film, Sound, SoundKind }
 import ./helpers { choose_event, enter, open_with, outcomes, verdict_of }
 
 with test_tabs
@@ -67,6 +67,43 @@ test "a freeze is offered only where it would be enough" {
     == "The short wording needs 4.8 s. The longest free silence near the event is 1.4 s, at 0:25.2, and a freeze can add 3.0 s. There's time for 10 words."
   tab.click("May freeze")
   expect outcomes(tab)[3] == "Lacks 3.4 s" and not tab.is_visible("Allow a freeze")
+}
+
+// One sentence runs over two subtitles, which touch at 0:04.
+fn sentence_film() -> Film {
+  Film {
+    title: "",
+    length: 100,
+    sounds: [
+      Sound { id: 1, start: 0, end: 40, text: "If you ever come back here," },
+      Sound { id: 2, start: 40, end: 100, text: "I will call the police." },
+    ],
+    events: [Event { id: 1, at: 30, long: "He steps back in fear.", may_freeze: true }],
+  }
+}
+
+test "the picture doesn't freeze where two sounds touch, whatever their kinds" {
+  var film = sentence_film()
+  for edit sound in film.sounds { sound.kind = each(SoundKind.dialogue, SoundKind.protected) }
+  tab = open_with(film)
+  expect verdict_of(tab) == [
+    "It doesn't fit, and lacks 2.2 s",
+    "The long wording needs 2.2 s. No silence is free near the event.",
+  ]
+
+  expect tab.texts(css(".clock")) == ["0:00.0 / 0:10.0"] and tab.count(css(".sound")) == 2
+}
+
+test "it may freeze in a gap of a tenth, and at the film's very start and very end" {
+  for (second_start, at, frozen_at) in [
+    (41, 30, "0:04.0"), (40, 10, "0:00.0"), (40, 90, "0:10.0"),
+  ] {
+    var film = sentence_film()
+    film.sounds[1].start = second_start
+    film.events[0].at = at
+    expect verdict_of(open_with(film))[1]
+      .ends_with("The picture freezes at {frozen_at} for 2.2 s, to let it finish.")
+  }
 }
 
 test "marking a surprise stops it from starting early" {
