@@ -177,6 +177,12 @@ test "a narrator who follows any download keeps every rule" (scene: Scene, forma
       )
     }
 
+    // There's a pause on at least one side of a freeze.
+    for (time, is_frozen) in under {
+      expect not is_frozen
+        or [time - 1, time].any(tenth => not film.sounds.any(it => it.start <= tenth < it.end))
+    }
+
     held = under.count(frame => frame.1)
     expect held <= (if event.may_freeze { film.limits.longest_freeze } else { 0 })
     frozen += held

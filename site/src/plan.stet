@@ -90,6 +90,11 @@ pub proof fn does_no_harm(plan: Plan, entry: Entry, cue: Cue, moment: Int) {
       and not (sound.start < cue.end < sound.end)
   }
 
+  // Nor does a freeze come between two sounds that touch, which may be halves of one sentence.
+  claim every first in plan.film.sounds {
+    every second in plan.film.sounds { not (first.end == cue.end and cue.end == second.start) }
+  }
+
   // Nothing from a surprise onward is heard before that surprise is seen.
   claim if entry.event.is_surprise { cue.start >= entry.event.at }
   claim every surprise in plan.film.events {

@@ -120,6 +120,15 @@ pub proof fn is_safe_to_read(plan: Plan, script: Script, position: Size, moment:
     }
   }
 
+  // Where two sounds touch, the second is played as soon as the first is over.
+  claim every first in plan.film.sounds {
+    every second in plan.film.sounds {
+      if first.end == moment and moment == second.start {
+        played_at(cues, moment) == played_at(cues, moment - 1) + 1
+      }
+    }
+  }
+
   // The picture has reached this event, if it's a surprise, and every surprise before it.
   claim if event.is_surprise { reached_at(cues, event.at) <= start }
   claim every surprise in plan.film.events {

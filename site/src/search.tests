@@ -83,6 +83,8 @@ fn time_to_say(words: Int, pace: Pace) -> Int {
   tenths + pace.breath
 }
 
+fn is_heard(film: Film, tenth: Int) -> Bool { film.sounds.any(it => it.start <= tenth < it.end) }
+
 fn every_cue(film: Film, event: Event) -> List<Cue> {
   var cues = List<Cue>()
   longest_freeze = if event.may_freeze { film.limits.longest_freeze } else { 0 }
@@ -104,6 +106,7 @@ fn every_cue(film: Film, event: Event) -> List<Cue> {
           continue
         }
 
+        if is_heard(film, end - 1) and is_heard(film, end) { continue }
         cues.push(Cue { wording, start, end, freeze })
       }
     }
