@@ -13,9 +13,8 @@ It's written in Stet. Stet's pages are experimental, and this one has been tried
 The brief doesn't settle these, and the proofs allow each of them.
 
 1. **Should freezes in one gap share the limit?** It's for each description, so three that may freeze can hold one picture for 9 s at a limit of 3 s. The script then has three notes for the same film time, and each has to be cut in. A shared limit would leave more descriptions out.
-2. **May the picture freeze between two subtitles that touch?** It does, though they may be halves of one sentence or one song. Asking for a real pause would leave more descriptions out. For now, protect a sound across the join.
-3. **Should a surprise wait for a sound that comes just after it?** It waits only for sounds that have begun by its moment. If the bang comes a few tenths later, a freeze can still put the words first. For now, mark the surprise at the bang.
-4. **Should a paste be refused when a subtitle's words have two plain numbers after a word?** They're taken for words, so a row such as "NELL 5 - 7" right under a subtitle is lost. Refusing it would also refuse real lines, such as "Wait 2 to 3 days".
+2. **Should a surprise wait for a sound that comes just after it?** It waits only for sounds that have begun by its moment. If the bang comes a few tenths later, a freeze can still put the words first. For now, mark the surprise at the bang.
+3. **Should a paste be refused when a subtitle's words have two plain numbers after a word?** They're taken for words, so a row such as "NELL 5 - 7" right under a subtitle is lost. Refusing it would also refuse real lines, such as "Wait 2 to 3 days".
 
 ## Using it
 
@@ -42,14 +41,14 @@ These are proved for every film and every paste. A proof covers a call that fini
 - A surprise's description never starts before its event. Nor does that of any event at or after the surprise, which could give it away just as well. They also wait for the end of any sound that has begun by the surprise, so a freeze can't put "He shoots her" ahead of the shot.
 - Every event appears in the plan once, in story order: placed, not fitting, or with no words yet. Events at the same moment keep the film's order. No two descriptions overlap.
 - A description starts within the set distance of its event, and has time for its words at the speaking rate. Counting the words is only tested.
-- The picture freezes only for an event that allows it, for no longer than the limit for each description, and never in the middle of a sound. It never freezes for a description that could do without it, with the others left where they are.
+- The picture freezes only for an event that allows it, for no longer than the limit for each description, and never in the middle of a sound or between two that touch. It never freezes for a description that could do without it, with the others left where they are.
 - No arrangement is better, in the order of preference given below. That's among those whose freezes are whole half seconds, or as long as they can be.
 - A description is never listed as not fitting when there's room for it between its neighbors: after every earlier event's description, and before every later one's. What it lacks is its quickest wording, less the longest silence in reach there, less any freeze that it's allowed. With no such silence, it lacks all of its time. It's said to be crowded out just when it would fit by itself.
 
 **The script** (site/src/script.stet) **and the preview** (site/src/playback.stet)
 
 - Each placed event has one line, in order, with its own words in the wording that was fitted. Each other event has one omission, with its own name, time and shortfall.
-- The rules hold at the Start times, in the film with the script's freezes cut in. No line overlaps a sound or another line, or runs past the end. No freeze splits a sound. Each line starts near its event, and not before a surprise, or a surprise's sound, that it has to wait for.
+- The rules hold at the Start times, in the film with the script's freezes cut in. No line overlaps a sound or another line, or runs past the end. No freeze splits a sound, or parts two that touch. Each line starts near its event, and not before a surprise, or a surprise's sound, that it has to wait for.
 - The preview's frames never have the narrator and the soundtrack together, or a surprise narrated before its moment.
 - The proofs stop at the script's lines and the preview's frames, before they're drawn or written to a file.
 
@@ -69,6 +68,7 @@ The brief leaves these open.
 - **The best arrangement** places the most essential events, then the most useful ones, and then the most extras. After that it freezes for the least time, then uses the most long wordings, by importance, and last keeps closest to the events. So a freeze is never used just to make room for a long wording. To insist on a long wording, clear the short one.
 - **Near** means starting from 2 s before the event to 5 s after it. That, the longest freeze for a description (3 s) and the breath after each description (0.3 s) are under Limits.
 - **A freeze** comes at the end of its description, and grows by half a second at a time. The script gives each start with the freezes cut in, and in the original film too. WebVTT has only the first.
+- **Two sounds that touch are one unbroken sound,** whatever their kinds, though they stay separate in the list. The picture never freezes at their join, and it isn't a silence in the time lacking. A gap of a tenth is a silence, and the picture may freeze at the film's very start and very end.
 - **The time that a description lacks** is measured with the others left where they are. Cutting that much is enough, and less may do if they can move.
 - **A prompt** names the sound that ended up to 2 s before a line. There's none if the same sound has already come since the narrator last spoke.
 - **The film grows** to hold a sound or an event that's put past its end, and the page warns of it. It doesn't shrink again, except by Undo or by setting its length.

@@ -17,7 +17,7 @@ test "a volunteer takes a new film from its dialogue to its script" {
   tab = open_tab("/")
   tab.click("New film")
   tab.click("Paste dialogue")
-  tab.type("Dialogue times", "0 4 Hello there\n4 12 And hello to you\n20 25 [Thunder]")
+  tab.type("Dialogue times", "0 4 Hello there\n4.1 12 And hello to you\n20 25 [Thunder]")
   tab.click("Use these times")
 
   tab.click("Events")

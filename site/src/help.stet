@@ -73,7 +73,9 @@ view Guide() {
       <li>"A description never overlaps dialogue or a protected sound."</li>
       <li>"A surprise, and all that follows it, is never described before it's seen."</li>
       <li>"Each description is placed once, in story order, or listed with the time it lacks."</li>
-      <li>"The picture freezes only for an event that allows it."</li>
+      <li>
+        "The picture freezes only for an event that allows it, and never where two sounds touch."
+      </li>
     </ul>
     <h3>"How it chooses"</h3>
     <p>

@@ -31,7 +31,7 @@ test "there's no prompt where the narrator could take an earlier sound for it" {
 
 test "two freezes on one picture are read one after the other" {
   event = Event { at: 30, short: "a\nb", may_freeze: true }
-  lines = write_script(fit(film_with([(0, 30), (30, 100)], [event, event]))).lines
+  lines = write_script(fit(film_with([(0, 30), (31, 100)], [event, event]))).lines
   expect lines.map(line => (line.running_start, line.words)) == [(30, "a b"), (40, "a b")]
 }
 

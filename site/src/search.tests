@@ -40,7 +40,8 @@ test "the picture is frozen only when nothing else will do" {
   event = Event { at: 20, long: "a b c d e", short: "a b c", may_freeze: true }
   expect arrange([(0, 20), (35, 100)], [event]) == ["short 20-35+0"]
   expect arrange([(0, 20), (30, 100)], [event]) == ["short 20-30+5"]
-  expect arrange([(0, 20), (20, 100)], [event]) == ["short 20-20+15"]
+  expect arrange([(0, 20), (21, 100)], [event]) == ["short 20-20+15"]
+  expect arrange([(0, 20), (20, 100)], [event]) == ["short 0-0+15"]
   expect arrange([(0, 100)], [Event { ..event, at: 30 }]) == ["out"]
 }
 
@@ -53,13 +54,14 @@ test "a surprise that's left out isn't given away by the next description" {
 
 test "a freeze doesn't tell a surprise ahead of the sound that comes with it" {
   shot = Event { at: 40, short: "He shoots her", is_surprise: true, may_freeze: true }
-  expect arrange([(40, 50), (50, 100)], [shot]) == ["short 50-50+15"]
+  expect arrange([(40, 50), (51, 100)], [shot]) == ["short 50-50+15"]
   expect arrange([(40, 100)], [shot]) == ["out"]
+  expect arrange([(40, 50), (50, 100)], [shot]) == ["out"]
 
   falls = Event { at: 42, short: "She falls", may_freeze: true }
-  expect arrange([(40, 50), (50, 100)], [Event { ..shot, short: "" }, falls])
+  expect arrange([(40, 50), (51, 100)], [Event { ..shot, short: "" }, falls])
     == ["out", "short 50-50+10"]
-  expect arrange([(0, 40), (40, 100)], [Event { ..shot, is_surprise: false }]) == ["short 40-40+15"]
+  expect arrange([(0, 40), (41, 100)], [Event { ..shot, is_surprise: false }]) == ["short 40-40+15"]
 }
 
 // The rest of this file compares the search with two slow models. They're written from the README,
