@@ -76,3 +76,86 @@ test "a subtitle file is added to what's there, and only once" {
     tab.click("Paste dialogue")
   }
 }
+
+const take_as_words = "Take these lines as words"
+
+const numbers_said = """
+  1
+  00:00:01,000 --> 00:00:03,000
+  1, 2, 3, go!
+
+  2
+  00:00:05,000 --> 00:00:07,000
+  We open 9:00 to 5:00.
+
+  3
+  00:00:09,000 --> 00:00:11,000
+  10:30 - 11:00 tomorrow
+
+  """
+
+fn paste_into_new_film(text: Str) -> BrowserTab {
+  tab = open_tab("/")
+  tab.click("New film")
+  tab.click("Paste dialogue")
+  tab.type("Dialogue times", text)
+  tab
+}
+
+fn lines_shown(tab: BrowserTab) -> List<(Text, Text)> {
+  (numbers, lines) = (tab.texts(css(".offer dt")), tab.texts(css(".offer dd")))
+  List.filled_by(numbers.size, position => (numbers[position], lines[position]))
+}
+
+test "subtitles that say numbers are shown, and one press takes them as words" {
+  is_webvtt = each(false, true)
+  tab = paste_into_new_film(
+    if is_webvtt { "WEBVTT\n\n{numbers_said.replace(",000", ".000")}" } else { numbers_said }
+  )
+
+  above = if is_webvtt { 2 } else { 0 }
+  expect lines_shown(tab) == [
+    ("Line {above + 3}", "1, 2, 3, go!"),
+    ("Line {above + 7}", "We open 9:00 to 5:00."),
+    ("Line {above + 11}", "10:30 - 11:00 tomorrow"),
+  ]
+
+  expect tab.is_disabled("Use these times")
+  tab.click(take_as_words)
+  expect tab.texts(css(".sound"))
+    == ["1, 2, 3, go!", "We open 9:00 to 5:00.", "10:30 - 11:00 tomorrow"]
+  for (start, end) in [("0:01.0", "0:03.0"), ("0:05.0", "0:07.0"), ("0:09.0", "0:11.0")] {
+    expect tab.value("End of the sound at {start}") == end
+    expect tab.value("Kind of the sound at {start}") == "dialogue"
+  }
+
+  expect tab.texts(css(".clock")) == ["0:00.0 / 1:00.0"]
+  tab.click("Undo")
+  expect tab.is_visible("No dialogue yet")
+}
+
+test "such a paste is added to the sounds that are there, or replaces them" {
+  tab = start_pasting()
+  tab.type("Dialogue times", numbers_said)
+  replaces = each(false, true)
+  if replaces { tab.click("Replace the 14 sounds already there") }
+  tab.click(take_as_words)
+  expect tab.count(css(".sound")) == (if replaces { 3 } else { 17 })
+  tab.click("Undo")
+  expect tab.count(css(".sound")) == 14
+  tab.click("Paste dialogue")
+  expect tab.value("Dialogue times") == ""
+}
+
+test "there's no offer while the paste has another problem, or a broken arrow" {
+  tab = paste_into_new_film(numbers_said.replace("00:00:11,000", "00:00:08,000"))
+  expect tab.is_visible("Line 10 has to end after it starts.")
+  expect not tab.is_visible(take_as_words) and tab.is_disabled("Use these times")
+
+  tab.type(
+    "Dialogue times",
+    "1\n00:00:01,000 --> 00:00:03,000\nHello\n00:00:05,000 —> 00:00:07,000\nBye",
+  )
+  expect tab.has_text(css(".findings p"), "Line 4 could be times or words")
+  expect not tab.is_visible(take_as_words) and tab.is_disabled("Use these times")
+}
