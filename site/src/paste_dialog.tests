@@ -1,5 +1,7 @@
 import test_tabs { BrowserTab, css, open_tab }
+import ./film { read_copy }
 import ./helpers { outcomes }
+import ./subtitles { read_pasted }
 
 with test_tabs
 
@@ -158,4 +160,32 @@ test "there's no offer while the paste has another problem, or a broken arrow" {
   )
   expect tab.has_text(css(".findings p"), "Line 4 could be times or words")
   expect not tab.is_visible(take_as_words) and tab.is_disabled("Use these times")
+}
+
+test "a good subtitle file can be taken word for word, whatever numbers are said in it" {
+  set_time_limit(120s)
+  numbers = ["2", "30", "9:00", "17:00"]
+  var file = each("", "WEBVTT\n\n"), said = List<Text>(), doubted = List<(Text, Text)>()
+  for opening in ["", "Say "] {
+    for between in [" ", ", ", " - ", " to "] {
+      for (first, second) in numbers.flat_map(a => numbers.map(b => (a, b))) {
+        line = "{opening}{first}{between}{second}, then"
+        file.add("{said.size * 2} --> {said.size * 2 + 1}\nWell,\n{line}\n")
+        if not read_pasted("1 --> 2\n{line}").problems.is_empty() {
+          doubted.push(("Line {file.lines().size}", line))
+        }
+
+        file.add("go.\n\n")
+        said.push("Well, {line} go.")
+      }
+    }
+  }
+
+  tab = paste_into_new_film(file)
+  expect doubted.size > 20 and lines_shown(tab) == doubted
+  tab.click(take_as_words)
+  tab.click("Save a copy")
+  film = read_copy(tab.downloads()[0].text()) else panic("the copy can't be read")
+  expect film.sounds.map(sound => (Int(sound.start), Int(sound.end), sound.text))
+    == List.filled_by(said.size, position => (position * 20, position * 20 + 10, said[position]))
 }
