@@ -31,9 +31,10 @@ These are proved for every film and every paste. A proof covers a call that fini
 **The paste** (site/src/subtitles.stet)
 
 - A paste is all or nothing. If it's taken, it gives one sound for each line that may hold times, with that line's times and in that order, and no other sounds. A line may hold times if it has `-->`, has two clock times with only marks or "to" between them (WebVTT's `<00:01.500>` tags aside), or begins with a start and a later end.
+- The same holds of the offer to take some lines as words, apart from those lines. An offer lists the line of every problem in the paste, whole and with its number, and is made only if each of them could be times or words. So a line that may hold times is never taken for words unless it's on that list.
 - A list that has only good rows and blank lines, and no `-->`, is never refused.
 - Adding a paste's sounds to the film loses none of them, and none that was there.
-- The proof stops at the single line. Splitting the text into lines, finding and rounding a line's times, spotting a row number or a second pair of times, and a sound's words are only tested. So is accepting SRT and WebVTT, and that a subtitle's own words never become another sound.
+- The proof stops at the single line. Splitting the text into lines, finding and rounding a line's times, spotting a row number or a second pair of times, and a sound's words are only tested. So is accepting SRT and WebVTT, and that a subtitle's own words never become another sound. So is when an offer is made: for every good subtitle file, only for lines under a subtitle's times, and never for a broken arrow. That the dialog draws the whole list, and waits for the press, is only tested too.
 
 **The plan** (site/src/plan.stet), from which the timeline, the preview and the script are all drawn
 
@@ -76,6 +77,7 @@ The brief leaves these open.
 - **Speaking time** goes by the number of words. Spaces and marks separate words, except for a hyphen or an apostrophe. A word that has digits, in any script, counts as one word for each digit, and its letters add nothing, so "1984" is four and "25-year-old" is two. It's still shown and spoken whole, as it was written.
 - **Languages without spaces aren't timed properly.** A Japanese sentence that has no punctuation counts as one word, so the narrator would overrun.
 - **A paste is all or nothing.** A line that can't be read has to be mended first, since it would otherwise be talked over. So does one that could be read two ways: a numbered row, a row with a second pair of times or of rising numbers, an end time that runs on ("0:07;9"), or a subtitle's line or name or a comment that could be a row, such as "2 to 3 days" or "Open 9:00 to 17:00". Only WebVTT may name its subtitles. What's typed in the dialog is kept until it's used or canceled, or the page is reloaded.
+- **The volunteer can say that a subtitle's lines are words,** such as "1, 2, 3, go!". If every problem in a paste is a line under a subtitle's times that could be times or words, the dialog shows them all, and "Take these lines as words" takes the paste. They're then read as a subtitle's other words are, so styling is removed and brackets mark a protected sound. There's no offer if one of them has two times to the thousandth of a second, since that's a subtitle with a broken arrow. "0:05,000" and "5.000" are such times, but "5,000" and WebVTT's word tags aren't.
 - **Some lines are taken for words,** under a subtitle's times, in a WebVTT name or comment, or on a NOTE line, since real dialogue looks the same. Those are lines whose plain seconds come after a word ("NELL 5 - 7") or run backward ("9 to 5"), and lines with just one time. So leave a blank line between a subtitle and a row.
 
 ## The code

@@ -3,8 +3,9 @@ import icons { Icon }
 import uploads
 import widgets/dialog
 import widgets/toasts
+import ./film { Sound }
 import ./project
-import ./subtitles { Pasted, read_pasted }
+import ./subtitles { Pasted, Query, read_pasted }
 import ./timecode { show }
 
 const most_problems_shown = 4
@@ -30,11 +31,10 @@ pub view PasteDialog(on.close) {
     }
   }
 
-  fn submit() {
-    if not @is_ready { return }
+  fn add_to_film(sounds: [Sound]) {
     project.change(film => {
       if @replaces { film.sounds.clear() }
-      film.add_new_sounds(@pasted.sounds)
+      film.add_new_sounds(sounds)
     })
 
     finish()
@@ -46,7 +46,7 @@ pub view PasteDialog(on.close) {
   }
 
   <dialog.AlertDialog class="paste" aria-label="Paste dialogue times" on.close={on.close()}>
-    <form on.submit={submit()}>
+    <form on.submit={if @is_ready { add_to_film(@pasted.sounds) }}>
       <h2>"Paste dialogue times"</h2>
       <p class="muted">
         "Use SRT or WebVTT subtitles, or a start, an end and the words on each line. Words in [brackets] become a protected sound."
@@ -59,6 +59,9 @@ pub view PasteDialog(on.close) {
         value={edit @text}
       ></textarea>
       <Findings pasted={@pasted}/>
+      if @pasted.offer is some(offer) {
+        <Queries queries={offer.queries}/>
+      }
       if not project.film.sounds.is_empty() {
         <label>
           <input type="checkbox" checked={edit @replaces}/>
@@ -75,6 +78,11 @@ pub view PasteDialog(on.close) {
           <Icon name={icons.folder_open}/>"Open a subtitle file"
         </uploads.FileButton>
         <button type="button" on.click={finish()}>"Cancel"</button>
+        if @pasted.offer is some(offer) {
+          <button type="button" on.click={add_to_film(offer.sounds)}>
+            "Take these lines as words"
+          </button>
+        }
         <button class="primary" disabled={not @is_ready}>"Use these times"</button>
       </footer>
     </form>
@@ -83,12 +91,18 @@ pub view PasteDialog(on.close) {
 
 view Findings(pasted: Pasted) {
   <div class="findings" role="status">
-    for problem in pasted.problems[..min(pasted.problems.size, most_problems_shown)]
-        key problem.line_number {
-      <p class="danger">"Line {problem.line_number} {problem.mistake.advice}."</p>
-    }
-    if pasted.problems.size > most_problems_shown {
-      <p class="danger">"And {pasted.problems.size - most_problems_shown} more."</p>
+    if pasted.offer is some(offer) {
+      <p class="warning">
+        "{offer.queries.size.with_noun("line", "lines")} could be times or words. Check what's below. Any real times have to come first, after a blank line."
+      </p>
+    } else {
+      for problem in pasted.problems[..min(pasted.problems.size, most_problems_shown)]
+          key problem.line_number {
+        <p class="danger">"Line {problem.line_number} {problem.mistake.advice}."</p>
+      }
+      if pasted.problems.size > most_problems_shown {
+        <p class="danger">"And {pasted.problems.size - most_problems_shown} more."</p>
+      }
     }
     if pasted.problems.is_empty() and pasted.sounds.map(sound => sound.end).max() is some(end) {
       lines = pasted.sounds.count(sound => sound.kind == :dialogue)
@@ -98,4 +112,14 @@ view Findings(pasted: Pasted) {
       </p>
     }
   </div>
+}
+
+// Every line is listed, however many there are, since one press takes them all for words.
+view Queries(queries: [Query]) {
+  <dl class="offer">
+    for query in queries {
+      <dt class="muted">"Line {query.line_number}"</dt>
+      <dd>{query.text}</dd>
+    }
+  </dl>
 }

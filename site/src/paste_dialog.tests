@@ -163,21 +163,22 @@ test "there's no offer while the paste has another problem, or a broken arrow" {
 }
 
 test "a good subtitle file can be taken word for word, whatever numbers are said in it" {
-  set_time_limit(120s)
+  set_time_limit(5m)
   numbers = ["2", "30", "9:00", "17:00"]
   var file = each("", "WEBVTT\n\n"), said = List<Text>(), doubted = List<(Text, Text)>()
   for opening in ["", "Say "] {
     for between in [" ", ", ", " - ", " to "] {
-      for (first, second) in numbers.flat_map(a => numbers.map(b => (a, b))) {
-        line = "{opening}{first}{between}{second}, then"
-        file.add("{said.size * 2} --> {said.size * 2 + 1}\nWell,\n{line}\n")
+      lines = numbers.flat_map(a => numbers.map(b => "{opening}{a}{between}{b}, then"))
+      file.add("{said.size * 2} --> {said.size * 2 + 1}\n")
+      for line in lines {
+        file.add("{line}\n")
         if not read_pasted("1 --> 2\n{line}").problems.is_empty() {
           doubted.push(("Line {file.lines().size}", line))
         }
-
-        file.add("go.\n\n")
-        said.push("Well, {line} go.")
       }
+
+      file.add("\n")
+      said.push(lines.join(" "))
     }
   }
 

@@ -5,6 +5,8 @@ import ./film { Sound }
 import ./pace { words_in }
 import ./timings { Timing, arrow, read_timing }
 
+part proofs/subtitles
+
 const comment_words = ["WEBVTT", "NOTE", "STYLE", "REGION"]
 const entities = [("&lt;", "<"), ("&gt;", ">"), ("&nbsp;", " "), ("&amp;", "&")]
 
@@ -16,7 +18,13 @@ pub table Mistake | advice: Str {
 }
 
 pub data Problem { line_number: Int, mistake: Mistake }
-pub data Pasted { sounds: List<Sound> = [], problems: List<Problem> = [] }
+pub data Pasted { sounds: List<Sound> = [], problems: List<Problem> = [], offer: Offer? = none }
+
+// A line under a subtitle's times that could be times or words. Only the volunteer can tell.
+pub data Query { key line_number: Int, text: Text }
+
+// The sounds that a paste gives, if the volunteer says that all of these lines are words.
+pub data Offer { queries: List<Query>, sounds: List<Sound> }
 
 // What a line of plain words belongs to. Prose can have numbers in it, but in a list, a line that
 // has one is taken for a row.
@@ -65,10 +73,35 @@ spec fn has_times_of(lines: [Text], sounds: [Sound]) -> Bool {
     and every position, sound in sounds { is_read_from(rows[position], sound.start, sound.end) }
 }
 
+// The lines that the volunteer isn't asked about.
+spec fn unqueried(lines: [Text], queries: [Query]) -> [Text] {
+  opaque
+  range_list(0, lines.size)
+    .filter(position => not queries.any(query => query.line_number == position + 1))
+    .map(position => lines[position])
+}
+
+// Each problem's line is shown in full, and none of them is a subtitle's own times.
+spec fn are_queries_for(lines: [Text], problems: [Problem], queries: [Query]) -> Bool {
+  queries.size == problems.size and every position, query in queries {
+    problems[position] == Problem { line_number: query.line_number, mistake: :unclear }
+      and 1 <= query.line_number <= lines.size
+      and lines[query.line_number - 1] == query.text
+      and not timings.has_subtitle_times(query.text)
+  }
+}
+
 pub fn read_pasted(text: Str) -> Pasted {
   // It's all or nothing. No line's times are lost, and no sound's times are made up.
   claim result.problems.is_empty() or result.sounds.is_empty()
   claim if result.problems.is_empty() { has_times_of(lines_of(text), result.sounds) }
+
+  // So is an offer, apart from the lines that it shows.
+  claim if result.offer is some(offer) {
+    not result.problems.is_empty()
+      and are_queries_for(lines_of(text), result.problems, offer.queries)
+      and has_times_of(unqueried(lines_of(text), offer.queries), offer.sounds)
+  }
 
   // A list of good rows is never refused.
   claim if every line in lines_of(text) { is_plain_row(line) } { result.problems.is_empty() }
@@ -76,8 +109,16 @@ pub fn read_pasted(text: Str) -> Pasted {
   lines = lines_of(text)
   is_webvtt = lines.first_where(line => not line.is_empty())?.starts_with("WEBVTT") else false
   var sounds = List<Sound>(), problems = List<Problem>(), within = Within.nothing
+  var queries = List<Query>()
   for position, line in lines {
+    invariant queries.size <= problems.size
+      and every query in queries { query.line_number <= position }
     invariant if problems.is_empty() { has_times_of(lines[..position], sounds) }
+    invariant if problems.size == queries.size {
+      are_queries_for(lines, problems, queries)
+        and has_times_of(unqueried(lines[..position], queries), sounds)
+    }
+
     invariant if every row in lines { is_plain_row(row) } {
       problems.is_empty() and within == :nothing
     }
@@ -87,16 +128,28 @@ pub fn read_pasted(text: Str) -> Pasted {
     match role {
       :sound(timing) =>
         sounds.push(Sound { start: timing.start, end: timing.end, text: timing.rest })
-      :words => if problems.is_empty() { sounds[sounds.size - 1].text.add(" {line}") }
       :mistake(mistake) => problems.push(Problem { line_number: position + 1, mistake })
-      :blank | :label | :comment => {}
+      :blank | :words | :label | :comment => {}
+    }
+
+    proof leaves_out_a_query(lines, position, queries)
+    is_query =
+      role is :mistake(:unclear) and within == :subtitle and not timings.has_subtitle_times(line)
+    if is_query {
+      queries.push(Query { line_number: position + 1, text: line })
+    }
+
+    // After any other problem, there may be no sound for the words to go with.
+    if (role is :words or is_query) and problems.size == queries.size {
+      sounds[sounds.size - 1].text.add(" {line}")
     }
 
     within = within.after(line, role, is_webvtt)
   }
 
-  if not problems.is_empty() { return Pasted { problems } }
-  Pasted { sounds: sounds.map(finished) }
+  if problems.is_empty() { return Pasted { sounds: sounds.map(finished) } }
+  if problems.size != queries.size { return Pasted { problems } }
+  Pasted { problems, offer: Offer { queries, sounds: sounds.map(finished) } }
 }
 
 fn lines_of(text: Str) -> List<Text> {

@@ -150,6 +150,53 @@ test "a subtitle's words, its name and a comment don't become sounds of their ow
   expect problems_in("WEBVTT\n\nNOTE to do\n0:10 - 0:50 needs checking") == [(4, :unclear)]
 }
 
+// What each sound says, if the paste's offer is taken.
+fn offered_in(text: Str) -> List<Text>? {
+  (try read_pasted(text).offer).sounds.map(sound => "{sound.kind.name}: {sound.text}")
+}
+
+test "a line that's offered as words is then read as any other line of its subtitle" {
+  text = "1 --> 2\nReady?\n1, 2, 3, size:9\nGo!\n\n3 --> 4\n<i>[9:00 to 5:00]</i>\n\n5 - 6 Row"
+  expect problems_in(text) == [(3, :unclear), (7, :unclear)]
+  expect offered_in(text)
+    == ["dialogue: Ready? 1, 2, 3, size:9 Go!", "protected: 9:00 to 5:00", "dialogue: Row"]
+}
+
+test "there's no offer for a name or a comment, or beside any other problem" {
+  good = "WEBVTT\n\n1 --> 2\n1, 2, 3, go!\n\n"
+  expect offered_in(good) is not none and offered_in("1 --> 2\nHello") is none
+  for other in [
+    "1-20\n0:31 --> 0:33\nHello",
+    "NOTE to do\n0:10 - 0:50 needs checking",
+    "NOTE 9:00 to 17:00",
+    "0:31 --> 0:33 Hello\nNOTE 9:00 to 17:00",
+    "1 0:04 0:07 Hello",
+    "9 --> 8\n1, 2, 3",
+    "Hello",
+    "3 --> 4\nThat --> way",
+  ] {
+    expect offered_in("{good}{other}") is none
+    expect offered_in("WEBVTT\n\n{other}\n\n1 --> 2\n1, 2, 3, go!") is none
+  }
+}
+
+test "nor for a subtitle whose arrow is broken, however that is" (marks: List<Char>) {
+  drawn = marks.filter(unicode.is_punctuation_or_symbol).map(mark => "{mark}").join("")
+  between = each(drawn, "", "—>", "->", "to", "<")
+  for line in [
+    "00:00:05,000 {between} 00:00:07,000", "2 00:05.000 {between} 00:07.000. Bye",
+    "10:00:05,000 {between} 10:00:07,000", "5.000 {between} 7.000",
+  ] {
+    expect offered_in("1 --> 2\nHello\n{line}\nBye") is none
+  }
+}
+
+test "but there is for thousands, for one such time, and beside WebVTT's word tags" {
+  for line in ["1,000 to 2,000 men", "1:02.345 - 1:03.45", "1, 2, <00:01.500>3, <00:01.800>go!"] {
+    expect offered_in("1 --> 2\n{line}") is not none
+  }
+}
+
 test "a letter in an end time doesn't cut the sound short" {
   expect problems_in("1 - 2O Hello\n0:04 - 0:07.5x") == [(1, :no_times), (2, :no_times)]
   expect sounds_in("8 to 9:Hello") == ["80-90 dialogue: Hello"]
@@ -228,18 +275,32 @@ test "and so does a longer mixture, with any line ending" (parts: Mixture) {
 }
 
 fn expect_nothing_lost(parts: [Written], line_ending: Str) {
-  var text = "", expected = List<(Time, Time)>()
+  var text = "", expected = List<(Time, Time)>(), written = List<Text>()
   for position, part in parts {
     (start, end) = (10 + position * 4, 13 + position * 4)
     line = part.pattern.replace("$1", "{start}").replace("$2", "{end}")
     text.add("{line}\n".replace("\n", line_ending))
-    if part.pattern.contains("$1") { expected.push((start * 10, end * 10)) }
+    if part.pattern.contains("$1") {
+      expected.push((start * 10, end * 10))
+      written.push(tidy(line))
+    }
   }
 
   pasted = read_pasted(text)
   if parts.all(part => part.is_fit_for_list) { expect pasted.problems.is_empty() }
   if pasted.problems.is_empty() {
     expect pasted.sounds.map(sound => (sound.start, sound.end)) == expected
+  }
+
+  // An offer leaves out just the times on the lines that it shows.
+  if pasted.offer is some(offer) {
+    for position in reverse 0..written.size {
+      if offer.queries.any(query => query.text == written[position]) {
+        _ = expected.remove(position)
+      }
+    }
+
+    expect offer.sounds.map(sound => (sound.start, sound.end)) == expected
   }
 }
 
@@ -274,6 +335,14 @@ table Token | text: Str {
   dash      | "-"
   to        | " to "
   comma     | ", "
+}
+
+test "a subtitle's words are taken or offered as they were written, whatever they are" (
+  phrase: Phrase,
+) {
+  said = tidy("{each("", "2-", "9:00 to ")}{phrase.map(token => token.text).join("")}")
+  pasted = read_pasted("1\n00:00:01,000 --> 00:00:03,000\n{said}\n")
+  expect (pasted.offer?.sounds else pasted.sounds) == [Sound { start: 10, end: 30, text: said }]
 }
 
 test "a good subtitle file gives just its subtitles, whatever they say, or is refused" (

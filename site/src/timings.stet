@@ -68,6 +68,25 @@ fn has_clock_times_between_marks(text: Str) -> Bool {
   false
 }
 
+// Whether two times in this text are written to the thousandth of a second, as a subtitle's are.
+pub fn has_subtitle_times(text: Str) -> Bool {
+  var rest = text, found = 0
+  while rest.bytes.find_in(digits) is some(at) {
+    (number, after) = split_number(rest[at..])
+    is_tag = rest[..at].ends_with("<") and after.starts_with(">")
+    if has_thousandths(number) and not is_tag { found += 1 }
+    rest = after
+  }
+
+  found >= 2
+}
+
+// "0:05,000" and "5.000" have, but "5,000" is five thousand.
+fn has_thousandths(number: Str) -> Bool {
+  spelled = if number.has(':') { number.replace(",", ".") } else { Text(number) }
+  spelled.cut('.').1 is some(fraction) and fraction.bytes.skip(0, digits) >= 3
+}
+
 fn has_letter(text: Str) -> Bool { text.chars.list().any(unicode.is_letter) }
 
 // "5 - 7 There" and "2) 5 7 There" could be rows of a list, but "3 2 1 go!" and "9 to 5" couldn't.
