@@ -98,3 +98,23 @@ test "a file that isn't a film changes nothing" {
   expect tab.is_visible("That isn't a film that was saved here. For subtitles, use Paste dialogue.")
   expect tab.is_disabled("Undo")
 }
+
+test "nor does another program's file that has a title, and nothing is asked" {
+  tab = open_tab("/")
+  tab.type("Film title", "Low Tide")
+  before = outcomes(tab)
+  open_file(tab, `{"title":"Package","version":"1.0"}`.bytes)
+  expect tab.is_visible("That isn't a film that was saved here. For subtitles, use Paste dialogue.")
+  expect not tab.is_visible("Replace it")
+  expect tab.value("Film title") == "Low Tide" and outcomes(tab) == before
+}
+
+// A copy of a film with no sounds and no events, as the page has always saved it.
+const empty_copy = `{"title":"Other","length":900,"pace":{"words_per_minute":160,"breath":3},`
+  + `"limits":{"early":20,"late":50,"longest_freeze":30},"sounds":[],"events":[]}`
+
+test "a saved copy of a film that has no sounds and no events opens" {
+  tab = open_tab("/")
+  open_file(tab, empty_copy.bytes)
+  expect tab.value("Film title") == "Other" and tab.value("Length") == "1:30.0"
+}
