@@ -79,6 +79,24 @@ test "a saved film is refused if it's damaged" {
   }
 }
 
+test "a saved film opens, unless its length or either list is missing or is something else" (
+  given: Film,
+) {
+  var film = Film { ..given, length: timecode.longest_film, sounds: [], events: [] }
+  for sound in given.sounds { film.add_sound(sound) }
+  for event in given.events { _ = film.add_event(event) }
+  saved = json.encode(film)
+  expect read_film(saved) == film and read_copy(saved) == film
+
+  for name in ["length", "sounds", "events"] {
+    for stand_in in [none, some("null"), some(`""`), some(`{}`), some("false")] {
+      member = if stand_in is some(value) { "\"{name}\":{value}," } else { "" }
+      text = saved.replace("\"{name}\":", "{member}\"other\":")
+      expect read_film(text) is none and read_copy(text) is none
+    }
+  }
+}
+
 type Change = add_event(Time) | add_sound(Sound) | move_event(u8, Time) | remove(u8)
 
 // Otherwise the next visit would find the example in place of the volunteer's work.
