@@ -22,7 +22,7 @@ The brief doesn't settle these, and the proofs allow each of them.
 2. **Events.** Mark each thing that a blind viewer would miss, and write a long and a short wording. Say how important it is, whether it's a surprise, and whether the picture may freeze for it. The film is refitted at each key, and as you drag an event along the timeline.
 3. **Script.** Play the text preview, which the browser can also read aloud. Then print the narrator's timed script, or download it as text, CSV or WebVTT.
 
-The browser keeps one film at a time. Save a copy to keep another, or to pass it on. Press `?` for the keys.
+The browser keeps one film at a time. Save a copy to keep another, or to pass it on. Open refuses a file that lacks a length, a list of sounds or a list of events. Press `?` for the keys.
 
 ## The rules, and what's proved
 

@@ -74,7 +74,7 @@ test "whatever has been set, and whatever would replace it, the page asks first"
   before = tab.value(field)
   match each("new", "open", "example") {
     "new" => tab.click("New film")
-    "open" => open_file(tab, `{"title":"Other"}`.bytes)
+    "open" => open_file(tab, empty_copy.bytes)
     else => {
       tab.click("Help")
       tab.click("Open the example")
@@ -87,7 +87,10 @@ test "whatever has been set, and whatever would replace it, the page asks first"
 
 test "a file that was changed by hand can be added to, whatever its ids are" {
   tab = open_tab("/")
-  open_file(tab, `{"title":"","events":[{"id":9223372036854775807,"at":0}]}`.bytes)
+  open_file(
+    tab,
+    `{"title":"","length":600,"sounds":[],"events":[{"id":9223372036854775807,"at":0}]}`.bytes,
+  )
   tab.click("Mark event at 0:00.0")
   expect tab.count(css(".event-row")) == 2
 }

@@ -91,8 +91,13 @@ pub data Film {
 
 pub Film is Json
 
+// Every saved film has these. A Film has defaults for them, so any JSON with a title would do for
+// one.
+data Essentials is Json { length: Time, sounds: List<Sound>, events: List<Event> }
+
 // Reads a saved film, which may have been damaged or changed by hand.
 pub fn read_film(text: Str) -> Film? {
+  if json.try_decode<Essentials>(text) is none { return none }
   film = try json.try_decode<Film>(text)
   if not are_rising(film.sounds.map(sound => sound.id)) { return none }
   if not are_rising(film.events.map(event => event.id)) { return none }

@@ -67,13 +67,15 @@ test "each word counts once for each digit in it, or else once" (
 }
 
 test "a saved film is refused if it's damaged" {
-  expect read_film(`{"title":"","events":[{"id":1,"at":0},{"id":2,"at":0}]}`) is not none
+  expect read_film(
+    `{"title":"","length":10,"sounds":[],"events":[{"id":1,"at":0},{"id":2,"at":0}]}`
+  ) is not none
   for text in [
     `{}`,
-    `{"title":"","length":10,"events":[{"id":1,"at":11}]}`,
-    `{"title":"","events":[{"id":1,"at":0},{"id":1,"at":0}]}`,
-    `{"title":"","sounds":[{"id":1,"start":5,"end":5}]}`,
-    `{"title":"","pace":{"words_per_minute":0}}`,
+    `{"title":"","length":10,"sounds":[],"events":[{"id":1,"at":11}]}`,
+    `{"title":"","length":10,"sounds":[],"events":[{"id":1,"at":0},{"id":1,"at":0}]}`,
+    `{"title":"","length":10,"sounds":[{"id":1,"start":5,"end":5}],"events":[]}`,
+    `{"title":"","length":10,"sounds":[],"events":[],"pace":{"words_per_minute":0}}`,
   ] {
     expect read_film(text) is none
   }
