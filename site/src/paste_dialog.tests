@@ -42,6 +42,23 @@ test "nothing is taken while a line can't be read" {
   expect tab.count(css(".sound")) == 14 and tab.is_disabled("Undo")
 }
 
+test "a time past three hours is refused, and the advice says so" {
+  tab = start_pasting()
+  for (typed, line_number) in [
+    ("1\n10:00:01,000 --> 10:00:03,000\nHello", 2),
+    ("2:59:58 - 3:00:00.1 Hello", 1),
+  ] {
+    tab.type("Dialogue times", typed)
+    expect tab.texts(css(".findings p"))
+      == ["Line {line_number} has a time that's too late. Times stop at three hours, or 3:00:00."]
+    expect tab.is_disabled("Use these times")
+  }
+
+  tab.type("Dialogue times", "2:59:58 - 3:00:00 Hello")
+  tab.click("Use these times")
+  expect tab.value("End of the sound at 2:59:58.0") == "3:00:00.0"
+}
+
 test "times that are being typed outlast Escape, until they're used or canceled" {
   tab = start_pasting()
   for ending in ["Use these times", "Cancel"] {
