@@ -230,6 +230,33 @@ test "any times that are written out are read back" (spans: List<(Time, Time)>, 
   expect sounds_in(text) == expected.map(span => "{span.0}-{span.1} dialogue: 42")
 }
 
+test "the advice names the three hours just when a time is past them" (early: Time, excess: u64) {
+  late = i128(timecode.longest_film) + i128(excess) + 1
+  seconds = "{late / 10}.{late % 10}"
+  clock = "{late / 36_000}:{late / 600 % 60}:{late / 10 % 60},{late % 10}00"
+  for too_late in [seconds, clock, "3:00:00.101", "181:00", "9".repeat(30)] {
+    for (start, end) in [(show(early), too_late), (too_late, too_late), (too_late, show(early))] {
+      for text in [
+        "{start} - {end} Hello",
+        "1\n{start} --> {end}\nHello",
+        "NOTE check\n{start} {end}",
+        "WEBVTT\n\nname\n{start} --> {end} line:0\nHello",
+        "1 --> 2 Hi\n{start} to {end}",
+      ] {
+        expect advice_for(text).map(advice => advice.contains("three hours")) == [true]
+      }
+    }
+  }
+
+  for not_a_time in ["", "1:75", "10:75:00", "10:00:00:00", "10:00:0x"] {
+    expect advice_for("{show(early)} --> {not_a_time}") == [Mistake.no_times.advice]
+  }
+}
+
+fn advice_for(text: Str) -> List<Str> {
+  read_pasted(text).problems.map(problem => problem.mistake.advice)
+}
+
 test "no text makes the reader panic" (words: Text) {
   for text in [words, "1 --> 2\n{words}", "1 2 [{words}", "1{words}2"] { _ = read_pasted(text) }
 }
