@@ -82,7 +82,7 @@ test "whatever is done, the film is only lengthened on request, or with a warnin
     :protect_at_end => tab.click("Protect a sound")
     :set_length => enter(tab, "Length", "2:00")
     :open_longer => {
-      saved = `{"title":"","length":1200,"events":[{"id":1,"at":1200}]}`
+      saved = `{"title":"","length":1200,"sounds":[],"events":[{"id":1,"at":1200}]}`
       tab.add_file("film.json", "application/json", saved.bytes)
       tab.type(css("header input[type=file]"), "film.json")
     }
