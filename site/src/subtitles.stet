@@ -12,6 +12,7 @@ const entities = [("&lt;", "<"), ("&gt;", ">"), ("&nbsp;", " "), ("&amp;", "&")]
 
 pub table Mistake | advice: Str {
   no_times        | "needs a start and an end, as in 0:04 - 0:07.5"
+  too_late        | "has a time that's too late. Times stop at three hours, or 3:00:00"
   backward        | "has to end after it starts"
   doubtful        | "may have a row number, or a second pair of times. Write it like 0:04 - 0:07.5 Hello, and spell out spoken numbers"
   unclear         | "could be times or words. Put times first, below a blank line, and spell out spoken numbers"
@@ -180,7 +181,7 @@ fn role_of(line: Str, within: Within, is_above_arrow: Bool, is_webvtt: Bool) -> 
   is_label = is_name or (is_above_arrow and line.parse_digits(10) is not none)
   is_heading = within != :subtitle and comment_words.has(line.cut(' ').0)
   runs_on = within.is_prose or (within != :nothing and not timings.has_digit(line))
-  if not (is_label or is_heading or runs_on) { return :mistake(:no_times) }
+  if not (is_label or is_heading or runs_on) { return :mistake(why_unread(line)) }
 
   // A name that a program made up, such as "5a3f0c12-1034", has no spaces.
   is_code = is_name and not line.has(' ')
@@ -193,9 +194,13 @@ fn role_of(line: Str, within: Within, is_above_arrow: Bool, is_webvtt: Bool) -> 
 }
 
 fn role_of_row(line: Str) -> Role {
-  timing = read_timing(line) else return :mistake(:no_times)
+  timing = read_timing(line) else return :mistake(why_unread(line))
   if timings.has_doubtful_times(line) { return :mistake(:doubtful) }
   if timing.start < timing.end { :sound(timing) } else { :mistake(:backward) }
+}
+
+fn why_unread(line: Str) -> Mistake {
+  if timings.has_late_time(line) { :too_late } else { :no_times }
 }
 
 // What the lines after this one belong to.

@@ -1,5 +1,6 @@
 // Times in a film. All of them are whole tenths of a second, which is as finely as a narrator can
 // follow a script, and means that the figures on the page always add up exactly.
+import unicode
 
 pub const tenths_per_second = 10
 pub const tenths_per_minute = 60 * tenths_per_second
@@ -20,6 +21,12 @@ pub fn read(text: Str, rounding: Rounding) -> Time? {
   Time.of(
     try read_seconds(clock) * tenths_per_second + try read_tenths(fraction else "0", rounding)
   )
+}
+
+// Whether this is written as a time, but is past the limit, by however much.
+pub fn is_too_late(text: Str) -> Bool {
+  (first_number, rest) = unicode.split_prefix_where(text, character => character.is_digit())
+  not first_number.is_empty() and read(text, :later) is none and read("0{rest}", :later) is not none
 }
 
 fn read_seconds(clock: Str) -> Int? {

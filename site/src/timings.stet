@@ -18,19 +18,24 @@ data Pair { start: Str, end: Str, has_separator: Bool, rest: Str }
 // Reads the times that begin a line. They're rounded outward, so that the sound is covered in full.
 pub fn read_timing(line: Str) -> Timing? {
   pair = try leading_pair(line)
-
-  // A slip such as "1 - 2O" would otherwise cut the sound short.
-  if first_char(pair.rest) is some(next)
-      and next != ' '
-      and not unicode.is_punctuation_or_symbol(next) {
-    return none
-  }
-
+  if pair.has_slip() { return none }
   Timing {
     start: try timecode.read(pair.start, :earlier),
     end: try timecode.read(pair.end, :later),
     rest: words_in(without_mark(pair.rest)).filter(word => not is_layout(word)).join(" "),
   }
+}
+
+// Whether either of the two numbers that begin a line is a time past the limit.
+pub fn has_late_time(line: Str) -> Bool {
+  leading_pair(line) is some(pair)
+    and not pair.has_slip()
+    and (timecode.is_too_late(pair.start) or timecode.is_too_late(pair.end))
+}
+
+// A slip such as "1 - 2O" would cut the sound short, if the end were read without it.
+fn Pair.has_slip(self) -> Bool {
+  first_char(@rest) is some(next) and next != ' ' and not unicode.is_punctuation_or_symbol(next)
 }
 
 // A setting has its value right after the colon, unlike the end of "the bottom line:".
