@@ -134,6 +134,16 @@ test "a subtitle whose arrow has been changed isn't taken for words" {
   expect problems_in("0:01 --> 0:03\nHello\n2\n0:04 => 0:06\nThere") == [(4, :unclear)]
 }
 
+test "nor is one whose arrow has become letters or dots" {
+  for line in ["00:00:05,000 --&gt; 00:00:07,000", "00:05.000...00:07.000"] {
+    expect problems_in("1\n00:00:01,000 --> 00:00:03,000\nHello\n{line}\nBye") == [(4, :unclear)]
+  }
+
+  for line in ["1:23.456 against 1:24.789", "I ran 12:23.456, you ran 12:24.789"] {
+    expect sounds_in("1 --> 2\n{line}") == ["10-20 dialogue: {line}"]
+  }
+}
+
 test "a second row on a line is reported, however plainly it's written" {
   for row in ["4.5 - 7.5, 9 - 11, 14 - 16", "0:04 - 0:07.5 Hello 9 - 11 There"] {
     expect problems_in(row) == [(1, :doubtful)]
