@@ -360,6 +360,16 @@ test "nor is the second of two rows on a line, however each is written" {
   }
 }
 
+test "a subtitle isn't lost or offered as words, whatever its arrow has become" (drawn: Text) {
+  between = each(" {tidy(drawn)} ", "--&gt;", " bis ", "..", "...", "<", ">")
+  above = each("WEBVTT\n", "NOTE check\n", "0:01 --> 0:02\n", "0:01 --> 0:02\nHi\n2\n")
+  for (start, end) in [("00:00:14,000", "00:00:17,000"), ("00:14.000", "00:17.000")] {
+    pasted = read_pasted("{above}{start}{between}{end}\nBye")
+    expect pasted.offer is none
+    expect not pasted.problems.is_empty() or pasted.sounds.any(it => it.start == 140)
+  }
+}
+
 type Phrase = List<Token> where 1 <= it.size <= 5
 
 table Token | text: Str {
