@@ -30,7 +30,7 @@ These are proved for every film and every paste. A proof covers a call that fini
 
 **The paste** (site/src/subtitles.stet)
 
-- A paste is all or nothing. If it's taken, it gives one sound for each line that may hold times, with that line's times and in that order, and no other sounds. A line may hold times if it has `-->`, has two clock times with only marks or "to" between them (WebVTT's `<00:01.500>` tags aside), or begins with a start and a later end.
+- A paste is all or nothing. If it's taken, it gives one sound for each line that may hold times, with that line's times and in that order, and no other sounds. A line may hold times if it has `-->`, has two clock times with only marks or "to" between them (WebVTT's `<00:01.500>` tags aside), begins with a time such as 00:05.000 and has a second to the thousandth, or begins with a start and a later end.
 - The same holds of the offer to take some lines as words, apart from those lines. An offer lists the line of every problem in the paste, whole and with its number, and is made only if each of them could be times or words. So a line that may hold times is never taken for words unless it's on that list.
 - A list that has only good rows and blank lines, and no `-->`, is never refused.
 - Adding a paste's sounds to the film loses none of them, and none that was there.

@@ -47,6 +47,7 @@ spec fn may_hold_times(line: Str) -> Bool {
   not line.is_empty()
     and (line.contains(arrow)
       or timings.has_clock_times(line)
+      or timings.has_broken_arrow(line)
       or (read_timing(line) is some(timing) and timing.start < timing.end))
 }
 
@@ -185,7 +186,9 @@ fn role_of(line: Str, within: Within, is_above_arrow: Bool, is_webvtt: Bool) -> 
 
   // A name that a program made up, such as "5a3f0c12-1034", has no spaces.
   is_code = is_name and not line.has(' ')
-  if timings.has_clock_times(line) or (timings.could_be_row(line) and not is_code) {
+  if timings.has_clock_times(line)
+      or timings.has_broken_arrow(line)
+      or (timings.could_be_row(line) and not is_code) {
     return :mistake(:unclear)
   }
 

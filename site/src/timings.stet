@@ -75,7 +75,9 @@ fn has_clock_times_between_marks(text: Str) -> Bool {
 
 // Whether two times in this text are written to the thousandth of a second, as a subtitle's are.
 pub fn has_subtitle_times(text: Str) -> Bool {
-  var rest = text, found = 0
+  // Dots between two times would otherwise make one number of them.
+  spaced = text.replace("..", " ")
+  var rest = spaced[..], found = 0
   while rest.bytes.find_in(digits) is some(at) {
     (number, after) = split_number(rest[at..])
     is_tag = rest[..at].ends_with("<") and after.starts_with(">")
@@ -84,6 +86,12 @@ pub fn has_subtitle_times(text: Str) -> Bool {
   }
 
   found >= 2
+}
+
+// Whether a line begins as a subtitle's times do, whatever has become of its arrow. Those have two
+// digits before the first colon, unlike a lap of 1:23.456.
+pub fn has_broken_arrow(line: Str) -> Bool {
+  split_number(line).0.find(':') == 2 and has_subtitle_times(line)
 }
 
 // "0:05,000" and "5.000" have, but "5,000" is five thousand.
