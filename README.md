@@ -8,14 +8,6 @@ It's written in Stet. Stet's pages are experimental, and this one has been tried
     stet release        # writes the site to site/dist
     stet prove --thorough && stet test --thorough --scripts
 
-## Questions for the owner
-
-The brief doesn't settle these, and the proofs allow each of them.
-
-1. **Should freezes in one gap share the limit?** It's for each description, so three that may freeze can hold one picture for 9 s at a limit of 3 s. The script then has three notes for the same film time, and each has to be cut in. A shared limit would leave more descriptions out.
-2. **Should a surprise wait for a sound that comes just after it?** It waits only for sounds that have begun by its moment. If the bang comes a few tenths later, a freeze can still put the words first. For now, mark the surprise at the bang.
-3. **Should a paste be refused when a subtitle's words have two plain numbers after a word?** They're taken for words, so a row such as "NELL 5 - 7" right under a subtitle is lost. Refusing it would also refuse real lines, such as "Wait 2 to 3 days".
-
 ## Using it
 
 1. **Soundtrack.** Choose New film and set its length. Paste SRT or WebVTT subtitles, or lines such as `0:04 - 0:07.5 Who's there?`. Words in [brackets] become a protected sound, and you can add others by hand.
@@ -56,7 +48,8 @@ These are proved for every film and every paste. A proof covers a call that fini
 These are only tested:
 
 - The downloads. Each kind is read back for generated films, its freezes are cut in, and the rules are checked a tenth at a time.
-- The script's prompts, and that the preview plays each line and sound, when the script says.
+- The script's prompts, and that the preview plays each line and sound, and lights each word, when the script says.
+- Which files open, and the advice that a refused paste gets.
 - That cutting a description to the advised number of words gets it placed.
 - That the proof's order of preference is the one below. The search is compared with two slow models that share no code with it: one tries every arrangement of a tiny film, and the other takes realistic films at any settings.
 - Playing, saving, undo and all that the page draws. Page tests read the figures and the timeline back, against answers worked out by hand.
@@ -64,19 +57,21 @@ These are only tested:
 
 ## What was decided
 
-The brief leaves these open.
+The brief leaves these open. Some of them are limits, which a volunteer has to work around.
 
-- **The best arrangement** places the most essential events, then the most useful ones, and then the most extras. After that it freezes for the least time, then uses the most long wordings, by importance, and last keeps closest to the events. So a freeze is never used just to make room for a long wording. To insist on a long wording, clear the short one.
+- **The best arrangement** places the most essential events, then the most useful ones, and then the most extras. After that it freezes for the least time, then uses the most long wordings, by importance, and last keeps closest to the events. So a freeze is a last resort, and is never used just to make room for a long wording. To insist on a long wording, clear the short one.
 - **Near** means starting from 2 s before the event to 5 s after it. That, the longest freeze for a description (3 s) and the breath after each description (0.3 s) are under Limits.
 - **A freeze** comes at the end of its description, and grows by half a second at a time. The script gives each start with the freezes cut in, and in the original film too. WebVTT has only the first.
+- **The limit on a freeze is for each description.** Three that may freeze can hold one picture for 9 s at a limit of 3 s. The script then has three notes for the same film time, and each has to be cut in.
+- **A surprise waits only for sounds that have begun by its moment,** and later events wait with it. If the bang comes a few tenths later, a freeze can still put the words first, so mark the surprise at the bang.
 - **Two sounds that touch are one unbroken sound,** whatever their kinds, though they stay separate in the list. The picture never freezes at their join, and it isn't a silence in the time lacking. A gap of a tenth is a silence, and the picture may freeze at the film's very start and very end.
-- **The time that a description lacks** is measured with the others left where they are. Cutting that much is enough, and less may do if they can move.
+- **The time that a description lacks** is measured with its neighbors left in place. Cutting that much is enough, and less may do if they can move.
 - **A prompt** names the sound that ended up to 2 s before a line. There's none if the same sound has already come since the narrator last spoke.
 - **The film grows** to hold a sound or an event that's put past its end, and the page warns of it. It doesn't shrink again, except by Undo or by setting its length.
 - **Times are in tenths of a second,** up to three hours. A paste with a later time is refused, and told so. Sounds are rounded outward and events later, so rounding can't break a rule. Events at the same moment go in the order that they were marked.
 - **Speaking time** goes by the number of words. Spaces and marks separate words, except for a hyphen or an apostrophe. A word that has digits, in any script, counts as one word for each digit, and its letters add nothing, so "1984" is four and "25-year-old" is two. It's still shown and spoken whole, as it was written.
 - **Languages without spaces aren't timed properly.** A Japanese sentence that has no punctuation counts as one word, so the narrator would overrun.
-- **A paste is all or nothing.** A line that can't be read has to be mended first, since it would otherwise be talked over. So does one that could be read two ways: a numbered row, a row with a second pair of times or of rising numbers, an end time that runs on ("0:07;9"), or a subtitle's line or name or a comment that could be a row, such as "2 to 3 days" or "Open 9:00 to 17:00". Only WebVTT may name its subtitles. What's typed in the dialog is kept until it's used or canceled, or the page is reloaded.
+- **A paste is all or nothing.** A line that can't be read has to be mended first, since it would otherwise be talked over. So does one that could be read two ways, unless it's offered as words (below). That's a numbered row, a row with a second pair of times or of rising numbers, an end time that runs on ("0:07;9"), or a subtitle's line or name or a comment that could be a row, such as "2 to 3 days" or "Open 9:00 to 17:00". Only WebVTT may name its subtitles. What's typed in the dialog is kept until it's used or canceled, or the page is reloaded.
 - **The volunteer can say that a subtitle's lines are words,** such as "1, 2, 3, go!". If every problem in a paste is a line under a subtitle's times that could be times or words, the dialog shows them all, and "Take these lines as words" takes the paste. They're then read as a subtitle's other words are, so styling is removed and brackets mark a protected sound. There's no offer if one of them has two times to the thousandth of a second, since that's a subtitle with a broken arrow. "0:05,000" and "5.000" are such times, but "5,000" and WebVTT's word tags aren't.
 - **Some lines are taken for words,** under a subtitle's times, in a WebVTT name or comment, or on a NOTE line, since real dialogue looks the same. Those are lines whose plain seconds come after a word ("NELL 5 - 7") or run backward ("9 to 5"), and lines with just one time. So leave a blank line between a subtitle and a row.
 
