@@ -156,9 +156,7 @@ pub proof fn is_safe_to_read(plan: Plan, script: Script, position: Size, moment:
   claim end <= played_at(cues, plan.film.length)
 
   follows_the_plan(plan, script.lines)
-  prove start == spoken_at(cues, position)
   cut.keeps_order(cues, position, moment)
-  cut.keeps_order(cues, position, event.at)
   cut.keeps_order(cues, position, event.at - plan.film.limits.early)
   cut.keeps_order(cues, position, event.at + plan.film.limits.late)
   cut.keeps_order(cues, position, plan.film.length)
@@ -173,6 +171,8 @@ pub proof fn is_safe_to_read(plan: Plan, script: Script, position: Size, moment:
     cut.speak_in_turn(cues, position, later)
   }
 
+  // No cue ends at a join or inside a sound, so the film plays straight through both.
+  cut.plays_straight_through(cues, moment - 1, moment)
   prove every sound in plan.film.sounds {
     if sound.start <= moment < sound.end {
       played_at(cues, moment) - played_at(cues, sound.start) == moment - sound.start
