@@ -144,6 +144,11 @@ test "nor is one whose arrow has become letters or dots" {
   }
 }
 
+test "nor is a row whose times a comma runs together" {
+  expect problems_in("1 --> 2\nHello\n0:05,0:07,There") == [(3, :unclear)]
+  expect sounds_in("1 --> 2\nAt 10:30,500 came") == ["10-20 dialogue: At 10:30,500 came"]
+}
+
 test "a second row on a line is reported, however plainly it's written" {
   for row in ["4.5 - 7.5, 9 - 11, 14 - 16", "0:04 - 0:07.5 Hello 9 - 11 There"] {
     expect problems_in(row) == [(1, :doubtful)]
