@@ -353,6 +353,16 @@ test "two clock times aren't lost, whatever marks stand between them" (marks: Li
   expect_kept_or_refused("{above}0:14 {between} 0:17\n0:20 --> 0:21")
 }
 
+test "nor are they when only dots and commas do, which a time can have in it" (
+  are_dots: List<Bool>,
+) {
+  between = each(".", ",") + are_dots.map(is_dot => if is_dot { "." } else { "," }).join("")
+  above = each("", "WEBVTT\n", "NOTE check\n", "0:01 --> 0:02\nHi\n", "0:01 - 0:02 Hi ")
+  for start in ["0:14", "0:14.0", "00:00:14,000", "NELL 0:14"] {
+    expect_kept_or_refused("{above}{start}{between}0:17\n0:20 --> 0:21")
+  }
+}
+
 test "nor is the second of two rows on a line, however each is written" {
   forms = ["$1 - $2", "$1 $2", "$1 to $2", "$1.0-$2.0", "$1 - $2.0", "0:$1 - 0:$2", "0:$1 --> 0:$2"]
   for first in forms {
