@@ -66,11 +66,17 @@ fn has_clock_times_between_marks(text: Str) -> Bool {
     // WebVTT can time each word of a subtitle, with a tag such as <00:01.500>.
     is_clock_time = number.has(':') and not between.ends_with("<")
     if is_clock_time and follows_clock_time and not has_letter(between) { return true }
+    if is_clock_time and is_run_together(number) { return true }
     follows_clock_time = is_clock_time
     rest = after
   }
 
   false
+}
+
+// "0:05,0:07" is split off as one number, but has a clock time on each side of its comma.
+fn is_run_together(number: Str) -> Bool {
+  number.replace(",", ".").split('.').list().count(part => part.has(':')) > 1
 }
 
 // Whether two times in this text are written to the thousandth of a second, as a subtitle's are.
