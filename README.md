@@ -11,10 +11,23 @@ It's written in Stet. Stet's pages are experimental, and this one has been tried
 ## Using it
 
 1. **Soundtrack.** Choose New film and set its length. Paste SRT or WebVTT subtitles, or lines such as `0:04 - 0:07.5 Who's there?`. Words in [brackets] become a protected sound, and you can add others by hand.
-2. **Events.** Mark each thing that a blind viewer would miss, and write a long and a short wording. Say how important it is, whether it's a surprise, and whether the picture may freeze for it. The film is refitted at each key, and as you drag an event along the timeline.
-3. **Script.** Play the text preview, which the browser can also read aloud. Then print the narrator's timed script, or download it as text, CSV or WebVTT.
+2. **Scenes.** Mark each scene change at the playhead, by the button or the S key, and then name, retime or delete it. Each description is kept in its own scene. A film needn't have any.
+3. **Events.** Mark each thing that a blind viewer would miss, and write a long and a short wording. If it stays on screen, give it a "Seen until", and its description can wait for a later silence. Say how important it is, whether it's a surprise, and whether the picture may freeze for it. The film is refitted at each key, and as you drag an event along the timeline.
+4. **Script.** Play the text preview, which the browser can also read aloud. Then print the narrator's timed script, or download it as text, CSV or WebVTT.
 
 The browser keeps one film at a time. Save a copy to keep another, or to pass it on. Open refuses a file that lacks a length, a list of sounds or a list of events. Press `?` for the keys.
+
+## Scenes, and events that last
+
+- **An event belongs to the last scene that began at or before its "Seen at",** however long it lasts. Its description starts no earlier than that scene, and the picture under it, breath included, ends no later than the next change. It may touch either edge.
+- **Two changes can't share a time,** and one at 0:00 only names the first scene. An unnamed scene goes by its position, as "Scene 2". Names are never spoken.
+- **A change isn't a silence,** so it never lets the picture freeze within a sound or at a join. A freeze right at a change holds the picture of the description's own scene, and its note says "before the scene change" or "after the scene change".
+- **The time lacking** counts only silence in the event's scene. A scene change is said to be in the way when the description wouldn't fit even by itself, but would by itself with no changes.
+- **"Seen until"** is later than "Seen at" by at most a minute, and clearing it makes the event an instant again. Only the limit on starting after an event is counted from it. The limit on starting before, closeness, story order and a surprise's moment go by "Seen at".
+- **Moving an event** keeps how long it lasts.
+- **The script** heads each scene's lines with its name and the film time at which it begins, and a scene with no lines has no heading. The CSV has a last column, "Scene", and WebVTT has the headings as notes.
+- **The preview** names the scene whose picture is showing, in a freeze too, and "On screen" names only an event of that scene.
+- With no scene changes there's no heading, column or name.
 
 ## The rules, and what's proved
 
@@ -60,15 +73,15 @@ These are only tested:
 The brief leaves these open. Some of them are limits, which a volunteer has to work around.
 
 - **The best arrangement** places the most essential events, then the most useful ones, and then the most extras. After that it freezes for the least time, then uses the most long wordings, by importance, and last keeps closest to the events. So a freeze is a last resort, and is never used just to make room for a long wording. To insist on a long wording, clear the short one.
-- **Near** means starting from 2 s before the event to 5 s after it. That, the longest freeze for a description (3 s) and the breath after each description (0.3 s) are under Limits.
+- **Near** means starting from 2 s before the event to 5 s after it's last seen. That, the longest freeze for a description (3 s) and the breath after each description (0.3 s) are under Limits.
 - **A freeze** comes at the end of its description, and grows by half a second at a time. The script gives each start with the freezes cut in, and in the original film too. WebVTT has only the first.
 - **The limit on a freeze is for each description.** Three that may freeze can hold one picture for 9 s at a limit of 3 s. The script then has three notes for the same film time, and each has to be cut in.
 - **A surprise waits only for sounds that have begun by its moment,** and later events wait with it. If the bang comes a few tenths later, a freeze can still put the words first, so mark the surprise at the bang.
 - **Two sounds that touch are one unbroken sound,** whatever their kinds, though they stay separate in the list. The picture never freezes at their join, and it isn't a silence in the time lacking. A gap of a tenth is a silence, and the picture may freeze at the film's very start and very end.
 - **The time that a description lacks** is measured with its neighbors left in place. Cutting that much is enough, and less may do if they can move.
 - **A prompt** names the sound that ended up to 2 s before a line. There's none if the same sound has already come since the narrator last spoke.
-- **The film grows** to hold a sound or an event that's put past its end, and the page warns of it. It doesn't shrink again, except by Undo or by setting its length.
-- **Times are in tenths of a second,** up to three hours. A paste with a later time is refused, and told so. Sounds are rounded outward and events later, so rounding can't break a rule. Events at the same moment go in the order that they were marked.
+- **The film grows** to hold a sound, an event, a "Seen until" or a scene change that's put past its end, and the page warns of it. It doesn't shrink again, except by Undo or by setting its length, which can't cut any of them off.
+- **Times are in tenths of a second,** up to three hours. A paste with a later time is refused, and told so. Sounds are rounded outward, and events and scene changes later, so rounding can't break a rule. Events at the same moment go in the order that they were marked.
 - **Speaking time** goes by the number of words. Spaces and marks separate words, except for a hyphen or an apostrophe. A word that has digits, in any script, counts as one word for each digit, and its letters add nothing, so "1984" is four and "25-year-old" is two. It's still shown and spoken whole, as it was written.
 - **Languages without spaces aren't timed properly.** A Japanese sentence that has no punctuation counts as one word, so the narrator would overrun.
 - **A paste is all or nothing.** A line that can't be read has to be mended first, since it would otherwise be talked over. So does one that could be read two ways, unless it's offered as words (below). That's a numbered row, a row with a second pair of times or of rising numbers, an end time that runs on ("0:07;9"), or a subtitle's line or name or a comment that could be a row, such as "2 to 3 days" or "Open 9:00 to 17:00". Only WebVTT may name its subtitles. What's typed in the dialog is kept until it's used or canceled, or the page is reloaded.
