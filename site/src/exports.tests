@@ -1,6 +1,6 @@
 import ./film { Event, Film }
 import ./plan { fit }
-import ./samples { Scene, film_with, words_to_say }
+import ./samples { Minute, film_with, words_to_say }
 
 fn written_as(format: Format) -> Text {
   film = film_with(
@@ -145,9 +145,9 @@ fn cut_in(film: Film, freezes: [(Int, Int)]) -> List<(Int, Bool)> {
   frames
 }
 
-test "a narrator who follows any download keeps every rule" (scene: Scene, format: Format) {
+test "a narrator who follows any download keeps every rule" (minute: Minute, format: Format) {
   set_time_limit(120s)
-  film = scene.film()
+  film = minute.film()
   plan = fit(film)
   download = read_back(format, write_as(format, plan))
   frames = cut_in(film, download.freezes)

@@ -1,4 +1,4 @@
-import ./samples { Sample, Scene, film_with }
+import ./samples { Sample, Minute, film_with }
 
 fn shortfall_of(film: Film, id: Int) -> Shortfall {
   :left_out(shortfall) =
@@ -56,9 +56,9 @@ test "a description that's cut to the time available is then placed" (sample: Sa
   expect_cuts_to_fit(sample.film(8))
 }
 
-test "and so it is in a minute of film, at any settings" (scene: Scene) {
+test "and so it is in a minute of film, at any settings" (minute: Minute) {
   set_time_limit(5m)
-  expect_cuts_to_fit(scene.film())
+  expect_cuts_to_fit(minute.film())
 }
 
 fn expect_cuts_to_fit(film: Film) {
@@ -77,8 +77,8 @@ test "any film can be fitted" (film: Film) { expect fit(film).entries.size == fi
 
 test "the generated films are crowded enough to have every outcome" {
   outcomes = List
-    .filled_by(20, seed => Scene { seed: u32(seed), settings: none })
-    .flat_map(scene => fit(scene.film()).entries.map(entry => entry.outcome))
+    .filled_by(20, seed => Minute { seed: u32(seed), settings: none })
+    .flat_map(minute => fit(minute.film()).entries.map(entry => entry.outcome))
   expect outcomes.count(it => it is :placed(cue) and cue.wording == :long) >= 10
   expect outcomes.count(it => it is :placed(cue) and cue.wording == :short) >= 10
   expect outcomes.count(it => it is :placed(cue) and cue.freeze > 0) >= 10

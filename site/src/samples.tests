@@ -51,13 +51,13 @@ pub fn Sample.film(self, most_events: Size) -> Film {
 }
 
 // Any settings that the page allows, or the ones that it starts with, and a film to try them on.
-pub data Scene { seed: u32, settings: (Pace, Limits)? }
+pub data Minute { seed: u32, settings: (Pace, Limits)? }
 
 // A minute of film, with sounds and wordings of the usual lengths. Some sounds touch or overlap,
 // and some events come at the same moment, or right at the edge of a sound. The words have one
 // digit or two.
-pub fn Scene.film(self) -> Film {
-  var rng = random.new(@seed), film = Film { title: "Scene" }
+pub fn Minute.film(self) -> Film {
+  var rng = random.new(@seed), film = Film { title: "Minute" }
   if @settings is some((pace, limits)) { film = Film { ..film, pace, limits } }
 
   var start = rng.below(30)

@@ -1,7 +1,7 @@
 import ./film { Event }
 import ./plan { fit }
 import ./playback { frame_at }
-import ./samples { Sample, Scene, film_with }
+import ./samples { Sample, Minute, film_with }
 
 test "a prompt is the end of a sound that has just finished" {
   var film = film_with(
@@ -35,9 +35,9 @@ test "two freezes on one picture are read one after the other" {
   expect lines.map(line => (line.running_start, line.words)) == [(30, "a b"), (40, "a b")]
 }
 
-test "the preview starts each line when the script says" (sample: Sample, scene: Scene) {
+test "the preview starts each line when the script says" (sample: Sample, minute: Minute) {
   set_time_limit(120s)
-  for plan in [fit(sample.film(8)), fit(scene.film())] {
+  for plan in [fit(sample.film(8)), fit(minute.film())] {
     for line in write_script(plan).lines {
       narration = frame_at(plan, line.running_start).narration else panic("the narrator is silent")
       expect narration.cue == line.cue and narration.elapsed == 0
@@ -45,9 +45,9 @@ test "the preview starts each line when the script says" (sample: Sample, scene:
   }
 }
 
-test "a narrator who goes by a prompt starts at the Start time" (scene: Scene) {
+test "a narrator who goes by a prompt starts at the Start time" (minute: Minute) {
   set_time_limit(120s)
-  plan = fit(scene.film())
+  plan = fit(minute.film())
   for line in write_script(plan).lines {
     if line.prompt.is_empty() { continue }
     wait = timecode.read(line.prompt.cut(' ').0, :earlier) else 0
@@ -58,10 +58,10 @@ test "a narrator who goes by a prompt starts at the Start time" (scene: Scene) {
 }
 
 test "and so does one who goes at the first sound that matches it, where sounds repeat" (
-  scene: Scene,
+  minute: Minute,
 ) {
   set_time_limit(120s)
-  var film = scene.film()
+  var film = minute.film()
   for edit sound in film.sounds {
     sound.text = ["", "No.", "Oh, no.", "Is it you, or no?", "Now is it you, or no?"][sound.end % 5]
   }

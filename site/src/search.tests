@@ -1,7 +1,7 @@
 import ./example { example_film }
 import ./film { Limits, Wording }
 import ./pace { Pace }
-import ./samples { Sample, Scene, film_with, long_film, words_to_say }
+import ./samples { Sample, Minute, film_with, long_film, words_to_say }
 import ./silences { find_silences }
 
 fn search(film: Film) -> List<Cue?> { best_cues(film, find_silences(film), film.story()) }
@@ -170,9 +170,9 @@ test "no arrangement is better than the one that's found" (sample: Sample) {
   expect score_found(film) == best and best_score_by_table(film) == best
 }
 
-test "nor is any in a minute of film, at any settings" (scene: Scene) {
+test "nor is any in a minute of film, at any settings" (minute: Minute) {
   set_time_limit(5m)
-  film = scene.film()
+  film = minute.film()
   expect score_found(film) == best_score_by_table(film)
 }
 
