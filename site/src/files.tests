@@ -1,18 +1,22 @@
-import test_tabs { BrowserTab, css, open_tab }
+import test_tabs { BrowserTab, TestFile, css, open_tab }
 import ./exports { Format }
 import ./helpers { enter, outcomes }
 
 with test_tabs
 
-test "the script is copied, and downloaded in each format" {
-  tab = open_tab("/")
+fn download_all(tab: BrowserTab) -> List<TestFile> {
   tab.click("Script")
   for format in Format.all {
     tab.click("Download")
     tab.click(format.label)
   }
 
-  files = tab.downloads()
+  tab.downloads()
+}
+
+test "the script is copied, and downloaded in each format" {
+  tab = open_tab("/")
+  files = download_all(tab)
   expect files.map(file => file.name)
     == ["txt", "csv", "vtt"].map(ending => "The Keeper's Birthday.{ending}")
   expect files[0].text().contains("6. 0:54.9, for 1.5 s (film time 0:53.4)")
@@ -120,4 +124,63 @@ test "a saved copy of a film that has no sounds and no events opens" {
   tab = open_tab("/")
   open_file(tab, empty_copy.bytes)
   expect tab.value("Film title") == "Other" and tab.value("Length") == "1:30.0"
+}
+
+// This copy, and its downloads, were made before the page had scenes or events that last.
+const old_copy = `{"title":"Old","length":100,"pace":{"words_per_minute":120,"breath":0},`
+  + `"limits":{"early":20,"late":50,"longest_freeze":30},"sounds":[`
+  + `{"id":1,"start":0,"end":20,"kind":"dialogue","text":"Line"},`
+  + `{"id":2,"start":30,"end":70,"kind":"dialogue","text":"Line"}],"events":[`
+  + `{"id":1,"at":19,"note":"","long":"","short":"She hides the letter.",`
+  + `"importance":"useful","is_surprise":false,"may_freeze":true},`
+  + `{"id":2,"at":75,"note":"","long":"A gull lands.","short":"",`
+  + `"importance":"useful","is_surprise":false,"may_freeze":false},`
+  + `{"id":3,"at":99,"note":"Credits","long":"","short":"a b c d e f g h",`
+  + `"importance":"useful","is_surprise":false,"may_freeze":false}]}`
+
+test "an older copy opens, and gives the downloads that it gave then" {
+  tab = open_tab("/")
+  open_file(tab, old_copy.bytes)
+  files = download_all(tab)
+  expect files[0].text() == """
+    Old: audio description script
+    Read at 120 words a minute. The film runs for 0:11.0, with 1.0 s frozen. Start times include the freezes, and film times don't.
+
+    1. 0:02.0, for 2.0 s
+       (After “Line”)
+       She hides the letter.
+       (Freeze the picture at film time 0:03.0 for 1.0 s)
+
+    2. 0:08.5, for 1.5 s (film time 0:07.5)
+       (0.5 s after “Line”)
+       A gull lands.
+
+    Not in the script
+    - Credits, at film time 0:09.9, lacks 3.0 s.
+
+    """
+  expect files[1].text()
+    == "\u{feff}Cue,Start,Film time,Length,Prompt,Narration,Note\r\n"
+      + "1,0:02.0,0:02.0,2.0 s,After “Line”,She hides the letter.,"
+      + "Freeze the picture at film time 0:03.0 for 1.0 s\r\n"
+      + "2,0:08.5,0:07.5,1.5 s,0.5 s after “Line”,A gull lands.,\r\n"
+      + ",,,,,,\"Not in the script: Credits, at film time 0:09.9, lacks 3.0 s.\"\r\n"
+  expect files[2].text() == """
+    WEBVTT
+
+    NOTE Read at 120 words a minute. The film runs for 0:11.0, with 1.0 s frozen. Start times include the freezes, and film times don't.
+
+    NOTE Freeze the picture at film time 0:03.0 for 1.0 s
+
+    1
+    00:00:02.000 --> 00:00:04.000
+    She hides the letter.
+
+    2
+    00:00:08.500 --> 00:00:10.000
+    A gull lands.
+
+    NOTE Not in the script: Credits, at film time 0:09.9, lacks 3.0 s.
+
+    """
 }
