@@ -16,7 +16,7 @@ pub fn Cue.length(self) -> Int { @end - @start + @freeze }
 pub data Reach { earliest: Int, latest: Int }
 
 pub spec fn is_near(film: Film, event: Event, start: Int) -> Bool {
-  event.at - film.limits.early <= start <= event.at + film.limits.late
+  event.at - film.limits.early <= start <= event.at + event.lasts + film.limits.late
 }
 
 // What follows a surprise could give it away too: "The bear eats the picnic" mustn't be heard
@@ -62,7 +62,7 @@ pub fn time_needed(film: Film, event: Event, wording: Wording) -> Int? {
 
 pub fn reach_of(film: Film, event: Event) -> Reach {
   claim never panics
-  claim result.latest == event.at + film.limits.late
+  claim result.latest == event.at + event.lasts + film.limits.late
   claim every start: Int {
     (result.earliest <= start)
       == (start >= max(event.at - film.limits.early, 0) and keeps_surprises(film, event, start))
@@ -76,7 +76,7 @@ pub fn reach_of(film: Film, event: Event) -> Reach {
     }
   }
 
-  Reach { earliest, latest: event.at + film.limits.late }
+  Reach { earliest, latest: event.until() + film.limits.late }
 }
 
 fn latest_surprise(film: Film, until: Time) -> Time? {

@@ -161,7 +161,7 @@ test "a narrator who follows any download keeps every rule" (minute: Minute, for
     expect reading.start >= free_from
 
     seen = frames[reading.start].0
-    expect event.at - film.limits.early <= seen <= event.at + film.limits.late
+    expect event.at - film.limits.early <= seen <= event.at + event.lasts + film.limits.late
     expect not film.events.any(it => it.is_surprise and seen < it.at <= event.at)
 
     // The listener has heard all that begins by the time of a surprise.

@@ -2,7 +2,7 @@
 import fields
 import json { Json }
 import ./pace { Pace, count_words, spoken_words, words_in }
-import ./timecode { Time, tenths_per_minute }
+import ./timecode { Time, longest_film, tenths_per_minute }
 
 pub table SoundKind | label: Str {
   dialogue          | "Dialogue"
@@ -36,16 +36,34 @@ pub table Wording | label: Str {
   short           | "Short wording"
 }
 
+// How long an event stays on screen. It's zero for an instant.
+pub type Stay = Int where 0 <= it <= tenths_per_minute
+
 // Something that's seen, and has to be described.
 pub data Event {
   key id: Int = 0,
   at: Time,
+  // It's kept as a length, so that nothing that moves the event can change it.
+  lasts: Stay = 0,
   note: Text = "",
   long: Text = "",
   short: Text = "",
   importance: Importance = :useful,
   is_surprise: Bool = false,
   may_freeze: Bool = false,
+} where at + lasts <= longest_film
+
+// When it's last seen.
+pub fn Event.until(self) -> Time { @at + @lasts }
+
+// Returns false if the event would then last past the end of the longest film.
+pub fn Event.move_to(edit self, time: Time) -> Bool {
+  claim result == (time + old @lasts <= longest_film)
+  claim self == Event { ..old self, at: if result { time } else { old @at } }
+
+  if time > longest_film - @lasts { return false }
+  @at = time
+  true
 }
 
 pub fn Event.text(self, wording: Wording) -> Text {
@@ -128,7 +146,10 @@ pub fn Film.name(self) -> Text {
 
 // The film can't be shorter than this without cutting off a sound or an event.
 pub fn Film.last_moment(self) -> Int {
-  max(@sounds.map(sound => sound.end).max() else 0, @events.map(event => event.at).max() else 0)
+  max(
+    @sounds.map(sound => sound.end).max() else 0,
+    @events.map(event => event.until()).max() else 0,
+  )
 }
 
 // Events at the same moment stay in the order that they were marked.
@@ -147,7 +168,7 @@ pub fn Film.story(self) -> List<Event> {
 pub fn Film.add_event(edit self, event: Event) -> Int {
   id = (@events.last()?.id else 0) + 1
   @events.push(Event { ..event, id })
-  @length = max(@length, event.at)
+  @length = max(@length, event.until())
   id
 }
 
@@ -175,7 +196,7 @@ pub fn Film.add_new_sounds(edit self, sounds: [Sound]) {
 pub fn Film.change_event(edit self, id: Int, make_change: fn(edit Event)) {
   position = @events.find_where(event => event.id == id) else return
   make_change(edit @events[position])
-  @length = max(@length, @events[position].at)
+  @length = max(@length, @events[position].until())
 }
 
 // Replaces the sound that has the same id.

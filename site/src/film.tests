@@ -18,6 +18,20 @@ test "a film grows to hold what's added to it" {
   expect film.length == 140 and film.last_moment() == 120
 }
 
+test "a film grows to hold all of an event that lasts" {
+  var film = Film { title: "", length: 100 }
+  id = film.add_event(Event { at: 90, lasts: 30 })
+  expect film.length == 120
+  film.change_event(id, event => _ = event.move_to(100))
+  expect film.length == 130 and film.last_moment() == 130
+}
+
+test "an event can't be moved to where it would last past three hours" {
+  var event = Event { at: 0, lasts: 3 }
+  expect not event.move_to(107_998) and event.until() == 3
+  expect event.move_to(107_997) and event.until() == 108_000
+}
+
 test "an event is named by its note, or else by a wording" {
   expect Event { at: 0, note: " Gull\nlands ", short: "A gull." }.name() == "Gull lands"
   expect Event { at: 0, note: " ", short: "A gull.", long: "A big gull." }.name() == "A gull."
@@ -73,6 +87,10 @@ test "a saved film is refused if it's damaged" {
   for text in [
     `{}`,
     `{"title":"","length":10,"sounds":[],"events":[{"id":1,"at":11}]}`,
+    `{"title":"","length":10,"sounds":[],"events":[{"id":1,"at":5,"lasts":6}]}`,
+    `{"title":"","length":10,"sounds":[],"events":[{"id":1,"at":5,"lasts":-1}]}`,
+    `{"title":"","length":900,"sounds":[],"events":[{"id":1,"at":5,"lasts":601}]}`,
+    `{"title":"","length":108000,"sounds":[],"events":[{"id":1,"at":108000,"lasts":1}]}`,
     `{"title":"","length":10,"sounds":[],"events":[{"id":1,"at":0},{"id":1,"at":0}]}`,
     `{"title":"","length":10,"sounds":[{"id":1,"start":5,"end":5}],"events":[]}`,
     `{"title":"","length":10,"sounds":[],"events":[],"pace":{"words_per_minute":0}}`,
@@ -114,7 +132,7 @@ test "any film that's opened can be changed, and is then read back as it was sav
     match change {
       :add_event(at) => _ = film.add_event(Event { at })
       :add_sound(sound) => film.add_sound(sound)
-      :move_event(id, at) => film.change_event(id, event => event.at = at)
+      :move_event(id, at) => film.change_event(id, event => _ = event.move_to(at))
       :remove(id) => {
         film.remove_event(id)
         film.remove_sound(id)

@@ -1,4 +1,5 @@
-import ./samples { Sample, Minute, film_with }
+import ./film { Sound }
+import ./samples { Minute, Sample, film_with, usual_film }
 
 fn shortfall_of(film: Film, id: Int) -> Shortfall {
   :left_out(shortfall) =
@@ -85,4 +86,51 @@ test "the generated films are crowded enough to have every outcome" {
   expect outcomes.count(it => it is :left_out(why) and why.is_crowded_out) >= 10
   expect outcomes.count(it => it is :left_out(why) and not why.is_crowded_out) >= 10
   expect outcomes.has(:unwritten)
+}
+
+// What becomes of each event, in story order.
+fn fates(film: Film) -> List<Text> {
+  fit(film).entries.map(entry => match entry.outcome {
+    :placed(cue) => "{cue.wording.name} at {cue.start}"
+    :left_out(why) if why.is_crowded_out => "lacks {why.lacks()}, crowded out"
+    :left_out(why) => "lacks {why.lacks()}"
+    :unwritten => "unwritten"
+  })
+}
+
+const rain = Event { at: 50, lasts: 250, long: "Rain streaks the window." }
+
+// People talk for the first 20 s of a minute.
+fn rainy_film(events: [Event]) -> Film { usual_film(600, [(0, 200)], events) }
+
+test "the limit on starting late is counted from when the event is last seen" {
+  expect [0, 99, 100, 250].flat_map(lasts => fates(rainy_film([Event { ..rain, lasts }])))
+    == ["lacks 18", "lacks 18", "long at 200", "long at 200"]
+}
+
+test "story order and closeness go by when an event is first seen" {
+  tom = Event { at: 160, long: "Tom leaves." }
+  expect fates(rainy_film([rain, Event { ..tom, at: 170 }])) == ["long at 200", "long at 218"]
+  expect fates(rainy_film([rain, tom])) == ["lacks 18, crowded out", "long at 200"]
+  expect fates(rainy_film([Event { ..rain, importance: :essential }, tom]))
+    == ["long at 200", "lacks 11, crowded out"]
+}
+
+fn wolf_film() -> Film {
+  var film = usual_film(
+    600,
+    [],
+    [
+      Event { at: 100, lasts: 300, long: "A wolf.", is_surprise: true },
+      Event { at: 115, long: "The village sleeps." },
+    ],
+  )
+  film.add_sound(Sound { start: 90, end: 120, kind: :protected })
+  film
+}
+
+test "and so do a surprise's moment, and the limit on starting early" {
+  expect fates(wolf_film()) == ["long at 120", "long at 131"]
+  expect fates(usual_film(600, [(48, 600)], [rain])) == ["long at 30"]
+  expect fates(usual_film(600, [(47, 600)], [rain])) == ["lacks 1"]
 }

@@ -8,6 +8,7 @@ type Few = Int where 0 <= it <= 6
 
 pub data SampleEvent {
   at: Moment,
+  lasts: Few,
   long_words: Few,
   short_words: Few,
   importance: Importance,
@@ -39,6 +40,7 @@ pub fn Sample.film(self, most_events: Size) -> Film {
   for event in @events[..min(@events.size, most_events)] {
     _ = film.add_event(Event {
       at: event.at,
+      lasts: event.lasts,
       long: "word ".repeat(event.long_words),
       short: "word ".repeat(event.short_words),
       importance: event.importance,
@@ -54,8 +56,8 @@ pub fn Sample.film(self, most_events: Size) -> Film {
 pub data Minute { seed: u32, settings: (Pace, Limits)? }
 
 // A minute of film, with sounds and wordings of the usual lengths. Some sounds touch or overlap,
-// and some events come at the same moment, or right at the edge of a sound. The words have one
-// digit or two.
+// and some events come at the same moment, or right at the edge of a sound. In half of the films,
+// some events last. The words have one digit or two.
 pub fn Minute.film(self) -> Film {
   var rng = random.new(@seed), film = Film { title: "Minute" }
   if @settings is some((pace, limits)) { film = Film { ..film, pace, limits } }
@@ -82,6 +84,12 @@ pub fn Minute.film(self) -> Film {
     })
   }
 
+  if rng.below(2) == 0 {
+    for edit event in film.events {
+      if rng.below(3) == 0 { event.lasts = rng.below(film.length - event.at + 1) }
+    }
+  }
+
   film
 }
 
@@ -96,6 +104,11 @@ pub fn film_with(sounds: [(Int, Int)], events: [Event]) -> Film {
   for (start, end) in sounds { film.add_sound(Sound { start, end, text: "Line" }) }
   for event in events { _ = film.add_event(event) }
   film
+}
+
+// A film at the page's own pace and limits.
+pub fn usual_film(length: Int, dialogue: [(Int, Int)], events: [Event]) -> Film {
+  Film { ..film_with(dialogue, events), length, pace: Pace {} }
 }
 
 // A film of this many minutes, which has a line every four seconds and an event every six.

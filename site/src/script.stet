@@ -149,7 +149,7 @@ pub proof fn is_safe_to_read(plan: Plan, script: Script, position: Size, moment:
   // The picture is near the event when they start.
   claim reached_at(cues, event.at - plan.film.limits.early)
     <= start
-    <= played_at(cues, event.at + plan.film.limits.late)
+    <= played_at(cues, event.at + event.lasts + plan.film.limits.late)
 
   // They finish before any later line, and before the film does.
   claim every later in position + 1..script.lines.size { end <= script.lines[later].running_start }
@@ -158,7 +158,7 @@ pub proof fn is_safe_to_read(plan: Plan, script: Script, position: Size, moment:
   follows_the_plan(plan, script.lines)
   cut.keeps_order(cues, position, moment)
   cut.keeps_order(cues, position, event.at - plan.film.limits.early)
-  cut.keeps_order(cues, position, event.at + plan.film.limits.late)
+  cut.keeps_order(cues, position, event.at + event.lasts + plan.film.limits.late)
   cut.keeps_order(cues, position, plan.film.length)
   prove every surprise in plan.film.events {
     if surprise.at <= cues[position].start { reached_at(cues, surprise.at) <= start }

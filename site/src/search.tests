@@ -95,7 +95,7 @@ fn every_cue(film: Film, event: Event) -> List<Cue> {
     words = words_to_say(text)
     if words == 0 { continue }
     needed = time_to_say(words, film.pace)
-    for start in max(event.at - film.limits.early, 0)..=event.at + film.limits.late {
+    for start in max(event.at - film.limits.early, 0)..=event.at + event.lasts + film.limits.late {
       if surprises.any(it => start < it.at) { continue }
       if surprises.any(it => film.sounds.any(sound => sound.start <= it.at and start < sound.end)) {
         continue
