@@ -1,5 +1,6 @@
 .editor { display: grid; gap: 0.875rem; align-content: start; padding: 1rem 1.25rem; overflow-y: auto }
-.heading { display: grid; grid-template-columns: auto minmax(0, 1fr) auto; gap: 0.625rem; align-items: end }
+.heading { display: flex; flex-wrap: wrap; gap: 0.625rem; align-items: end }
+.note { display: grid; flex: 1 1 12rem; grid-template-columns: minmax(0, 1fr) auto; gap: 0.625rem; align-items: end }
 
 .wording { position: relative }
 .wording textarea { min-height: 0; font-family: var(--font-spoken); font-size: 1.0625rem; resize: none }

@@ -1,11 +1,12 @@
 // The form for the selected event. Each change is fitted as it's made.
 import icons { Icon }
+import widgets/toasts
 import ./cues { time_needed }
-import ./film { Event, Importance, Wording }
+import ./film { Event, Importance, Stay, Wording }
 import ./plan { Entry }
 import ./project { change_event }
-import ./time_field { TimeField }
-import ./timecode { show_length }
+import ./time_field { OptionalTimeField, TimeField }
+import ./timecode { Time, show, show_length }
 import ./verdict { Verdict }
 
 pub view EventEditor(entry: Entry) {
@@ -16,35 +17,63 @@ pub view EventEditor(entry: Entry) {
       <label>
         "Seen at"
         // Rounding this down could let a surprise out early.
-        <TimeField
-          time={entry.event.at}
-          rounding={:later}
-          on.set={change_event(@id, it => it.at = value)}
-        />
+        <TimeField time={entry.event.at} rounding={:later} on.set={project.move_event(@id, value)}/>
       </label>
-      <label>
-        "What happens"
-        <input
-          id="event-note"
-          autocomplete="off"
-          placeholder="A note for yourself"
-          value={entry.event.note}
-          on.input={change_event(@id, it => it.note = copy value, burst: "note")}
-        />
-      </label>
-      <button
-        class="ghost icon"
-        aria-label="Delete event"
-        data-tip="Delete event"
-        on.click={project.remove_event(@id)}
-      >
-        <Icon name={icons.trash}/>
-      </button>
+      <SeenUntil seen={entry.event}/>
+      <div class="note">
+        <label>
+          "What happens"
+          <input
+            id="event-note"
+            autocomplete="off"
+            placeholder="A note for yourself"
+            value={entry.event.note}
+            on.input={change_event(@id, it => it.note = copy value, burst: "note")}
+          />
+        </label>
+        <button
+          class="ghost icon"
+          aria-label="Delete event"
+          data-tip="Delete event"
+          on.click={project.remove_event(@id)}
+        >
+          <Icon name={icons.trash}/>
+        </button>
+      </div>
     </div>
     for wording in Wording.all { <WordingField entry={entry} wording={wording}/> }
     <Choices chosen={entry.event}/>
     <Verdict entry={entry}/>
   </section>
+}
+
+view SeenUntil(seen: Event) {
+  fn set_until(until: Time) {
+    if until <= seen.at {
+      return toasts.show(
+        "“Seen until” has to be later than “Seen at”, which is {show(seen.at)}.",
+        kind: :error,
+      )
+    }
+
+    lasts = Stay.of(until - seen.at) else return toasts.show(
+      "“Seen until” can be at most a minute after “Seen at”, which is {show(seen.at)}.",
+      kind: :error,
+    )
+
+    change_event(seen.id, it => it.lasts = lasts)
+  }
+
+  <label>
+    "Seen until"
+    <OptionalTimeField
+      time={if seen.lasts > 0 { seen.until() } else { none }}
+      rounding={:later}
+      placeholder="Optional"
+      on.set={set_until(value)}
+      on.clear={change_event(seen.id, it => it.lasts = 0)}
+    />
+  </label>
 }
 
 view WordingField(entry: Entry, wording: Wording) {

@@ -1,6 +1,7 @@
 import test_tabs { css, open_tab }
-import ./film { Film, Sound, SoundKind }
+import ./film { Event, Film, Sound, SoundKind }
 import ./helpers { choose_event, enter, open_with, outcomes, verdict_of }
+import ./samples { usual_film }
 
 with test_tabs
 
@@ -145,4 +146,56 @@ test "deleting an event selects the next, until there are none" {
   expect tab.value("What happens") == "Rain on the window"
   for _ in 0..8 { tab.click("Delete event") }
   expect tab.is_visible("No events yet")
+}
+
+fn rainy_film() -> Film {
+  usual_film(600, [(0, 200)], [Event { at: 50, long: "Rain streaks the window." }])
+}
+
+test "an event that lasts can wait for a silence, until it's made an instant again" {
+  tab = open_with(rainy_film())
+  expect tab.value("Seen until") == "" and outcomes(tab) == ["Lacks 1.8 s"]
+  enter(tab, "Seen until", "0:14.9")
+  expect outcomes(tab) == ["Lacks 1.8 s"]
+  enter(tab, "Seen until", "14.91")
+  expect tab.value("Seen until") == "0:15.0"
+  expect tab.texts(css(".event-facts")) == ["0:05.0 to 0:15.0 · Useful"]
+  expect verdict_of(tab)[1] == "It starts at 0:20.0, 15.0 s after the event is first seen."
+
+  enter(tab, "Seen until", " ")
+  expect tab.value("Seen until") == "" and outcomes(tab) == ["Lacks 1.8 s"]
+  tab.click("Undo")
+  expect tab.value("Seen until") == "0:15.0" and outcomes(tab) == ["Long"]
+}
+
+test "“Seen until” is later than “Seen at” by at most a minute, and the film grows to hold it" {
+  tab = open_with(rainy_film())
+  enter(tab, "Seen until", "0:15")
+  for (text, reason) in [
+    ("0:05", "“Seen until” has to be later than “Seen at”, which is 0:05.0."),
+    ("1:05.1", "“Seen until” can be at most a minute after “Seen at”, which is 0:05.0."),
+    ("later", "“later” isn't a time. Write one like 1:02.5, up to three hours."),
+  ] {
+    enter(tab, "Seen until", text)
+    expect tab.is_visible(reason) and tab.value("Seen until") == "0:15.0"
+  }
+
+  enter(tab, "Seen until", "1:05")
+  expect tab.value("Seen until") == "1:05.0" and tab.value("Length") == "1:05.0"
+  enter(tab, "Length", "1:04.9")
+  expect tab.is_visible("The film has a sound or an event as late as 1:05.0.")
+  expect tab.value("Length") == "1:05.0"
+}
+
+test "a new time keeps how long the event lasts, and is refused if that would pass three hours" {
+  tab = open_with(rainy_film())
+  enter(tab, "Seen until", "0:15")
+  enter(tab, "Seen at", "0:55")
+  expect tab.value("Seen until") == "1:05.0" and tab.value("Length") == "1:05.0"
+
+  enter(tab, "Seen at", "2:59:50.1")
+  expect tab.is_visible("A film can't be over three hours long.")
+  expect tab.value("Seen at") == "0:55.0" and tab.value("Length") == "1:05.0"
+  enter(tab, "Seen at", "2:59:50")
+  expect tab.value("Seen until") == "3:00:00.0"
 }

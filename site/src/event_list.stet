@@ -32,7 +32,9 @@ view EventRow(entry: Entry) {
     >
       <span class="event-name">{event.name()}</span>
       <span class="event-facts">
-        "{show(event.at)} · {event.importance.label}"
+        "{show(event.at)}"
+        if event.lasts > 0 { " to {show(event.until())}" }
+        " · {event.importance.label}"
         if event.is_surprise { " · Surprise" }
       </span>
       <OutcomeBadge outcome={entry.outcome}/>

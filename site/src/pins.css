@@ -26,3 +26,6 @@
 .pin.placed { background: var(--narration) }
 .pin.lacking { background: var(--lacking) }
 .pin[aria-current="true"] { z-index: 2; box-shadow: 0 0 0 2px var(--booth), 0 0 0 4px white }
+
+.stay { position: absolute; bottom: 0.5625rem; height: 0.5rem; border-right: 2px solid #c3cdd8; background: #93a1b070; pointer-events: none }
+.stay.selected { z-index: 1; border-color: white; background: #ffffffa0 }

@@ -1,19 +1,25 @@
 // The events on the timeline. Dragging one refits the film as it goes.
 import icons { Icon }
 import page
+import ./film { Event }
 import ./plan { Entry }
 import ./player
 import ./project
 import ./scale { percent_of, time_at }
-import ./timecode { show, tenths_per_second }
+import ./timecode { longest_film, show, tenths_per_second }
 
 // A hand that moves fewer pixels than this is clicking.
 const least_drag = 4.0
 
-data Grip { pointer: Int, client_x: F64, at: Int }
+// An event that lasts can lengthen the film as it's dragged. The drag keeps to the length and the
+// width that the track had at first, or each move would carry it further.
+data Grip { pointer: Int, client_x: F64, at: Int, length: Size, width: F64 }
 
 pub view Pins() {
   <div class="pins">
+    for seen in project.film.events {
+      if seen.lasts > 0 { <StayBar seen={seen}/> }
+    }
     // A pin would lose the pointer if it changed places with another, so they aren't in story
     // order.
     for entry in project.plan.entries.sorted_by(entry => entry.event.id) key entry.event.id {
@@ -22,12 +28,29 @@ pub view Pins() {
   </div>
 }
 
+// A bar from an event's pin to when it's last seen.
+view StayBar(seen: Event) {
+  <span
+    class="stay"
+    class.selected={project.is_selected(seen.id)}
+    style.left="{percent_of(seen.at, project.film.length)}%"
+    style.width="{percent_of(seen.lasts, project.film.length)}%"
+  ></span>
+}
+
 view Pin(entry: Entry) {
   var grip: Grip? = none
 
   fn grab(pointer: PointerEvent) {
     if pointer.button != 0 { return }
-    @grip = Grip { pointer: pointer.id, client_x: pointer.client_x, at: entry.event.at }
+    track = page.rect("#track") else return
+    @grip = Grip {
+      pointer: pointer.id,
+      client_x: pointer.client_x,
+      at: entry.event.at,
+      length: project.film.length,
+      width: track.width,
+    }
 
     // Selecting replaces the editor, so a time that's being typed there has to be entered first. A
     // finger doesn't move the focus by itself.
@@ -40,11 +63,10 @@ view Pin(entry: Entry) {
     if pointer.id != held.pointer { return }
     if distance.abs() < least_drag and not project.is_moving { return }
 
-    track = page.rect("#track") else return
-    length = project.film.length
-    fraction = percent_of(held.at, length) / 100.0 + distance / track.width
+    fraction = percent_of(held.at, held.length) / 100.0 + distance / held.width
+    at = min(time_at(fraction, held.length), longest_film - entry.event.lasts)
     project.select(entry.event.id)
-    project.try_move(entry.event.id, time_at(fraction, length))
+    project.try_move(entry.event.id, at)
   }
 
   fn let_go(is_kept: Bool) {
@@ -62,8 +84,12 @@ view Pin(entry: Entry) {
     key.prevent_default()
     key.stop_propagation()
     step = if key.shift { tenths_per_second } else { 1 }
-    at = (entry.event.at + direction * step).clamp(0, project.film.length)
-    project.change_event(entry.event.id, it => it.at = at, burst: "nudge")
+
+    // A key that's held down would otherwise lengthen the film without end, with a warning each
+    // time.
+    latest = project.film.length - (if key.repeat { entry.event.lasts } else { 0 })
+    at = (entry.event.at + direction * step).clamp(0, latest)
+    project.move_event(entry.event.id, at, burst: "nudge")
   }
 
   <button

@@ -1,5 +1,7 @@
 import test_tabs { BrowserTab, css, open_blank_tab, open_tab }
-import ./helpers { choose_event, outcomes }
+import ./film { Event }
+import ./helpers { choose_event, drawn_times, open_with, outcomes }
+import ./samples { usual_film }
 
 with test_tabs
 
@@ -111,4 +113,52 @@ test "the arrow keys nudge a pin, as far as the start of the film" {
   expect tab.value("Seen at") == "0:01.4"
   for _ in 0..2 { tab.press("shift+left") }
   expect tab.value("Seen at") == "0:00.0"
+}
+
+// Takes hold of an event that's seen from 0:05 to 0:15 of a minute, and returns a tenth's width.
+fn grab_room(tab: BrowserTab) -> F64 {
+  tenth = tab.bounding_box(track).width / 600.0
+  tab.point_at(track, 50.0 * tenth, 45.0)
+  tab.pointer_down()
+  tenth
+}
+
+fn open_room() -> BrowserTab {
+  open_with(usual_film(600, [], [Event { at: 50, lasts: 100, note: "A room" }]))
+}
+
+fn seen_times(tab: BrowserTab) -> List<Text> { [tab.value("Seen at"), tab.value("Seen until")] }
+
+test "a drag or a nudge keeps how long an event lasts, and one Undo puts both times back" {
+  tab = open_room()
+  expect drawn_times(tab, ".stay", 600) == [(50, 150)]
+  tab.point_at(track, 70.0 * grab_room(tab), 45.0)
+  expect drawn_times(tab, ".stay", 600) == [(70, 170)]
+  tab.pointer_up()
+  expect seen_times(tab) == ["0:07.0", "0:17.0"]
+  tab.click("Undo")
+  expect seen_times(tab) == ["0:05.0", "0:15.0"] and tab.is_disabled("Undo")
+
+  tab.press_in("A room at 0:05.0", "shift+left")
+  expect seen_times(tab) == ["0:04.0", "0:14.0"]
+}
+
+test "a drag that lengthens the film doesn't run away" {
+  tab = open_room()
+  tenth = grab_room(tab)
+  for time in [560, 570, 580, 570, 580] { tab.point_at(track, F64(time) * tenth, 45.0) }
+  tab.pointer_up()
+  expect seen_times(tab) == ["0:58.0", "1:08.0"] and tab.value("Length") == "1:08.0"
+  expect tab.screen().contains("its length has gone from 1:00.0 to 1:08.0")
+}
+
+test "nor does an arrow key that's held down" {
+  tab = open_with(usual_film(600, [], [Event { at: 497, lasts: 100, note: "A room" }]))
+  tab.focus("A room at 0:49.7")
+  tab.key_down("right")
+  for _ in 0..6 { tab.key_repeat("right") }
+  tab.key_up("right")
+  expect seen_times(tab) == ["0:50.0", "1:00.0"]
+  tab.press("right")
+  expect seen_times(tab) == ["0:50.1", "1:00.1"] and tab.value("Length") == "1:00.1"
 }

@@ -85,17 +85,25 @@ pub fn remove_event(id: Int) {
   }
 }
 
+pub fn move_event(id: Int, at: Time, burst: Str = "") {
+  var is_moved = true
+  change_event(id, event => is_moved = event.move_to(at), burst: burst)
+  if not is_moved {
+    toasts.show("A film can't be over three hours long.", kind: :error)
+  }
+}
+
 pub fn try_move(id: Int, at: Time) { @move = (id, at) }
 
 pub fn keep_move() {
   (id, at) = @move else return
-  change_event(id, event => event.at = at)
+  move_event(id, at)
 }
 
 pub fn cancel_move() { @move = none }
 
 fn with_move(take saved: Film, moved: (Int, Time)?) -> Film {
-  if moved is some((id, at)) { saved.change_event(id, event => event.at = at) }
+  if moved is some((id, at)) { saved.change_event(id, event => _ = event.move_to(at)) }
   saved
 }
 

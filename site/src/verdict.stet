@@ -36,16 +36,18 @@ pub view Verdict(entry: Entry) {
 view Placed(seen: Event, cue: Cue) {
   <strong>"The {cue.wording.name} wording fits"</strong>
   <p>
-    "It starts at {show(cue.start)}, {distance_in_words(cue.start - seen.at)}."
+    "It starts at {show(cue.start)}, {distance_in_words(seen, cue.start)}."
     if cue.freeze > 0 {
       " The picture freezes at {show(cue.end)} for {show_length(cue.freeze)}, to let it finish."
     }
   </p>
 }
 
-fn distance_in_words(distance: Int) -> Text {
+fn distance_in_words(seen: Event, start: Int) -> Text {
+  distance = start - seen.at
   if distance == 0 { return "right on the event" }
-  "{show_length(distance.abs())} {if distance < 0 { "before" } else { "after" }} the event"
+  moment = if seen.lasts > 0 { "the event is first seen" } else { "the event" }
+  "{show_length(distance.abs())} {if distance < 0 { "before" } else { "after" }} {moment}"
 }
 
 view LeftOut(seen: Event, shortfall: Shortfall) {
