@@ -17,11 +17,11 @@
 
 .time-field { width: 6rem }
 
-/* The table is Stet's own, so it's restyled from here. Its fields look like text until they're used. */
-.sound-table { max-height: 100%; margin: 0; padding: 0; border: 0; border-radius: 0 }
-.sound-table :is(input, select) { width: 100% }
-.sound-table :is(input, select):not(:hover, :focus) { border-color: transparent; background-color: transparent; box-shadow: none }
+/* The tables are Stet's own, so they're restyled from here. Their fields look like text until they're used. */
+:is(.sound-table, .scene-table) { max-height: 100%; margin: 0; padding: 0; border: 0; border-radius: 0 }
+:is(.sound-table, .scene-table) :is(input, select) { width: 100% }
+:is(.sound-table, .scene-table) :is(input, select):not(:hover, :focus) { border-color: transparent; background-color: transparent; box-shadow: none }
 .sound-table table { min-width: 46rem }
-.sound-table td { padding: 0.125rem 0.25rem }
-.sound-table .time-field { text-align: end }
-.sound-table th:nth-child(n + 3) { padding-inline-start: 1rem; text-align: start }
+:is(.sound-table, .scene-table) td { padding: 0.125rem 0.25rem }
+:is(.sound-table, .scene-table) .time-field { text-align: end }
+.sound-table th:nth-child(n + 3), .scene-table th:nth-child(2) { padding-inline-start: 1rem; text-align: start }

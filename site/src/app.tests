@@ -38,7 +38,7 @@ test "a volunteer takes a new film from its dialogue to its script" {
 test "every step fits a phone" {
   tab = open_tab("/")
   tab.resize(360, 740)
-  for step in ["Soundtrack", "Events", "Script"] {
+  for step in ["Soundtrack", "Scenes", "Events", "Script"] {
     tab.click(step)
     expect not tab.overflows_horizontally(css("html"))
   }

@@ -6,13 +6,24 @@ import ./project
 import ./timecode { tenths_per_second }
 import ./workbench
 
-pub type Action = play | back | forward | mark | next_event | previous_event | undo | redo | help
+pub type Action =
+  | play
+  | back
+  | forward
+  | mark
+  | mark_scene
+  | next_event
+  | previous_event
+  | undo
+  | redo
+  | help
 
 pub const commands: List<Command<Action>> = [
   Command { id: :play, label: "Play or pause", keys: "k" },
   Command { id: :back, label: "Back a second", keys: "j" },
   Command { id: :forward, label: "Forward a second", keys: "l" },
   Command { id: :mark, label: "Mark an event", keys: "m" },
+  Command { id: :mark_scene, label: "Mark a scene change", keys: "s" },
   Command { id: :next_event, label: "Next event", keys: "n" },
   Command { id: :previous_event, label: "Previous event", keys: "p" },
   Command { id: :undo, label: "Undo", keys: "mod+z" },
@@ -29,6 +40,7 @@ pub fn handle_key(key: KeyEvent) {
     :back => player.seek(player.running_time - tenths_per_second)
     :forward => player.seek(player.running_time + tenths_per_second)
     :mark => workbench.mark_event()
+    :mark_scene => workbench.mark_scene_change()
     :next_event => step_through_story(1)
     :previous_event => step_through_story(-1)
     :undo => project.undo_change()

@@ -1,6 +1,8 @@
 import test_tabs { BrowserTab, TestFile, css, open_tab }
 import ./exports { Format }
-import ./helpers { enter, outcomes }
+import ./film { Event }
+import ./helpers { enter, open_with, outcomes }
+import ./samples { usual_film, with_changes }
 
 with test_tabs
 
@@ -59,6 +61,27 @@ test "work is replaced only after asking, and a saved copy brings it back" {
   open_file(tab, tab.downloads()[0].body)
   tab.click("Events")
   expect outcomes(tab) == before and tab.value("Speaking rate") == "120"
+}
+
+test "scene changes and “Seen until” are kept by the browser, and in a saved copy" {
+  tab = open_with(with_changes(usual_film(600, [], [Event { at: 50 }]), [200, 400]))
+  enter(tab, "Seen until", "1:05")
+  tab.click("Scenes")
+  tab.type("Name of the scene at 0:40.0", "The harbor")
+  if each(true, false) {
+    tab.reload()
+  } else {
+    tab.click("Save a copy")
+    tab.click("New film")
+    tab.click("Replace it")
+    open_file(tab, tab.downloads()[0].body)
+  }
+
+  tab.click("Events")
+  expect tab.value("Seen until") == "1:05.0" and tab.value("Length") == "1:05.0"
+  tab.click("Scenes")
+  expect ["0:20.0", "0:40.0"].map(at => tab.value("Name of the scene at {at}"))
+    == ["", "The harbor"]
 }
 
 test "a film that has only a title isn't replaced without asking" {
@@ -141,6 +164,8 @@ const old_copy = `{"title":"Old","length":100,"pace":{"words_per_minute":120,"br
 test "an older copy opens, and gives the downloads that it gave then" {
   tab = open_tab("/")
   open_file(tab, old_copy.bytes)
+  tab.click("Scenes")
+  expect tab.is_visible("No scene changes yet")
   files = download_all(tab)
   expect files[0].text() == """
     Old: audio description script

@@ -87,6 +87,11 @@ pub fn Event.name(self) -> Text {
   "Untitled event"
 }
 
+// Where a scene begins. Its name is never spoken.
+pub data SceneChange { key id: Int = 0, at: Time, name: Text = "" }
+
+pub SceneChange is fields.Fields
+
 // A length of time of up to ten seconds.
 pub type Allowance = Int where 0 <= it <= 100
 
@@ -97,7 +102,7 @@ pub data Limits {
   longest_freeze: Allowance = 30,
 }
 
-// The sounds and the events are each in the order that they were added, so their ids rise.
+// Each list is in the order that its items were added, so their ids rise.
 pub data Film {
   title: Text,
   length: Time = tenths_per_minute,
@@ -105,6 +110,7 @@ pub data Film {
   limits: Limits = Limits {},
   sounds: List<Sound> = [],
   events: List<Event> = [],
+  scene_changes: List<SceneChange> = [],
 }
 
 pub Film is Json
@@ -119,6 +125,8 @@ pub fn read_film(text: Str) -> Film? {
   film = try json.try_decode<Film>(text)
   if not are_rising(film.sounds.map(sound => sound.id)) { return none }
   if not are_rising(film.events.map(event => event.id)) { return none }
+  if not are_rising(film.scene_changes.map(change => change.id)) { return none }
+  if not are_rising(film.scene_changes.map(change => Int(change.at)).sorted()) { return none }
   if film.length < film.last_moment() { return none }
   film
 }
@@ -128,6 +136,7 @@ pub fn read_copy(text: Str) -> Film? {
   var film = try read_film(text)
   for position, edit sound in film.sounds { sound.id = position + 1 }
   for position, edit event in film.events { event.id = position + 1 }
+  for position, edit change in film.scene_changes { change.id = position + 1 }
   film
 }
 
@@ -144,12 +153,12 @@ pub fn Film.name(self) -> Text {
   if words.is_empty() { "Untitled film" } else { words.join(" ") }
 }
 
-// The film can't be shorter than this without cutting off a sound or an event.
+// The film can't be shorter than this without cutting off a sound, an event or a scene change.
 pub fn Film.last_moment(self) -> Int {
-  max(
-    @sounds.map(sound => sound.end).max() else 0,
-    @events.map(event => event.until()).max() else 0,
-  )
+  moments = @sounds.map(sound => sound.end)
+    + @events.map(event => event.until())
+    + @scene_changes.map(change => change.at)
+  moments.max() else 0
 }
 
 // Events at the same moment stay in the order that they were marked.
@@ -209,3 +218,44 @@ pub fn Film.update_sound(edit self, sound: Sound) {
 pub fn Film.remove_event(edit self, id: Int) { @events.retain(event => event.id != id) }
 
 pub fn Film.remove_sound(edit self, id: Int) { @sounds.retain(sound => sound.id != id) }
+
+spec fn are_apart(changes: [SceneChange]) -> Bool {
+  every later in 0..changes.size {
+    every earlier in 0..later { changes[earlier].at != changes[later].at }
+  }
+}
+
+// Returns false if there's already a change at that time.
+pub fn Film.add_scene_change(edit self, change: SceneChange) -> Bool {
+  claim result == every other in old @scene_changes { other.at != change.at }
+  claim if are_apart(old @scene_changes) { are_apart(@scene_changes) }
+
+  if @scene_changes.any(other => other.at == change.at) { return false }
+  id = (@scene_changes.last()?.id else 0) + 1
+  @scene_changes.push(SceneChange { ..change, id })
+  @length = max(@length, change.at)
+  true
+}
+
+// Returns false if another change has that time.
+pub fn Film.move_scene_change(edit self, id: Int, at: Time) -> Bool {
+  claim if are_apart(old @scene_changes) { are_apart(@scene_changes) }
+
+  position = @scene_changes.find_where(change => change.id == id) else return true
+  if at != @scene_changes[position].at and @scene_changes.any(other => other.at == at) {
+    return false
+  }
+
+  @scene_changes[position].at = at
+  @length = max(@length, at)
+  true
+}
+
+pub fn Film.name_scene(edit self, id: Int, name: Str) {
+  position = @scene_changes.find_where(change => change.id == id) else return
+  @scene_changes[position].name = name
+}
+
+pub fn Film.remove_scene_change(edit self, id: Int) {
+  @scene_changes.retain(change => change.id != id)
+}

@@ -92,6 +92,9 @@ test "a saved film is refused if it's damaged" {
     `{"title":"","length":900,"sounds":[],"events":[{"id":1,"at":5,"lasts":601}]}`,
     `{"title":"","length":108000,"sounds":[],"events":[{"id":1,"at":108000,"lasts":1}]}`,
     `{"title":"","length":10,"sounds":[],"events":[{"id":1,"at":0},{"id":1,"at":0}]}`,
+    `{"title":"","length":10,"sounds":[],"events":[],"scene_changes":[{"id":1,"at":11}]}`,
+    `{"title":"","length":10,"sounds":[],"events":[],"scene_changes":[{"at":1},{"at":2}]}`,
+    `{"title":"","length":10,"sounds":[],"events":[],"scene_changes":[{"id":1,"at":5},{"id":2,"at":0},{"id":3,"at":5}]}`,
     `{"title":"","length":10,"sounds":[{"id":1,"start":5,"end":5}],"events":[]}`,
     `{"title":"","length":10,"sounds":[],"events":[],"pace":{"words_per_minute":0}}`,
   ] {
@@ -102,9 +105,17 @@ test "a saved film is refused if it's damaged" {
 test "a saved film opens, unless its length or either list is missing or is something else" (
   given: Film,
 ) {
-  var film = Film { ..given, length: timecode.longest_film, sounds: [], events: [] }
+  var film = Film {
+    ..given,
+    length: timecode.longest_film,
+    sounds: [],
+    events: [],
+    scene_changes: [],
+  }
+
   for sound in given.sounds { film.add_sound(sound) }
   for event in given.events { _ = film.add_event(event) }
+  for change in given.scene_changes { _ = film.add_scene_change(change) }
   saved = json.encode(film)
   expect read_film(saved) == film and read_copy(saved) == film
 
@@ -117,7 +128,13 @@ test "a saved film opens, unless its length or either list is missing or is some
   }
 }
 
-type Change = add_event(Time) | add_sound(Sound) | move_event(u8, Time) | remove(u8)
+type Change =
+  | add_event(Time)
+  | add_sound(Sound)
+  | move_event(u8, Time)
+  | add_scene(Time)
+  | move_scene(u8, Time)
+  | remove(u8)
 
 // Otherwise the next visit would find the example in place of the volunteer's work.
 test "any film that's opened can be changed, and is then read back as it was saved" (
@@ -127,13 +144,17 @@ test "any film that's opened can be changed, and is then read back as it was sav
   var saved = Film { ..given, length: timecode.longest_film }
   saved.sounds.truncate(1)
   saved.events.truncate(1)
+  saved.scene_changes.truncate(1)
   var film = read_copy(json.encode(saved)) else panic("it was refused")
   for change in changes {
     match change {
       :add_event(at) => _ = film.add_event(Event { at })
       :add_sound(sound) => film.add_sound(sound)
       :move_event(id, at) => film.change_event(id, event => _ = event.move_to(at))
+      :add_scene(at) => _ = film.add_scene_change(SceneChange { at })
+      :move_scene(id, at) => _ = film.move_scene_change(id, at)
       :remove(id) => {
+        film.remove_scene_change(id)
         film.remove_event(id)
         film.remove_sound(id)
       }

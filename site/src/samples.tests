@@ -1,6 +1,6 @@
 // Crowded films for the tests, in which descriptions have to compete.
 import random
-import ./film { Event, Film, Importance, Limits, Sound, SoundKind }
+import ./film { Event, Film, Importance, Limits, SceneChange, Sound, SoundKind }
 import ./pace { Pace }
 
 type Moment = Int where 0 <= it <= 30
@@ -109,6 +109,11 @@ pub fn film_with(sounds: [(Int, Int)], events: [Event]) -> Film {
 // A film at the page's own pace and limits.
 pub fn usual_film(length: Int, dialogue: [(Int, Int)], events: [Event]) -> Film {
   Film { ..film_with(dialogue, events), length, pace: Pace {} }
+}
+
+pub fn with_changes(take film: Film, times: [Int]) -> Film {
+  for at in times { _ = film.add_scene_change(SceneChange { at }) }
+  film
 }
 
 // A film of this many minutes, which has a line every four seconds and an event every six.

@@ -87,10 +87,9 @@ pub view FilmLength() {
   fn set_length(length: Time) {
     needed = project.film.last_moment()
     if length < needed {
-      return toasts.show(
-        "The film has a sound or an event as late as {show(needed)}.",
-        kind: :error,
-      )
+      is_change = project.film.scene_changes.any(it => it.at == needed)
+      last = if is_change { "a scene change" } else { "a sound or an event" }
+      return toasts.show("The film has {last} as late as {show(needed)}.", kind: :error)
     }
 
     change(film => film.length = length, sets_length: true)

@@ -7,12 +7,14 @@ import ./files { ScriptActions }
 import ./paste_dialog { PasteDialog }
 import ./player
 import ./project
+import ./scene_table { SceneTable, add_scene_change }
 import ./script_view { ScriptView }
 import ./sound_table { SoundTable, protect_sound }
 import ./timecode { show }
 
 pub table Step | label: Str {
   soundtrack   | "Soundtrack"
+  scenes       | "Scenes"
   events       | "Events"
   script       | "Script"
 }
@@ -28,6 +30,12 @@ pub fn mark_event() {
   project.add_event(player.frame.film_time)
   go_to(:events)
   Window.focus("event-note")
+}
+
+pub fn mark_scene_change() {
+  player.pause()
+  go_to(:scenes)
+  add_scene_change(player.frame.film_time)
 }
 
 fn open_event(id: Int) {
@@ -54,6 +62,7 @@ pub view Workbench() {
     <tabs.Panel id="steps" class="panel">
       match @step {
         :soundtrack => <SoundtrackPanel/>
+        :scenes => <ScenesPanel/>
         :events => <EventsPanel/>
         :script => <ScriptView on.open_event={open_event(value)}/>
       }
@@ -68,6 +77,11 @@ view StepActions() {
       <button on.click={protect_sound()}><Icon name={icons.shield}/>"Protect a sound"</button>
       <button class="primary" on.click={@is_pasting = true}>
         <Icon name={icons.clipboard_paste}/>"Paste dialogue"
+      </button>
+    }
+    :scenes => {
+      <button class="primary" on.click={mark_scene_change()}>
+        <Icon name={icons.clapperboard}/>"Mark scene change at {show(player.frame.film_time)}"
       </button>
     }
     :events => {
@@ -90,6 +104,20 @@ view SoundtrackPanel() {
     </div>
   } else {
     <SoundTable/>
+  }
+}
+
+view ScenesPanel() {
+  if project.film.scene_changes.is_empty() {
+    <div class="empty">
+      <Icon name={icons.clapperboard}/>
+      <h2>"No scene changes yet"</h2>
+      <p>
+        "Move the preview to where a scene begins, and mark a change there. Each description will then keep to its own scene."
+      </p>
+    </div>
+  } else {
+    <SceneTable/>
   }
 }
 

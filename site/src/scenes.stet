@@ -1,0 +1,37 @@
+// The scenes that a film's changes divide it into. The changes may be in any order.
+import fields
+import ./film { SceneChange }
+import ./pace { words_in }
+import ./timecode { Time }
+
+pub data Scene { start: Time, name: Text }
+
+pub Scene is fields.Fields
+
+// The last scene that began at or before this time. A film with no changes has none to name.
+pub fn scene_at(changes: [SceneChange], time: Time) -> Scene? {
+  claim (result is none) == changes.is_empty()
+  claim if result is some(scene) { scene.start == scene_start(changes, time) }
+
+  if changes.is_empty() { return none }
+  start = scene_start(changes, time)
+  words = words_in(changes.first_where(change => change.at == start)?.name else "")
+  Scene { start, name: if words.is_empty() { numbered(changes, time) } else { words.join(" ") } }
+}
+
+// What the scene at this time is called if it has no name. A change at 0:00 only names the first.
+pub fn numbered(changes: [SceneChange], time: Time) -> Text {
+  "Scene {1 + changes.count(change => 0 < change.at <= time)}"
+}
+
+pub fn scene_start(changes: [SceneChange], time: Time) -> Time {
+  claim result <= time and (result == 0 or any change in changes { change.at == result })
+  claim every change in changes { not (result < change.at <= time) }
+
+  var start: Time = 0
+  for change in changes {
+    if start < change.at <= time { start = change.at }
+  }
+
+  start
+}
