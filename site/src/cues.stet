@@ -1,5 +1,6 @@
 // Where one description may go, leaving aside the others.
 import ./film { Event, Film, Wording }
+import ./scenes { scene_span, stays_in_scene }
 import ./silences { Span, are_silences_of, is_quiet }
 import ./timecode { Time }
 
@@ -14,6 +15,11 @@ pub fn Cue.length(self) -> Int { @end - @start + @freeze }
 
 // The times at which an event's description may start, including both ends. There may be none.
 pub data Reach { earliest: Int, latest: Int }
+
+// The starts that keep a description in this scene, if the picture runs under it for this long.
+pub fn Reach.within(self, scene: Span, running: Size = 0) -> Reach {
+  Reach { earliest: max(@earliest, scene.start), latest: min(@latest, scene.end - running) }
+}
 
 pub spec fn is_near(film: Film, event: Event, start: Int) -> Bool {
   event.at - film.limits.early <= start <= event.at + event.lasts + film.limits.late
@@ -35,6 +41,7 @@ pub spec fn keeps_surprises(film: Film, event: Event, start: Int) -> Bool {
 
 pub spec fn is_allowed(film: Film, event: Event, cue: Cue) -> Bool {
   is_quiet(film, cue.start, cue.end)
+    and stays_in_scene(film.scene_changes, event.at, cue.start, cue.end)
     and is_near(film, event, cue.start)
     and keeps_surprises(film, event, cue.start)
     and 0 <= cue.freeze <= freeze_allowed(film, event)
@@ -60,6 +67,7 @@ pub fn time_needed(film: Film, event: Event, wording: Wording) -> Int? {
   film.pace.time_for(words)
 }
 
+// This takes no account of scenes.
 pub fn reach_of(film: Film, event: Event) -> Reach {
   claim never panics
   claim result.latest == event.at + event.lasts + film.limits.late
@@ -105,6 +113,7 @@ pub fn possible_cues(film: Film, silences: [Span], event: Event) -> List<Cue> {
   }
 
   reach = reach_of(film, event)
+  scene = scene_span(film.scene_changes, event.at)
   var cues = List<Cue>()
   for done, wording in Wording.all {
     invariant every cue: Cue {
@@ -126,11 +135,8 @@ pub fn possible_cues(film: Film, silences: [Span], event: Event) -> List<Cue> {
         }
       }
 
-      add_each_start(edit cues, silences, reach, Shape {
-        wording,
-        running: needed - freeze,
-        freeze,
-      })
+      shape = Shape { wording, running: needed - freeze, freeze }
+      add_each_start(edit cues, silences, reach.within(scene, shape.running), shape)
     }
   }
 

@@ -1,7 +1,7 @@
 import test_tabs { css, open_tab }
 import ./film { Event, Film, Sound, SoundKind }
 import ./helpers { choose_event, enter, open_with, outcomes, verdict_of }
-import ./samples { usual_film }
+import ./samples { usual_film, with_changes }
 
 with test_tabs
 
@@ -198,4 +198,17 @@ test "a new time keeps how long the event lasts, and is refused if that would pa
   expect tab.value("Seen at") == "0:55.0" and tab.value("Length") == "1:05.0"
   enter(tab, "Seen at", "2:59:50")
   expect tab.value("Seen until") == "3:00:00.0"
+}
+
+test "the explanation says when a scene change is in the way, and a retimed one refits at once" {
+  letter = Event { at: 80, short: "She hides the letter." }
+  tab = open_with(with_changes(usual_film(300, [(0, 80)], [letter]), [97]))
+  expect verdict_of(tab) == [
+    "It doesn't fit, and lacks 0.1 s",
+    "The short wording needs 1.8 s. The longest free silence near the event in its scene is 1.7 s, at 0:08.0. There's time for 3 words. A scene change is in the way.",
+  ]
+
+  tab.click("Scenes")
+  enter(tab, "Time of the scene change at 0:09.7", "0:09.8")
+  expect tab.texts(css(".summary li")) == ["1 of 1 placed"]
 }

@@ -4,6 +4,7 @@ import ./cues {
 }
 import ./film { Event, Film, Wording }
 import ./merit { Score, cue_score, total_score }
+import ./scenes { stays_in_scene }
 import ./search { beats, best_cues, is_arrangement, is_best, take_turns }
 import ./shortfall { Shortfall, find_shortfall, is_shortfall_of }
 import ./silences { Span, are_silences_of, find_silences, is_quiet }
@@ -95,6 +96,11 @@ pub proof fn does_no_harm(plan: Plan, entry: Entry, cue: Cue, moment: Int) {
     every second in plan.film.sounds { not (first.end == cue.end and cue.end == second.start) }
   }
 
+  // No scene change comes between the event and any picture that runs under its description.
+  claim every change in plan.film.scene_changes {
+    if cue.start <= moment < cue.end { (change.at <= moment) == (change.at <= entry.event.at) }
+  }
+
   // Nothing from a surprise onward is heard before that surprise is seen.
   claim if entry.event.is_surprise { cue.start >= entry.event.at }
   claim every surprise in plan.film.events {
@@ -125,6 +131,7 @@ pub proof fn does_no_harm(plan: Plan, entry: Entry, cue: Cue, moment: Int) {
 spec fn could_go(plan: Plan, position: Int, start: Int, end: Int) -> Bool {
   0 <= position < plan.entries.size
     and is_quiet(plan.film, start, end)
+    and stays_in_scene(plan.film.scene_changes, plan.entries[position].event.at, start, end)
     and is_near(plan.film, plan.entries[position].event, start)
     and keeps_surprises(plan.film, plan.entries[position].event, start)
     and is_in_turn(plan.entries.map(entry => entry.cue()), position, start, end)

@@ -1,5 +1,5 @@
 import ./film { Sound }
-import ./samples { Minute, Sample, film_with, usual_film }
+import ./samples { Minute, Sample, film_with, usual_film, with_changes }
 
 fn shortfall_of(film: Film, id: Int) -> Shortfall {
   :left_out(shortfall) =
@@ -85,6 +85,7 @@ test "the generated films are crowded enough to have every outcome" {
   expect outcomes.count(it => it is :placed(cue) and cue.freeze > 0) >= 10
   expect outcomes.count(it => it is :left_out(why) and why.is_crowded_out) >= 10
   expect outcomes.count(it => it is :left_out(why) and not why.is_crowded_out) >= 10
+  expect outcomes.count(it => it is :left_out(why) and why.is_scene_in_the_way) >= 5
   expect outcomes.has(:unwritten)
 }
 
@@ -93,6 +94,7 @@ fn fates(film: Film) -> List<Text> {
   fit(film).entries.map(entry => match entry.outcome {
     :placed(cue) => "{cue.wording.name} at {cue.start}"
     :left_out(why) if why.is_crowded_out => "lacks {why.lacks()}, crowded out"
+    :left_out(why) if why.is_scene_in_the_way => "lacks {why.lacks()}, scene in the way"
     :left_out(why) => "lacks {why.lacks()}"
     :unwritten => "unwritten"
   })
@@ -133,4 +135,50 @@ test "and so do a surprise's moment, and the limit on starting early" {
   expect fates(wolf_film()) == ["long at 120", "long at 131"]
   expect fates(usual_film(600, [(48, 600)], [rain])) == ["long at 30"]
   expect fates(usual_film(600, [(47, 600)], [rain])) == ["lacks 1"]
+}
+
+fn fates_with_change(film: Film, times: [Int]) -> List<Text> {
+  times.flat_map(at => fates(with_changes(film, [at])))
+}
+
+test "a description ends by the next scene change, breath included" {
+  film = usual_film(
+    300,
+    [(0, 80)],
+    [
+      Event {
+        at: 80,
+        long: "She folds the letter and hides it away.",
+        short: "She hides the letter.",
+      },
+    ],
+  )
+  expect fates(film) == ["long at 80"]
+  expect fates_with_change(film, [98, 97]) == ["short at 80", "lacks 1, scene in the way"]
+}
+
+test "and starts no earlier than the last that came at or before its event" {
+  film = usual_film(300, [(0, 80), (105, 300)], [Event { at: 100, long: "Boats at anchor." }])
+  expect fates(film) == ["long at 90"]
+  expect fates_with_change(film, [0, 90, 100, 101])
+    == ["long at 90", "long at 90", "lacks 10, scene in the way", "long at 86"]
+}
+
+test "an event that lasts past a change is described only in its own scene" {
+  expect fates_with_change(rainy_film([rain]), [210, 120])
+    == ["lacks 8, scene in the way", "lacks 18, scene in the way"]
+  expect fates_with_change(wolf_film(), [110]) == ["lacks 11, scene in the way", "long at 120"]
+}
+
+test "a change doesn't let the picture freeze within a sound or at a join" {
+  frozen = Event { ..rain, may_freeze: true }
+  expect fates_with_change(rainy_film([frozen]), [120, 200])
+    == ["lacks 18, scene in the way", "long at 200"]
+  expect fates_with_change(usual_film(600, [(0, 50), (50, 600)], [frozen]), [50]) == ["lacks 18"]
+}
+
+test "a change isn't blamed if the description is too long anyway, or is only crowded out" {
+  expect fates_with_change(usual_film(600, [(0, 200), (217, 600)], [rain]), [210]) == ["lacks 8"]
+  expect fates_with_change(rainy_film([rain, Event { ..rain, importance: :extra }]), [220])
+    == ["long at 200", "lacks 16, crowded out"]
 }

@@ -19,6 +19,7 @@ pub data SampleEvent {
 pub data Sample {
   sounds: List<(Moment, Few)>,
   events: List<SampleEvent>,
+  scene_changes: List<Moment>,
   early: Few,
   late: Few,
   longest_freeze: Few,
@@ -49,7 +50,7 @@ pub fn Sample.film(self, most_events: Size) -> Film {
     })
   }
 
-  film
+  with_changes(film, @scene_changes[..min(@scene_changes.size, 2)].map(at => Int(at)))
 }
 
 // Any settings that the page allows, or the ones that it starts with, and a film to try them on.
@@ -57,7 +58,8 @@ pub data Minute { seed: u32, settings: (Pace, Limits)? }
 
 // A minute of film, with sounds and wordings of the usual lengths. Some sounds touch or overlap,
 // and some events come at the same moment, or right at the edge of a sound. In half of the films,
-// some events last. The words have one digit or two.
+// some events last. Two in three have scene changes, which favor the places where a freeze can
+// fall on one. The words have one digit or two.
 pub fn Minute.film(self) -> Film {
   var rng = random.new(@seed), film = Film { title: "Minute" }
   if @settings is some((pace, limits)) { film = Film { ..film, pace, limits } }
@@ -90,12 +92,26 @@ pub fn Minute.film(self) -> Film {
     }
   }
 
+  for number in 0..[0, 3, 10][rng.below(3)] {
+    sound = film.sounds[rng.below(film.sounds.size)]
+    event = film.events[rng.below(film.events.size)]
+    next_sound = film.sounds.first_where(it => it.start >= event.at)?.start else film.length
+    times = [rng.below(film.length + 1), sound.start, sound.end, event.at, next_sound, next_sound]
+    at = if number == 9 { [0, film.length][rng.below(2)] } else { times[rng.below(6)] }
+    _ = film.add_scene_change(SceneChange { at, name: ["", "Place {number}"][rng.below(2)] })
+  }
+
   film
 }
 
 // How many words a sample's wording counts as, worked out without the page's code.
 pub fn words_to_say(text: Str) -> Int {
   text.words().list().sum(word => max(word.bytes.count(byte => byte.is_digit()), 1))
+}
+
+// Which scene is showing at a tenth of the film, counting from 1, also without the page's code.
+pub fn scene_number(film: Film, tenth: Int) -> Int {
+  film.scene_changes.filter(it => it.at != 0 and it.at <= tenth).size + 1
 }
 
 // A ten-second film in which each word takes half a second.

@@ -2,7 +2,8 @@
 import fields
 import ./film { SceneChange }
 import ./pace { words_in }
-import ./timecode { Time }
+import ./silences { Span }
+import ./timecode { Time, longest_film }
 
 pub data Scene { start: Time, name: Text }
 
@@ -34,4 +35,27 @@ pub fn scene_start(changes: [SceneChange], time: Time) -> Time {
   }
 
   start
+}
+
+// Whether this stretch lies in the scene that's showing at `time`. It may touch either edge.
+pub spec fn stays_in_scene(changes: [SceneChange], time: Int, start: Int, end: Int) -> Bool {
+  every change in changes {
+    if change.at <= time { change.at <= start } else { end <= change.at }
+  }
+}
+
+// The edges of the scene that's showing at this time. The last scene runs on as far as a film can.
+pub fn scene_span(changes: [SceneChange], time: Time) -> Span {
+  claim every start in 0..=longest_film {
+    every end in 0..=longest_film {
+      (result.start <= start and end <= result.end) == stays_in_scene(changes, time, start, end)
+    }
+  }
+
+  var end: Time = longest_film
+  for change in changes {
+    if time < change.at < end { end = change.at }
+  }
+
+  Span { start: scene_start(changes, time), end }
 }

@@ -1,7 +1,7 @@
 import ./example { example_film }
 import ./film { Limits, Wording }
 import ./pace { Pace }
-import ./samples { Sample, Minute, film_with, long_film, words_to_say }
+import ./samples { Sample, Minute, film_with, long_film, scene_number, words_to_say }
 import ./silences { find_silences }
 
 fn search(film: Film) -> List<Cue?> { best_cues(film, find_silences(film), film.story()) }
@@ -87,6 +87,12 @@ fn time_to_say(words: Int, pace: Pace) -> Int {
 
 fn is_heard(film: Film, tenth: Int) -> Bool { film.sounds.any(it => it.start <= tenth < it.end) }
 
+// A description that's all freeze may hold the picture on either side of its start.
+fn is_own_picture(film: Film, event: Event, start: Int, end: Int) -> Bool {
+  are_own = [start, end - 1].map(tenth => scene_number(film, tenth) == scene_number(film, event.at))
+  if start == end { are_own[0] or are_own[1] } else { are_own[0] and are_own[1] }
+}
+
 fn every_cue(film: Film, event: Event) -> List<Cue> {
   var cues = List<Cue>()
   longest_freeze = if event.may_freeze { film.limits.longest_freeze } else { 0 }
@@ -109,6 +115,7 @@ fn every_cue(film: Film, event: Event) -> List<Cue> {
         }
 
         if is_heard(film, end - 1) and is_heard(film, end) { continue }
+        if not is_own_picture(film, event, start, end) { continue }
         cues.push(Cue { wording, start, end, freeze })
       }
     }

@@ -52,6 +52,7 @@ fn distance_in_words(seen: Event, start: Int) -> Text {
 
 view LeftOut(seen: Event, shortfall: Shortfall) {
   live words_that_fit = project.film.pace.words_within(shortfall.available())
+  live has_scenes = not project.film.scene_changes.is_empty()
   live would_freeze_help = not seen.may_freeze
     and shortfall.room is not none
     and shortfall.lacks() <= project.film.limits.longest_freeze
@@ -61,13 +62,14 @@ view LeftOut(seen: Event, shortfall: Shortfall) {
     <span style.width="{100 * shortfall.available() / shortfall.needed}%"></span>
   </div>
   <p>
-    "The {shortfall.wording.name} wording needs {show_length(shortfall.needed)}. {room_in_words(shortfall)}"
+    "The {shortfall.wording.name} wording needs {show_length(shortfall.needed)}. {room_in_words(shortfall, @has_scenes)}"
     if @words_that_fit > 0 {
       " There's time for {@words_that_fit.with_noun("word", "words")}."
     }
     if shortfall.is_crowded_out {
       " It would fit but for the descriptions around it, so try shortening those."
     }
+    if shortfall.is_scene_in_the_way { " A scene change is in the way." }
   </p>
   if @would_freeze_help {
     <button class="small" on.click={project.change_event(seen.id, it => it.may_freeze = true)}>
@@ -76,10 +78,11 @@ view LeftOut(seen: Event, shortfall: Shortfall) {
   }
 }
 
-fn room_in_words(shortfall: Shortfall) -> Text {
-  room = shortfall.room else return "No silence is free near the event."
+fn room_in_words(shortfall: Shortfall, has_scenes: Bool) -> Text {
+  nearby = if has_scenes { "near the event in its scene" } else { "near the event" }
+  room = shortfall.room else return "No silence is free {nearby}."
   silence =
-    "The longest free silence near the event is {show_length(room.length())}, at {show(room.start)}"
+    "The longest free silence {nearby} is {show_length(room.length())}, at {show(room.start)}"
   if shortfall.freeze == 0 { return "{silence}." }
   "{silence}, and a freeze can add {show_length(shortfall.freeze)}."
 }
