@@ -8,6 +8,7 @@
   --dialogue: #7f9cc4;
   --protected: #b79af0;
   --freeze: #7fe0f2;
+  --scene: #8fdc9f;
   --lacking: #ff7d70;
   --booth: #131b24;
   --font-size: 14px;

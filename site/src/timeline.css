@@ -14,6 +14,8 @@
 .lane-names :nth-child(1) { grid-row: 2 }
 .lane-names :nth-child(2) { grid-row: 4 }
 .lane-names :nth-child(3) { grid-row: 5 }
+.lane-names :nth-child(4) { grid-row: 6 }
+.has-scenes :is(.lane-names, .track) { grid-template-rows: var(--lanes) 1.125rem }
 
 /* The padding leaves room for a pin at either end of the film. */
 .scroller { display: flex; padding: 0 1.25rem 0.75rem; overflow: auto hidden; scrollbar-width: thin }
@@ -54,6 +56,10 @@
 
 .freeze { position: absolute; top: -0.25rem; height: 3rem; border-left: 3px solid var(--freeze); color: var(--freeze); pointer-events: none }
 .freeze span { display: flex; gap: 0.125rem; align-items: center; margin: -0.875rem 0 0 0.125rem; font-size: 0.6875rem; white-space: nowrap }
+
+.scene { position: absolute; color: var(--scene); font-size: 0.6875rem; line-height: 1.125rem; overflow: hidden }
+.scene span { display: block; margin: 0 0.3125rem; overflow: hidden; text-overflow: ellipsis; white-space: nowrap }
+.scene-change { position: absolute; inset-block: 0; border-left: 2px solid var(--scene); translate: -1px; pointer-events: none }
 
 .playhead { position: absolute; inset-block: 0; border-left: 2px solid white; translate: -1px; pointer-events: none }
 .playhead::before { content: ""; position: absolute; left: -7px; border: 6px solid transparent; border-top: 8px solid white }

@@ -8,6 +8,7 @@ import ./plan { Entry }
 import ./player
 import ./project
 import ./scale { percent_of, tick_step, time_at }
+import ./scenes { scene_at, scene_span }
 import ./timecode { show, show_length, show_whole }
 
 const closest_view = 100
@@ -18,7 +19,9 @@ var zoom = if Window.size().0 < narrow_window { 300 } else { 900 }
 live in_view = min(@zoom, max(project.film.length, 1))
 
 pub view Timeline(children: view()) {
-  <section class="timeline dark" aria-label="Timeline">
+  live has_scenes = not project.film.scene_changes.is_empty()
+
+  <section class="timeline dark" class.has-scenes={@has_scenes} aria-label="Timeline">
     <div class="bar">
       children()
       <ZoomButtons/>
@@ -27,6 +30,7 @@ pub view Timeline(children: view()) {
       <span>"Events"</span>
       <span>"Narration"</span>
       <span>"Soundtrack"</span>
+      if @has_scenes { <span>"Scenes"</span> }
     </div>
     <div id="scroller" class="scroller">
       <div
@@ -40,6 +44,7 @@ pub view Timeline(children: view()) {
         <Threads/>
         <NarrationLane/>
         <SoundLane/>
+        if @has_scenes { <SceneLane/> }
         <div
           id="playhead"
           class="playhead"
@@ -114,7 +119,7 @@ view Ruler() {
 
 // Shades the times at which the selected event's description may start.
 view ReachBand(seen: Event) {
-  reach = reach_of(project.film, seen)
+  reach = reach_of(project.film, seen).within(scene_span(project.film.scene_changes, seen.at))
 
   if reach.earliest > reach.latest { return }
 
@@ -179,4 +184,28 @@ view SoundLane() {
       </div>
     }
   </div>
+}
+
+// Each scene's name, and a line through all the rows where it begins.
+view SceneLane() {
+  live changes = project.film.scene_changes
+  live starts = [0] + @changes.map(change => Int(change.at)).filter(at => at > 0).sorted()
+
+  <div class="lane">
+    for position, start in @starts key start {
+      scene = scene_at(@changes, start) else continue
+      end = @starts.get(position + 1) else project.film.length
+      <span
+        class="scene"
+        data-tip="{show(start)} {scene.name}"
+        style.left="{across(start)}%"
+        style.width="{across(end - start)}%"
+      >
+        <span>{scene.name}</span>
+      </span>
+    }
+  </div>
+  for change in @changes {
+    <div class="scene-change" style.left="{across(change.at)}%"></div>
+  }
 }

@@ -1,5 +1,7 @@
 import test_tabs { css, open_tab, wait }
-import ./helpers { choose_event, drawn_times }
+import ./film { Event }
+import ./helpers { choose_event, drawn_times, open_with }
+import ./samples { usual_film, with_changes }
 
 with test_tabs
 
@@ -68,4 +70,26 @@ test "when it's zoomed in, the timeline scrolls to keep the playhead in sight" {
   expect tab.bounding_box(css("#playhead")).overlaps(tab.bounding_box(css("#scroller")))
   for _ in 0..3 { tab.click("Zoom out") }
   expect tab.is_disabled("Zoom out") and not tab.overflows_horizontally(css("#scroller"))
+}
+
+test "scene changes cross every row, and the shading keeps to the event's scene" {
+  events = [Event { at: 50, lasts: 100, note: "Room" }, Event { at: 210, lasts: 250, note: "Rain" }]
+  tab = open_with(with_changes(usual_film(600, [], events), [400, 205]))
+  expect tab.texts(css(".scene")) == ["Scene 1", "Scene 2", "Scene 3"]
+  expect drawn_times(tab, ".scene", 600) == [(0, 205), (205, 400), (400, 600)]
+  expect drawn_times(tab, ".scene-change", 600).map(it => (it.0 + it.1) / 2) == [400, 205]
+  height = tab.bounding_box(css("#track")).height
+  expect tab.bounding_boxes(css(".scene-change")).all(line => line.height == height)
+
+  expect drawn_times(tab, ".reach", 600) == [(30, 200)]
+  choose_event(tab, "Rain")
+  expect drawn_times(tab, ".reach", 600) == [(205, 400)]
+  expect drawn_times(tab, ".stay", 600) == [(50, 150), (210, 460)]
+}
+
+test "a film with no scene changes has no row for them" {
+  tab = open_with(usual_film(600, [], []))
+  expect tab.texts(css(".lane-names span")) == ["Events", "Narration", "Soundtrack"]
+  tab.press("s")
+  expect tab.texts(css(".lane-names span, .scene"))[3..] == ["Scenes", "Scene 1"]
 }
