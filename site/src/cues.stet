@@ -13,6 +13,16 @@ pub data Cue { wording: Wording, start: Time, end: Time, freeze: Int }
 
 pub fn Cue.length(self) -> Int { @end - @start + @freeze }
 
+// Which picture is held by a freeze that's right at a scene change.
+pub type Side = before | after
+
+// It's that of the event's own scene. A change at 0:00 has only one side, so it doesn't count.
+pub fn freeze_side(film: Film, event: Event, cue: Cue) -> Side? {
+  if cue.freeze == 0 or cue.end == 0 { return none }
+  if not film.scene_changes.any(change => change.at == cue.end) { return none }
+  if event.at < cue.end { :before } else { :after }
+}
+
 // The times at which an event's description may start, including both ends. There may be none.
 pub data Reach { earliest: Int, latest: Int }
 

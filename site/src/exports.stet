@@ -2,6 +2,7 @@
 // complete.
 import csv
 import ./plan { Plan }
+import ./scenes { Scene }
 import ./script { Omission, introduction, write_script }
 import ./timecode { show, show_length, show_subtitle }
 
@@ -23,6 +24,7 @@ fn as_text(plan: Plan) -> Text {
   script = write_script(plan)
   var text = "{plan.film.name()}: audio description script\n{introduction(plan)}\n"
   for line in script.lines {
+    if line.heading() is some(heading) { text.add("\n== {heading} ==\n") }
     text.add("\n{line.number}. {show(line.running_start)}, for {show_length(line.cue.length())}")
     if line.running_start != line.cue.start { text.add(" (film time {show(line.cue.start)})") }
     if not line.prompt.is_empty() { text.add("\n   ({line.prompt})") }
@@ -42,27 +44,32 @@ fn describe(omission: Omission) -> Text {
 fn as_csv(plan: Plan) -> Text {
   script = write_script(plan)
   var sheet = csv.Writer.for_people(',')
-  sheet.write_row(["Cue", "Start", "Film time", "Length", "Prompt", "Narration", "Note"])
+  sheet.write_row(
+    ["Cue", "Start", "Film time", "Length", "Prompt", "Narration", "Note"]
+      + (if plan.film.scene_changes.is_empty() { [] } else { ["Scene"] })
+  )
   for line in script.lines {
     (start, film_time) = (show(line.running_start), show(line.cue.start))
     length = show_length(line.cue.length())
-    sheet.write_row([
-      "{line.number}",
-      start,
-      film_time,
-      length,
-      line.prompt,
-      line.words,
-      line.freeze_note(),
-    ])
+    sheet.write_row(
+      ["{line.number}", start, film_time, length, line.prompt, line.words, line.freeze_note()]
+        + scene_cells(line.scene)
+    )
   }
 
   for omission in script.omissions {
-    sheet.write_row(["", "", "", "", "", "", "Not in the script: {describe(omission)}"])
+    sheet.write_row(
+      ["", "", "", "", "", "", "Not in the script: {describe(omission)}"]
+        + scene_cells(omission.scene)
+    )
   }
 
   // Excel needs this mark to read the file as UTF-8.
   "\u{feff}{sheet.take_text()}"
+}
+
+fn scene_cells(given: Scene?) -> List<Text> {
+  if given is some(scene) { [scene.name] } else { [] }
 }
 
 // The times are those of the film with its freezes cut in.
@@ -70,6 +77,7 @@ fn as_webvtt(plan: Plan) -> Text {
   script = write_script(plan)
   var text = "WEBVTT\n\nNOTE {introduction(plan)}\n"
   for line in script.lines {
+    if line.heading() is some(heading) { text.add("\nNOTE {escaped(heading)}\n") }
     if line.cue.freeze > 0 { text.add("\nNOTE {line.freeze_note()}\n") }
     end = line.running_start + line.cue.length()
     text.add("\n{line.number}\n{show_subtitle(line.running_start)} --> {show_subtitle(end)}\n")

@@ -1,6 +1,6 @@
 import ./film { Event, Film }
 import ./plan { fit }
-import ./samples { Minute, film_with, words_to_say }
+import ./samples { Minute, film_with, harbor_film, scene_number, with_changes, words_to_say }
 
 fn written_as(format: Format) -> Text {
   film = film_with(
@@ -45,7 +45,14 @@ test "WebVTT is on the running clock, and no wording can break it" {
   ]
 }
 
-data Row { start: Text, film_time: Text, length: Text, narration: Text, note: Text }
+data Row {
+  start: Text,
+  film_time: Text,
+  length: Text,
+  narration: Text,
+  note: Text,
+  scene: Text = "",
+}
 
 Row is csv.Csv {
   start as "Start"
@@ -53,10 +60,16 @@ Row is csv.Csv {
   length as "Length"
   narration as "Narration"
   note as "Note"
+  scene as "Scene"
+}
+
+// A film with no scene changes has no column for them.
+fn rows_in(text: Str) -> List<Row> {
+  csv.decode<Row>(text, ',', csv.RecordOptions { allow_missing: ["Scene"] })
 }
 
 test "the spreadsheet has a row for each event, and no formulas" {
-  rows = csv.decode<Row>(written_as(:spreadsheet), ',')
+  rows = rows_in(written_as(:spreadsheet))
   expect rows.size == 4 and not rows[0].narration.starts_with("=")
   expect rows[0].note == "Freeze the picture at film time 0:03.0 for 1.0 s"
   expect rows[1] == Row {
@@ -70,13 +83,54 @@ test "the spreadsheet has a row for each event, and no formulas" {
   expect rows[2].note == "Not in the script: Credits --> end, at film time 0:09.9, lacks 3.0 s."
 }
 
+test "each download heads a scene's lines, and says which side of a change a freeze is on" {
+  plan = fit(with_changes(harbor_film(), [250]))
+  before = "Freeze the picture at film time 0:08.8 for 1.0 s, before the scene change"
+  after = "Freeze the picture at film time 0:08.8 for 1.5 s, after the scene change"
+  expect write_as(:text, plan).split_text("\n\n").list()[1..] == [
+    "== Scene 1, from film time 0:00.0 ==",
+    "1. 0:08.0, for 1.8 s\n   (After “Line”)\n   She hides the letter.\n   ({before})",
+    "== The harbor, from film time 0:08.8 ==",
+    "2. 0:09.8, for 1.5 s (film time 0:08.8)\n   Boats at anchor.\n   ({after})\n",
+  ]
+  expect write_as(:subtitles, plan).split_text("\n\n").list()[2..] == [
+    "NOTE Scene 1, from film time 0:00.0",
+    "NOTE {before}",
+    "1\n00:00:08.000 --> 00:00:09.800\nShe hides the letter.",
+    "NOTE The harbor, from film time 0:08.8",
+    "NOTE {after}",
+    "2\n00:00:09.800 --> 00:00:11.300\nBoats at anchor.\n",
+  ]
+  expect cells_of(plan).map(row => row[6..].join(" | "))
+    == ["Note | Scene", "{before} | Scene 1", "{after} | The harbor"]
+}
+
+fn cells_of(plan: Plan) -> List<List<Text>> { csv.rows(write_as(:spreadsheet, plan), ',') }
+
+test "no scene's name can break a download, and an omission's row has its scene" {
+  var film = harbor_film()
+  film.name_scene(1, "=A -->\n\n<b>")
+  _ = film.add_event(Event { at: 290 })
+  expect write_as(:subtitles, fit(film)).contains("\nNOTE =A --&gt; &lt;b&gt;, from film time")
+  names = cells_of(fit(film))[2..].map(row => row[7])
+  expect names.size == 2 and names.all(it => it.ends_with("=A --> <b>") and not it.starts_with("="))
+}
+
+test "a change at 0:00 names the first scene, and a freeze there is on neither side of it" {
+  event = Event { at: 0, short: "Dawn.", may_freeze: true }
+  expect cells_of(fit(with_changes(film_with([(0, 100)], [event]), [0])))[1][6..]
+    == ["Freeze the picture at film time 0:00.0 for 0.5 s", "Scene 1"]
+}
+
 // The proofs end at the script's lines. The rest of this file reads each download back, cuts its
 // freezes into the film as an editor would, and goes through the result a tenth at a time.
-data Reading { start: Int, length: Int, words: Text }
+data Reading { start: Int, length: Int, words: Text, scene: Text }
+data Freeze { at: Int, length: Int, is_before_change: Bool }
 
 data Download {
   readings: List<Reading> = [],
-  freezes: List<(Int, Int)> = [],
+  freezes: List<Freeze> = [],
+  headings: List<Text> = [],
   omitted: List<Text> = [],
 }
 
@@ -90,9 +144,13 @@ fn between(text: Str, before: Str, after: Str) -> Text {
 
 fn Download.take_note(edit self, note: Str) {
   if note.contains("Freeze") {
-    @freezes.push(
-      (time_in(between(note, "film time ", " for")), time_in(between(note, " for ", " s")))
-    )
+    @freezes.push(Freeze {
+      at: time_in(between(note, "film time ", " for")),
+      length: time_in(between(note, " for ", " s")),
+      is_before_change: note.contains("before the scene change"),
+    })
+  } else if note.contains(", from film time ") {
+    @headings.push(note.trim_prefix("NOTE ").trim_prefix("== ").trim_suffix(" =="))
   } else if note.contains("Event ") {
     @omitted.push(note.trim_prefix("- ").trim_prefix("NOTE ").trim_prefix("Not in the script: "))
   }
@@ -101,13 +159,14 @@ fn Download.take_note(edit self, note: Str) {
 fn read_back(format: Format, text: Str) -> Download {
   var download = Download {}
   if format == :spreadsheet {
-    for row in csv.decode<Row>(text, ',') {
+    for row in rows_in(text) {
       download.take_note(row.note)
       if row.start.is_empty() { continue }
       download.readings.push(Reading {
         start: time_in(row.start),
         length: time_in(row.length),
         words: row.narration,
+        scene: row.scene,
       })
     }
 
@@ -124,25 +183,35 @@ fn read_back(format: Format, text: Str) -> Download {
       start = time_in(between(line, ". ", ", for"))
       length = time_in(between(line, ", for ", " s"))
     } else if line.starts_with("long") or line.starts_with("short") {
-      download.readings.push(Reading { start, length, words: line })
+      scene = (download.headings.last() else "").cut(',').0
+      download.readings.push(Reading { start, length, words: line, scene })
     }
   }
 
   download
 }
 
-// The film time that's on screen at each tenth of the cut film, and whether it's frozen.
-fn cut_in(film: Film, freezes: [(Int, Int)]) -> List<(Int, Bool)> {
-  var frames = List<(Int, Bool)>()
+// The film time at each tenth of the cut film, whether it's frozen, and which scene is showing.
+fn cut_in(film: Film, freezes: [Freeze]) -> List<(Int, Bool, Int)> {
+  var frames = List<(Int, Bool, Int)>()
   for time in 0..=film.length {
-    for (at, length) in freezes {
-      if at == time { frames.grow_by(length, (time, true)) }
+    for freeze in freezes.filter(it => it.at == time).sorted_by(it => not it.is_before_change) {
+      held = if freeze.is_before_change { time - 1 } else { time }
+      frames.grow_by(freeze.length, (time, true, scene_number(film, held)))
     }
 
-    if time < film.length { frames.push((time, false)) }
+    if time < film.length { frames.push((time, false, scene_number(film, time))) }
   }
 
   frames
+}
+
+// The name of an event's scene, and when that begins.
+fn scene_of(film: Film, event: Event) -> (Text, Int) {
+  if film.scene_changes.is_empty() { return ("", 0) }
+  change = film.scene_changes.filter(it => it.at <= event.at).max_by(it => it.at)
+  name = change?.name else ""
+  (if name.is_empty() { "Scene {scene_number(film, event.at)}" } else { name }, change?.at else 0)
 }
 
 test "a narrator who follows any download keeps every rule" (minute: Minute, format: Format) {
@@ -171,14 +240,16 @@ test "a narrator who follows any download keeps every rule" (minute: Minute, for
     }
 
     under = frames[reading.start..reading.start + reading.length]
-    for (time, is_frozen) in under {
+    expect under.all(frame => frame.2 == scene_number(film, event.at))
+    expect reading.scene == scene_of(film, event).0
+    for (time, is_frozen, _) in under {
       expect not film.sounds.any(
         it => it.start < time < it.end or (time == it.start and not is_frozen)
       )
     }
 
     // There's a pause on at least one side of a freeze.
-    for (time, is_frozen) in under {
+    for (time, is_frozen, _) in under {
       expect not is_frozen
         or [time - 1, time].any(tenth => not film.sounds.any(it => it.start <= tenth < it.end))
     }
@@ -191,6 +262,17 @@ test "a narrator who follows any download keeps every rule" (minute: Minute, for
   }
 
   expect frames.size == film.length + frozen
+
+  // Just the scenes that have lines are headed, and each of them once.
+  var headings = List<Text>()
+  for (name, start) in described.map(event => scene_of(film, event)) {
+    heading = "{name}, from film time {show(start)}"
+    if format != :spreadsheet and name != "" and not headings.has(heading) {
+      headings.push(heading)
+    }
+  }
+
+  expect download.headings == headings
 
   story = film.events.sorted_by(event => (event.at, event.id))
   expect described == story.filter(event => described.has(event))

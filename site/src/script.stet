@@ -1,11 +1,12 @@
 // The narrator's timed script.
 import fields
-import ./cues { Cue, is_allowed }
+import ./cues { Cue, Side, freeze_side, is_allowed }
 import ./cut { are_in_turn, played_at, reached_at, spoken_at }
 import ./film { Film, Sound }
 import ./pace { words_in }
 import ./plan { Entry, Plan }
 import ./playback { running_length, total_freeze }
+import ./scenes { Scene, scene_at }
 import ./timecode { show, show_length }
 
 part proofs/script
@@ -23,18 +24,25 @@ pub data Line {
   words: Text,
   // What the narrator hears just before they start.
   prompt: Text,
+  // These are none in a film with no scene changes.
+  scene: Scene?,
+  side: Side?,
+  // Whether it's the first line of its scene.
+  has_heading: Bool,
 }
 
 pub Line is fields.Fields
 
 // An event that the listener won't hear about.
-pub data Omission { key id: Int, at: Int, name: Text, lacks: Int? }
+pub data Omission { key id: Int, at: Int, name: Text, lacks: Int?, scene: Scene? }
 
 pub data Script { lines: List<Line>, omissions: List<Omission> }
 
 // The line has its own event's words, in the wording that there's time for.
-spec fn is_line_for(entry: Entry, line: Line) -> Bool {
+spec fn is_line_for(film: Film, entry: Entry, line: Line) -> Bool {
   entry.outcome == :placed(line.cue)
+    and line.scene == scene_at(film.scene_changes, entry.event.at)
+    and line.side == freeze_side(film, entry.event, line.cue)
     and line.words == words_in(entry.event.text(line.cue.wording)).join(" ")
 }
 
@@ -50,10 +58,10 @@ spec fn is_omission_for(entry: Entry, omission: Omission) -> Bool {
 }
 
 // Each entry has just one line or one omission, and they're in the entries' order.
-spec fn are_lines_for(entries: [Entry], lines: [Line]) -> Bool {
+spec fn are_lines_for(film: Film, entries: [Entry], lines: [Line]) -> Bool {
   placed = entries.filter(entry => entry.outcome is :placed(_))
   lines.size == placed.size
-    and every position, line in lines { is_line_for(placed[position], line) }
+    and every position, line in lines { is_line_for(film, placed[position], line) }
 }
 
 spec fn are_omissions_for(entries: [Entry], omissions: [Omission]) -> Bool {
@@ -69,20 +77,29 @@ spec fn are_timed(lines: [Line]) -> Bool {
   }
 }
 
+spec fn are_headed(lines: [Line]) -> Bool {
+  every position, line in lines {
+    line.has_heading == (line.scene != if position == 0 { none } else { lines[position - 1].scene })
+  }
+}
+
 pub fn write_script(plan: Plan) -> Script {
   // Each entry of the plan is either a line or an omission, and the lines keep the plan's times.
   claim result.lines.size + result.omissions.size == plan.entries.size
   claim result.lines.map(line => line.cue) == plan.cues()
-  claim are_lines_for(plan.entries, result.lines) and are_timed(result.lines)
+  claim are_lines_for(plan.film, plan.entries, result.lines) and are_timed(result.lines)
+  claim are_headed(result.lines)
   claim are_omissions_for(plan.entries, result.omissions)
 
   var lines = List<Line>(), omissions = List<Omission>(), frozen_so_far = 0
   for done, entry in plan.entries {
-    invariant are_lines_for(plan.entries[..done], lines) and are_timed(lines)
+    invariant are_lines_for(plan.film, plan.entries[..done], lines) and are_timed(lines)
+    invariant are_headed(lines)
     invariant are_omissions_for(plan.entries[..done], omissions)
     invariant frozen_so_far == lines.sum(line => line.cue.freeze)
 
     event = entry.event
+    scene = scene_at(plan.film.scene_changes, event.at)
     if entry.outcome is :placed(cue) {
       lines.push(Line {
         number: lines.size + 1,
@@ -90,12 +107,15 @@ pub fn write_script(plan: Plan) -> Script {
         cue,
         words: words_in(event.text(cue.wording)).join(" "),
         prompt: prompt_for(plan.film, cue, lines.last()?.cue.end else 0),
+        scene,
+        side: freeze_side(plan.film, event, cue),
+        has_heading: scene != lines.last()?.scene,
       })
 
       frozen_so_far += cue.freeze
     } else {
       lacks = if entry.outcome is :left_out(shortfall) { some(shortfall.lacks()) } else { none }
-      omissions.push(Omission { id: event.id, at: event.at, name: event.name(), lacks })
+      omissions.push(Omission { id: event.id, at: event.at, name: event.name(), lacks, scene })
     }
   }
 
@@ -211,7 +231,13 @@ fn ending_of(sound: Sound) -> Text {
 
 pub fn Line.freeze_note(self) -> Text {
   if @cue.freeze == 0 { return "" }
-  "Freeze the picture at film time {show(@cue.end)} for {show_length(@cue.freeze)}"
+  note = "Freeze the picture at film time {show(@cue.end)} for {show_length(@cue.freeze)}"
+  if @side is some(side) { "{note}, {side.name} the scene change" } else { note }
+}
+
+pub fn Line.heading(self) -> Text? {
+  if not @has_heading { return none }
+  @scene.map(scene => "{scene.name}, from film time {show(scene.start)}")
 }
 
 pub fn Omission.reason(self) -> Text {

@@ -79,3 +79,10 @@ test "and so does one who goes at the first sound that matches it, where sounds 
     listening_from = line.cue.end
   }
 }
+
+test "the generated films have freezes on both sides of a change" {
+  lines = List
+    .filled_by(100, seed => Minute { seed: u32(seed), settings: none })
+    .flat_map(minute => write_script(fit(minute.film())).lines)
+  expect Side.all.all(side => lines.count(line => line.side == side) >= 3)
+}

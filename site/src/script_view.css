@@ -7,6 +7,9 @@ hgroup { margin-bottom: 0.75rem }
 .prompt { color: var(--muted-foreground) }
 .freeze-note { padding: 0 0.375rem; border-radius: 0.25rem; background: color-mix(in srgb, var(--freeze) 35%, transparent); color: var(--foreground) }
 
+.scene-heading { break-after: avoid }
+.scene-heading h3 { margin: 0.5rem 0 0; font-size: 0.9375rem; white-space: normal; overflow-wrap: anywhere }
+
 .omissions { margin-top: 1.25rem; padding-left: 0.875rem; border-left: 3px solid var(--lacking) }
 .omissions ul { margin: 0.25rem 0 0; padding: 0; list-style: none }
 

@@ -38,7 +38,12 @@ pub view ScriptView(on.open_event: Int) {
       empty="Nothing has been placed yet."
       class="script-table"
     >
-      view cell(line, field) { <LineCell line={line} field={field}/> }
+      view row(index, row) {
+        if row.record.heading() is some(heading) {
+          <tr class="scene-heading"><td colspan={@columns.size}><h3>{heading}</h3></td></tr>
+        }
+        <data_table.TableRow table={@table} index={index} row={row} cell={LineCell}/>
+      }
     </data_table.Table>
     if not @script.omissions.is_empty() {
       <Omissions omissions={@script.omissions} on.open={on.open_event(value)}/>

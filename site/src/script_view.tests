@@ -1,5 +1,6 @@
-import test_tabs { BrowserTab, css, open_tab }
-import ./helpers { choose_event }
+import test_tabs { BrowserTab, css, open_tab, wait }
+import ./helpers { choose_event, open_with }
+import ./samples { harbor_film, long_film, with_changes }
 
 with test_tabs
 
@@ -39,4 +40,38 @@ test "with no freezes there's just one clock" {
   expect tab.texts(css(".script hgroup p"))
     == ["Read at 160 words a minute. The film runs for 1:13.0, with no freezes."]
   expect tab.count(css(".omissions li")) == 2
+}
+
+test "each scene's lines are headed, on the page and on paper, unless it has none" {
+  tab = open_with(with_changes(harbor_film(), [250]))
+  tab.click("Script")
+  tab.set_printing(each(false, true))
+  expect tab.texts(css(".script h3, .script td strong, .words, .freeze-note")) == [
+    "Scene 1, from film time 0:00.0",
+    "0:08.0",
+    "She hides the letter.",
+    "Freeze the picture at film time 0:08.8 for 1.0 s, before the scene change",
+    "The harbor, from film time 0:08.8",
+    "0:09.8",
+    "Boats at anchor.",
+    "Freeze the picture at film time 0:08.8 for 1.5 s, after the scene change",
+  ]
+}
+
+test "a long script with many headings can be scrolled through to its last line" {
+  set_time_limit(120s)
+  tab = open_with(with_changes(long_film(15), List.filled_by(44, scene => (scene + 1) * 200)))
+  tab.click("Script")
+  var numbers = Set<Text>(), headings = Set<Text>()
+  for _ in 0..40 {
+    for number in tab.texts(css(".script tr:not(.scene-heading) td:first-child")) {
+      numbers.add(number)
+    }
+
+    for heading in tab.texts(css(".scene-heading")) { headings.add(heading) }
+    tab.scroll_by(css(".script"), 0.0, 400.0)
+    wait(100ms)
+  }
+
+  expect headings.size == 45 and numbers.size + tab.count(css(".omissions li")) == 150
 }

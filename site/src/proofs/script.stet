@@ -2,7 +2,7 @@
 part of script
 
 proof fn follows_the_plan(plan: Plan, lines: [Line]) {
-  require are_lines_for(plan.entries, lines) and are_timed(lines)
+  require are_lines_for(plan.film, plan.entries, lines) and are_timed(lines)
 
   spec placed = plan.entries.filter(entry => entry.outcome is :placed(_))
   spec cues = lines.map(line => line.cue)
