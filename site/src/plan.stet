@@ -4,7 +4,7 @@ import ./cues {
 }
 import ./film { Event, Film, Wording }
 import ./merit { Score, cue_score, total_score }
-import ./scenes { stays_in_scene }
+import ./scenes { is_same_scene, stays_in_scene }
 import ./search { beats, best_cues, is_arrangement, is_best, take_turns }
 import ./shortfall { Shortfall, find_shortfall, is_shortfall_of }
 import ./silences { Span, are_silences_of, find_silences, is_quiet }
@@ -97,8 +97,8 @@ pub proof fn does_no_harm(plan: Plan, entry: Entry, cue: Cue, moment: Int) {
   }
 
   // No scene change comes between the event and any picture that runs under its description.
-  claim every change in plan.film.scene_changes {
-    if cue.start <= moment < cue.end { (change.at <= moment) == (change.at <= entry.event.at) }
+  claim if cue.start <= moment < cue.end {
+    is_same_scene(plan.film.scene_changes, entry.event.at, moment)
   }
 
   // Nothing from a surprise onward is heard before that surprise is seen.

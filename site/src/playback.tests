@@ -1,5 +1,5 @@
 import ./plan { fit }
-import ./samples { Sample, film_with }
+import ./samples { Minute, Sample, film_with, harbor_film, scene_number }
 
 // The description runs from 2.0 s to 3.0 s, and then the picture is held for 1.0 s.
 fn frozen_plan() -> Plan {
@@ -44,4 +44,33 @@ test "playing through shows each picture once, and gives everything its full tim
   }
 
   for time in 0..=running_length(plan) { expect playhead_at(plan, time).running_time(plan) == time }
+}
+
+test "at a scene change, the playhead stays on its side when a freeze there goes" {
+  var film = harbor_film()
+  plan = fit(film)
+  expect Playhead { film_time: 88 }.running_time(plan) == 98
+  film.remove_event(1)
+  expect playhead_at(plan, 103).running_time(fit(film)) == 93
+  expect playhead_at(plan, 93).running_time(fit(film)) == 88
+}
+
+test "the scenes are shown in order, and nothing is narrated or on screen outside its own" (
+  minute: Minute,
+) {
+  set_time_limit(5m)
+  film = minute.film()
+  plan = fit(film)
+  var last_scene = 1
+  for time in 0..=running_length(plan) {
+    frame = frame_at(plan, time)
+    scene = scene_number(film, frame.picture)
+    expect scene >= last_scene and playhead_at(plan, time).running_time(plan) == time
+    if frame.narration is some(now) { expect scene_number(film, now.event.at) == scene }
+
+    latest = film.events.filter(it => it.at <= frame.picture).max_by(it => (it.at, it.id))
+    is_in_scene = latest is some(event) and scene_number(film, event.at) == scene
+    expect on_screen(plan, frame.picture) == (if is_in_scene { latest } else { none })
+    last_scene = scene
+  }
 }

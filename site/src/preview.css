@@ -15,7 +15,8 @@
 
 .screen.frozen { box-shadow: inset 0 0 0 2px var(--freeze), inset 0 0 3.5rem #7fe0f255 }
 
-.overlay { display: flex; justify-content: space-between; color: #a9b8c6; font-size: 0.8125rem }
+.overlay { display: flex; gap: 0.75rem; justify-content: space-between; align-items: center; color: #a9b8c6; font-size: 0.8125rem; white-space: nowrap }
+.scene-name { flex: 1; min-width: 0; overflow: hidden; color: var(--scene); text-overflow: ellipsis }
 .freeze-left { display: flex; gap: 0.375rem; align-items: center; color: var(--freeze) }
 
 .picture { display: grid; gap: 0.25rem; align-content: center; overflow: hidden; text-align: center }

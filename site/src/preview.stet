@@ -2,9 +2,10 @@
 import icons { Icon }
 import ./film { Sound }
 import ./pace { spoken_words }
-import ./playback { Narration }
+import ./playback { Narration, on_screen }
 import ./player
 import ./project
+import ./scenes { scene_at }
 import ./timecode { show, show_length }
 import ./voice { VoiceButton }
 
@@ -17,11 +18,13 @@ pub view Preview() {
 
 view Screen() {
   live frame = player.frame
-  live latest = project.plan.entries.last_where(entry => entry.event.at <= @frame.film_time)
+  live latest = on_screen(project.plan, @frame.picture)
+  live scene = scene_at(project.film.scene_changes, @frame.picture)
 
   <div class="screen" class.frozen={@frame.freeze_left > 0}>
     <div class="overlay">
       <span class="film-time">"Film {show(@frame.film_time)}"</span>
+      if @scene is some(scene) { <span class="scene-name">{scene.name}</span> }
       if @frame.freeze_left > 0 {
         <span class="freeze-left">
           <Icon name={icons.snowflake}/>"Frozen, {show_length(@frame.freeze_left)} left"
@@ -29,9 +32,9 @@ view Screen() {
       }
     </div>
     <div class="picture">
-      if @latest is some(entry) {
+      if @latest is some(seen) {
         <small>"On screen"</small>
-        <p>{entry.event.name()}</p>
+        <p>{seen.name()}</p>
       } else {
         <small>"Text preview"</small>
         <p>{project.film.name()}</p>

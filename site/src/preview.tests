@@ -1,7 +1,7 @@
 import test_tabs { css, open_tab, wait }
 import ./film { Event }
 import ./helpers { choose_event, open_with, outcomes }
-import ./samples { film_with, words_to_say }
+import ./samples { film_with, harbor_film, with_changes, words_to_say }
 
 with test_tabs
 
@@ -96,4 +96,30 @@ test "an event is marked in film time, ready to be written" {
   tab.click("Mark event at 1:10.0")
   expect tab.value("Seen at") == "1:10.0" and tab.is_focused("What happens")
   expect outcomes(tab).last() == "No words yet" and tab.is_visible("Play")
+}
+
+test "the preview names the scene whose picture is showing, and only that scene's events" {
+  tab = open_with(with_changes(harbor_film(), [250]))
+  for (position, scene, seen) in [
+    (87, "Scene 1", "She hides the letter."),
+    (93, "Scene 1", "She hides the letter."),
+    (97, "Scene 1", "She hides the letter."),
+    (98, "The harbor", "Boats at anchor."),
+    (103, "The harbor", "Boats at anchor."),
+    (274, "The harbor", "Boats at anchor."),
+    (275, "Scene 3", "Test"),
+  ] {
+    tab.type("Position", "{position}")
+    expect tab.texts(css(".scene-name, .picture p")) == [scene, seen]
+  }
+
+  expect tab.count(css(".scene-name")) == 1 and not tab.is_visible("On screen")
+  expect open_with(film_with([], [])).count(css(".scene-name")) == 0
+}
+
+test "choosing an event that opens a scene shows it, and not the freeze before the change" {
+  tab = open_with(harbor_film())
+  choose_event(tab, "Boats at anchor.")
+  expect tab.texts(css(".scene-name, .picture p, .clock"))
+    == ["The harbor", "Boats at anchor.", "0:09.8 / 0:32.5"]
 }

@@ -37,6 +37,11 @@ pub fn scene_start(changes: [SceneChange], time: Time) -> Time {
   start
 }
 
+// No change comes between the pictures at these two times.
+pub spec fn is_same_scene(changes: [SceneChange], first: Int, second: Int) -> Bool {
+  every change in changes { (change.at <= first) == (change.at <= second) }
+}
+
 // Whether this stretch lies in the scene that's showing at `time`. It may touch either edge.
 pub spec fn stays_in_scene(changes: [SceneChange], time: Int, start: Int, end: Int) -> Bool {
   every change in changes {
