@@ -123,3 +123,10 @@ test "choosing an event that opens a scene shows it, and not the freeze before t
   expect tab.texts(css(".scene-name, .picture p, .clock"))
     == ["The harbor", "Boats at anchor.", "0:09.8 / 0:32.5"]
 }
+
+test "an event that's marked during a freeze before a change is in the scene that's showing" {
+  tab = open_with(harbor_film())
+  tab.type("Position", "93")
+  tab.click("Mark event at 0:08.7")
+  expect tab.value("Seen at") == "0:08.7"
+}

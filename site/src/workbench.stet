@@ -24,10 +24,11 @@ var is_pasting = false
 
 pub fn go_to(next: Step) { @step = next }
 
-// The preview stops, since the volunteer is about to write.
+// The preview stops, since the volunteer is about to write. The event goes in the scene that they
+// can see, even during a freeze before a change.
 pub fn mark_event() {
   player.pause()
-  project.add_event(player.frame.film_time)
+  project.add_event(player.frame.picture)
   go_to(:events)
   Window.focus("event-note")
 }
@@ -86,7 +87,7 @@ view StepActions() {
     }
     :events => {
       <button class="primary" on.click={mark_event()}>
-        <Icon name={icons.map_pin_plus}/>"Mark event at {show(player.frame.film_time)}"
+        <Icon name={icons.map_pin_plus}/>"Mark event at {show(player.frame.picture)}"
       </button>
     }
     :script => <ScriptActions/>
