@@ -23,7 +23,12 @@ pub view SceneTable() {
   )
 
   <data_table.Table table={@table} label="Scene changes" class="scene-table" cards={false}>
-    view cell(change, field) { <SceneCell change={change} field={field}/> }
+    // The table would draw only the rows in view, and a new one has to be there to take the focus.
+    view body() {
+      for index, row in @table.page key row.id {
+        <data_table.TableRow table={@table} index={index} row={row} cell={SceneCell}/>
+      }
+    }
   </data_table.Table>
 }
 

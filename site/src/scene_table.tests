@@ -64,3 +64,11 @@ test "naming and deleting are each one step to undo and redo" {
   tab.click("Redo")
   expect tab.value("Name of the scene at 0:20.0") == "The harbor"
 }
+
+test "a new change is ready to be named, however far down the list it is" {
+  tab = open_scenes(List.filled_by(60, scene => (scene + 1) * 5))
+  tab.type("Position", "500")
+  tab.click("Mark scene change at 0:50.0")
+  expect tab.is_focused("Name of the scene at 0:50.0") and placeholder(tab, "0:50.0") == "Scene 62"
+  expect tab.bounding_box("Name of the scene at 0:50.0").overlaps(tab.bounding_box(css(".panel")))
+}
