@@ -9,6 +9,8 @@ test "the example's events are listed in story order, with what became of each" 
   expect tab.texts(css(".event-name"))[..3]
     == ["The lighthouse", "Nell lights a candle", "The cat stares"]
   expect tab.texts(css(".event-facts"))[5] == "0:41.0 · Essential · Surprise"
+  expect tab.texts(css(".event-facts"))[7] == "0:59.2 to 1:05.2 · Useful"
+  expect tab.texts(css(".scene")) == ["The rock", "The kitchen", "The door", "The rock at night"]
   expect tab.texts(css(".event-row .badge"))
     == ["Long", "Short", "Long", "Lacks 0.8 s", "Long", "Freeze 1.5 s", "Short", "Long", "Long"]
 }

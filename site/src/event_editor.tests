@@ -22,7 +22,7 @@ test "a description that doesn't fit says what it lacks, and fits once it's cut 
   choose_event(tab, "Rain on the window")
   expect verdict_of(tab) == [
     "It doesn't fit, and lacks 0.8 s",
-    "The short wording needs 2.2 s. The longest free silence near the event is 1.4 s, at 0:25.2. There's time for 2 words.",
+    "The short wording needs 2.2 s. The longest free silence near the event in its scene is 1.4 s, at 0:25.2. There's time for 2 words.",
   ]
 
   expect tab.attribute(css(".gauge span"), "style")?.contains("63%") == true
@@ -65,7 +65,7 @@ test "a freeze is offered only where it would be enough" {
   tab.type("Long wording", "")
   tab.type("Short wording", "word ".repeat(12))
   expect verdict_of(tab)[1]
-    == "The short wording needs 4.8 s. The longest free silence near the event is 1.4 s, at 0:25.2, and a freeze can add 3.0 s. There's time for 10 words."
+    == "The short wording needs 4.8 s. The longest free silence near the event in its scene is 1.4 s, at 0:25.2, and a freeze can add 3.0 s. There's time for 10 words."
   tab.click("May freeze")
   expect outcomes(tab)[3] == "Lacks 3.4 s" and not tab.is_visible("Allow a freeze")
 }

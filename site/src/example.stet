@@ -1,6 +1,7 @@
 // The film that a first visit opens with. It has one of everything: long and short wordings,
-// protected sounds, a surprise, a freeze, and a description that doesn't fit.
-import ./film { Event, Film, Sound }
+// protected sounds, scenes, an event that lasts, a surprise, a freeze, and a description that
+// doesn't fit.
+import ./film { Event, Film, SceneChange, Sound }
 
 pub const example_title = "The Keeper's Birthday"
 
@@ -19,6 +20,13 @@ const sounds = [
   Sound { start: 498, end: 534, text: "TOM: It's only a little bit wet." },
   Sound { start: 550, end: 590, text: "NELL: Well. You'd better all come up." },
   Sound { start: 630, end: 668, kind: :protected, text: "A fiddle strikes up" },
+]
+
+const scene_changes = [
+  SceneChange { at: 0, name: "The rock" },
+  SceneChange { at: 55, name: "The kitchen" },
+  SceneChange { at: 352, name: "The door" },
+  SceneChange { at: 668, name: "The rock at night" },
 ]
 
 const events = [
@@ -73,6 +81,7 @@ const events = [
   },
   Event {
     at: 592,
+    lasts: 60,
     note: "Nell hides the pan",
     long: "Nell hides the pan behind her back, and smiles.",
     short: "Nell smiles.",
@@ -89,6 +98,7 @@ const events = [
 pub fn example_film() -> Film {
   var film = Film { title: example_title, length: 730 }
   for sound in sounds { film.add_sound(sound) }
+  for change in scene_changes { _ = film.add_scene_change(change) }
   for event in events { _ = film.add_event(event) }
   film
 }

@@ -63,14 +63,19 @@ view Guide() {
       <li>
         "Set the film's length, paste its dialogue times, and protect any sound that matters."
       </li>
+      <li>"Mark each scene change, and name the scene if you like. Names are never spoken."</li>
       <li>
-        "Mark each thing that a blind viewer would miss, and write a long and a short wording."
+        "Mark each thing that a blind viewer would miss, and write a long and a short wording. "
+        "If it stays on screen, give it a “Seen until”, up to a minute later, so that its description can wait for a silence."
       </li>
       <li>"Play the preview, mend what doesn't fit, and send the script to the narrator."</li>
     </ol>
     <h3>"What it keeps to"</h3>
     <ul>
       <li>"A description never overlaps dialogue or a protected sound."</li>
+      <li>
+        "It stays in the scene where its event is first seen. A freeze at a change holds that scene's picture."
+      </li>
       <li>"A surprise, and all that follows it, is never described before it's seen."</li>
       <li>"Each description is placed once, in story order, or listed with the time it lacks."</li>
       <li>

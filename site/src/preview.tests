@@ -60,11 +60,11 @@ test "each word lights up once there has been time for those before it" {
 test "during a freeze the film's clock stops, and the narrator goes on" {
   tab = open_tab("/")
   tab.type("Position", "425")
-  expect tab.texts(css(".overlay > span")) == ["Film 0:42.1", "Frozen, 1.1 s left"]
+  expect tab.texts(css(".overlay > span")) == ["Film 0:42.1", "The door", "Frozen, 1.1 s left"]
   expect tab.texts(css(".caption")) == ["The whole village, in paper hats."]
 
   tab.type("Position", "440")
-  expect tab.texts(css(".overlay > span")) == ["Film 0:42.5"]
+  expect tab.texts(css(".overlay > span")) == ["Film 0:42.5", "The door"]
   expect tab.texts(css(".caption")) == ["ALL: Happy birthday, Nell!"]
 }
 

@@ -134,10 +134,19 @@ pub fn with_changes(take film: Film, times: [Int]) -> Film {
 
 // The picture freezes on both sides of a change at 0:08.8, first for 1.0 s and then for 1.5 s.
 pub fn harbor_film() -> Film {
-  var film = usual_film(300, [(0, 80), (88, 200)], [
-    Event { at: 80, long: "She folds the letter and hides it away.", short: "She hides the letter.", may_freeze: true },
-    Event { at: 88, long: "Boats at anchor.", may_freeze: true },
-  ])
+  var film = usual_film(
+    300,
+    [(0, 80), (88, 200)],
+    [
+      Event {
+        at: 80,
+        long: "She folds the letter and hides it away.",
+        short: "She hides the letter.",
+        may_freeze: true,
+      },
+      Event { at: 88, long: "Boats at anchor.", may_freeze: true },
+    ],
+  )
   _ = film.add_scene_change(SceneChange { at: 88, name: "The harbor" })
   film
 }

@@ -8,7 +8,8 @@ pub data Shortfall {
   // The wording that's quickest to say, and how long that takes.
   wording: Wording,
   needed: Int,
-  // The longest silence that it could use in its scene, with the other descriptions left where they are.
+  // The longest silence that it could use in its scene, with the other descriptions left where they
+  // are.
   room: Span?,
   // How far a freeze could stretch that.
   freeze: Int,
@@ -24,7 +25,14 @@ pub fn Shortfall.lacks(self) -> Int { @needed - @available() }
 
 // Whether the event's description could run from `start` to `end`, if it were that long and the
 // film had these scene changes.
-pub spec fn is_room(film: Film, changes: [SceneChange], event: Event, free: Span, start: Int, end: Int) -> Bool {
+pub spec fn is_room(
+  film: Film,
+  changes: [SceneChange],
+  event: Event,
+  free: Span,
+  start: Int,
+  end: Int,
+) -> Bool {
   is_quiet(film, start, end)
     and stays_in_scene(changes, event.at, start, end)
     and is_near(film, event, start)
@@ -33,7 +41,13 @@ pub spec fn is_room(film: Film, changes: [SceneChange], event: Event, free: Span
     and end <= free.end
 }
 
-pub spec fn is_longest_room(film: Film, changes: [SceneChange], event: Event, free: Span, found: Span?) -> Bool {
+pub spec fn is_longest_room(
+  film: Film,
+  changes: [SceneChange],
+  event: Event,
+  free: Span,
+  found: Span?,
+) -> Bool {
   (if found is some(room) { is_room(film, changes, event, free, room.start, room.end) })
     and every start: Int {
       every end: Int {
@@ -53,7 +67,8 @@ pub spec fn is_shortfall_of(film: Film, event: Event, free: Span, found: Shortfa
     and found.freeze
       == (if found.room is not none and event.may_freeze { film.limits.longest_freeze } else { 0 })
     and found.is_crowded_out == would_fit_alone(film, film.scene_changes, event, found.needed)
-    and found.is_scene_in_the_way == (not found.is_crowded_out and would_fit_alone(film, [], event, found.needed))
+    and found.is_scene_in_the_way
+      == (not found.is_crowded_out and would_fit_alone(film, [], event, found.needed))
 }
 
 pub spec fn would_fit_alone(film: Film, changes: [SceneChange], event: Event, needed: Int) -> Bool {
@@ -85,7 +100,13 @@ pub fn find_shortfall(film: Film, silences: [Span], event: Event, free: Span) ->
   }
 }
 
-fn fits_alone(film: Film, changes: [SceneChange], silences: [Span], event: Event, needed: Int) -> Bool {
+fn fits_alone(
+  film: Film,
+  changes: [SceneChange],
+  silences: [Span],
+  event: Event,
+  needed: Int,
+) -> Bool {
   proved require are_silences_of(film, silences)
   claim result == would_fit_alone(film, changes, event, needed)
 
@@ -103,7 +124,13 @@ fn quickest_wording(film: Film, event: Event) -> Wording? {
   }
 }
 
-fn longest_room(film: Film, changes: [SceneChange], silences: [Span], event: Event, free: Span) -> Span? {
+fn longest_room(
+  film: Film,
+  changes: [SceneChange],
+  silences: [Span],
+  event: Event,
+  free: Span,
+) -> Span? {
   proved require are_silences_of(film, silences)
   claim is_longest_room(film, changes, event, free, result)
 
