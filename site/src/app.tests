@@ -43,6 +43,7 @@ test "every step fits a phone" {
   for step in ["Soundtrack", "Scenes", "Events", "Script"] {
     tab.click(step)
     expect not tab.overflows_horizontally(css("html"))
+    expect not tab.overflows_horizontally(css("[role=tablist]"))
   }
 }
 

@@ -3,6 +3,7 @@
 .pin {
   --size: 1.625rem;
   position: absolute;
+  z-index: 1;
   bottom: 0;
   display: flex;
   align-items: center;

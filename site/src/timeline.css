@@ -56,12 +56,14 @@
 
 .freeze { position: absolute; top: -0.25rem; height: 3rem; border-left: 3px solid var(--freeze); color: var(--freeze); pointer-events: none }
 .freeze span { display: flex; gap: 0.125rem; align-items: center; margin: -0.875rem 0 0 0.125rem; font-size: 0.6875rem; white-space: nowrap }
+.freeze.before-change { border-right: 3px solid var(--freeze); border-left: 0; translate: -100% }
+.freeze.before-change span { margin-right: 0.125rem }
 
 .scene { position: absolute; color: var(--scene); font-size: 0.6875rem; line-height: 1.125rem; overflow: hidden }
 .scene span { display: block; margin: 0 0.3125rem; overflow: hidden; text-overflow: ellipsis; white-space: nowrap }
 .scene-change { position: absolute; inset-block: 0; border-left: 2px solid var(--scene); translate: -1px; pointer-events: none }
 
-.playhead { position: absolute; inset-block: 0; border-left: 2px solid white; translate: -1px; pointer-events: none }
+.playhead { position: absolute; z-index: 1; inset-block: 0; border-left: 2px solid white; translate: -1px; pointer-events: none }
 .playhead::before { content: ""; position: absolute; left: -7px; border: 6px solid transparent; border-top: 8px solid white }
 .playhead.moving { transition: left 0.1s linear }
 

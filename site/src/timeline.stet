@@ -1,7 +1,7 @@
 // The film from left to right: its events, their descriptions, and the soundtrack that they avoid.
 import icons { Icon }
 import page
-import ./cues { Cue, reach_of }
+import ./cues { Cue, freeze_side, reach_of }
 import ./film { Event }
 import ./pins { Pins }
 import ./plan { Entry }
@@ -165,7 +165,11 @@ view CueBlock(entry: Entry, cue: Cue) {
     <span>{words}</span>
   </button>
   if cue.freeze > 0 {
-    <span class="freeze" style.left="{across(cue.end)}%">
+    <span
+      class="freeze"
+      class.before-change={freeze_side(project.film, entry.event, cue) == :before}
+      style.left="{across(cue.end)}%"
+    >
       <span><Icon name={icons.snowflake}/>{show_length(cue.freeze)}</span>
     </span>
   }

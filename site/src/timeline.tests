@@ -1,7 +1,7 @@
 import test_tabs { css, open_tab, wait }
 import ./film { Event }
 import ./helpers { choose_event, drawn_times, open_with }
-import ./samples { usual_film, with_changes }
+import ./samples { harbor_film, usual_film, with_changes }
 
 with test_tabs
 
@@ -92,4 +92,9 @@ test "a film with no scene changes has no row for them" {
   expect tab.texts(css(".lane-names span")) == ["Events", "Narration", "Soundtrack"]
   tab.press("s")
   expect tab.texts(css(".lane-names span, .scene"))[3..] == ["Scenes", "Scene 1"]
+}
+
+test "a freeze at a change is drawn on its own scene's side" {
+  [before, after] = drawn_times(open_with(harbor_film()), ".freeze", 300) else panic("not two")
+  expect before.0 < before.1 and before.1 == 88 and after.0 == 88 and after.0 < after.1
 }

@@ -33,6 +33,7 @@
 }
 
 @media (width < 40rem) {
+  .step-number { display: none }
   .events-panel { grid-template: fit-content(15rem) auto / minmax(0, 1fr) }
 }
 
