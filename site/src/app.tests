@@ -1,6 +1,6 @@
 import json
 import test_tabs { css, open_tab }
-import ./samples { long_film }
+import ./samples { busy_film, long_film }
 
 with test_tabs
 
@@ -67,6 +67,16 @@ test "a half-hour film can be edited, and its whole script printed" {
   tab.set_printing(true)
   expect tab.texts(css(".words"))[0] == "Dawn."
   expect tab.count(css(".words")) + tab.count(css(".omissions li")) == 300
+}
+
+// A page test's clock is simulated, so how long this takes has to be measured by hand.
+test "a film with fifteen scenes and many events that last is refitted at a key" {
+  set_time_limit(120s)
+  tab = open_tab("/")
+  tab.store(:local, "film", json.encode(busy_film()))
+  expect [".sound", ".scene", ".pin", ".stay"].map(it => tab.count(css(it))) == [180, 15, 100, 34]
+  tab.type("Long wording", "Dawn.")
+  expect tab.texts(css(".cue"))[0] == "Dawn."
 }
 
 test "no run of clicks and keys breaks the page" {

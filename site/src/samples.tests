@@ -171,3 +171,14 @@ pub fn long_film(minutes: Int) -> Film {
 
   film
 }
+
+// Twelve minutes, with 180 lines, 15 scenes and 100 events, a third of which last 30 s.
+pub fn busy_film() -> Film {
+  var film = with_changes(long_film(12), List.filled_by(14, scene => (scene + 1) * 480))
+  film.events.retain(event => event.id % 6 != 0)
+  for position, edit event in film.events {
+    if position % 3 == 0 { event.lasts = min(300, film.length - event.at) }
+  }
+
+  film
+}

@@ -1,7 +1,7 @@
 import ./example { example_film }
 import ./film { Limits, Wording }
 import ./pace { Pace }
-import ./samples { Sample, Minute, film_with, long_film, scene_number, words_to_say }
+import ./samples { Sample, Minute, busy_film, film_with, long_film, scene_number, words_to_say }
 import ./silences { find_silences }
 
 fn search(film: Film) -> List<Cue?> { best_cues(film, find_silences(film), film.story()) }
@@ -196,4 +196,9 @@ test "nor in the example, at the page's own settings and at each extreme" {
 test "nor in a film with fifty events" {
   set_time_limit(120s)
   expect score_found(long_film(5)) == best_score_by_table(long_film(5))
+}
+
+test "nor in one with fifteen scenes and a hundred events, a third of which last" {
+  set_time_limit(120s)
+  expect score_found(busy_film()) == best_score_by_table(busy_film())
 }
