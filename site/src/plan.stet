@@ -101,6 +101,10 @@ pub proof fn does_no_harm(plan: Plan, entry: Entry, cue: Cue, moment: Int) {
     is_same_scene(plan.film.scene_changes, entry.event.at, moment)
   }
 
+  // And its scene has a picture to hold, on one side or the other of where it may freeze.
+  claim is_same_scene(plan.film.scene_changes, entry.event.at, cue.end)
+    or is_same_scene(plan.film.scene_changes, entry.event.at, cue.end - 1)
+
   // Nothing from a surprise onward is heard before that surprise is seen.
   claim if entry.event.is_surprise { cue.start >= entry.event.at }
   claim every surprise in plan.film.events {

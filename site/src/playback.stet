@@ -31,7 +31,7 @@ pub fn frame_at(plan: Plan, running_time: Int) -> Frame {
 
   // Nor is a surprise narrated before the picture has reached it.
   claim if result.narration is some(now) and now.event.is_surprise {
-    result.film_time >= now.event.at
+    result.film_time >= result.picture >= now.event.at
   }
 
   // Nor is any event narrated over another scene's picture.

@@ -2,7 +2,7 @@
 import fields
 import ./cues { Cue, Side, freeze_side, is_allowed }
 import ./cut { are_in_turn, played_at, reached_at, spoken_at }
-import ./film { Film, Sound }
+import ./film { Film, SceneChange, Sound }
 import ./pace { words_in }
 import ./plan { Entry, Plan }
 import ./playback { running_length, total_freeze }
@@ -200,6 +200,36 @@ pub proof fn is_safe_to_read(plan: Plan, script: Script, position: Size, moment:
   } by {
     cut.plays_straight_through(cues, sound.start, moment)
   }
+}
+
+// The running time at which a new scene appears, if each freeze is cut in where its note says.
+spec fn appears_at(lines: [Line], change: SceneChange) -> Int {
+  change.at + lines.sum(line => freeze_ahead_of(line, change))
+}
+
+spec fn freeze_ahead_of(line: Line, change: SceneChange) -> Int {
+  is_ahead = line.cue.end < change.at or (line.cue.end == change.at and line.side == :before)
+  if is_ahead { line.cue.freeze } else { 0 }
+}
+
+// In the cut film, no scene change comes between an event and any part of its line.
+pub proof fn is_read_in_its_scene(plan: Plan, script: Script, position: Size, change: SceneChange) {
+  require script == write_script(plan) and position < script.lines.size
+  require plan.film.scene_changes.has(change)
+
+  spec event = plan.entries.filter(entry => entry.outcome is :placed(_))[position].event
+  spec line = script.lines[position]
+  claim if change.at <= event.at {
+    appears_at(script.lines, change) <= line.running_start
+  } else {
+    line.running_start + line.cue.length() <= appears_at(script.lines, change)
+  }
+
+  // A freeze is cut in ahead of the change just if its event comes before the change.
+  follows_the_plan(plan, script.lines)
+  splits_at_change(plan, script.lines, position, change)
+  sums_freezes_ahead(script.lines, position, change)
+  sums_freezes_ahead(script.lines, position + 1, change)
 }
 
 pub fn introduction(plan: Plan) -> Text {
