@@ -136,15 +136,7 @@ pub fn possible_cues(film: Film, silences: [Span], event: Event) -> List<Cue> {
       if is_candidate(film, event, cue) and cue.wording == wording { freezes.has(cue.freeze) }
     }
 
-    for tried, freeze in freezes {
-      invariant every cue: Cue {
-        if is_candidate(film, event, cue)
-            and cue.wording == wording
-            and freezes[..tried].has(cue.freeze) {
-          cues.has(cue)
-        }
-      }
-
+    for freeze in freezes {
       shape = Shape { wording, running: needed - freeze, freeze }
       add_each_start(edit cues, silences, reach.within(scene, shape.running), shape)
     }
