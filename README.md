@@ -24,9 +24,9 @@ The browser keeps one film at a time. Save a copy to keep another, or to pass it
 - **A change isn't a silence,** so it never lets the picture freeze within a sound or at a join. A freeze right at a change holds the picture of the description's own scene, and its note says "before the scene change" or "after the scene change".
 - **The time lacking** counts only silence in the event's scene. A scene change is said to be in the way when the description wouldn't fit even by itself, but would by itself with no changes.
 - **"Seen until"** is later than "Seen at" by at most a minute, and clearing it makes the event an instant again. Only the limit on starting after an event is counted from it. The limit on starting before, closeness, story order and a surprise's moment go by "Seen at".
-- **Moving an event** keeps how long it lasts.
-- **The script** heads each scene's lines with its name and the film time at which it begins, and a scene with no lines has no heading. The CSV has a last column, "Scene", and WebVTT has the headings as notes.
-- **The preview** names the scene whose picture is showing, in a freeze too, and "On screen" names only an event of that scene.
+- **Moving an event** keeps how long it lasts, so it can lengthen the film. A move that would take it past three hours is refused, and an arrow key that's held down stops when "Seen until" reaches the film's end.
+- **The script** heads each scene's lines with its name and the film time at which it begins, and a scene with no lines has no heading. The CSV has a last column, "Scene", and WebVTT has the headings as notes. The CSV gives the scene of what's left out, too.
+- **The preview** names the scene whose picture is showing, in a freeze too, and "On screen" names the latest event of that scene, even after its "Seen until". An event that's marked during a freeze before a change goes a tenth before the change, in the scene that's showing.
 - With no scene changes there's no heading, column or name.
 
 ## The rules, and what's proved
@@ -44,24 +44,28 @@ These are proved for every film and every paste. A proof covers a call that fini
 **The plan** (site/src/plan.stet), from which the timeline, the preview and the script are all drawn
 
 - A description never overlaps dialogue or a protected sound, and ends within the film's length as it's set.
+- It lies within its event's scene, and so does any freeze that it has, at the scene's edge at most.
 - A surprise's description never starts before its event. Nor does that of any event at or after the surprise, which could give it away just as well. They also wait for the end of any sound that has begun by the surprise, so a freeze can't put "He shoots her" ahead of the shot.
 - Every event appears in the plan once, in story order: placed, not fitting, or with no words yet. Events at the same moment keep the film's order. No two descriptions overlap.
-- A description starts within the set distance of its event, and has time for its words at the speaking rate. Counting the words is only tested.
+- A description starts within the set distance of its event, from before "Seen at" to after "Seen until", and has time for its words at the speaking rate. Counting the words is only tested.
 - The picture freezes only for an event that allows it, for no longer than the limit for each description, and never in the middle of a sound or between two that touch. It never freezes for a description that could do without it, with the others left where they are.
 - No arrangement is better, in the order of preference given below. That's among those whose freezes are whole half seconds, or as long as they can be.
-- A description is never listed as not fitting when there's room for it between its neighbors: after every earlier event's description, and before every later one's. What it lacks is its quickest wording, less the longest silence in reach there, less any freeze that it's allowed. With no such silence, it lacks all of its time. It's said to be crowded out just when it would fit by itself.
+- A description is never listed as not fitting when its scene has room for it, within its reach and between its neighbors: after every earlier event's description, and before every later one's. What it lacks is its quickest wording, less the longest silence in reach there, less any freeze that it's allowed. With no such silence, it lacks all of its time. It's said to be crowded out just when it would fit by itself, and a scene change is said to be in the way just when it wouldn't, but would by itself with no changes.
 
 **The script** (site/src/script.stet) **and the preview** (site/src/playback.stet)
 
 - Each placed event has one line, in order, with its own words in the wording that was fitted. Each other event has one omission, with its own name, time and shortfall.
 - The rules hold at the Start times, in the film with the script's freezes cut in. No line overlaps a sound or another line, or runs past the end. No freeze splits a sound, or parts two that touch. Each line starts near its event, and not before a surprise, or a surprise's sound, that it has to wait for.
-- The preview's frames never have the narrator and the soundtrack together, or a surprise narrated before its moment.
+- In that film, each line is read wholly within its event's scene, if a freeze that's noted as before a change is cut in before it, and any other there after it. Each line carries that scene, and just the first line of each scene is marked for a heading.
+- The preview's frames never have the narrator and the soundtrack together, a surprise narrated before its moment, or an event narrated over another scene's picture. The event that's chosen for "On screen" is never of another scene, or still to come.
 - The proofs stop at the script's lines and the preview's frames, before they're drawn or written to a file.
 
 These are only tested:
 
 - The downloads. Each kind is read back for generated films, its freezes are cut in, and the rules are checked a tenth at a time.
 - The script's prompts, and that the preview plays each line and sound, and lights each word, when the script says.
+- The scenes' names and numbers, the words of the headings and the freeze notes, and that "On screen" has the latest event.
+- That no two scene changes share a time in a file that opens. It's proved that marking or retiming one can't make them.
 - Which files open, and the advice that a refused paste gets.
 - That cutting a description to the advised number of words gets it placed.
 - That the proof's order of preference is the one below. The search is compared with two slow models that share no code with it: one tries every arrangement of a tiny film, and the other takes realistic films at any settings.
@@ -94,10 +98,10 @@ It's all in site/src, with each file's tests and styles beside it. The longer pr
 
 | Part | Files |
 |-|-|
-| What's entered | timecode, pace, film, timings, subtitles, example |
+| What's entered | timecode, pace, film, scenes, timings, subtitles, example |
 | The fitting, in order | silences, cues, merit, search, shortfall, plan |
 | What comes of it | playback, cut, script, exports |
 | The page's state | project, player |
 | The views | app, and the rest |
 
-It uses Stet's look, data_table, undo, uploads, icons, dialog, menus, tabs, toasts, tooltips and shortcuts. Two parts that might have fitted were left. extra/zoomable scales a picture both ways, where the timeline has to stretch only its time and keep its text the same size. extra/panes keeps its panes side by side, where these have to stack on a phone and on paper.
+It uses Stet's look, data_table, undo, uploads, icons, dialog, menus, tabs, toasts, tooltips and shortcuts. The script's headings are rows of its own, since data_table's groups go by a column's value and can be folded away, where two scenes may share a name and every line has to be printed. Two parts that might have fitted were left. extra/zoomable scales a picture both ways, where the timeline has to stretch only its time and keep its text the same size. extra/panes keeps its panes side by side, where these have to stack on a phone and on paper.
