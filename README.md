@@ -12,7 +12,7 @@ It's written in Stet. Stet's pages are experimental, and this one has been tried
 
 1. **Soundtrack.** Choose New film and set its length. Paste SRT or WebVTT subtitles, or lines such as `0:04 - 0:07.5 Who's there?`. Words in [brackets] become a protected sound, and you can add others by hand.
 2. **Scenes.** Mark each scene change at the playhead, by the button or the S key, and then name, retime or delete it. Each description is kept in its own scene. A film needn't have any.
-3. **Events.** Mark each thing that a blind viewer would miss, and write a long and a short wording. If it stays on screen, give it a "Seen until", and its description can wait for a later silence. Say how important it is, whether it's a surprise, and whether the picture may freeze for it. The film is refitted at each key, and as you drag an event along the timeline.
+3. **Events.** Mark each thing that a blind viewer would miss, and write a long and a short wording. If it stays on screen, give it a "Seen until", and its description can wait for a later silence. Say how important it is, whether it's a surprise, and whether the picture may freeze for it. If you know just where its description belongs, give it a "Start at". The film is refitted at each key, and as you drag an event along the timeline.
 4. **Script.** Play the text preview, which the browser can also read aloud. Then print the narrator's timed script, or download it as text, CSV or WebVTT.
 
 The browser keeps one film at a time. Save a copy to keep another, or to pass it on. Open refuses a file that lacks a length, a list of sounds or a list of events. Press `?` for the keys.
@@ -28,6 +28,15 @@ The browser keeps one film at a time. Save a copy to keep another, or to pass it
 - **The script** heads each scene's lines with its name and the film time at which it begins, and a scene with no lines has no heading. The CSV has a last column, "Scene", and WebVTT has the headings as notes. The CSV gives the scene of what's left out, too.
 - **The preview** names the scene whose picture is showing, in a freeze too, and "On screen" names the latest event of that scene, even after its "Seen until". An event that's marked during a freeze before a change goes a tenth before the change, in the scene that's showing.
 - With no scene changes there's no heading, column or name.
+
+## Choosing when a description starts
+
+- **"Start at" is a film time,** read as "Seen at" is. The description starts exactly then, or is listed as not fitting. The limits on starting before and after an event don't apply to it. Clearing it lets the page choose again, and moving the event leaves it as it is.
+- **Every other rule still holds.** A time that's in a sound, outside the event's scene or ahead of a surprise is taken, but the description is listed as not fitting, and the explanation says why. Story order still goes by "Seen at", so of two descriptions that would be heard out of order, one is left out.
+- **It has no priority.** Its wording and any freeze are chosen as for any other, and it can be crowded out. Closeness still goes by "Seen at", so with all else equal, it loses to a description that's nearer its own event. Make it more important to keep it.
+- **What it lacks** is counted from that time on, and the explanation names the time.
+- **A time past the film's end is refused,** so the film doesn't grow for it. The film's length can't be set to cut one off.
+- **The event list** shows the time, and the timeline marks it for the selected event in place of the shading, whether or not the description fits. The script doesn't mention it.
 
 ## The rules, and what's proved
 
