@@ -27,6 +27,7 @@ pub view SoundTable() {
   <data_table.Table
     table={@table}
     label="Dialogue and protected sounds"
+    id="sound-table"
     class="sound-table"
     cards={false}
   >
@@ -109,5 +110,8 @@ pub fn protect_sound() {
     kind: :protected,
   }))
 
-  if project.film.sounds.last() is some(added) { Window.focus("sound-{added.id}") }
+  // The table draws only the rows in view, and the new one has to be there to take the focus.
+  added = project.film.sounds.last() else return
+  Window.reveal_row("sound-table", "{added.id}")
+  Window.focus("sound-{added.id}")
 }

@@ -1,5 +1,7 @@
-import test_tabs { BrowserTab, open_tab }
-import ./helpers { enter, outcomes }
+import test_tabs { BrowserTab, css, open_tab }
+import ./film { Film }
+import ./helpers { enter, open_with, outcomes }
+import ./samples { long_film }
 
 with test_tabs
 
@@ -51,4 +53,26 @@ test "protecting a sound at the very end doesn't lengthen the film" {
   tab.click("Protect a sound")
   expect tab.value("Length") == "1:13.0"
   expect tab.value("End of the sound at 1:12.0") == "1:13.0"
+}
+
+test "in a long soundtrack, a new protected sound is in view and takes what's typed next" {
+  set_time_limit(120s)
+  tab = open_with(Film { ..long_film(12), events: [] })
+  tab.click("Soundtrack")
+  if each(false, true) { tab.click("Starts") }
+
+  // The table has to scroll both ways, in either order.
+  for (id, at) in [(181, 4200), (182, 615), (183, 7190)] {
+    tab.type("Position", "{at}")
+    tab.click("Protect a sound")
+    for key in ["h", "u", "m"] { tab.press(key) }
+    words = css("#sound-{id}")
+    expect tab.attribute(words, "aria-label") == "Words of the sound at {show(at)}"
+    expect tab.value(words) == "hum"
+
+    field = tab.bounding_box(words)
+    header = tab.bounding_box(css(".sound-table th:first-child"))
+    panel = tab.bounding_box(css(".panel"))
+    expect header.y + header.height <= field.y and field.y + field.height <= panel.y + panel.height
+  }
 }
