@@ -1,8 +1,9 @@
 import test_tabs { BrowserTab, TestFile, css, open_tab }
-import ./exports { Format }
+import ./exports { Format, write_as }
 import ./film { Event }
 import ./helpers { enter, open_with, outcomes }
-import ./samples { usual_film, with_changes }
+import ./plan { fit }
+import ./samples { harbor_film, usual_film, with_changes }
 
 with test_tabs
 
@@ -208,4 +209,34 @@ test "an older copy opens, and gives the downloads that it gave then" {
     NOTE Not in the script: Credits, at film time 0:09.9, lacks 3.0 s.
 
     """
+}
+
+// This one, and its spreadsheet, were made before the page had “Start at”.
+const harbor_copy = `{"title":"Test","length":300,"pace":{"words_per_minute":160,"breath":3},`
+  + `"limits":{"early":20,"late":50,"longest_freeze":30},"sounds":[`
+  + `{"id":1,"start":0,"end":80,"kind":"dialogue","text":"Line"},`
+  + `{"id":2,"start":88,"end":200,"kind":"dialogue","text":"Line"}],"events":[`
+  + `{"id":1,"at":80,"lasts":0,"note":"","long":"She folds the letter and hides it away.",`
+  + `"short":"She hides the letter.","importance":"useful","is_surprise":false,"may_freeze":true},`
+  + `{"id":2,"at":88,"lasts":0,"note":"","long":"Boats at anchor.","short":"",`
+  + `"importance":"useful","is_surprise":false,"may_freeze":true},`
+  + `{"id":3,"at":100,"lasts":50,"note":"","long":"Rain falls.","short":"",`
+  + `"importance":"useful","is_surprise":false,"may_freeze":false}],`
+  + `"scene_changes":[{"id":1,"at":88,"name":"The harbor"}]}`
+
+test "so does one that has scenes and an event that lasts" {
+  tab = open_tab("/")
+  open_file(tab, harbor_copy.bytes)
+  texts = download_all(tab).map(file => file.text())
+  expect texts[1]
+    == "\u{feff}Cue,Start,Film time,Length,Prompt,Narration,Note,Scene\r\n"
+      + "1,0:08.0,0:08.0,1.8 s,After “Line”,She hides the letter.,"
+      + "\"Freeze the picture at film time 0:08.8 for 1.0 s, before the scene change\",Scene 1\r\n"
+      + "2,0:09.8,0:08.8,1.5 s,,Boats at anchor.,"
+      + "\"Freeze the picture at film time 0:08.8 for 1.5 s, after the scene change\",The harbor\r\n"
+      + "3,0:22.5,0:20.0,1.1 s,After “Line”,Rain falls.,,The harbor\r\n"
+
+  var film = harbor_film()
+  _ = film.add_event(Event { at: 100, lasts: 50, long: "Rain falls." })
+  expect texts == Format.all.map(format => write_as(format, fit(film)))
 }
