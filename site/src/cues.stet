@@ -31,7 +31,9 @@ pub fn Reach.within(self, scene: Span, running: Size = 0) -> Reach {
   Reach { earliest: max(@earliest, scene.start), latest: min(@latest, scene.end - running) }
 }
 
-pub spec fn is_near(film: Film, event: Event, start: Int) -> Bool {
+// A description starts at the time that was chosen for it, or else near its event.
+pub spec fn is_on_time(film: Film, event: Event, start: Int) -> Bool {
+  if event.start_at is some(chosen) { return start == chosen }
   event.at - film.limits.early <= start <= event.at + event.lasts + film.limits.late
 }
 
@@ -52,7 +54,7 @@ pub spec fn keeps_surprises(film: Film, event: Event, start: Int) -> Bool {
 pub spec fn is_allowed(film: Film, event: Event, cue: Cue) -> Bool {
   is_quiet(film, cue.start, cue.end)
     and stays_in_scene(film.scene_changes, event.at, cue.start, cue.end)
-    and is_near(film, event, cue.start)
+    and is_on_time(film, event, cue.start)
     and keeps_surprises(film, event, cue.start)
     and 0 <= cue.freeze <= freeze_allowed(film, event)
     and time_needed(film, event, cue.wording) == cue.length()
@@ -80,21 +82,43 @@ pub fn time_needed(film: Film, event: Event, wording: Wording) -> Int? {
 // This takes no account of scenes.
 pub fn reach_of(film: Film, event: Event) -> Reach {
   claim never panics
+  claim every start: Int {
+    (result.earliest <= start <= result.latest)
+      == (start >= 0 and is_on_time(film, event, start) and keeps_surprises(film, event, start))
+  }
+
+  chosen = event.start_at else return usual_reach(film, event)
+  Reach { earliest: max(chosen, held_back_until(film, event)), latest: chosen }
+}
+
+// The reach that an event has when no start is chosen for it.
+pub fn usual_reach(film: Film, event: Event) -> Reach {
+  claim never panics
   claim result.latest == event.at + event.lasts + film.limits.late
   claim every start: Int {
     (result.earliest <= start)
       == (start >= max(event.at - film.limits.early, 0) and keeps_surprises(film, event, start))
   }
 
-  var earliest = max(event.at - film.limits.early, 0)
-  if latest_surprise(film, event.at) is some(surprise) {
-    earliest = max(earliest, surprise)
-    for sound in film.sounds {
-      if sound.start <= surprise { earliest = max(earliest, sound.end) }
-    }
+  Reach {
+    earliest: max(event.at - film.limits.early, held_back_until(film, event)),
+    latest: event.until() + film.limits.late,
+  }
+}
+
+// The first time at which an event's description gives no surprise away.
+pub fn held_back_until(film: Film, event: Event) -> Time {
+  claim every start: Int {
+    (result <= start) == (start >= 0 and keeps_surprises(film, event, start))
   }
 
-  Reach { earliest, latest: event.until() + film.limits.late }
+  surprise = latest_surprise(film, event.at) else return 0
+  var until: Time = surprise
+  for sound in film.sounds {
+    if sound.start <= surprise { until = max(until, sound.end) }
+  }
+
+  until
 }
 
 fn latest_surprise(film: Film, until: Time) -> Time? {

@@ -1,6 +1,8 @@
 import ./film { Event, Film }
 import ./plan { fit }
-import ./samples { Minute, film_with, harbor_film, scene_number, with_changes, words_to_say }
+import ./samples {
+  Minute, film_with, harbor_film, lighthouse_film, scene_number, with_changes, words_to_say,
+}
 
 fn written_as(format: Format) -> Text {
   film = film_with(
@@ -122,6 +124,15 @@ test "a change at 0:00 names the first scene, and a freeze there is on neither s
     == ["Freeze the picture at film time 0:00.0 for 0.5 s", "Scene 1"]
 }
 
+test "a chosen start is a film time, and gets no column or note" {
+  var film = lighthouse_film(20, may_freeze: true)
+  _ = film.add_event(Event { at: 200, start_at: 250, long: "Tom leaves." })
+  expect cells_of(fit(film))[1..].map(row => row.join("|")) == [
+    "1|0:02.0|0:02.0|2.6 s||Dusk. A lighthouse on a rock.|Freeze the picture at film time 0:03.6 for 1.0 s",
+    "2|0:26.0|0:25.0|1.1 s||Tom leaves.|",
+  ]
+}
+
 // The proofs end at the script's lines. The rest of this file reads each download back, cuts its
 // freezes into the film as an editor would, and goes through the result a tenth at a time.
 data Reading { start: Int, length: Int, words: Text, scene: Text }
@@ -230,7 +241,12 @@ test "a narrator who follows any download keeps every rule" (minute: Minute, for
     expect reading.start >= free_from
 
     seen = frames[reading.start].0
-    expect event.at - film.limits.early <= seen <= event.at + event.lasts + film.limits.late
+    if event.start_at is some(chosen) {
+      expect seen == chosen
+    } else {
+      expect event.at - film.limits.early <= seen <= event.at + event.lasts + film.limits.late
+    }
+
     expect not film.events.any(it => it.is_surprise and seen < it.at <= event.at)
 
     // The listener has heard all that begins by the time of a surprise.

@@ -45,6 +45,8 @@ pub data Event {
   at: Time,
   // It's kept as a length, so that nothing that moves the event can change it.
   lasts: Stay = 0,
+  // When its description starts, if the volunteer has chosen. It doesn't move with the event.
+  start_at: Time? = none,
   note: Text = "",
   long: Text = "",
   short: Text = "",

@@ -1,6 +1,6 @@
 // The fitted film. This type's claims are the page's rules, and only `fit` can make one.
 import ./cues {
-  Cue, freeze_allowed, is_allowed, is_candidate, is_near, keeps_surprises, time_needed,
+  Cue, freeze_allowed, is_allowed, is_candidate, is_on_time, keeps_surprises, time_needed,
 }
 import ./film { Event, Film, Wording }
 import ./merit { Score, cue_score, total_score }
@@ -136,7 +136,7 @@ spec fn could_go(plan: Plan, position: Int, start: Int, end: Int) -> Bool {
   0 <= position < plan.entries.size
     and is_quiet(plan.film, start, end)
     and stays_in_scene(plan.film.scene_changes, plan.entries[position].event.at, start, end)
-    and is_near(plan.film, plan.entries[position].event, start)
+    and is_on_time(plan.film, plan.entries[position].event, start)
     and keeps_surprises(plan.film, plan.entries[position].event, start)
     and is_in_turn(plan.entries.map(entry => entry.cue()), position, start, end)
 }

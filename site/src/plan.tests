@@ -1,5 +1,5 @@
 import ./film { Sound }
-import ./samples { Minute, Sample, film_with, usual_film, with_changes }
+import ./samples { Minute, Sample, film_with, lighthouse_film, usual_film, with_changes }
 
 fn shortfall_of(film: Film, id: Int) -> Shortfall {
   :left_out(shortfall) =
@@ -181,4 +181,79 @@ test "a change isn't blamed if the description is too long anyway, or is only cr
   expect fates_with_change(usual_film(600, [(0, 200), (217, 600)], [rain]), [210]) == ["lacks 8"]
   expect fates_with_change(rainy_film([rain, Event { ..rain, importance: :extra }]), [220])
     == ["long at 200", "lacks 16, crowded out"]
+}
+
+const boats = Event { at: 100, long: "Boats at anchor." }
+
+test "a description starts just when it's chosen to, however far that is from its event" {
+  for start_at in [115, 250, 40, 0, 585] {
+    expect fates(usual_film(600, [], [Event { ..boats, start_at }])) == ["long at {start_at}"]
+  }
+
+  expect fates(usual_film(600, [], [boats])) == ["long at 100"]
+  expect fates(usual_film(600, [], [Event { ..boats, start_at: 586 }])) == ["lacks 1"]
+}
+
+test "its wording, and what it lacks, go by the silence from that time on" {
+  expect fates(lighthouse_film(none)) == ["long at 112"]
+  expect [0, 14, 20, 111].flat_map(start => fates(lighthouse_film(start)))
+    == ["short at 0", "short at 14", "lacks 6", "lacks 26"]
+}
+
+test "the others are fitted around it" {
+  tom = Event { at: 120, long: "Tom leaves." }
+  expect fates(usual_film(600, [], [boats, tom])) == ["long at 100", "long at 120"]
+  expect fates(usual_film(600, [], [boats, Event { ..tom, start_at: 105 }]))
+    == ["long at 90", "long at 105"]
+}
+
+test "it can be crowded out, or crowd out a lesser event" {
+  var film = usual_film(
+    600,
+    [(0, 100), (130, 600)],
+    [
+      Event { at: 100, long: "Rain streaks the window.", importance: :essential },
+      Event { at: 110, long: "Tom leaves." },
+    ],
+  )
+  expect fates(film) == ["long at 100", "long at 118"]
+  film.events[1].start_at = 110
+  expect fates(film) == ["long at 100", "lacks 11, crowded out"]
+  film.events[0].importance = :useful
+  film.events[1].importance = :essential
+  expect fates(film) == ["lacks 8, crowded out", "long at 110"]
+}
+
+test "story order and closeness still go by when its event is seen" {
+  late = Event { ..boats, start_at: 250 }
+  tom = Event { at: 120, long: "Tom leaves." }
+  expect fates(usual_film(600, [], [late, tom])) == ["lacks 15, crowded out", "long at 120"]
+  expect fates(usual_film(600, [], [Event { ..late, importance: :essential }, tom]))
+    == ["long at 250", "lacks 11, crowded out"]
+}
+
+test "it's left out sooner than give a surprise away, leave its scene or freeze within a sound" {
+  var film = wolf_film()
+  film.events[0].start_at = 50
+  expect fates(film) == ["lacks 11", "long at 120"]
+  film.events[1].start_at = 70
+  expect fates(film) == ["lacks 11", "lacks 15"]
+
+  for (start_at, change) in [(40, 80), (250, 200)] {
+    expect fates_with_change(usual_film(600, [], [Event { ..boats, start_at }]), [change])
+      == ["lacks 15, scene in the way"]
+  }
+
+  expect [40, 41].flat_map(start => fates(lighthouse_film(start, may_freeze: true)))
+    == ["short at 40", "lacks 26"]
+}
+
+test "the generated films have chosen starts that are placed, crowded out and refused" {
+  chosen = List
+    .filled_by(120, seed => Minute { seed: u32(seed), settings: none })
+    .flat_map(minute => fit(minute.film()).entries.filter(it => it.event.start_at is not none))
+  expect chosen.count(it => it.outcome is :placed(cue) and cue.start < it.event.at - 20) >= 5
+  expect chosen.count(it => it.outcome is :placed(cue) and cue.start > it.event.until() + 50) >= 3
+  expect chosen.count(it => it.outcome is :left_out(why) and why.is_crowded_out) >= 5
+  expect chosen.count(it => it.outcome is :left_out(why) and why.is_scene_in_the_way) >= 5
 }

@@ -2,6 +2,7 @@
 import random
 import ./film { Event, Film, Importance, Limits, SceneChange, Sound, SoundKind }
 import ./pace { Pace }
+import ./timecode { Time }
 
 type Moment = Int where 0 <= it <= 30
 type Few = Int where 0 <= it <= 6
@@ -20,6 +21,8 @@ pub data Sample {
   sounds: List<(Moment, Few)>,
   events: List<SampleEvent>,
   scene_changes: List<Moment>,
+  // An event's position, and the start that's chosen for it.
+  starts: List<(Few, Moment)>,
   early: Few,
   late: Few,
   longest_freeze: Few,
@@ -50,6 +53,10 @@ pub fn Sample.film(self, most_events: Size) -> Film {
     })
   }
 
+  for (position, start) in @starts[..min(@starts.size, 3)] {
+    film.change_event(position + 1, event => event.start_at = start)
+  }
+
   with_changes(film, @scene_changes[..min(@scene_changes.size, 2)].map(at => Int(at)))
 }
 
@@ -59,7 +66,8 @@ pub data Minute { seed: u32, settings: (Pace, Limits)? }
 // A minute of film, with sounds and wordings of the usual lengths. Some sounds touch or overlap,
 // and some events come at the same moment, or right at the edge of a sound. In half of the films,
 // some events last. Two in three have scene changes, which favor the places where a freeze can
-// fall on one. The words have one digit or two.
+// fall on one. In a third, some events have a chosen start, which favors the silences that are
+// just out of reach. The words have one digit or two.
 pub fn Minute.film(self) -> Film {
   var rng = random.new(@seed), film = Film { title: "Minute" }
   if @settings is some((pace, limits)) { film = Film { ..film, pace, limits } }
@@ -99,6 +107,17 @@ pub fn Minute.film(self) -> Film {
     times = [rng.below(film.length + 1), sound.start, sound.end, event.at, next_sound, next_sound]
     at = if number == 9 { [0, film.length][rng.below(2)] } else { times[rng.below(6)] }
     _ = film.add_scene_change(SceneChange { at, name: ["", "Place {number}"][rng.below(2)] })
+  }
+
+  if rng.below(3) == 0 {
+    silences = film.sounds.map(sound => Int(sound.end))
+    for edit event in film.events {
+      nearby = (event.at - 100 + rng.below(200)).clamp(0, 600)
+      too_early = silences.last_where(time => time < event.at - film.limits.early) else 0
+      too_late = silences.first_where(time => time > event.until() + film.limits.late) else 600
+      times = [rng.below(601), nearby, too_early, too_late]
+      if rng.below(2) == 0 { event.start_at = times[rng.below(4)] }
+    }
   }
 
   film
@@ -149,6 +168,20 @@ pub fn harbor_film() -> Film {
   )
   _ = film.add_scene_change(SceneChange { at: 88, name: "The harbor" })
   film
+}
+
+// People talk from 0:04 to 0:11.2. The wordings take 4.8 s and 2.6 s.
+pub fn lighthouse_film(start_at: Time?, may_freeze: Bool = false) -> Film {
+  lighthouse = Event {
+    at: 0,
+    lasts: 100,
+    start_at,
+    long: "A white lighthouse stands alone on a rock in a heaving sea.",
+    short: "Dusk. A lighthouse on a rock.",
+    may_freeze,
+  }
+
+  usual_film(600, [(40, 112)], [lighthouse])
 }
 
 // A film of this many minutes, which has a line every four seconds and an event every six.

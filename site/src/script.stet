@@ -166,10 +166,10 @@ pub proof fn is_safe_to_read(plan: Plan, script: Script, position: Size, moment:
     }
   }
 
-  // The picture is near the event when they start.
-  claim reached_at(cues, event.at - plan.film.limits.early)
-    <= start
-    <= played_at(cues, event.at + event.lasts + plan.film.limits.late)
+  // When they start, the picture is at the time that was chosen, or else near the event.
+  spec earliest = event.start_at else (event.at - plan.film.limits.early)
+  spec latest = event.start_at else (event.at + event.lasts + plan.film.limits.late)
+  claim reached_at(cues, earliest) <= start <= played_at(cues, latest)
 
   // They finish before any later line, and before the film does.
   claim every later in position + 1..script.lines.size { end <= script.lines[later].running_start }
@@ -177,8 +177,8 @@ pub proof fn is_safe_to_read(plan: Plan, script: Script, position: Size, moment:
 
   follows_the_plan(plan, script.lines)
   cut.keeps_order(cues, position, moment)
-  cut.keeps_order(cues, position, event.at - plan.film.limits.early)
-  cut.keeps_order(cues, position, event.at + event.lasts + plan.film.limits.late)
+  cut.keeps_order(cues, position, earliest)
+  cut.keeps_order(cues, position, latest)
   cut.keeps_order(cues, position, plan.film.length)
   prove every surprise in plan.film.events {
     if surprise.at <= cues[position].start { reached_at(cues, surprise.at) <= start }

@@ -2,10 +2,11 @@
 //
 // It takes the events in story order. All that matters to the later ones is when the narrator is
 // next free, so after each event it keeps only the best draft for each such time.
-import ./cues { Cue, is_candidate, is_near, keeps_surprises, possible_cues, reach_of }
+import ./cues { Cue, is_candidate, is_on_time, keeps_surprises, possible_cues, usual_reach }
 import ./film { Event, Film }
 import ./merit { Merit, Score, cue_score, total_score }
 import ./silences { Span, are_silences_of }
+import ./timecode { Time }
 
 part proofs/search
 
@@ -23,7 +24,7 @@ pub fn best_cues(film: Film, silences: [Span], story: [Event]) -> List<Cue?> {
     // There's a round for each event so far, and each follows from the round before.
     invariant rounds.size == position + 1 and are_linked(film, story, rounds)
 
-    rounds.push(next_drafts(film, silences, event, rounds[position]))
+    rounds.push(next_drafts(film, silences, event, story[position + 1..], rounds[position]))
   }
 
   cues = trace_back(film, story, rounds)
@@ -72,20 +73,32 @@ pub spec fn beats(film: Film, story: [Event], rival: [Cue?], cues: [Cue?]) -> Bo
     and not total_score(story, rival).is_at_most(total_score(story, cues))
 }
 
-fn next_drafts(film: Film, silences: [Span], event: Event, parents: [Draft]) -> List<Draft> {
+fn next_drafts(
+  film: Film,
+  silences: [Span],
+  event: Event,
+  later: [Event],
+  parents: [Draft],
+) -> List<Draft> {
   proved require are_silences_of(film, silences) and merits_rise(parents)
   claim every draft in result { grows_from(film, event, draft, parents) }
-  claim miss_nothing(film, event, result, parents) and merits_rise(result)
+  claim miss_nothing(film, event, later, result, parents) and merits_rise(result)
   claim if parents.size > 0 { result.size > 0 }
 
-  // No description from here on can start before this, so being free any sooner is of no use.
-  earliest = reach_of(film, event).earliest
+  // Being free is of no use until a later description could start.
+  openings = openings_after(film, event, later)
   var drafts = List<Draft>()
   for parent, before in parents {
     invariant every draft in drafts { grows_from(film, event, draft, parents) }
-    invariant drafts.size == parent and begin_with_skips(drafts, parents[..parent], earliest)
+    invariant drafts.size == parent
+      and begin_with_skips(film, event, later, drafts, parents[..parent])
 
-    drafts.push(Draft { ..before, cue: none, parent, free_from: max(before.free_from, earliest) })
+    drafts.push(Draft {
+      ..before,
+      cue: none,
+      parent,
+      free_from: openings.first_from(before.free_from),
+    })
   }
 
   cues = possible_cues(film, silences, event)
@@ -99,8 +112,22 @@ fn next_drafts(film: Film, silences: [Span], event: Event, parents: [Draft]) -> 
   }
 
   kept = worth_keeping(drafts)
-  proof misses_nothing(film, event, parents, cues, drafts, kept)
+  proof misses_nothing(film, event, later, parents, cues, drafts, kept)
   kept
+}
+
+// When the descriptions after an event's could start: at any time from `earliest` on, and before
+// that only at the times that were chosen for them, which are in order.
+data Openings { earliest: Int, chosen: List<Time> }
+
+fn openings_after(film: Film, event: Event, later: [Event]) -> Openings {
+  earliest = usual_reach(film, event).earliest
+  chosen = later.filter_map(other => other.start_at).filter(start => start < earliest)
+  Openings { earliest, chosen: chosen.sorted() }
+}
+
+fn Openings.first_from(self, time: Int) -> Int {
+  @chosen.get(@chosen.partition_point(start => start < time)) else max(time, @earliest)
 }
 
 // A draft that keeps the narrator busy for longer than another has to be better than it. So in the

@@ -64,6 +64,18 @@ test "a freeze doesn't tell a surprise ahead of the sound that comes with it" {
   expect arrange([(0, 40), (41, 100)], [Event { ..shot, is_surprise: false }]) == ["short 40-40+15"]
 }
 
+test "a chosen start can come before the reach of an earlier event that's left out" {
+  first = Event { at: 0, long: "a b c d e f", short: "a b" }
+  middle = Event { at: 70, short: "a b", importance: :extra }
+  last = Event { at: 90, start_at: 15, short: "a b" }
+  expect arrange([], [first, middle, last]) == ["short 0-10+0", "out", "short 15-25+0"]
+}
+
+test "a late start that's left out doesn't hold back the events after it" {
+  late = Event { at: 10, start_at: 90, short: "a b", importance: :extra }
+  expect arrange([], [late, Event { at: 20, short: "a b" }]) == ["out", "short 20-30+0"]
+}
+
 // The rest of this file compares the search with two slow models. They're written from the README,
 // and share no code with it.
 type Points = List<Int>
@@ -97,11 +109,16 @@ fn every_cue(film: Film, event: Event) -> List<Cue> {
   var cues = List<Cue>()
   longest_freeze = if event.may_freeze { film.limits.longest_freeze } else { 0 }
   surprises = film.events.filter(other => other.is_surprise and other.at <= event.at)
+  (first, last) = match event.start_at {
+    some(chosen) => (Int(chosen), Int(chosen))
+    none => (max(event.at - film.limits.early, 0), event.at + event.lasts + film.limits.late)
+  }
+
   for (wording, text) in [(Wording.long, event.long), (Wording.short, event.short)] {
     words = words_to_say(text)
     if words == 0 { continue }
     needed = time_to_say(words, film.pace)
-    for start in max(event.at - film.limits.early, 0)..=event.at + event.lasts + film.limits.late {
+    for start in first..=last {
       if surprises.any(it => start < it.at) { continue }
       if surprises.any(it => film.sounds.any(sound => sound.start <= it.at and start < sound.end)) {
         continue

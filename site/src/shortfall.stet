@@ -1,5 +1,5 @@
 // How much time a description lacks, when it's left out.
-import ./cues { freeze_allowed, is_near, keeps_surprises, reach_of, time_needed }
+import ./cues { freeze_allowed, is_on_time, keeps_surprises, reach_of, time_needed }
 import ./film { Event, Film, SceneChange, Wording }
 import ./scenes { scene_span, stays_in_scene }
 import ./silences { Span, are_silences_of, is_quiet }
@@ -35,7 +35,7 @@ pub spec fn is_room(
 ) -> Bool {
   is_quiet(film, start, end)
     and stays_in_scene(changes, event.at, start, end)
-    and is_near(film, event, start)
+    and is_on_time(film, event, start)
     and keeps_surprises(film, event, start)
     and free.start <= start
     and end <= free.end

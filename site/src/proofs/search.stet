@@ -19,11 +19,27 @@ spec fn can_match(drafts: [Draft], free_from: Int, score: Score) -> Bool {
   }
 }
 
+// No later description could start from `from` until just before `to`.
+spec fn is_idle(film: Film, event: Event, later: [Event], from: Int, to: Int) -> Bool {
+  to <= max(from, usual_reach(film, event).earliest) and every other in later {
+    if other.start_at is some(chosen) { not (from <= chosen < to) }
+  }
+}
+
 // The drafts can match every way of going on from a parent, with or without a cue.
-spec fn miss_nothing(film: Film, event: Event, drafts: [Draft], parents: [Draft]) -> Bool {
+spec fn miss_nothing(
+  film: Film,
+  event: Event,
+  later: [Event],
+  drafts: [Draft],
+  parents: [Draft],
+) -> Bool {
   opaque
   every parent in parents {
-    can_match(drafts, max(parent.free_from, reach_of(film, event).earliest), parent.merit.score())
+    (any draft in drafts {
+      is_idle(film, event, later, parent.free_from, draft.free_from)
+        and parent.merit.score().is_at_most(draft.merit.score())
+    })
       and every cue: Cue {
         if is_candidate(film, event, cue) and parent.free_from <= cue.start {
           can_match(drafts, cue.end, parent.merit.score().plus(cue_score(event, cue)))
@@ -44,7 +60,7 @@ spec fn are_linked(film: Film, story: [Event], rounds: [List<Draft>]) -> Bool {
   (every draft in rounds[0] { draft.free_from == 0 and draft.merit.score() == Score {} })
     and (every round in 0..rounds.size { rounds[round].size > 0 and merits_rise(rounds[round]) })
     and every round in 1..rounds.size {
-      miss_nothing(film, story[round - 1], rounds[round], rounds[round - 1])
+      miss_nothing(film, story[round - 1], story[round..], rounds[round], rounds[round - 1])
         and every draft in rounds[round] {
           grows_from(film, story[round - 1], draft, rounds[round - 1])
         }
@@ -52,10 +68,16 @@ spec fn are_linked(film: Film, story: [Event], rounds: [List<Draft>]) -> Bool {
 }
 
 // There's a draft for each parent that leaves the event out.
-spec fn begin_with_skips(drafts: [Draft], parents: [Draft], earliest: Int) -> Bool {
+spec fn begin_with_skips(
+  film: Film,
+  event: Event,
+  later: [Event],
+  drafts: [Draft],
+  parents: [Draft],
+) -> Bool {
   drafts.size >= parents.size and every position, parent in parents {
     drafts[position].merit == parent.merit
-      and drafts[position].free_from == max(parent.free_from, earliest)
+      and is_idle(film, event, later, parent.free_from, drafts[position].free_from)
   }
 }
 
@@ -73,6 +95,7 @@ spec fn match_each_cue(drafts: [Draft], parents: [Draft], event: Event, cues: [C
 proof fn misses_nothing(
   film: Film,
   event: Event,
+  later: [Event],
   parents: [Draft],
   cues: [Cue],
   drafts: [Draft],
@@ -82,10 +105,10 @@ proof fn misses_nothing(
     if is_candidate(film, event, cue) { cues.has(cue) }
   }
 
-  require begin_with_skips(drafts, parents, reach_of(film, event).earliest)
+  require begin_with_skips(film, event, later, drafts, parents)
   require match_each_cue(drafts, parents, event, cues)
   require every draft in drafts { can_match(kept, draft.free_from, draft.merit.score()) }
-  claim miss_nothing(film, event, kept, parents)
+  claim miss_nothing(film, event, later, kept, parents)
 }
 
 spec fn best_score_in(rounds: [List<Draft>]) -> Score {
@@ -116,28 +139,31 @@ proof fn cannot_overtake(
 
   if position == story.size { return }
   event = story[position]
-  free_from = rival[position]?.end else max(draft.free_from, reach_of(film, event).earliest)
+  rest = story[position + 1..]
   score = draft.merit.score().plus(cue_score(event, rival[position]))
-  prove miss_nothing(film, event, rounds[position + 1], rounds[position])
-  prove can_match(rounds[position + 1], free_from, score) by { cases rival[position] is none }
-  prove every later in position + 1..story.size {
-    if rival[later] is some(cue) { reach_of(film, event).earliest <= cue.start }
-  } by {
-    if rival[later] is some(cue) { starts_in_reach(film, event, story[later], cue) }
-  }
-
-  prove every later in position + 1..story.size {
-    if rival[later] is some(cue) { free_from <= cue.start }
-  }
-
-  if rounds[position + 1].first_where(
-    next => next.free_from <= free_from and score.is_at_most(next.merit.score())
+  prove miss_nothing(film, event, rest, rounds[position + 1], rounds[position])
+  if rival[position] is some(cue) {
+    prove can_match(rounds[position + 1], cue.end, score)
+    if rounds[position + 1].first_where(
+      next => next.free_from <= cue.end and score.is_at_most(next.merit.score())
+    ) is some(next) {
+      cannot_overtake(film, story, rounds, rival, position + 1, next)
+    }
+  } else if rounds[position + 1].first_where(
+    next => is_idle(film, event, rest, draft.free_from, next.free_from)
+      and score.is_at_most(next.merit.score())
   ) is some(next) {
+    prove every later in position + 1..story.size {
+      if rival[later] is some(cue) { next.free_from <= cue.start }
+    } by {
+      if rival[later] is some(cue) { starts_in_reach(film, event, story[later], cue) }
+    }
+
     cannot_overtake(film, story, rounds, rival, position + 1, next)
   }
 }
 
 proof fn starts_in_reach(film: Film, event: Event, later: Event, cue: Cue) {
   require event.at <= later.at and is_candidate(film, later, cue)
-  claim reach_of(film, event).earliest <= cue.start
+  claim usual_reach(film, event).earliest <= cue.start or later.start_at == cue.start
 }
