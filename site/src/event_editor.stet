@@ -20,6 +20,7 @@ pub view EventEditor(entry: Entry) {
         <TimeField time={entry.event.at} rounding={:later} on.set={project.move_event(@id, value)}/>
       </label>
       <SeenUntil seen={entry.event}/>
+      <StartAt seen={entry.event}/>
       <div class="note">
         <label>
           "What happens"
@@ -72,6 +73,30 @@ view SeenUntil(seen: Event) {
       placeholder="Optional"
       on.set={set_until(value)}
       on.clear={change_event(seen.id, it => it.lasts = 0)}
+    />
+  </label>
+}
+
+view StartAt(seen: Event) {
+  fn set_start(start: Time) {
+    var is_taken = true
+    project.change(it => is_taken = it.choose_start(seen.id, start))
+    if not is_taken {
+      toasts.show(
+        "“Start at” can't be past the film's end, which is {show(project.film.length)}.",
+        kind: :error,
+      )
+    }
+  }
+
+  <label>
+    "Start at"
+    <OptionalTimeField
+      time={seen.start_at}
+      rounding={:later}
+      placeholder="Optional"
+      on.set={set_start(value)}
+      on.clear={change_event(seen.id, it => it.start_at = none)}
     />
   </label>
 }

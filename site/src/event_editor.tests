@@ -1,7 +1,7 @@
 import test_tabs { css, open_tab }
 import ./film { Event, Film, Sound, SoundKind }
 import ./helpers { choose_event, enter, open_with, outcomes, verdict_of }
-import ./samples { usual_film, with_changes }
+import ./samples { boats_film, usual_film, with_changes }
 
 with test_tabs
 
@@ -211,4 +211,46 @@ test "the explanation says when a scene change is in the way, and a retimed one 
   tab.click("Scenes")
   enter(tab, "Time of the scene change at 0:09.7", "0:09.8")
   expect tab.texts(css(".summary li")) == ["1 of 1 placed"]
+}
+
+test "a description starts at its “Start at”, until that's cleared" {
+  tab = open_with(boats_film())
+  expect tab.value("Start at") == ""
+  for (text, time, distance) in [
+    ("11.41", "0:11.5", "1.5 s after"),
+    ("0:25", "0:25.0", "15.0 s after"),
+    ("0:04", "0:04.0", "6.0 s before"),
+    ("0", "0:00.0", "10.0 s before"),
+  ] {
+    enter(tab, "Start at", text)
+    expect tab.value("Start at") == time
+    expect verdict_of(tab)[1] == "It starts at {time}, {distance} the event."
+    expect tab.texts(css(".event-facts")) == ["0:10.0 · Useful · Start at {time}"]
+  }
+
+  enter(tab, "Start at", "")
+  expect verdict_of(tab)[1] == "It starts at 0:10.0, right on the event."
+  expect tab.texts(css(".event-facts")) == ["0:10.0 · Useful"]
+  tab.click("Undo")
+  expect tab.value("Start at") == "0:00.0"
+}
+
+test "“Start at” can't be past the film's end, and the film's length can't cut it off" {
+  tab = open_with(boats_film())
+  enter(tab, "Start at", "0:25")
+  for (field, text, reason) in [
+    ("Start at", "1:00.1", "“Start at” can't be past the film's end, which is 1:00.0."),
+    ("Start at", "soon", "“soon” isn't a time. Write one like 1:02.5, up to three hours."),
+    ("Length", "0:20", "The film has a “Start at” as late as 0:25.0."),
+  ] {
+    enter(tab, field, text)
+    expect tab.is_visible(reason)
+    expect tab.value("Start at") == "0:25.0" and tab.value("Length") == "1:00.0"
+  }
+
+  enter(tab, "Start at", "1:00")
+  expect tab.value("Start at") == "1:00.0" and outcomes(tab) == ["Lacks 1.5 s"]
+  tab.click("Undo")
+  enter(tab, "Length", "0:25")
+  expect tab.value("Length") == "0:25.0"
 }

@@ -36,6 +36,7 @@ view EventRow(entry: Entry) {
         if event.lasts > 0 { " to {show(event.until())}" }
         " · {event.importance.label}"
         if event.is_surprise { " · Surprise" }
+        if event.start_at is some(start) { " · Start at {show(start)}" }
       </span>
       <OutcomeBadge outcome={entry.outcome}/>
     </button>

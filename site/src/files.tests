@@ -64,9 +64,10 @@ test "work is replaced only after asking, and a saved copy brings it back" {
   expect outcomes(tab) == before and tab.value("Speaking rate") == "120"
 }
 
-test "scene changes and “Seen until” are kept by the browser, and in a saved copy" {
+test "scene changes, “Seen until” and “Start at” are kept by the browser, and in a saved copy" {
   tab = open_with(with_changes(usual_film(600, [], [Event { at: 50 }]), [200, 400]))
   enter(tab, "Seen until", "1:05")
+  enter(tab, "Start at", "0:25")
   tab.click("Scenes")
   tab.type("Name of the scene at 0:40.0", "The harbor")
   if each(true, false) {
@@ -80,6 +81,7 @@ test "scene changes and “Seen until” are kept by the browser, and in a saved
 
   tab.click("Events")
   expect tab.value("Seen until") == "1:05.0" and tab.value("Length") == "1:05.0"
+  expect tab.value("Start at") == "0:25.0"
   tab.click("Scenes")
   expect ["0:20.0", "0:40.0"].map(at => tab.value("Name of the scene at {at}"))
     == ["", "The harbor"]

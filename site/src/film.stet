@@ -155,10 +155,12 @@ pub fn Film.name(self) -> Text {
   if words.is_empty() { "Untitled film" } else { words.join(" ") }
 }
 
-// The film can't be shorter than this without cutting off a sound, an event or a scene change.
+// The film can't be shorter than this without cutting off a sound, an event, a chosen start or a
+// scene change.
 pub fn Film.last_moment(self) -> Int {
   moments = @sounds.map(sound => sound.end)
     + @events.map(event => event.until())
+    + @events.filter_map(event => event.start_at)
     + @scene_changes.map(change => change.at)
   moments.max() else 0
 }
@@ -208,6 +210,16 @@ pub fn Film.change_event(edit self, id: Int, make_change: fn(edit Event)) {
   position = @events.find_where(event => event.id == id) else return
   make_change(edit @events[position])
   @length = max(@length, @events[position].until())
+}
+
+// Returns false if the time is past the film's end.
+pub fn Film.choose_start(edit self, id: Int, start: Time) -> Bool {
+  claim result == (start <= old @length)
+  claim result or identical(self, old self)
+
+  if start > @length { return false }
+  @change_event(id, event => event.start_at = start)
+  true
 }
 
 // Replaces the sound that has the same id.

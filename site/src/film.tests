@@ -87,6 +87,8 @@ test "a saved film is refused if it's damaged" {
   for text in [
     `{}`,
     `{"title":"","length":10,"sounds":[],"events":[{"id":1,"at":11}]}`,
+    `{"title":"","length":10,"sounds":[],"events":[{"id":1,"at":5,"start_at":11}]}`,
+    `{"title":"","length":10,"sounds":[],"events":[{"id":1,"at":5,"start_at":-1}]}`,
     `{"title":"","length":10,"sounds":[],"events":[{"id":1,"at":5,"lasts":6}]}`,
     `{"title":"","length":10,"sounds":[],"events":[{"id":1,"at":5,"lasts":-1}]}`,
     `{"title":"","length":900,"sounds":[],"events":[{"id":1,"at":5,"lasts":601}]}`,
@@ -132,6 +134,7 @@ type Change =
   | add_event(Time)
   | add_sound(Sound)
   | move_event(u8, Time)
+  | choose_start(u8, Time)
   | add_scene(Time)
   | move_scene(u8, Time)
   | remove(u8)
@@ -151,6 +154,7 @@ test "any film that's opened can be changed, and is then read back as it was sav
       :add_event(at) => _ = film.add_event(Event { at })
       :add_sound(sound) => film.add_sound(sound)
       :move_event(id, at) => film.change_event(id, event => _ = event.move_to(at))
+      :choose_start(id, start) => _ = film.choose_start(id, start)
       :add_scene(at) => _ = film.add_scene_change(SceneChange { at })
       :move_scene(id, at) => _ = film.move_scene_change(id, at)
       :remove(id) => {

@@ -1,7 +1,7 @@
 import test_tabs { BrowserTab, css, open_blank_tab, open_tab }
 import ./film { Event }
-import ./helpers { choose_event, drawn_times, open_with, outcomes }
-import ./samples { usual_film }
+import ./helpers { choose_event, drawn_times, enter, open_with, outcomes }
+import ./samples { boats_film, usual_film }
 
 with test_tabs
 
@@ -161,4 +161,25 @@ test "nor does an arrow key that's held down" {
   expect seen_times(tab) == ["0:50.0", "1:00.0"]
   tab.press("right")
   expect seen_times(tab) == ["0:50.1", "1:00.1"] and tab.value("Length") == "1:00.1"
+}
+
+test "moving an event leaves its “Start at”, and each is a step to undo" {
+  tab = open_with(boats_film())
+  enter(tab, "Start at", "0:25")
+  tenth = tab.bounding_box(track).width / 600.0
+  tab.point_at(track, 100.0 * tenth, 45.0)
+  tab.pointer_down()
+  tab.point_at(track, 120.0 * tenth, 45.0)
+  tab.pointer_up()
+  expect tab.value("Seen at") == "0:12.0" and drawn_times(tab, ".cue", 600) == [(250, 265)]
+
+  tab.click("Undo")
+  expect tab.value("Seen at") == "0:10.0" and tab.value("Start at") == "0:25.0"
+  tab.click("Undo")
+  expect tab.value("Start at") == "" and tab.is_disabled("Undo")
+  for _ in 0..2 { tab.click("Redo") }
+  tab.press_in("Boats at anchor. at 0:12.0", "right")
+  expect tab.value("Seen at") == "0:12.1" and tab.value("Start at") == "0:25.0"
+  enter(tab, "Seen at", "0:40")
+  expect drawn_times(tab, ".cue", 600) == [(250, 265)]
 }

@@ -170,6 +170,11 @@ pub fn harbor_film() -> Film {
   film
 }
 
+// A minute with no sounds. The one event is at 0:10, and its wording takes 1.5 s.
+pub fn boats_film() -> Film {
+  usual_film(600, [], [Event { at: 100, long: "Boats at anchor." }])
+}
+
 // People talk from 0:04 to 0:11.2. The wordings take 4.8 s and 2.6 s.
 pub fn lighthouse_film(start_at: Time?, may_freeze: Bool = false) -> Film {
   lighthouse = Event {

@@ -87,8 +87,14 @@ pub view FilmLength() {
   fn set_length(length: Time) {
     needed = project.film.last_moment()
     if length < needed {
-      is_change = project.film.scene_changes.any(it => it.at == needed)
-      last = if is_change { "a scene change" } else { "a sound or an event" }
+      last = if project.film.scene_changes.any(it => it.at == needed) {
+        "a scene change"
+      } else if project.film.events.any(it => it.start_at is some(start) and start == needed) {
+        "a “Start at”"
+      } else {
+        "a sound or an event"
+      }
+
       return toasts.show("The film has {last} as late as {show(needed)}.", kind: :error)
     }
 
