@@ -1,7 +1,7 @@
 import test_tabs { css, open_tab }
 import ./film { Event, Film, Sound, SoundKind }
 import ./helpers { choose_event, enter, open_with, outcomes, verdict_of }
-import ./samples { boats_film, usual_film, with_changes }
+import ./samples { boats_film, lighthouse_film, usual_film, with_changes }
 
 with test_tabs
 
@@ -253,4 +253,41 @@ test "“Start at” can't be past the film's end, and the film's length can't c
   tab.click("Undo")
   enter(tab, "Length", "0:25")
   expect tab.value("Length") == "0:25.0"
+}
+
+test "the explanation names a “Start at”, and counts from it" {
+  tab = open_with(lighthouse_film(20))
+  expect verdict_of(tab) == [
+    "It doesn't fit, and lacks 0.6 s",
+    "The short wording needs 2.6 s. You chose 0:02.0. From then, the free silence is 2.0 s. There's time for 4 words.",
+  ]
+
+  tab.click("Allow a freeze")
+  expect verdict_of(tab)[1]
+    == "It starts at 0:02.0, 2.0 s after the event is first seen. The picture freezes at 0:03.6 for 1.0 s, to let it finish."
+}
+
+test "and it says why nothing could start then" {
+  events = [
+    Event { at: 100, note: "Wolf", long: "A wolf.", is_surprise: true, importance: :essential },
+    Event { at: 200, long: "Tom leaves." },
+    Event { at: 300, note: "Dawn", long: "The sun rises.", importance: :essential },
+  ]
+  tab = open_with(with_changes(usual_film(600, [(150, 180)], events), [50, 400]))
+  choose_event(tab, "Tom leaves.")
+  advice = "It would fit but for the descriptions around it, so try shortening those. Or choose another time."
+  for (time, reason) in [
+    ("0:04.9", "that's outside the event's scene."),
+    ("0:09.9", "starting before 0:10.0 could give a surprise away."),
+    ("0:10.0", "in story order it comes after “Wolf”. {advice}"),
+    ("0:16.0", "there's no silence then."),
+    ("0:36.0", "in story order it comes before “Dawn”. {advice}"),
+    ("0:40.1", "that's outside the event's scene. A scene change is in the way."),
+  ] {
+    enter(tab, "Start at", time)
+    expect verdict_of(tab) == [
+      "It doesn't fit, and lacks 1.1 s",
+      "The long wording needs 1.1 s. You chose {time}, but {reason}",
+    ]
+  }
 }

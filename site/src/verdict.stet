@@ -1,10 +1,11 @@
 // Says where an event's description went, or why it didn't fit and what would help.
 import icons { Icon }
-import ./cues { Cue }
+import ./cues { Cue, held_back_until }
 import ./film { Event }
-import ./plan { Entry }
+import ./plan { Entry, Plan }
 import ./player
 import ./project
+import ./scenes { scene_span }
 import ./shortfall { Shortfall }
 import ./timecode { show, show_length }
 
@@ -52,7 +53,6 @@ fn distance_in_words(seen: Event, start: Int) -> Text {
 
 view LeftOut(seen: Event, shortfall: Shortfall) {
   live words_that_fit = project.film.pace.words_within(shortfall.available())
-  live has_scenes = not project.film.scene_changes.is_empty()
   live would_freeze_help = not seen.may_freeze
     and shortfall.room is not none
     and shortfall.lacks() <= project.film.limits.longest_freeze
@@ -62,12 +62,13 @@ view LeftOut(seen: Event, shortfall: Shortfall) {
     <span style.width="{100 * shortfall.available() / shortfall.needed}%"></span>
   </div>
   <p>
-    "The {shortfall.wording.name} wording needs {show_length(shortfall.needed)}. {room_in_words(shortfall, @has_scenes)}"
+    "The {shortfall.wording.name} wording needs {show_length(shortfall.needed)}. {room_in_words(project.plan, seen, shortfall)}"
     if @words_that_fit > 0 {
       " There's time for {@words_that_fit.with_noun("word", "words")}."
     }
     if shortfall.is_crowded_out {
       " It would fit but for the descriptions around it, so try shortening those."
+      if seen.start_at is not none { " Or choose another time." }
     }
     if shortfall.is_scene_in_the_way { " A scene change is in the way." }
   </p>
@@ -78,11 +79,35 @@ view LeftOut(seen: Event, shortfall: Shortfall) {
   }
 }
 
-fn room_in_words(shortfall: Shortfall, has_scenes: Bool) -> Text {
-  nearby = if has_scenes { "near the event in its scene" } else { "near the event" }
-  room = shortfall.room else return "No silence is free {nearby}."
-  silence =
-    "The longest free silence {nearby} is {show_length(room.length())}, at {show(room.start)}"
+fn room_in_words(plan: Plan, seen: Event, shortfall: Shortfall) -> Text {
+  in_scene = if plan.film.scene_changes.is_empty() { "" } else { " in its scene" }
+  silence = match (seen.start_at, shortfall.room) {
+    (none, none) => "No silence is free near the event{in_scene}"
+    (none, some(room)) => "The longest free silence near the event{in_scene} is {show_length(room.length())}, at {show(room.start)}"
+    (some(start), none) => "You chose {show(start)}, but {obstacle_in_words(plan, seen, start)}"
+    (some(start), some(room)) => "You chose {show(start)}. From then, the free silence{in_scene} is {show_length(room.length())}"
+  }
+
   if shortfall.freeze == 0 { return "{silence}." }
   "{silence}, and a freeze can add {show_length(shortfall.freeze)}."
+}
+
+// Why no wording, however short, could start at the chosen time.
+fn obstacle_in_words(plan: Plan, seen: Event, start: Int) -> Text {
+  scene = scene_span(plan.film.scene_changes, seen.at)
+  if not (scene.start <= start <= scene.end) { return "that's outside the event's scene" }
+
+  held_until = held_back_until(plan.film, seen)
+  if start < held_until { return "starting before {show(held_until)} could give a surprise away" }
+
+  position = plan.entries.find_where(entry => entry.event.id == seen.id) else panic("every event has an entry")
+  if plan.entries[..position].last_where(it => it.cue() is some(cue) and start < cue.end) is some(earlier) {
+    return "in story order it comes after “{earlier.event.name()}”"
+  }
+
+  if plan.entries[position..].first_where(it => it.cue() is some(cue) and cue.start < start) is some(later) {
+    return "in story order it comes before “{later.event.name()}”"
+  }
+
+  "there's no silence then"
 }
