@@ -87,6 +87,10 @@ view Guide() {
       "It fits in as many events as it can, the essential ones first. Then it freezes as little as it can, "
       "then it uses long wordings, and then it starts each one as near its event as it can."
     </p>
+    <p>
+      "To choose for yourself, give an event a “Start at”. Its description starts exactly then, however far that is from the event, "
+      "or is listed as not fitting. The rules above still hold, and it can still be crowded out. Clear it to let the page choose again."
+    </p>
     <p>"A number counts as one word for each digit, so “1984” takes the time of four."</p>
   </div>
 }

@@ -25,6 +25,8 @@
 .tick { position: absolute; bottom: 0; padding-left: 0.25rem; border-left: 1px solid #ffffff40; color: var(--muted-foreground); font-size: 0.6875rem }
 
 .reach { position: absolute; inset-block: 1.5rem 0; border-inline: 1px dashed #f6bd4b70; background: #f6bd4b17; pointer-events: none }
+.chosen-start { position: absolute; z-index: 1; inset-block: 1.5rem 0; border-left: 2px dashed var(--narration); translate: -1px; pointer-events: none }
+.chosen-start::before { content: ""; position: absolute; left: -2px; border: 6px solid transparent; border-left: 10px solid var(--narration) }
 
 .threads { width: 100%; height: 100%; overflow: visible }
 .threads path { fill: none; stroke: var(--narration); stroke-width: 1.5; vector-effect: non-scaling-stroke }
@@ -77,7 +79,7 @@
   .bar { padding-block: 0.125rem }
   .scroller { padding-bottom: 0.25rem }
   .block { height: 2rem }
-  .reach { top: 1.25rem }
+  .reach, .chosen-start { top: 1.25rem }
   .freeze { height: 2.5rem }
 }
 

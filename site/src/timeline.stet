@@ -39,7 +39,12 @@ pub view Timeline(children: view()) {
         style.width="{max(100.0, 100.0 * F64(project.film.length) / F64(@in_view))}%"
       >
         <Ruler/>
-        if project.selected is some(entry) { <ReachBand seen={entry.event}/> }
+        if project.selected is some(entry) {
+          match entry.event.start_at {
+            some(start) => <div class="chosen-start" style.left="{across(start)}%"></div>
+            none => <ReachBand seen={entry.event}/>
+          }
+        }
         <Pins/>
         <Threads/>
         <NarrationLane/>

@@ -1,6 +1,6 @@
 import test_tabs { css, open_tab, wait }
 import ./film { Event }
-import ./helpers { choose_event, drawn_times, open_with }
+import ./helpers { choose_event, drawn_times, enter, open_with }
 import ./samples { harbor_film, usual_film, with_changes }
 
 with test_tabs
@@ -97,4 +97,23 @@ test "a film with no scene changes has no row for them" {
 test "a freeze at a change is drawn on its own scene's side" {
   [before, after] = drawn_times(open_with(harbor_film()), ".freeze", 300) else panic("not two")
   expect before.0 < before.1 and before.1 == 88 and after.0 == 88 and after.0 < after.1
+}
+
+test "the selected event's “Start at” is marked in place of the shading, whether or not it fits" {
+  events = [
+    Event { at: 100, note: "Boats", long: "Boats at anchor." },
+    Event { at: 500, note: "Tom" },
+  ]
+  tab = open_with(with_changes(usual_film(600, [], events), [300]))
+  for start in [250, 350] {
+    enter(tab, "Start at", show(start))
+    expect drawn_times(tab, ".chosen-start", 600).map(it => (it.0 + it.1) / 2) == [start]
+    expect tab.count(css(".reach")) == 0
+  }
+
+  choose_event(tab, "Tom")
+  expect drawn_times(tab, ".reach, .chosen-start", 600) == [(480, 550)]
+  choose_event(tab, "Boats")
+  enter(tab, "Start at", "")
+  expect drawn_times(tab, ".reach, .chosen-start", 600) == [(80, 150)]
 }
