@@ -1,5 +1,6 @@
 .editor { display: grid; gap: 0.875rem; align-content: start; padding: 1rem 1.25rem; overflow-y: auto }
 .heading { display: flex; flex-wrap: wrap; gap: 0.625rem; align-items: end }
+.heading :global(.time-field) { width: 5.25rem; padding-inline: 0.5rem }
 .note { display: grid; flex: 1 1 12rem; grid-template-columns: minmax(0, 1fr) auto; gap: 0.625rem; align-items: end }
 
 .wording { position: relative }
