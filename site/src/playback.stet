@@ -39,6 +39,13 @@ pub fn frame_at(plan: Plan, running_time: Int) -> Frame {
     is_same_scene(plan.film.scene_changes, now.event.at, result.picture)
   }
 
+  // A description that has a chosen start has been under way since just then.
+  claim if result.narration is some(now) and now.event.start_at is some(chosen) {
+    now.elapsed >= 0
+      and chosen <= result.film_time
+      and result.film_time == min(chosen + now.elapsed, now.cue.end)
+  }
+
   // The picture is the one at the film's time, unless it's being held at a change.
   claim result.picture == result.film_time
     or (result.picture == result.film_time - 1

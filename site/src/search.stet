@@ -117,16 +117,25 @@ fn next_drafts(
 }
 
 // When the descriptions after an event's could start: at any time from `earliest` on, and before
-// that only at the times that were chosen for them, which are in order.
-data Openings { earliest: Int, chosen: List<Time> }
+// that only at the times that were chosen for them.
+type Openings { earliest: Int, chosen: List<Time> }
+  claim @chosen.is_sorted() and every start in @chosen { start < @earliest }
 
 fn openings_after(film: Film, event: Event, later: [Event]) -> Openings {
+  claim result.earliest == usual_reach(film, event).earliest
+  claim every other in later {
+    if other.start_at is some(start) and start < result.earliest { result.chosen.has(start) }
+  }
+
   earliest = usual_reach(film, event).earliest
   chosen = later.filter_map(other => other.start_at).filter(start => start < earliest)
   Openings { earliest, chosen: chosen.sorted() }
 }
 
 fn Openings.first_from(self, time: Int) -> Int {
+  claim time <= result <= max(time, @earliest)
+  claim every start in @chosen { not (time <= start < result) }
+
   @chosen.get(@chosen.partition_point(start => start < time)) else max(time, @earliest)
 }
 

@@ -98,14 +98,19 @@ fn obstacle_in_words(plan: Plan, seen: Event, start: Int) -> Text {
   if not (scene.start <= start <= scene.end) { return "that's outside the event's scene" }
 
   held_until = held_back_until(plan.film, seen)
-  if start < held_until { return "starting before {show(held_until)} could give a surprise away" }
+  if start < held_until {
+    return "starting before {show(held_until)} could give a surprise away"
+  }
 
-  position = plan.entries.find_where(entry => entry.event.id == seen.id) else panic("every event has an entry")
-  if plan.entries[..position].last_where(it => it.cue() is some(cue) and start < cue.end) is some(earlier) {
+  position = plan.entries.find_where(entry => entry.event.id == seen.id)
+    else panic("every event has an entry")
+  if plan.entries[..position].last_where(it => it.cue() is some(cue) and start < cue.end)
+      is some(earlier) {
     return "in story order it comes after “{earlier.event.name()}”"
   }
 
-  if plan.entries[position..].first_where(it => it.cue() is some(cue) and cue.start < start) is some(later) {
+  if plan.entries[position..].first_where(it => it.cue() is some(cue) and cue.start < start)
+      is some(later) {
     return "in story order it comes before “{later.event.name()}”"
   }
 
