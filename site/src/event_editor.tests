@@ -291,3 +291,14 @@ test "and it says why nothing could start then" {
     ]
   }
 }
+
+test "an event can be deleted while its “Start at” is being explained" {
+  var film = lighthouse_film(50)
+  if each(false, true) { _ = film.add_event(Event { at: 300 }) }
+  tab = open_with(film)
+  tab.click("Delete event")
+  expect tab.is_visible(if film.events.size == 1 { "No events yet" } else { "No words yet" })
+  tab.click("Undo")
+  choose_event(tab, "Dusk. A lighthouse on a rock.")
+  expect verdict_of(tab)[1].ends_with("You chose 0:05.0, but there's no silence then.")
+}
