@@ -56,7 +56,7 @@ These are proved for every film and every paste. A proof covers a call that fini
 - It lies within its event's scene, and so does any freeze that it has, at the scene's edge at most.
 - A surprise's description never starts before its event. Nor does that of any event at or after the surprise, which could give it away just as well. They also wait for the end of any sound that has begun by the surprise, so a freeze can't put "He shoots her" ahead of the shot.
 - Every event appears in the plan once, in story order: placed, not fitting, or with no words yet. Events at the same moment keep the film's order. No two descriptions overlap.
-- A description starts within the set distance of its event, from before "Seen at" to after "Seen until", and has time for its words at the speaking rate. Counting the words is only tested.
+- A description that has a "Start at" never starts at any other time. Any other starts within the set distance of its event, from before "Seen at" to after "Seen until". That one time, or that stretch, is its reach. Each has time for its words at the speaking rate. Counting the words is only tested.
 - The picture freezes only for an event that allows it, for no longer than the limit for each description, and never in the middle of a sound or between two that touch. It never freezes for a description that could do without it, with the others left where they are.
 - No arrangement is better, in the order of preference given below. That's among those whose freezes are whole half seconds, or as long as they can be.
 - A description is never listed as not fitting when its scene has room for it, within its reach and between its neighbors: after every earlier event's description, and before every later one's. What it lacks is its quickest wording, less the longest silence in reach there, less any freeze that it's allowed. With no such silence, it lacks all of its time. It's said to be crowded out just when it would fit by itself, and a scene change is said to be in the way just when it wouldn't, but would by itself with no changes.
@@ -64,9 +64,9 @@ These are proved for every film and every paste. A proof covers a call that fini
 **The script** (site/src/script.stet) **and the preview** (site/src/playback.stet)
 
 - Each placed event has one line, in order, with its own words in the wording that was fitted. Each other event has one omission, with its own name, time and shortfall.
-- The rules hold at the Start times, in the film with the script's freezes cut in. No line overlaps a sound or another line, or runs past the end. No freeze splits a sound, or parts two that touch. Each line starts near its event, and not before a surprise, or a surprise's sound, that it has to wait for.
+- The rules hold at the Start times, in the film with the script's freezes cut in. No line overlaps a sound or another line, or runs past the end. No freeze splits a sound, or parts two that touch. Each line starts with the picture at its "Start at", or else near its event, and not before a surprise, or a surprise's sound, that it has to wait for.
 - In that film, each line is read wholly within its event's scene, if a freeze that's noted as before a change is cut in before it, and any other there after it. Each line carries that scene, and just the first line of each scene is marked for a heading.
-- The preview's frames never have the narrator and the soundtrack together, a surprise narrated before its moment, or an event narrated over another scene's picture. The event that's chosen for "On screen" is never of another scene, or still to come.
+- The preview's frames never have the narrator and the soundtrack together, a surprise narrated before its moment, or an event narrated over another scene's picture. A description that has a "Start at" is narrated from just that time. The event that's chosen for "On screen" is never of another scene, or still to come.
 - The proofs stop at the script's lines and the preview's frames, before they're drawn or written to a file.
 
 These are only tested:
@@ -75,6 +75,8 @@ These are only tested:
 - The script's prompts, and that the preview plays each line and sound, and lights each word, when the script says.
 - The scenes' names and numbers, the words of the headings and the freeze notes, and that "On screen" has the latest event.
 - That no two scene changes share a time in a file that opens. It's proved that marking or retiming one can't make them.
+- The reason that's given when nothing can start at a "Start at", and that the film's length can't cut one off. It's proved that choosing one is refused just when it's past the film's end.
+- That older copies give the downloads that they gave then.
 - Which files open, and the advice that a refused paste gets.
 - That cutting a description to the advised number of words gets it placed.
 - That the proof's order of preference is the one below. The search is compared with two slow models that share no code with it: one tries every arrangement of a tiny film, and the other takes realistic films at any settings.
@@ -86,7 +88,7 @@ These are only tested:
 The brief leaves these open. Some of them are limits, which a volunteer has to work around.
 
 - **The best arrangement** places the most essential events, then the most useful ones, and then the most extras. After that it freezes for the least time, then uses the most long wordings, by importance, and last keeps closest to the events. So a freeze is a last resort, and is never used just to make room for a long wording. To insist on a long wording, clear the short one.
-- **Near** means starting from 2 s before the event to 5 s after it's last seen. That, the longest freeze for a description (3 s) and the breath after each description (0.3 s) are under Limits.
+- **Near** means starting from 2 s before the event to 5 s after it's last seen, for an event with no "Start at". That, the longest freeze for a description (3 s) and the breath after each description (0.3 s) are under Limits.
 - **A freeze** comes at the end of its description, and grows by half a second at a time. The script gives each start with the freezes cut in, and in the original film too. WebVTT has only the first.
 - **The limit on a freeze is for each description.** Three that may freeze can hold one picture for 9 s at a limit of 3 s. The script then has three notes for the same film time, and each has to be cut in.
 - **A surprise waits only for sounds that have begun by its moment,** and later events wait with it. If the bang comes a few tenths later, a freeze can still put the words first, so mark the surprise at the bang.
