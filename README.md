@@ -40,39 +40,56 @@ The browser keeps one film at a time. Save a copy to keep another, or to pass it
 
 ## The rules, and what's proved
 
-These are proved for every film and every paste. A proof covers a call that finishes. None says that the page never panics, or how long it takes.
+These are proved for every film and every paste. A proof covers a call that finishes. None says that the page never panics, or how long it takes. The proofs start from the film as it's stored, so reading a time that you type, and storing an edit, are only tested.
 
 **The paste** (site/src/subtitles.stet)
 
-- A paste is all or nothing. If it's taken, it gives one sound for each line that may hold times, with that line's times and in that order, and no other sounds. A line may hold times if it has `-->`, has two clock times with only marks or "to" between them (WebVTT's `<00:01.500>` tags aside), begins with a time such as 00:05.000 and has a second to the thousandth, or begins with a start and a later end.
-- The same holds of the offer to take some lines as words, apart from those lines. An offer lists the line of every problem in the paste, whole and with its number, and is made only if each of them could be times or words. So a line that may hold times is never taken for words unless it's on that list.
-- A list that has only good rows and blank lines, and no `-->`, is never refused.
-- Adding a paste's sounds to the film loses none of them, and none that was there.
-- The proof stops at the single line. Splitting the text into lines, finding and rounding a line's times, spotting a row number or a second pair of times, and a sound's words are only tested. So is accepting SRT and WebVTT, and that a subtitle's own words never become another sound. So is when an offer is made: for every good subtitle file, only for lines under a subtitle's times, and never for a broken arrow. That the dialog draws the whole list, and waits for the press, is only tested too.
+- A paste is all or nothing. If it's taken, each line that may hold times gives one sound with those times, in order, and there are no other sounds.
+- "Take these lines as words" is offered only if every problem is a line that could be times or words. The offer lists each of them, whole and with its number, and the rule above holds for all the other lines.
+- A plain list is never refused if each line is blank or a clear row. A clear row begins with a start and a later end, and has no `-->` and no other numbers that could be taken for times.
+- Adding a paste's sounds to the film loses none of them. Nor does it lose any that was there, unless you tick Replace.
+
+A line may hold times if it does any of these:
+
+- It has `-->`.
+- It begins with a start and a later end.
+- It has two clock times with only marks or "to" between them. WebVTT's `<00:01.500>` tags don't count.
+- It begins with a time such as 00:05.000, and has two times to the thousandth of a second.
+
+The proof takes each line's reading on trust, and doesn't know what a subtitle file is. So these are only tested:
+
+- Splitting the text into lines, reading and rounding a line's times, keeping its words, and spotting a row number or a second pair of times.
+- That good SRT and WebVTT are taken or get the offer, and that a subtitle's words never become another sound. Both are known to fail if a WebVTT subtitle has a line of only spaces (REVIEWS.md).
+- That the offer is only for lines under a subtitle's times, and never for a broken arrow, and that the dialog shows the whole list and waits for the press.
 
 **The plan** (site/src/plan.stet), from which the timeline, the preview and the script are all drawn
 
 - A description never overlaps dialogue or a protected sound, and ends within the film's length as it's set.
 - It lies within its event's scene, and so does any freeze that it has, at the scene's edge at most.
-- A surprise's description never starts before its event. Nor does that of any event at or after the surprise, which could give it away just as well. They also wait for the end of any sound that has begun by the surprise, so a freeze can't put "He shoots her" ahead of the shot.
+- A surprise's description never starts before its event. Nor does that of any event at or after the surprise, which could give it away just as well. They also wait for the end of any sound that has begun by the surprise's "Seen at". They don't wait for one that begins later, even by a tenth, so mark "He shoots her" at the shot.
 - Every event appears in the plan once, in story order: placed, not fitting, or with no words yet. Events at the same moment keep the film's order. No two descriptions overlap.
-- A description that has a "Start at" never starts at any other time. Any other starts within the set distance of its event, from before "Seen at" to after "Seen until". That one time, or that stretch, is its reach. Each has time for its words at the speaking rate. Counting the words is only tested.
+- A description that has a "Start at" never starts at any other time. Any other starts within the limits before "Seen at" and after "Seen until". The times at which it may start are its reach.
+- Each description has time for its words at the speaking rate. Counting the words is only tested.
 - The picture freezes only for an event that allows it, for no longer than the limit for each description, and never in the middle of a sound or between two that touch. It never freezes for a description that could do without it, with the others left where they are.
 - No arrangement is better, in the order of preference given below. That's among those whose freezes are whole half seconds, or as long as they can be.
-- A description is never listed as not fitting when its scene has room for it, within its reach and between its neighbors: after every earlier event's description, and before every later one's. What it lacks is its quickest wording, less the longest silence in reach there, less any freeze that it's allowed. With no such silence, it lacks all of its time. It's said to be crowded out just when it would fit by itself, and a scene change is said to be in the way just when it wouldn't, but would by itself with no changes.
+- A description is never listed as not fitting when its scene has room for it, within its reach and between its neighbors: after every earlier event's description, and before every later one's.
+- What it lacks is the time for its quickest wording, less the longest such room, less any freeze that it's allowed. With no room at all, it lacks all of its time.
+- It's said to be crowded out just when it would fit by itself. That doesn't prove that shortening the others will help, and it won't if a "Start at" has put them out of story order.
+- A scene change is said to be in the way just when the description wouldn't fit by itself, but would with no changes.
 
 **The script** (site/src/script.stet) **and the preview** (site/src/playback.stet)
 
 - Each placed event has one line, in order, with its own words in the wording that was fitted. Each other event has one omission, with its own name, time and shortfall.
 - The rules hold at the Start times, in the film with the script's freezes cut in. No line overlaps a sound or another line, or runs past the end. No freeze splits a sound, or parts two that touch. Each line starts with the picture at its "Start at", or else near its event, and not before a surprise, or a surprise's sound, that it has to wait for.
 - In that film, each line is read wholly within its event's scene, if a freeze that's noted as before a change is cut in before it, and any other there after it. Each line carries that scene, and just the first line of each scene is marked for a heading.
-- The preview's frames never have the narrator and the soundtrack together, a surprise narrated before its moment, or an event narrated over another scene's picture. A description that has a "Start at" is narrated from just that time. The event that's chosen for "On screen" is never of another scene, or still to come.
+- The preview never has the narrator and the soundtrack together, a surprise narrated before its moment, or an event narrated over another scene's picture. It never narrates a description before its "Start at". That it plays each line at all, and begins it on time, is only tested.
+- The event that's chosen for "On screen" is never of another scene, or still to come.
 - The proofs stop at the script's lines and the preview's frames, before they're drawn or written to a file.
 
 These are only tested:
 
 - The downloads. Each kind is read back for generated films, its freezes are cut in, and the rules are checked a tenth at a time.
-- The script's prompts, and that the preview plays each line and sound, and lights each word, when the script says.
+- The script's prompts, and that the preview plays each sound, and lights each word, when the script says.
 - The scenes' names and numbers, the words of the headings and the freeze notes, and that "On screen" has the latest event.
 - That no two scene changes share a time in a file that opens. It's proved that marking or retiming one can't make them.
 - The reason that's given when nothing can start at a "Start at", and that the film's length can't cut one off. It's proved that choosing one is refused just when it's past the film's end.
