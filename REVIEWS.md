@@ -40,3 +40,51 @@ README.md gives the first six as decisions. I tried each, and each could hurt so
 5. **Should freezes in one gap share the limit?** Three descriptions hold one picture for 9 s at a limit of 3 s.
 6. **Should a gap of a tenth be enough for a freeze?** Those 9 s go between two lines that are 0.1 s apart, which may be halves of one sentence.
 7. **Should a printed line be kept on one page?** In a script of 100 lines, line 13's time and prompt ended page 1, and its words began page 2.
+
+## 2027-01-09, at 1598eb3
+
+The code hasn't changed since the review above, so its bugs stand, and I looked elsewhere. I drove the built page in Chromium with real keys, clicks and touches. I tried the Undo key inside fields, leaving a time half typed, retiming rows in a long soundtrack, keys during a drag, double clicks, accents and control characters through a reload, copies edited by hand, prompts after lines that repeat, and about 60 more pastes, with WebVTT's headers, styles, regions, names and escapes. A script of 150 lines printed whole, and one printed dark on white from dark mode. For 80 generated films with freezes and scene changes, the preview narrated at just the script's times, tenth by tenth, and never over a sound. A file of 3,500 subtitles was read and added in about 4 s. I checked what's sent to the voice, but didn't listen to it.
+
+### Bugs
+
+**1. Ctrl+Z right after adding a sound, an event or a scene change undoes some earlier typing instead.** In a new film, paste `0:04 - 0:07 Who's there?`, and mark an event at 0:07 with "Boats at anchor." On Soundtrack, correct the line's end by typing `0:09.5` and Enter. Choose "Protect a sound", press Ctrl+Z, and go to Script.
+
+- Right: the new sound goes and nothing else changes, as with the Undo button. The help gives Ctrl+Z as Undo. The boats start at 0:09.5.
+- Seen: the new sound stays, and the line's end goes back to 0:07.0 and is saved, with no message. The script starts the boats at 0:07.0, over the dialogue. The Undo button brings the correction back, if its loss is noticed.
+- Likewise, press S, type "Kitchen", move the playhead, and press S and then Ctrl+Z. The second change stays, and "Kitchen" is erased. Or type a title, mark an event and press Ctrl+Z. The event stays, and the title goes back to what it was.
+
+**2. A prompt names words that have already been heard, if their punctuation or capitals differ.** Paste these, and mark a surprise at 0:10 with "The cake explodes."
+
+    0:04 - 0:06 Happy birthday to you,
+    0:08 - 0:10 Happy birthday to you.
+
+- Right: no prompt, as when both lines end with a period. README.md says that there's none if the same sound has already come since the narrator last spoke, and nobody can hear a comma.
+- Seen: the line's prompt is `After “Happy birthday to you.”`. A narrator who goes by it starts at 0:06, and gives the surprise away 4 s early. The Start time itself is right.
+- The same happens with "Hello?" and then "Hello!", "[Gunshot]" and "[gunshot]", "NELL: Tom!" and "Tom!", and "Is anyone there?" and "Anyone there?".
+
+**3. Undo loses a finished wording, if the next edit is to the same field.** In a new film, mark an event and type "Boats at anchor in the bay." as its long wording. Play it in context, pause, and look at Script. Go back to Events, select the wording and type "x" over it. Choose Undo.
+
+- Right: "Boats at anchor in the bay." comes back. Writing it and overwriting it were two edits, with a playing and a visit to another tab between them.
+- Seen: the field is empty, and Redo gives "x". Neither button, nor Ctrl+Z by then, gets the sentence back. Ctrl+Z in the field does work if it's pressed before the Undo button.
+
+**4. Most of WebVTT's escapes are left in a subtitle's words, and reach the script.** Paste this, and mark an event at 0:10 with "Tom leaves."
+
+    WEBVTT
+
+    00:01.000 --> 00:03.000
+    &lrm;[door slams]
+
+    00:08.000 --> 00:10.000
+    I can&#39;t say &quot;no&quot;.
+
+- Right: a protected sound, "door slams", and the line `I can't say "no".` Chromium's own reader decodes all three escapes, and the page already decodes `&amp;`, `&lt;`, `&gt;` and `&nbsp;`.
+- Seen: the first is dialogue, with the words `&lrm;[door slams]`, and the narrator's prompt is `After “I can&#39;t say &quot;no&quot;.”`. The times are right, so nothing is talked over.
+
+### For the owner to decide
+
+README.md gives the first two as decisions. I tried each.
+
+1. **Should Replace keep the sounds that were protected by hand?** Protect "Bang", and then paste corrected subtitles with Replace ticked. "Bang" goes with the old dialogue, and can be talked over. The box only says how many sounds there are.
+2. **Should each part of a hyphenated word be timed?** "Her twenty-five-year-old brother-in-law." counts as three words, and is said to fit a silence of 1.5 s. Its eight parts take 3 s at that pace, so the narrator would run into the next line.
+3. **Should "1.05 - 1.10" be queried?** Someone who writes minutes and seconds with a dot gets a line from 0:01.0 to 0:01.1, and a description is then placed at 1:06, over the real one. The only sign is the dialog's "ending at 0:01.1".
+4. **Should the script's words have the whole width on a phone?** At 390 pixels, in a film with no freezes, they get the last third of each card, which is a word or two to a line.
