@@ -302,3 +302,35 @@ test "an event can be deleted while its “Start at” is being explained" {
   choose_event(tab, "Dusk. A lighthouse on a rock.")
   expect verdict_of(tab)[1].ends_with("You chose 0:05.0, but there's no silence then.")
 }
+
+// The one silence is from 0:10 to 0:11.5.
+fn tight_film(long: Str) -> Film {
+  usual_film(600, [(0, 100), (115, 600)], [Event { at: 100, long }])
+}
+
+test "a mark that stands alone takes no time, unless it may be spoken" {
+  for (wording, measure) in [
+    ("Boats — at anchor.", "3 words · 1.5 s"),
+    ("Tom & Nell", "3 words · 1.5 s"),
+    ("Tom … waits …", "2 words · 1.1 s"),
+    ("Quoi ? « Bonjour » !", "2 words · 1.1 s"),
+  ] {
+    tab = open_with(tight_film(wording))
+    expect tab.texts(css(".measure")) == ["Spoken · {measure}"]
+    tab.type("Position", "105")
+    expect tab.texts(css(".caption")) == [wording]
+    tab.click("Script")
+    expect tab.texts(css(".script td strong, .words")) == ["0:10.0", wording]
+  }
+}
+
+test "a wording that has only silent marks is treated as empty" {
+  tab = open_with(tight_film("..."))
+  expect outcomes(tab) == ["No words yet"] and tab.count(css(".measure")) == 0
+  expect tab.texts(css(".event-name")) == ["Untitled event"]
+
+  tab.type("Long wording", "Boats at anchor in the bay.")
+  tab.type("Short wording", "— ?")
+  expect outcomes(tab) == ["Lacks 1.1 s"]
+  expect tab.texts(css(".event-name")) == ["Boats at anchor in the bay."]
+}
