@@ -59,6 +59,40 @@ test "a wording has as many words as were written, whatever marks are between th
   expect Event { at: 0, short: wording }.word_count(:short) == gaps.size + 1
 }
 
+const silent_marks = "-‐–—―.…·•,:;\"'“”„‘’«»‹›()[]\{}?!¿¡。、？！：「」،؟"
+const spoken_signs = "&+=%#@*/<>$€°§×→♪"
+
+test "marks that stand alone take time just if one of them may be spoken" (
+  groups: List<(u8, List<u8>)>,
+  has_words: Bool,
+) {
+  silent = silent_marks.chars.list()
+  marks = silent + spoken_signs.chars.list()
+  var runs = List<Text>(), expected = 0
+  for (first, rest) in groups {
+    drawn = ([first] + rest[..min(rest.size, 2)]).map(number => marks[number % marks.size])
+    runs.push(drawn.map(mark => "{mark}").join(""))
+    if not drawn.all(mark => silent.has(mark)) { expected += 1 }
+    if has_words and first % 2 == 0 {
+      runs.push("gull")
+      expected += 1
+    }
+  }
+
+  event = Event { at: 0, long: runs.join(each(" ", "\u{a0}", "\n")) }
+  expect event.word_count(:long) == expected
+  expect event.name() == (if expected == 0 { "Untitled event" } else { runs.join(" ") })
+  expect spoken_words(event.long).join("").trim() == runs.join(" ")
+}
+
+test "each of them does so wherever it stands" {
+  for (marks, expected) in [(silent_marks, 2), (spoken_signs, 5)] {
+    for mark in marks.chars {
+      expect Event { at: 0, long: "{mark} Tom {mark} waits {mark}" }.word_count(:long) == expected
+    }
+  }
+}
+
 table Piece    | text: Str  | digits: Int {
   letters      | "th"       | 0
   accented     | "é"        | 0
