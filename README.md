@@ -115,6 +115,7 @@ The brief leaves these open. Some of them are limits, which a volunteer has to w
 - **The film grows** to hold a sound, an event, a "Seen until" or a scene change that's put past its end, and the page warns of it. It doesn't shrink again, except by Undo or by setting its length, which can't cut any of them off.
 - **Times are in tenths of a second,** up to three hours. A paste with a later time is refused, and told so. Sounds are rounded outward, and events and scene changes later, so rounding can't break a rule. Events at the same moment go in the order that they were marked.
 - **Speaking time** goes by the number of words. Spaces and marks separate words, except for a hyphen or an apostrophe. A word that has digits, in any script, counts as one word for each digit, and its letters add nothing, so "1984" is four and "25-year-old" is two. It's still shown and spoken whole, as it was written.
+- **Marks that stand alone** take no time if they're dashes, dots, commas, colons, semicolons, quotes, brackets, "?" or "!". Any other sign, such as "&", may be spoken, so it counts as a word. A wording that has only silent marks is treated as empty, and any other is shown as it was written.
 - **Languages without spaces aren't timed properly.** A Japanese sentence that has no punctuation counts as one word, so the narrator would overrun.
 - **A paste is all or nothing.** A line that can't be read has to be mended first, since it would otherwise be talked over. So does one that could be read two ways, unless it's offered as words (below). That's a numbered row, a row with a second pair of times or of rising numbers, an end time that runs on ("0:07;9"), or a subtitle's line or name or a comment that could be a row, such as "2 to 3 days" or "Open 9:00 to 17:00". Only WebVTT may name its subtitles. What's typed in the dialog is kept until it's used or canceled, or the page is reloaded.
 - **The volunteer can say that a subtitle's lines are words,** such as "1, 2, 3, go!". If every problem in a paste is a line under a subtitle's times that could be times or words, the dialog shows them all, and "Take these lines as words" takes the paste. They're then read as a subtitle's other words are, so styling is removed and brackets mark a protected sound. There's no offer if one of them has two times to the thousandth of a second, since that's a subtitle with a broken arrow. "0:05,000" and "5.000" are such times, but "5,000" and WebVTT's word tags aren't.

@@ -1,7 +1,7 @@
 // All that the volunteer enters about a film: what's heard, what's seen, and how to narrate it.
 import fields
 import json { Json }
-import ./pace { Pace, count_words, spoken_words, words_in }
+import ./pace { Pace, count_words, is_silent, spoken_words, words_in }
 import ./timecode { Time, longest_film, tenths_per_minute }
 
 pub table SoundKind | label: Str {
@@ -79,11 +79,12 @@ pub fn Event.word_count(self, wording: Wording) -> Size {
   count_words(spoken_words(@text(wording)))
 }
 
-// What to call the event in a list.
+// What to call the event in a list. A wording that has nothing to say is as good as empty.
 pub fn Event.name(self) -> Text {
-  for text in [@note, @short, @long] {
-    words = words_in(text)
-    if not words.is_empty() { return words.join(" ") }
+  note = words_in(@note)
+  if not note.is_empty() { return note.join(" ") }
+  for wording in [@short, @long] {
+    if not is_silent(wording) { return words_in(wording).join(" ") }
   }
 
   "Untitled event"

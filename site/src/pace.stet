@@ -18,9 +18,31 @@ pub fn words_in(text: Str) -> List<Str> { unicode.words(text) }
 // A hyphen or an apostrophe is part of a word.
 const joiners = ["-", "\u{2010}", "\u{2011}", "'", "’"]
 
+// Dots, commas and the like, in the scripts that have their own. Unicode files them with signs that
+// may be spoken, such as & and %.
+const silent_punctuation = ".…‥⋯·•,:;\"'?!¿¡‽‼⁇⁈⁉。．・、，：；\u{ff02}＇？！،؛؟۔।॥\u{37e}\u{387}"
+
+// Whether there's nothing here to say.
+pub fn is_silent(text: Str) -> Bool {
+  for character in text.chars {
+    if not (character.is_space() or is_silent_mark(character)) { return false }
+  }
+
+  true
+}
+
+fn is_silent_mark(character: Char) -> Bool {
+  match unicode.category(character) {
+    :dash_punctuation | :open_punctuation | :close_punctuation => true
+    :initial_punctuation | :final_punctuation => true
+    :other_punctuation | :math_symbol => silent_punctuation.contains("{character}")
+    else => false
+  }
+}
+
 // The words that each take time to say. Any other marks separate them as a space does, as in
 // "opens—nobody". Each keeps the marks and the space after it, so they join up with nothing
-// between.
+// between. Silent marks that stand alone go with the word before them, or else with the first.
 pub fn spoken_words(text: Str) -> List<Text> {
   var words = List<Text>()
   for run in words_in(text) {
@@ -31,7 +53,7 @@ pub fn spoken_words(text: Str) -> List<Text> {
       } else {
         // Marks that open a word, such as a quote, have no word before them to end.
         if word.size > marks.size > 0 and not joiners.has(marks) {
-          words.push(replace(edit word, ""))
+          add_word(edit words, replace(edit word, ""))
         }
 
         marks.clear()
@@ -40,17 +62,27 @@ pub fn spoken_words(text: Str) -> List<Text> {
       word.push_char(character)
     }
 
-    words.push("{word} ")
+    add_word(edit words, "{word} ")
   }
 
   words
+}
+
+fn add_word(edit words: List<Text>, word: Str) {
+  if words.last() is some(last) and (is_silent(word) or is_silent(last)) {
+    words[words.size - 1].add(word)
+  } else {
+    words.push(word)
+  }
 }
 
 // How many words these count as. A number is slow to say, so each digit counts as a word, and any
 // letters that go with it add nothing.
 pub fn count_words(words: [Text]) -> Size { words.sum(weight_of) }
 
-fn weight_of(word: Str) -> Size { max(word.chars.list().count(unicode.is_digit), 1) }
+fn weight_of(word: Str) -> Size {
+  if is_silent(word) { 0 } else { max(word.chars.list().count(unicode.is_digit), 1) }
+}
 
 // The time for this many words and the breath after them.
 pub fn Pace.time_for(self, words: Size) -> Int {

@@ -32,6 +32,15 @@ test "words that a dash joins light up one at a time, and read as they were writ
   expect tab.texts(css(".caption")) == ["Dusk—a rock—a tower."]
 }
 
+test "a mark that stands alone lights up with a word, and doesn't hold up the next" {
+  tab = open_tab("/")
+  tab.type("Long wording", "« Dusk » — a rock …")
+  for (position, said) in [(3, "« Dusk » —"), (7, "« Dusk » — a"), (11, "« Dusk » — a rock …")] {
+    tab.type("Position", "{position}")
+    expect tab.texts(css(".said")).join(" ") == said
+  }
+}
+
 test "a number lights up whole, and the next word waits for all of its digits" {
   tab = open_tab("/")
   tab.type("Long wording", "In 1984, at dusk.")
