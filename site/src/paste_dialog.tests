@@ -1,6 +1,6 @@
 import test_tabs { BrowserTab, css, open_tab }
-import ./film { read_copy }
-import ./helpers { outcomes }
+import ./film { Film, read_copy }
+import ./helpers { open_with, outcomes }
 import ./subtitles { read_pasted }
 
 with test_tabs
@@ -206,4 +206,26 @@ test "a good subtitle file can be taken word for word, whatever numbers are said
   film = read_copy(tab.downloads()[0].text()) else panic("the copy can't be read")
   expect film.sounds.map(sound => (Int(sound.start), Int(sound.end), sound.text))
     == List.filled_by(said.size, position => (position * 20, position * 20 + 10, said[position]))
+}
+
+test "a line of only spaces doesn't cut a subtitle short" {
+  for (above, number) in [
+    ("WEBVTT\n\n00:01.000 --> 00:03.000\n \n", 5),
+    ("1\n00:00:01,000 --> 00:00:03,000\n \n", 4),
+  ] {
+    for said in ["Who's there?", "10 to 50 people came."] {
+      tab = open_with(Film { title: "" })
+      tab.click("Soundtrack")
+      tab.click("Paste dialogue")
+      tab.type("Dialogue times", "{above}{said}")
+      is_offered = said.starts_with("10")
+      expect lines_shown(tab) == (if is_offered { [("Line {number}", said)] } else { [] })
+      expect tab.is_disabled("Use these times") == is_offered
+      tab.click(if is_offered { take_as_words } else { "Use these times" })
+      expect tab.texts(css(".sound")) == [said]
+      expect tab.value("End of the sound at 0:01.0") == "0:03.0"
+      expect tab.value("Kind of the sound at 0:01.0") == "dialogue"
+      tab.close()
+    }
+  }
 }

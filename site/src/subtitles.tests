@@ -462,3 +462,14 @@ test "a sound covers all of its subtitle, and less than a tenth more at each end
 fn in_seconds(milliseconds: Int) -> Text {
   "{milliseconds / 1000},{(milliseconds % 1000).zero_pad(3)}"
 }
+
+test "a line of only spaces can part two subtitles, or two rows" {
+  for text in [
+    "1\n00:00:01,000 --> 00:00:03,000\nHello\n \n2\n00:00:05,000 --> 00:00:07,000\nBye",
+    "WEBVTT\n \nintro\n00:01.000 --> 00:03.000\nHello\n \noutro\n00:05.000 --> 00:07.000\nBye",
+    "1 - 3 Hello\n \n5 - 7 Bye",
+    "1 --> 3 Hello\n \n5 - 7 Bye",
+  ] {
+    expect sounds_in(text) == ["10-30 dialogue: Hello", "50-70 dialogue: Bye"]
+  }
+}
