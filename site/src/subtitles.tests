@@ -473,3 +473,87 @@ test "a line of only spaces can part two subtitles, or two rows" {
     expect sounds_in(text) == ["10-30 dialogue: Hello", "50-70 dialogue: Bye"]
   }
 }
+
+table Said  | text: Str {
+  question  | "Who's there?"
+  crowd     | "10 to 50 people came."
+  hours     | "9:00 to 17:00, every day."
+  countdown | "3 2 1 go!"
+  number    | "42"
+  noise     | "[Bang]"
+}
+
+table Padding | lines: Str {
+  nothing     | ""
+  space       | " \n"
+  several     | "\t\n\u{a0} \n"
+}
+
+table Parting | lines: Str {
+  empty       | "\n"
+  space       | " \n"
+  both        | " \n\n \n"
+}
+
+data Subtitle {
+  says_note: Bool,
+  said: List<(Padding, Said)>,
+  parting: Parting,
+  has_label: Bool,
+  has_comment: Bool,
+}
+
+test "lines of only spaces, within subtitles or between them, change nothing that's read" (
+  subtitles: List<Subtitle>,
+  is_webvtt: Bool,
+) {
+  var text = if is_webvtt { "WEBVTT\n \n" } else { "" }, expected = List<Sound>()
+  for position, subtitle in subtitles[..min(subtitles.size, 5)] {
+    if subtitle.has_label {
+      text.add(if is_webvtt { "intro\n" } else { "{position + 1}\n" })
+    }
+
+    text.add("00:0{position}:01.000 --> 00:0{position}:03.000\n")
+
+    // These words begin as a comment does.
+    var said: List<Text> = if subtitle.says_note { ["NOTE TO SELF"] } else { [] }
+    if subtitle.says_note { text.add(" \nNOTE TO SELF\n") }
+    for (padding, line) in subtitle.said[..min(subtitle.said.size, 3)] {
+      text.add("{padding.lines}{line.text}\n")
+      said.push(line.text)
+    }
+
+    text.add(subtitle.parting.lines)
+    if subtitle.has_comment and not said.is_empty() {
+      text.add("NOTE checked\nby Ann\n{subtitle.parting.lines}")
+    }
+
+    (start, end) = (position * 600 + 10, position * 600 + 30)
+    expected.push(
+      if said == ["[Bang]"] {
+        Sound { start, end, kind: :protected, text: "Bang" }
+      } else {
+        Sound { start, end, text: said.join(" ") }
+      }
+    )
+  }
+
+  pasted = read_pasted(text.replace("\n", each("\n", "\r\n")))
+  expect (pasted.offer?.sounds else pasted.sounds) == expected
+  doubted = text.lines().filter(line => line == Said.crowd.text or line == Said.hours.text)
+  expect pasted.problems.map(problem => text.lines()[problem.line_number - 1]) == doubted
+}
+
+test "with or without them, a subtitle's words never become another sound" (
+  lines: List<(Padding, Said?)>,
+) {
+  var text = "{each("1", "WEBVTT\n")}\n00:00:01.000 --> 00:00:03.000\n"
+  for (padding, said) in lines[..min(lines.size, 5)] {
+    text.add("{padding.lines}{said?.text else "NOTE TO SELF"}\n")
+  }
+
+  pasted = read_pasted(text)
+  for sound in pasted.offer?.sounds else pasted.sounds {
+    expect (sound.start, sound.end) == (10, 30)
+  }
+}
