@@ -59,7 +59,7 @@ A line may hold times if it does any of these:
 The proof takes each line's reading on trust, and doesn't know what a subtitle file is. So these are only tested:
 
 - Splitting the text into lines, reading and rounding a line's times, keeping its words, and spotting a row number or a second pair of times.
-- That good SRT and WebVTT are taken or get the offer, and that a subtitle's words never become another sound. Both are known to fail if a WebVTT subtitle has a line of only spaces (REVIEWS.md).
+- That good SRT and WebVTT are taken or get the offer, and that a subtitle's words never become another sound.
 - That the offer is only for lines under a subtitle's times, and never for a broken arrow, and that the dialog shows the whole list and waits for the press.
 
 **The plan** (site/src/plan.stet), from which the timeline, the preview and the script are all drawn
@@ -119,7 +119,8 @@ The brief leaves these open. Some of them are limits, which a volunteer has to w
 - **Languages without spaces aren't timed properly.** A Japanese sentence that has no punctuation counts as one word, so the narrator would overrun.
 - **A paste is all or nothing.** A line that can't be read has to be mended first, since it would otherwise be talked over. So does one that could be read two ways, unless it's offered as words (below). That's a numbered row, a row with a second pair of times or of rising numbers, an end time that runs on ("0:07;9"), or a subtitle's line or name or a comment that could be a row, such as "2 to 3 days" or "Open 9:00 to 17:00". Only WebVTT may name its subtitles. What's typed in the dialog is kept until it's used or canceled, or the page is reloaded.
 - **The volunteer can say that a subtitle's lines are words,** such as "1, 2, 3, go!". If every problem in a paste is a line under a subtitle's times that could be times or words, the dialog shows them all, and "Take these lines as words" takes the paste. They're then read as a subtitle's other words are, so styling is removed and brackets mark a protected sound. There's no offer if one of them has two times to the thousandth of a second, since that's a subtitle with a broken arrow. "0:05,000" and "5.000" are such times, but "5,000" and WebVTT's word tags aren't.
-- **Some lines are taken for words,** under a subtitle's times, in a WebVTT name or comment, or on a NOTE line, since real dialogue looks the same. Those are lines whose plain seconds come after a word ("NELL 5 - 7") or run backward ("9 to 5"), and lines with just one time. So leave a blank line between a subtitle and a row.
+- **Some lines are taken for words,** under a subtitle's times, in a WebVTT name or comment, or on a NOTE line, since real dialogue looks the same. Those are lines whose plain seconds come after a word ("NELL 5 - 7") or run backward ("9 to 5"), and lines with just one time. So leave an empty line between a subtitle and a row.
+- **A line of only spaces doesn't end a subtitle,** unless what comes next is another subtitle, with or without its number or name, or a comment. A line such as "NOTE TO SELF" is taken for words there if the subtitle has none yet, or if a line below it could be a row. Anywhere else, a line of only spaces is an empty line.
 
 ## The code
 

@@ -108,7 +108,8 @@ pub fn read_pasted(text: Str) -> Pasted {
   // A list of good rows is never refused.
   claim if every line in lines_of(text) { is_plain_row(line) } { result.problems.is_empty() }
 
-  lines = lines_of(text)
+  written = split_lines(text)
+  lines = written.map(tidy)
   is_webvtt = lines.first_where(line => not line.is_empty())?.starts_with("WEBVTT") else false
   var sounds = List<Sound>(), problems = List<Problem>(), within = Within.nothing
   var queries = List<Query>()
@@ -146,7 +147,10 @@ pub fn read_pasted(text: Str) -> Pasted {
       sounds[sounds.size - 1].text.add(" {line}")
     }
 
-    within = within.after(line, role, is_webvtt)
+    is_padding = within == :subtitle
+      and is_only_spaces(written[position])
+      and not begins_anew(written[position + 1..], sounds.last()?.text else "", is_webvtt)
+    if not is_padding { within = within.after(line, role, is_webvtt) }
   }
 
   if problems.is_empty() { return Pasted { sounds: sounds.map(finished) } }
@@ -154,9 +158,31 @@ pub fn read_pasted(text: Str) -> Pasted {
   Pasted { problems, offer: Offer { queries, sounds: sounds.map(finished) } }
 }
 
-fn lines_of(text: Str) -> List<Text> {
-  text.replace("\u{feff}", "").replace("\r\n", "\n").replace("\r", "\n").lines().map(tidy)
+spec fn lines_of(text: Str) -> [Text] { split_lines(text).map(tidy) }
+
+fn split_lines(text: Str) -> List<Text> {
+  text.replace("\u{feff}", "").replace("\r\n", "\n").replace("\r", "\n").lines().map(it => Text(it))
 }
+
+fn is_only_spaces(line: Str) -> Bool { not line.is_empty() and words_in(line).is_empty() }
+
+// A line of only spaces may be within a subtitle, or part it from what follows. This says whether
+// the lines below one begin another subtitle or a comment, given what the subtitle has said so far.
+fn begins_anew(below: [Text], said: Str, is_webvtt: Bool) -> Bool {
+  first = tidy(below.first() else "")
+  if first.is_empty() { return false }
+  if first.contains(arrow) { return true }
+  if below.get(1) is some(second) and second.contains(arrow) {
+    if is_webvtt or first.parse_digits(10) is not none { return true }
+  }
+
+  // A subtitle can say "NOTE TO SELF". The words after that mustn't be left to be taken for a row.
+  if said.is_empty() or not has_comment_word(first) { return false }
+  end = below.find_where(line => line.is_empty() or line.contains(arrow)) else below.size
+  below[..end].all(line => read_timing(tidy(line)) is none)
+}
+
+fn has_comment_word(line: Str) -> Bool { comment_words.has(line.cut(' ').0) }
 
 fn role_of(line: Str, within: Within, is_above_arrow: Bool, is_webvtt: Bool) -> Role {
   claim if may_hold_times(line) { result is :sound(_) | :mistake(_) }
@@ -180,7 +206,7 @@ fn role_of(line: Str, within: Within, is_above_arrow: Bool, is_webvtt: Bool) -> 
   }
 
   is_label = is_name or (is_above_arrow and line.parse_digits(10) is not none)
-  is_heading = within != :subtitle and comment_words.has(line.cut(' ').0)
+  is_heading = within != :subtitle and has_comment_word(line)
   runs_on = within.is_prose or (within != :nothing and not timings.has_digit(line))
   if not (is_label or is_heading or runs_on) { return :mistake(why_unread(line)) }
 
