@@ -1,7 +1,8 @@
-import ./film { Event }
+import ./example { example_film }
+import ./film { Event, SoundKind }
 import ./plan { fit }
 import ./playback { frame_at }
-import ./samples { Sample, Minute, film_with }
+import ./samples { Sample, Minute, film_with, usual_film }
 
 test "a prompt is the end of a sound that has just finished" {
   var film = film_with(
@@ -27,6 +28,49 @@ test "there's no prompt where the narrator could take an earlier sound for it" {
   }
 
   expect write_script(fit(film)).lines.map(line => line.prompt) == [""]
+}
+
+// The prompt for a surprise at 0:30, which is when the last of these sounds ends.
+fn prompt_after(texts: [Str], kind: SoundKind = :dialogue) -> Text {
+  var film = usual_film(600, [], [Event { at: 300, long: "The cake explodes.", is_surprise: true }])
+  for position, text in texts {
+    end = 300 - (texts.size - 1 - position) * 40
+    film.add_sound(Sound { start: end - 20, end, kind, text })
+  }
+
+  line = write_script(fit(film)).lines[0]
+  expect line.running_start == 300
+  line.prompt
+}
+
+test "nor where its words have been heard, whatever their capitals, marks and speaker" {
+  for (first, second) in [
+    ("Happy birthday to you,", "Happy birthday to you."),
+    ("Hello?", "Hello!"),
+    ("NELL: Tom!", "Tom!"),
+    ("Tom!", "NELL: Tom!"),
+    ("Is anyone there?", "Anyone there?"),
+    ("Tom, come here.", "Tom!"),
+    ("Ready?", "Happy birthday to you, happy birthday to you."),
+  ] {
+    expect prompt_after([first, second]) == ""
+  }
+
+  expect prompt_after(["Gunshot", "gunshot"], kind: :protected) == ""
+  expect prompt_after(["Tomorrow.", "Tom!"]) == "After “Tom!”"
+}
+
+test "the example has seven prompts" {
+  expect write_script(fit(example_film())).lines.map(line => line.prompt) == [
+    "",
+    "After “…and not one card.”",
+    "0.1 s after [Foghorn]",
+    "0.1 s after “NELL: Who's there?”",
+    "0.4 s after [The door creaks]",
+    "After “…a little bit wet.”",
+    "0.2 s after “…better all come up.”",
+    "0.4 s after [A fiddle strikes up]",
+  ]
 }
 
 test "two freezes on one picture are read one after the other" {
