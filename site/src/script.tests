@@ -60,6 +60,52 @@ test "nor where its words have been heard, whatever their capitals, marks and sp
   expect prompt_after(["Tomorrow.", "Tom!"]) == "After “Tom!”"
 }
 
+// Each of these sounds the same in both spellings, and unlike the others.
+table Heard | plain: Str | other: Str {
+  tom       | "Tom"      | "“TOM!”"
+  tomorrow  | "tomorrow" | "To-morrow…"
+  toms      | "Tom's"    | "tom’s,"
+  cafe      | "café"     | "CAFE\u{301}?"
+  time      | "10:30"    | "(10:30)"
+}
+
+table Speaker | label: Str {
+  nobody      | ""
+  tom         | "TOM: "
+  old_tom     | "OLD TOM: "
+  cramped     | "TOM:"
+  french      | "TOM : "
+}
+
+data Utterance { speaker: Speaker, first: (Heard, Bool), rest: List<(Heard, Bool)> }
+
+test "there's a prompt just if the narrator hasn't heard its words, however they're written" (
+  earlier: List<Utterance>,
+  last: Utterance,
+  has_few_words: Bool,
+) {
+  var texts = List<Text>(), heard = List<Heard>(), quoted = 0
+  for utterance in earlier[..min(earlier.size, 4)] + [last] {
+    var words = [utterance.first] + utterance.rest[..min(utterance.rest.size, 6)]
+    for edit word in words {
+      if has_few_words { word.0 = Heard.all[Int(word.0) % 2] }
+      heard.push(word.0)
+    }
+
+    written = words.map(((word, is_plain)) => if is_plain { word.plain } else { word.other })
+    texts.push("{utterance.speaker.label}{written.join(" ")}")
+    quoted = min(words.size, 4)
+  }
+
+  named = heard[heard.size - quoted..]
+  var was_heard = false
+  for from in 0..heard.size - quoted {
+    if heard[from..from + quoted] == named { was_heard = true }
+  }
+
+  expect prompt_after(texts.map(text => text[..])).is_empty() == was_heard
+}
+
 test "the example has seven prompts" {
   expect write_script(fit(example_film())).lines.map(line => line.prompt) == [
     "",
