@@ -111,7 +111,8 @@ The brief leaves these open. Some of them are limits, which a volunteer has to w
 - **A surprise waits only for sounds that have begun by its moment,** and later events wait with it. If the bang comes a few tenths later, a freeze can still put the words first, so mark the surprise at the bang.
 - **Two sounds that touch are one unbroken sound,** whatever their kinds, though they stay separate in the list. The picture never freezes at their join, and it isn't a silence in the time lacking. A gap of a tenth is a silence, and the picture may freeze at the film's very start and very end.
 - **The time that a description lacks** is measured with its neighbors left in place. Cutting that much is enough, and less may do if they can move.
-- **A prompt** names the sound that ended up to 2 s before a line. There's none if the same sound has already come since the narrator last spoke.
+- **A prompt** names the sound that ended up to 2 s before a line. There's none if its words have already been heard, whole and one after another, since the narrator last spoke. That's anywhere in an earlier sound, earlier in the same one, or running from one sound into the next. Capitals, marks and a speaker's name before a colon don't count. A sound with no words gives no prompt after another like it.
+- **A speaker's name** is up to four words before a colon that begin a sentence and each have a capital, as in "NELL: oh" or "Old Tom: Oh". Where it could be a name or speech, as in "Old man: run!" or "Look: a cake", it's read whichever way drops the prompt.
 - **The film grows** to hold a sound, an event, a "Seen until" or a scene change that's put past its end, and the page warns of it. It doesn't shrink again, except by Undo or by setting its length, which can't cut any of them off.
 - **Times are in tenths of a second,** up to three hours. A paste with a later time is refused, and told so. Sounds are rounded outward, and events and scene changes later, so rounding can't break a rule. Events at the same moment go in the order that they were marked.
 - **Speaking time** goes by the number of words. Spaces and marks separate words, except for a hyphen or an apostrophe. A word that has digits, in any script, counts as one word for each digit, and its letters add nothing, so "1984" is four and "25-year-old" is two. It's still shown and spoken whole, as it was written.
@@ -130,7 +131,7 @@ It's all in site/src, with each file's tests and styles beside it. The longer pr
 |-|-|
 | What's entered | timecode, pace, film, scenes, timings, subtitles, example |
 | The fitting, in order | silences, cues, merit, search, shortfall, plan |
-| What comes of it | playback, cut, script, exports |
+| What comes of it | playback, cut, hearing, script, exports |
 | The page's state | project, player |
 | The views | app, and the rest |
 

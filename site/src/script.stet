@@ -3,6 +3,7 @@ import fields
 import ./cues { Cue, Side, freeze_side, is_allowed }
 import ./cut { are_in_turn, played_at, reached_at, spoken_at }
 import ./film { Film, SceneChange, Sound }
+import ./hearing { audible_words, closing_words, has_phrase, plain_words }
 import ./pace { words_in }
 import ./plan { Entry, Plan }
 import ./playback { running_length, total_freeze }
@@ -240,16 +241,34 @@ pub fn introduction(plan: Plan) -> Text {
 }
 
 // A prompt says how long to wait, or a narrator who went by it could start a surprise early.
-// There's none if they have spoken since the sound, or could take an earlier sound for it.
+// There's none if they have spoken since the sound, or could take something earlier for it.
 fn prompt_for(film: Film, cue: Cue, previous_end: Int) -> Text {
   heard = film.sounds.filter(sound => previous_end < sound.end <= cue.start)
   sound = heard.max_by(it => it.end) else return ""
   (wait, ending) = (cue.start - sound.end, ending_of(sound))
-  if wait > longest_wait or heard.any(it => it.end < sound.end and ending_of(it) == ending) {
-    return ""
+  if wait > longest_wait or has_come_before(sound, heard) { return "" }
+  if wait == 0 { "After {ending}" } else { "{show_length(wait)} after {ending}" }
+}
+
+// Whether the end of this sound, which is the last of those heard, can also be heard any sooner.
+fn has_come_before(sound: Sound, heard: [Sound]) -> Bool {
+  earlier = heard.filter(it => it.end < sound.end).sorted_by(it => it.start)
+
+  // The quote may begin with a speaker's name, or have only marks or a caption.
+  (quoted, closing) = (plain_words(ending_of(sound)), closing_words(sound.text))
+  named = closing[max(closing.size - quoted.size, 0)..]
+  if named.is_empty() {
+    return earlier.any(it => plain_words(ending_of(it)) == quoted)
   }
 
-  if wait == 0 { "After {ending}" } else { "{show_length(wait)} after {ending}" }
+  // A sentence may run over several sounds, so all but the very last word is taken together.
+  var words = earlier.flat_map(it => audible_words(it.text))
+  for last in heard.filter(it => it.end == sound.end) {
+    said = audible_words(last.text)
+    words.extend(said[..max(said.size - 1, 0)])
+  }
+
+  has_phrase(words, named)
 }
 
 fn ending_of(sound: Sound) -> Text {

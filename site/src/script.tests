@@ -60,6 +60,49 @@ test "nor where its words have been heard, whatever their capitals, marks and sp
   expect prompt_after(["Tomorrow.", "Tom!"]) == "After “Tom!”"
 }
 
+test "words before a colon are taken as heard, unless they're clearly a speaker's name" {
+  for first in ["TOM: oh", "Old Tom: Oh.", "- Hi. - TOM (off): Oh.", "Who? TOM: Me."] {
+    expect prompt_after([first, "Tom!"]) == "After “Tom!”"
+  }
+
+  for first in [
+    "Tom: a fool.", "Listen, Tom: Run!", "I told Tom: Run!", "Dear Tom:", "Tom! NELL: Oh",
+  ] {
+    expect prompt_after([first, "Tom!"]) == ""
+  }
+}
+
+test "and a prompt isn't kept on the strength of anything that could be one" {
+  for second in [
+    "Old man: Tom!",
+    "nell: Tom!",
+    "Mrs. Hale: Tom!",
+    "We all came out here NELL: Tom!",
+  ] {
+    expect prompt_after(["Tom!", second]) == ""
+  }
+
+  expect prompt_after(["Go.", "I will say it once: go."]) == "After “…say it once: go.”"
+  expect prompt_after(["30", "At 10:30"]) == "After “At 10:30”"
+}
+
+test "words count as heard across two sounds, or in one that ends with the prompt's" {
+  expect prompt_after(["Happy birthday", "to you,", "Happy birthday to you."]) == ""
+
+  for (other, prompt) in [("Tom, come here.", ""), ("Oh, Tom!", "After “Tom!”")] {
+    var film = usual_film(600, [], [Event { at: 100, long: "A wolf.", is_surprise: true }])
+    film.add_sound(Sound { start: 90, end: 100, text: "Tom!" })
+    film.add_sound(Sound { start: 40, end: 100, text: other })
+    expect write_script(fit(film)).lines[0].prompt == prompt
+  }
+}
+
+test "a sound that has no words is a prompt, unless there's been another like it" {
+  expect prompt_after(["Hello.", ""]) == "After [Dialogue]" and prompt_after(["", ""]) == ""
+  expect prompt_after(["♪ La ♪", "♪"], kind: :protected) == "After [♪]"
+  expect prompt_after(["♪ ♪", "♪"], kind: :protected) == ""
+}
+
 // Each of these sounds the same in both spellings, and unlike the others.
 table Heard | plain: Str | other: Str {
   tom       | "Tom"      | "“TOM!”"
