@@ -334,3 +334,52 @@ test "a wording that has only silent marks is treated as empty" {
   expect outcomes(tab) == ["Lacks 1.1 s"]
   expect tab.texts(css(".event-name")) == ["Boats at anchor in the bay."]
 }
+
+test "two descriptions that a “Start at” puts out of story order are explained as that" {
+  boats = Event { at: 100, long: "Boats.", start_at: 400, importance: :essential }
+  tom = Event { at: 150, long: "Tom leaves." }
+  tab = open_with(usual_film(600, [], [boats, tom]))
+  choose_event(tab, "Tom leaves.")
+  expect verdict_of(tab) == [
+    "It doesn't fit, and lacks 1.1 s",
+    "The long wording needs 1.1 s. Near the event, it would be out of story order: “Boats.” comes first in the story and starts at 0:40.0. Try changing a time or an importance.",
+  ]
+
+  choose_event(tab, "Boats.")
+  tab.click("Useful")
+  enter(tab, "Start at", "0:25")
+  expect verdict_of(tab) == [
+    "It doesn't fit, and lacks 0.7 s",
+    "The long wording needs 0.7 s. You chose 0:25.0, but it would be out of story order: “Tom leaves.” comes later in the story and starts at 0:15.0. Try changing a time or an importance.",
+  ]
+}
+
+test "but a “Start at” that's inside a sound is told that there's no silence then" {
+  tab = open_tab("/")
+  choose_event(tab, "Rain on the window")
+  for (time, reason) in [
+    (
+      "0:33.0",
+      "it would be out of story order: “Nell takes the pan” comes later in the story and starts at 0:31.1. Try changing a time or an importance.",
+    ),
+    ("0:15.0", "there's no silence then."),
+    ("0:14.0", "there's no silence then."),
+  ] {
+    enter(tab, "Start at", time)
+    expect verdict_of(tab) == [
+      "It doesn't fit, and lacks 2.2 s",
+      "The short wording needs 2.2 s. You chose {time}, but {reason}",
+    ]
+  }
+}
+
+test "and one that's merely crowded out is advised to shorten the others" {
+  rain = Event { at: 100, long: "Rain streaks the window.", importance: :essential }
+  tom = Event { at: 110, long: "Tom leaves.", start_at: 110 }
+  tab = open_with(usual_film(600, [(0, 100), (130, 600)], [rain, tom]))
+  choose_event(tab, "Tom leaves.")
+  expect verdict_of(tab) == [
+    "It doesn't fit, and lacks 1.1 s",
+    "The long wording needs 1.1 s. You chose 0:11.0, but in story order it comes after “Rain streaks the window.”. It would fit but for the descriptions around it, so try shortening those. Or choose another time.",
+  ]
+}
