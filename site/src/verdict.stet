@@ -52,7 +52,6 @@ fn distance_in_words(seen: Event, start: Int) -> Text {
 }
 
 view LeftOut(seen: Event, shortfall: Shortfall) {
-  live words_that_fit = project.film.pace.words_within(shortfall.available())
   live would_freeze_help = not seen.may_freeze
     and shortfall.room is not none
     and shortfall.lacks() <= project.film.limits.longest_freeze
@@ -61,22 +60,29 @@ view LeftOut(seen: Event, shortfall: Shortfall) {
   <div class="gauge" aria-hidden="true">
     <span style.width="{100 * shortfall.available() / shortfall.needed}%"></span>
   </div>
-  <p>
-    "The {shortfall.wording.name} wording needs {show_length(shortfall.needed)}. {room_in_words(project.plan, seen, shortfall)}"
-    if @words_that_fit > 0 {
-      " There's time for {@words_that_fit.with_noun("word", "words")}."
-    }
-    if shortfall.is_crowded_out {
-      " It would fit but for the descriptions around it, so try shortening those."
-      if seen.start_at is not none { " Or choose another time." }
-    }
-    if shortfall.is_scene_in_the_way { " A scene change is in the way." }
-  </p>
+  <p>{explanation(project.plan, seen, shortfall)}</p>
   if @would_freeze_help {
     <button class="small" on.click={project.change_event(seen.id, it => it.may_freeze = true)}>
       <Icon name={icons.snowflake}/>"Allow a freeze"
     </button>
   }
+}
+
+fn explanation(plan: Plan, seen: Event, shortfall: Shortfall) -> Text {
+  var text = "The {shortfall.wording.name} wording needs {show_length(shortfall.needed)}. "
+  text.add(room_in_words(plan, seen, shortfall))
+  words_that_fit = plan.film.pace.words_within(shortfall.available())
+  if words_that_fit > 0 {
+    text.add(" There's time for {words_that_fit.with_noun("word", "words")}.")
+  }
+
+  if shortfall.is_crowded_out {
+    text.add(" It would fit but for the descriptions around it, so try shortening those.")
+    if seen.start_at is not none { text.add(" Or choose another time.") }
+  }
+
+  if shortfall.is_scene_in_the_way { text.add(" A scene change is in the way.") }
+  text
 }
 
 fn room_in_words(plan: Plan, seen: Event, shortfall: Shortfall) -> Text {
