@@ -35,6 +35,7 @@ The browser keeps one film at a time. Save a copy to keep another, or to pass it
 - **Every other rule still holds.** A time that's in a sound, outside the event's scene or ahead of a surprise is taken, but the description is listed as not fitting, and the explanation says why. Story order still goes by "Seen at", so of two descriptions that would be heard out of order, one is left out.
 - **It has no priority.** Its wording and any freeze are chosen as for any other, and it can be crowded out. Closeness still goes by "Seen at", so with all else equal, it loses to a description that's nearer its own event. Make it more important to keep it.
 - **What it lacks** is counted from that time on, and the explanation names the time.
+- **When two are out of story order,** the explanation of the one that's left out names the other and its start, and advises changing a time or an importance. One that has a "Start at" is out of order if an earlier event's description starts after that time, or a later one's before it. Any other is if another's "Start at" is on the wrong side of where it would start by itself, and cutting that one to a word wouldn't make room. Anything else is crowding, where the advice is to shorten. A time that's inside a sound is told that there's no silence then, whatever the order.
 - **A time past the film's end is refused,** so the film doesn't grow for it. The film's length can't be set to cut one off.
 - **The event list** shows the time, and the timeline marks it for the selected event in place of the shading, whether or not the description fits. The script doesn't mention it.
 
@@ -74,7 +75,7 @@ The proof takes each line's reading on trust, and doesn't know what a subtitle f
 - No arrangement is better, in the order of preference given below. That's among those whose freezes are whole half seconds, or as long as they can be.
 - A description is never listed as not fitting when its scene has room for it, within its reach and between its neighbors: after every earlier event's description, and before every later one's.
 - What it lacks is the time for its quickest wording, less the longest such room, less any freeze that it's allowed. With no room at all, it lacks all of its time.
-- It's said to be crowded out just when it would fit by itself. That doesn't prove that shortening the others will help, and it won't if a "Start at" has put them out of story order.
+- It counts as crowded out just when it would fit by itself. That doesn't prove that shortening the others will help. Telling crowding from being out of story order is only tested.
 - A scene change is said to be in the way just when the description wouldn't fit by itself, but would with no changes.
 
 **The script** (site/src/script.stet) **and the preview** (site/src/playback.stet)
@@ -131,7 +132,7 @@ It's all in site/src, with each file's tests and styles beside it. The longer pr
 |-|-|
 | What's entered | timecode, pace, film, scenes, timings, subtitles, example |
 | The fitting, in order | silences, cues, merit, search, shortfall, plan |
-| What comes of it | playback, cut, hearing, script, exports |
+| What comes of it | story_order, playback, cut, hearing, script, exports |
 | The page's state | project, player |
 | The views | app, and the rest |
 

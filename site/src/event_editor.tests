@@ -281,7 +281,10 @@ test "and it says why nothing could start then" {
     ("0:09.9", "starting before 0:10.0 could give a surprise away."),
     ("0:10.0", "in story order it comes after “Wolf”. {advice}"),
     ("0:16.0", "there's no silence then."),
-    ("0:36.0", "in story order it comes before “Dawn”. {advice}"),
+    (
+      "0:36.0",
+      "it would be out of story order: “Dawn” comes later in the story and starts at 0:30.0. Try changing a time or an importance.",
+    ),
     ("0:40.1", "that's outside the event's scene. A scene change is in the way."),
   ] {
     enter(tab, "Start at", time)

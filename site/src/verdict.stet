@@ -7,6 +7,7 @@ import ./player
 import ./project
 import ./scenes { scene_span }
 import ./shortfall { Shortfall }
+import ./story_order { Clash, find_clash }
 import ./timecode { show, show_length }
 
 pub view Verdict(entry: Entry) {
@@ -69,8 +70,30 @@ view LeftOut(seen: Event, shortfall: Shortfall) {
 }
 
 fn explanation(plan: Plan, seen: Event, shortfall: Shortfall) -> Text {
-  var text = "The {shortfall.wording.name} wording needs {show_length(shortfall.needed)}. "
-  text.add(room_in_words(plan, seen, shortfall))
+  needs = "The {shortfall.wording.name} wording needs {show_length(shortfall.needed)}."
+  reason = if find_clash(plan, position_of(plan, seen)) is some(clash) {
+    clash_in_words(seen, clash)
+  } else {
+    "{room_in_words(plan, seen, shortfall)}{cuts_in_words(plan, seen, shortfall)}"
+  }
+
+  scene = if shortfall.is_scene_in_the_way { " A scene change is in the way." } else { "" }
+  "{needs} {reason}{scene}"
+}
+
+fn position_of(plan: Plan, seen: Event) -> Size {
+  plan.entries.find_where(entry => entry.event.id == seen.id) else panic("every event has an entry")
+}
+
+fn clash_in_words(seen: Event, clash: Clash) -> Text {
+  opening = seen.start_at.map(start => "You chose {show(start)}, but") else "Near the event,"
+  turn = if clash.comes_first { "first" } else { "later" }
+  other = "“{clash.other.name()}” comes {turn} in the story and starts at {show(clash.start)}"
+  "{opening} it would be out of story order: {other}. Try changing a time or an importance."
+}
+
+fn cuts_in_words(plan: Plan, seen: Event, shortfall: Shortfall) -> Text {
+  var text = ""
   words_that_fit = plan.film.pace.words_within(shortfall.available())
   if words_that_fit > 0 {
     text.add(" There's time for {words_that_fit.with_noun("word", "words")}.")
@@ -81,7 +104,6 @@ fn explanation(plan: Plan, seen: Event, shortfall: Shortfall) -> Text {
     if seen.start_at is not none { text.add(" Or choose another time.") }
   }
 
-  if shortfall.is_scene_in_the_way { text.add(" A scene change is in the way.") }
   text
 }
 
@@ -98,7 +120,7 @@ fn room_in_words(plan: Plan, seen: Event, shortfall: Shortfall) -> Text {
   "{silence}, and a freeze can add {show_length(shortfall.freeze)}."
 }
 
-// Why no wording, however short, could start at the chosen time.
+// Why no wording, however short, could start at a chosen time that isn't out of story order.
 fn obstacle_in_words(plan: Plan, seen: Event, start: Int) -> Text {
   scene = scene_span(plan.film.scene_changes, seen.at)
   if not (scene.start <= start <= scene.end) { return "that's outside the event's scene" }
@@ -108,16 +130,10 @@ fn obstacle_in_words(plan: Plan, seen: Event, start: Int) -> Text {
     return "starting before {show(held_until)} could give a surprise away"
   }
 
-  position = plan.entries.find_where(entry => entry.event.id == seen.id)
-    else panic("every event has an entry")
-  if plan.entries[..position].last_where(it => it.cue() is some(cue) and start < cue.end)
-      is some(earlier) {
-    return "in story order it comes after “{earlier.event.name()}”"
-  }
-
-  if plan.entries[position..].first_where(it => it.cue() is some(cue) and cue.start < start)
-      is some(later) {
-    return "in story order it comes before “{later.event.name()}”"
+  earlier = plan.entries[..position_of(plan, seen)]
+  if earlier.last_where(it => it.cue() is some(cue) and cue.start <= start < cue.end)
+      is some(speaking) {
+    return "in story order it comes after “{speaking.event.name()}”"
   }
 
   "there's no silence then"

@@ -1,6 +1,32 @@
 import ./film { Film }
 import ./plan { fit }
-import ./samples { Minute, Sample }
+import ./samples { Minute, Sample, usual_film }
+
+// What an event at 0:15 is told, beside an essential one that has a "Start at".
+fn advice_beside(at: Int, start_at: Int, long: Str, dialogue: [(Int, Int)] = []) -> Text {
+  other = Event { at, start_at, long, note: "Boats", importance: :essential }
+  plan = fit(usual_film(600, dialogue, [other, Event { at: 150, long: "Tom leaves." }]))
+  tom = plan.entry(2) else panic("Tom has no entry")
+  :left_out(shortfall) = tom.outcome else panic("Tom isn't left out")
+  explanation(plan, tom.event, shortfall)
+}
+
+test "a “Start at” within an event's reach is a matter of story order if no cut would help" {
+  // Tom can start from 0:13 to 0:20, and one word takes 0.7 s.
+  expect advice_beside(100, 194, "Boats.").contains("first in the story and starts at 0:19.4")
+  expect advice_beside(100, 193, "Boats at anchor.").ends_with("so try shortening those.")
+  expect advice_beside(200, 140, "Boats.").contains("later in the story and starts at 0:14.0")
+
+  // Here the two are in order, and there's just too little silence for both.
+  expect advice_beside(200, 160, "Boats.", [(0, 150), (170, 600)])
+    .ends_with("so try shortening those.")
+}
+
+test "a silence that's too short isn't denied because of story order" {
+  expect advice_beside(100, 400, "Boats.", [(0, 150), (160, 300)]).contains("out of story order")
+  expect advice_beside(100, 400, "Boats.", [(0, 300)])
+    .ends_with("No silence is free near the event.")
+}
 
 test "story order is the reason when it's in the way, and shortening is advised when it isn't" (
   sample: Sample,
