@@ -1,4 +1,6 @@
-import test_tabs { css, open_tab, wait }
+import test_tabs { BrowserTab, css, open_tab, wait }
+import ./film { Film }
+import ./helpers { drawn_times, enter, open_with }
 
 with test_tabs
 
@@ -31,4 +33,88 @@ test "the help leads back to the example, which is the only film with a welcome"
   tab.press("?")
   tab.click("Open the example")
   expect tab.is_visible(css(".welcome")) and tab.count(css(".event-row")) == 9
+}
+
+// Only Chromium has an undo of its own, and measuring something moves a test there.
+fn open_in_chromium(film: Film) -> BrowserTab {
+  tab = open_with(film)
+  _ = tab.bounding_box(css("#track"))
+  tab
+}
+
+test "the Undo key takes back a sound that was just added, and not the correction before it" {
+  tab = open_in_chromium(Film { title: "" })
+  tab.click("Soundtrack")
+  tab.click("Paste dialogue")
+  tab.type("Dialogue times", "0:04 - 0:07 Who's there?")
+  tab.click("Use these times")
+  tab.click("Events")
+  tab.type("Position", "70")
+  tab.click("Mark event at 0:07.0")
+  tab.type("Long wording", "Boats at anchor.")
+  tab.click("Soundtrack")
+  enter(tab, "End of the sound at 0:04.0", "0:09.5")
+
+  tab.click("Protect a sound")
+  tab.press("ctrl+z")
+  expect tab.count(css(".sound")) == 1 and tab.value("End of the sound at 0:04.0") == "0:09.5"
+  expect drawn_times(tab, ".cue", 600) == [(95, 110)]
+  tab.press("ctrl+shift+z")
+  expect tab.count(css(".sound")) == 2 and tab.value("End of the sound at 0:04.0") == "0:09.5"
+}
+
+test "and so it does an event or a scene change" {
+  tab = open_in_chromium(Film { title: "" })
+  tab.type("Film title", "Harbor")
+  tab.click("Mark event at 0:00.0")
+  tab.press("ctrl+z")
+  expect tab.is_visible("No events yet") and tab.value("Film title") == "Harbor"
+
+  tab.type("Position", "100")
+  tab.press("s")
+  tab.type("Name of the scene at 0:10.0", "Kitchen")
+  tab.type("Position", "300")
+  tab.press("s")
+  tab.press("ctrl+z")
+  expect tab.count(css(".scene-table .time-field")) == 1
+  expect tab.value("Name of the scene at 0:10.0") == "Kitchen"
+}
+
+test "a wording that's typed over on a later visit comes back" {
+  tab = open_in_chromium(Film { title: "" })
+  tab.click("Mark event at 0:00.0")
+  tab.type("Long wording", "Boats at anchor in the bay.")
+  for control in ["Play it in context", "Script", "Events"] { tab.click(control) }
+  tab.type("Long wording", "x")
+
+  by_key = each(false, true)
+  for (button, key, wording) in [
+    ("Undo", "ctrl+z", "Boats at anchor in the bay."),
+    ("Undo", "ctrl+z", ""),
+    ("Redo", "ctrl+shift+z", "Boats at anchor in the bay."),
+    ("Redo", "ctrl+shift+z", "x"),
+  ] {
+    if by_key { tab.press(key) } else { tab.click(button) }
+    expect tab.value("Long wording") == wording
+  }
+}
+
+test "the Undo key never changes the film from within a dialog" {
+  tab = open_in_chromium(Film { title: "" })
+  tab.type("Film title", "Harbor")
+  enter(tab, "Length", "2:00")
+  tab.click("Soundtrack")
+  saved = tab.stored(:local, "film")
+  dialog = each("Paste dialogue", "Help", "New film")
+  tab.click(dialog)
+  if dialog == "Paste dialogue" { tab.type("Dialogue times", "1 - 2 Hi") }
+  for key in ["ctrl+z", "ctrl+shift+z", "ctrl+z"] {
+    for _ in 0..12 {
+      tab.press(key)
+      expect tab.stored(:local, "film") == saved
+    }
+  }
+
+  tab.press("escape")
+  expect tab.value("Film title") == "Harbor" and tab.value("Length") == "2:00.0"
 }
