@@ -1,6 +1,7 @@
 import test_tabs { BrowserTab, css, open_tab, wait }
-import ./film { Film }
+import ./film { Event, Film, read_film }
 import ./helpers { drawn_times, enter, open_with }
+import ./samples { usual_film, with_changes }
 
 with test_tabs
 
@@ -117,4 +118,92 @@ test "the Undo key never changes the film from within a dialog" {
 
   tab.press("escape")
   expect tab.value("Film title") == "Harbor" and tab.value("Length") == "2:00.0"
+}
+
+type Edit =
+  | title
+  | wording
+  | sound_words
+  | scene_name
+  | sound_end
+  | start_at
+  | rate
+  | nudge
+  | surprise
+  | new_event
+  | new_sound
+  | new_scene
+
+type Way = key | button
+type Step = make(Edit) | make_twice(Edit) | type_a_time | undo(Way) | redo(Way)
+type Steps = List<Step> where it.size <= 8
+
+// It begins by leaving whatever has the focus, and `number` makes it differ from every other edit.
+fn make_edit(tab: BrowserTab, kind: Edit, number: Int) {
+  tab.click(match kind {
+    :sound_words | :sound_end | :new_sound => "Soundtrack"
+    :scene_name | :new_scene => "Scenes"
+    else => "Events"
+  })
+
+  match kind {
+    :title => tab.type("Film title", "T{number}")
+    :wording => tab.type("Long wording", "W{number}")
+    :sound_words => tab.type("Words of the sound at 0:04.0", "S{number}")
+    :scene_name => tab.type("Name of the scene at 0:50.0", "N{number}")
+    :sound_end => enter(tab, "End of the sound at 0:04.0", "{10 + number}")
+    :start_at => enter(tab, "Start at", "{10 + number}")
+    :rate => tab.type("Speaking rate", "{165 + number % 15 * 5}")
+    :nudge => for _ in 0..2 { tab.press_in(css(".pin[aria-current=true]"), "right") }
+    :surprise => tab.click("Surprise")
+    :new_event | :new_scene => {
+      tab.type("Position", "{100 + number}")
+      tab.press(if kind == :new_event { "m" } else { "s" })
+    }
+    :new_sound => tab.click("Protect a sound")
+  }
+}
+
+test "one Undo takes back just the latest edit, and one Redo just the latest Undo" (steps: Steps) {
+  set_time_limit(5m)
+  film = with_changes(usual_film(600, [(40, 70)], [Event { at: 70 }]), [500])
+  tab = open_in_chromium(film)
+  var versions: List<Film> = [film], current = 0, edits = 0
+
+  // Whatever was done is then undone, and redone, by the keys.
+  for step in steps + List.filled(3, Step.undo(:key)) + List.filled(3, Step.redo(:key)) {
+    match step {
+      :make(kind) | :make_twice(kind) => for _ in 0..(if step is :make(_) { 1 } else { 2 }) {
+        edits += 1
+        make_edit(tab, kind, edits)
+        if saved_film(tab) == versions[current] { continue }
+        versions.truncate(current + 1)
+        versions.push(saved_film(tab))
+        current += 1
+      }
+      :type_a_time => {
+        tab.type("Length", "2:0")
+        tab.press("ctrl+z")
+      }
+      :undo(way) => {
+        if way == :key { tab.press("ctrl+z") } else if current > 0 { tab.click("Undo") }
+        current = max(current - 1, 0)
+      }
+      :redo(way) => {
+        can_redo = current + 1 < versions.size
+        if way == :key { tab.press("ctrl+shift+z") } else if can_redo { tab.click("Redo") }
+        if can_redo { current += 1 }
+      }
+    }
+
+    expect saved_film(tab) == versions[current]
+    expect tab.value("Film title") == versions[current].title and tab.value("Length") == "1:00.0"
+
+    // Leaving that field mustn't enter the typing that was taken back.
+    if step == :type_a_time { tab.focus("Play") }
+  }
+}
+
+fn saved_film(tab: BrowserTab) -> Film {
+  read_film(tab.stored(:local, "film") else "") else panic("the saved film can't be read")
 }
