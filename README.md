@@ -17,6 +17,13 @@ It's written in Stet. Stet's pages are experimental, and this one has been tried
 
 The browser keeps one film at a time. Save a copy to keep another, or to pass it on. Open refuses a file that lacks a length, a list of sounds or a list of events. Press `?` for the keys.
 
+## Undo
+
+- **One Undo takes back just your latest edit.** Ctrl+Z does what the button does, in a field too, and Ctrl+Shift+Z or Ctrl+Y what Redo does.
+- **An edit** is all that you do in one field or control before you leave it, such as typing a wording or nudging a pin. A finger leaves a slider when it's lifted. Each time that's entered is an edit of its own.
+- **A time that you haven't entered yet** is all that the keys take back and bring back. During a drag, Ctrl+Z only abandons the drag.
+- **In a dialog the keys never change the film.** There, and from the browser's menus, Undo only takes back typing in the field that has the cursor.
+
 ## Scenes, and events that last
 
 - **An event belongs to the last scene that began at or before its "Seen at",** however long it lasts. Its description starts no earlier than that scene, and the picture under it, breath included, ends no later than the next change. It may touch either edge.

@@ -3,7 +3,7 @@ import icons { Icon }
 import widgets/dialog
 import widgets/toasts
 import widgets/tooltips
-import ./commands { handle_key }
+import ./commands { handle_key, keep_undo_at_cursor }
 import ./files { FilmActions }
 import ./help { Help, Welcome }
 import ./preview { Preview }
@@ -17,7 +17,14 @@ import ./workbench { Workbench }
 with Voice = BrowserVoice {}
 
 view Page() {
-  <div class="app" on.keydown={handle_key(event)}>
+  <div
+    class="app"
+    on.keydown={handle_key(event)}
+    on.beforeinput={keep_undo_at_cursor(event)}
+    on.focusout={project.end_burst()}
+    // A field that's removed while it has the focus doesn't say that it was left.
+    on.focusin={project.end_burst()}
+  >
     <TopBar/>
     <Welcome/>
     <main>

@@ -1,4 +1,5 @@
 // The keyboard shortcuts. They're letters, so that Space and the arrows still work the controls.
+import browser
 import widgets/shortcuts { Command }
 import ./help
 import ./player
@@ -33,8 +34,25 @@ pub const commands: List<Command<Action>> = [
 
 var listener = shortcuts.Listener()
 
+// The listener would leave these keys to the browser in a text field. But the browser keeps one
+// history for the whole page, and would take back typing in some other field. Ctrl+Y is its other
+// key for Redo.
+pub fn undo_or_redo(key: KeyEvent) -> Action? {
+  keys = try shortcuts.keys_of(key)
+  if key.ctrl and keys == "mod+y" { return :redo }
+  commands.first_where(command => command.id is :undo | :redo and command.keys == keys)?.id
+}
+
+// The browser's own Undo can still be had in a dialog, or from its menus.
+pub fn keep_undo_at_cursor(change: TextEvent) {
+  if not change.input_type.starts_with("history") { return }
+  field = browser.event_of(change.handle)?.target?.as<Element>() else return
+  if not field.matches(":focus") { change.prevent_default() }
+}
+
 pub fn handle_key(key: KeyEvent) {
-  chosen = @listener.press(key, commands) else return
+  chosen = undo_or_redo(key) else @listener.press(key, commands) else return
+  key.prevent_default()
   match chosen {
     :play => player.play_or_pause()
     :back => player.seek(player.running_time - tenths_per_second)

@@ -120,6 +120,23 @@ test "the Undo key never changes the film from within a dialog" {
   expect tab.value("Film title") == "Harbor" and tab.value("Length") == "2:00.0"
 }
 
+test "a time that hasn't been entered is all that the keys undo and redo" {
+  tab = open_in_chromium(Film { title: "" })
+  tab.type("Film title", "Harbor")
+  tab.type("Length", "2:00")
+  for (key, length) in [
+    ("ctrl+shift+z", "2:00"), ("ctrl+z", "1:00.0"), (each("ctrl+shift+z", "ctrl+y"), "2:00"),
+  ] {
+    tab.press(key)
+    expect tab.value("Length") == length and saved_film(tab) == Film { title: "Harbor" }
+  }
+
+  tab.press(each("enter", "tab"))
+  expect tab.value("Length") == "2:00.0"
+  tab.press("ctrl+z")
+  expect tab.value("Length") == "1:00.0" and saved_film(tab) == Film { title: "Harbor" }
+}
+
 type Edit =
   | title
   | wording

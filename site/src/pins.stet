@@ -1,6 +1,7 @@
 // The events on the timeline. Dragging one refits the film as it goes.
 import icons { Icon }
 import page
+import ./commands { undo_or_redo }
 import ./film { Event }
 import ./plan { Entry }
 import ./player
@@ -74,6 +75,17 @@ view Pin(entry: Entry) {
     if is_kept { project.keep_move() } else { project.cancel_move() }
   }
 
+  // During a drag, that's the latest edit, so it's all that Undo takes back.
+  fn press(key: KeyEvent) {
+    if project.is_moving and undo_or_redo(key) == :undo {
+      key.prevent_default()
+      key.stop_propagation()
+      return let_go(false)
+    }
+
+    if key.key == "Escape" { let_go(false) } else { nudge(key) }
+  }
+
   fn nudge(key: KeyEvent) {
     direction = match key.key {
       "ArrowLeft" => -1
@@ -106,7 +118,7 @@ view Pin(entry: Entry) {
     on.pointermove={drag(event)}
     on.pointerup={let_go(true)}
     on.pointercancel={let_go(false)}
-    on.keydown={if event.key == "Escape" { let_go(false) } else { nudge(event) }}
+    on.keydown={press(event)}
   >
     match entry.outcome {
       :placed(_) => <Icon name={if entry.event.is_surprise { icons.zap } else { icons.eye }}/>

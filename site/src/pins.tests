@@ -50,6 +50,16 @@ test "so does a touch that the browser cancels" {
   expect tab.value("Seen at") == "0:23.8" and tab.is_disabled("Undo")
 }
 
+test "and so does the Undo key, which leaves the edit before it" {
+  tab = open_tab("/")
+  tab.type("Film title", "Harbor")
+  drag_rain_to(tab, 700)
+  tab.press("ctrl+z")
+  tab.point_at(track, x_of(tab, 600), 45.0)
+  tab.pointer_up()
+  expect tab.value("Seen at") == "0:23.8" and tab.value("Film title") == "Harbor"
+}
+
 test "an unsteady click moves nothing" {
   tab = open_tab("/")
   tab.point_at(track, x_of(tab, 238), 45.0)

@@ -33,7 +33,7 @@ pub fn select(id: Int) { @chosen_id = id }
 pub fn select_first() { @chosen_id = 0 }
 
 // Changes that follow one another with the same `burst`, such as the keys typed in one field, are
-// undone together.
+// undone together, until `end_burst` is called.
 //
 // A film grows to hold what's put in it. If that's a slip, descriptions would be placed past its
 // real end, so the page says so unless the change `sets_length` on purpose.
@@ -57,6 +57,8 @@ pub fn change(make_change: fn(edit Film), burst: Str = "", sets_length: Bool = f
   @latest_burst = burst
   @store.set(changed)
 }
+
+pub fn end_burst() { @latest_burst = "" }
 
 pub fn change_event(id: Int, make_change: fn(edit Event), burst: Str = "") {
   // The event stays selected even if the change moves it away from the top of the list.
@@ -119,12 +121,12 @@ pub fn redo_change() {
 
 fn restore(restored: Film) {
   cancel_move()
-  @latest_burst = ""
+  end_burst()
   @store.set(restored)
 }
 
 fn forget() {
   cancel_move()
-  @latest_burst = ""
+  end_burst()
   @history.clear()
 }

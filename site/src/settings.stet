@@ -79,6 +79,8 @@ view Slider(label: Str, amount: Int, shown: Str, on.slide: Int, ...input) {
       ...
       value={amount}
       on.input={on.slide(value)}
+      // A finger doesn't move the focus, so it has left the slider whenever it's lifted.
+      on.pointerdown={if event.touch { project.end_burst() }}
     />
   </label>
 }
