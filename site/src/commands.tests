@@ -1,3 +1,4 @@
+import random
 import test_tabs { BrowserTab, css, open_tab, wait }
 import ./film { Event, Film, read_film }
 import ./helpers { drawn_times, enter, open_with }
@@ -152,8 +153,19 @@ type Edit =
   | new_scene
 
 type Way = key | button
-type Step = make(Edit) | make_twice(Edit) | type_a_time | undo(Way) | redo(Way)
-type Steps = List<Step> where it.size <= 8
+type Step = make(Edit) | type_a_time | undo(Way) | redo(Way)
+
+// Each run has one kind of edit twice running, among steps of any kind, and ends with the keys.
+// They're drawn from a seed, since Chromium would take minutes over the usual number of runs.
+fn steps_around(kind: Edit) -> List<Step> {
+  var rng = random.new(Int(kind))
+  others: List<Step> = [:type_a_time, :undo(:key), :undo(:button), :redo(:key), :redo(:button)]
+  choices = Edit.all.map(it => Step.make(it)) + others + others
+  List.filled_by(10, _ => choices[rng.below(choices.size)])
+    + List.filled(2, Step.make(kind))
+    + List.filled(4, Step.undo(:key))
+    + List.filled(4, Step.redo(:key))
+}
 
 // It begins by leaving whatever has the focus, and `number` makes it differ from every other edit.
 fn make_edit(tab: BrowserTab, kind: Edit, number: Int) {
@@ -170,7 +182,7 @@ fn make_edit(tab: BrowserTab, kind: Edit, number: Int) {
     :scene_name => tab.type("Name of the scene at 0:50.0", "N{number}")
     :sound_end => enter(tab, "End of the sound at 0:04.0", "{10 + number}")
     :start_at => enter(tab, "Start at", "{10 + number}")
-    :rate => tab.type("Speaking rate", "{165 + number % 15 * 5}")
+    :rate => tab.type("Speaking rate", "{165 + number * 5}")
     :nudge => for _ in 0..2 { tab.press_in(css(".pin[aria-current=true]"), "right") }
     :surprise => tab.click("Surprise")
     :new_event | :new_scene => {
@@ -181,19 +193,17 @@ fn make_edit(tab: BrowserTab, kind: Edit, number: Int) {
   }
 }
 
-test "one Undo takes back just the latest edit, and one Redo just the latest Undo" (steps: Steps) {
+test "one Undo takes back just the latest edit, and one Redo just the latest Undo" {
   set_time_limit(5m)
   film = with_changes(usual_film(600, [(40, 70)], [Event { at: 70 }]), [500])
   tab = open_in_chromium(film)
   var versions: List<Film> = [film], current = 0, edits = 0
-
-  // Whatever was done is then undone, and redone, by the keys.
-  for step in steps + List.filled(3, Step.undo(:key)) + List.filled(3, Step.redo(:key)) {
+  for step in steps_around(each(Edit.all)) {
     match step {
-      :make(kind) | :make_twice(kind) => for _ in 0..(if step is :make(_) { 1 } else { 2 }) {
+      :make(kind) => {
         edits += 1
         make_edit(tab, kind, edits)
-        if saved_film(tab) == versions[current] { continue }
+        expect saved_film(tab) != versions[current]
         versions.truncate(current + 1)
         versions.push(saved_film(tab))
         current += 1
