@@ -67,7 +67,7 @@ A line may hold times if it does any of these:
 The proof takes each line's reading on trust, and doesn't know what a subtitle file is. So these are only tested:
 
 - Splitting the text into lines, reading and rounding a line's times, keeping its words, and spotting a row number or a second pair of times.
-- That good SRT and WebVTT are taken or get the offer, and that a subtitle's words never become another sound.
+- That good SRT and WebVTT are taken or get the offer, and that a subtitle's words never become another sound, with or without lines of only spaces.
 - That the offer is only for lines under a subtitle's times, and never for a broken arrow, and that the dialog shows the whole list and waits for the press.
 
 **The plan** (site/src/plan.stet), from which the timeline, the preview and the script are all drawn
@@ -97,7 +97,8 @@ The proof takes each line's reading on trust, and doesn't know what a subtitle f
 These are only tested:
 
 - The downloads. Each kind is read back for generated films, its freezes are cut in, and the rules are checked a tenth at a time.
-- The script's prompts, and that the preview plays each sound, and lights each word, when the script says.
+- The script's prompts, and that none names words that have been heard since the narrator last spoke.
+- That the preview plays each sound, and lights each word, when the script says.
 - The scenes' names and numbers, the words of the headings and the freeze notes, and that "On screen" has the latest event.
 - That no two scene changes share a time in a file that opens. It's proved that marking or retiming one can't make them.
 - The reason that's given when nothing can start at a "Start at", and that the film's length can't cut one off. It's proved that choosing one is refused just when it's past the film's end.
@@ -105,7 +106,8 @@ These are only tested:
 - Which files open, and the advice that a refused paste gets.
 - That cutting a description to the advised number of words gets it placed.
 - That the proof's order of preference is the one below. The search is compared with two slow models that share no code with it: one tries every arrangement of a tiny film, and the other takes realistic films at any settings.
-- Playing, saving, undo and all that the page draws. Page tests read the figures and the timeline back, against answers worked out by hand.
+- That one Undo takes back just the latest edit. Runs of edits are made in Chromium, and undone by the buttons and the keys.
+- Playing, saving and all that the page draws. Page tests read the figures and the timeline back, against answers worked out by hand.
 - Reading aloud, against a fake voice. Nobody has listened to it, and a browser's voice only roughly keeps to the speaking rate.
 
 ## What was decided
@@ -123,10 +125,12 @@ The brief leaves these open. Some of them are limits, which a volunteer has to w
 - **A speaker's name** is up to four words before a colon that begin a sentence and each have a capital, as in "NELL: oh" or "Old Tom: Oh". Where it could be a name or speech, as in "Old man: run!" or "Look: a cake", it's read whichever way drops the prompt.
 - **The film grows** to hold a sound, an event, a "Seen until" or a scene change that's put past its end, and the page warns of it. It doesn't shrink again, except by Undo or by setting its length, which can't cut any of them off.
 - **Times are in tenths of a second,** up to three hours. A paste with a later time is refused, and told so. Sounds are rounded outward, and events and scene changes later, so rounding can't break a rule. Events at the same moment go in the order that they were marked.
+- **A dot in a time is a decimal point,** so "1.05" is read as seconds, and not as 1:05.
 - **Speaking time** goes by the number of words. Spaces and marks separate words, except for a hyphen or an apostrophe. A word that has digits, in any script, counts as one word for each digit, and its letters add nothing, so "1984" is four and "25-year-old" is two. It's still shown and spoken whole, as it was written.
 - **Marks that stand alone** take no time if they're dashes, dots, commas, colons, semicolons, quotes, brackets, "?" or "!". Any other sign, such as "&", may be spoken, so it counts as a word. A wording that has only silent marks is treated as empty, and any other is shown as it was written.
 - **Languages without spaces aren't timed properly.** A Japanese sentence that has no punctuation counts as one word, so the narrator would overrun.
 - **A paste is all or nothing.** A line that can't be read has to be mended first, since it would otherwise be talked over. So does one that could be read two ways, unless it's offered as words (below). That's a numbered row, a row with a second pair of times or of rising numbers, an end time that runs on ("0:07;9"), or a subtitle's line or name or a comment that could be a row, such as "2 to 3 days" or "Open 9:00 to 17:00". Only WebVTT may name its subtitles. What's typed in the dialog is kept until it's used or canceled, or the page is reloaded.
+- **Four escapes are decoded** in any paste: `&amp;`, `&lt;`, `&gt;` and `&nbsp;`. Any other, such as `&lrm;`, `&#39;` or `&quot;`, stays in the words as it was written.
 - **The volunteer can say that a subtitle's lines are words,** such as "1, 2, 3, go!". If every problem in a paste is a line under a subtitle's times that could be times or words, the dialog shows them all, and "Take these lines as words" takes the paste. They're then read as a subtitle's other words are, so styling is removed and brackets mark a protected sound. There's no offer if one of them has two times to the thousandth of a second, since that's a subtitle with a broken arrow. "0:05,000" and "5.000" are such times, but "5,000" and WebVTT's word tags aren't.
 - **Some lines are taken for words,** under a subtitle's times, in a WebVTT name or comment, or on a NOTE line, since real dialogue looks the same. Those are lines whose plain seconds come after a word ("NELL 5 - 7") or run backward ("9 to 5"), and lines with just one time. So leave an empty line between a subtitle and a row.
 - **A line of only spaces doesn't end a subtitle,** unless what comes next is another subtitle, with or without its number or name, or a comment. A line such as "NOTE TO SELF" is taken for words there if the subtitle has none yet, or if a line below it could be a row. Anywhere else, a line of only spaces is an empty line.

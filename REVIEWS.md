@@ -1,5 +1,7 @@
 # Reviews
 
+Nothing in the two reviews below is still open. The owner chose to keep WebVTT's other escapes, and all that the questions ask about, as they are. The other six bugs are fixed.
+
 ## 2027-01-08, at e5b04e2
 
 I drove the built page in Chromium with real keys and clicks. I tried about 35 pastes, typed and refused times, dragging, undo, two tabs, full and blocked storage, replacing a film and opening its copy, a copy cut short, odd text in each download, printing, playing and a phone's width. For 600 generated films with scenes, surprises, freezes and "Start at", the script on the page kept every placing rule, and was as good as the best that a separate slow model found. A key took about 0.2 s with 1,800 events in three hours, and 0.9 s with 100 minute-long events at the widest limits. I didn't listen to the voice.
