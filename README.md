@@ -122,7 +122,7 @@ The brief leaves these open. Some of them are limits, which a volunteer has to w
 - **Two sounds that touch are one unbroken sound,** whatever their kinds, though they stay separate in the list. The picture never freezes at their join, and it isn't a silence in the time lacking. A gap of a tenth is a silence, and the picture may freeze at the film's very start and very end.
 - **The time that a description lacks** is measured with its neighbors left in place. Cutting that much is enough, and less may do if they can move.
 - **A prompt** names the sound that ended up to 2 s before a line. There's none if its words have already been heard, whole and one after another, since the narrator last spoke. That's anywhere in an earlier sound, earlier in the same one, or running from one sound into the next. Capitals, marks and a speaker's name before a colon don't count. A sound with no words gives no prompt after another like it.
-- **A speaker's name** is up to four words before a colon that begin a sentence and each have a capital, as in "NELL: oh" or "Old Tom: Oh". Where it could be a name or speech, as in "Old man: run!" or "Look: a cake", it's read whichever way drops the prompt.
+- **A speaker's name** is up to four capitalized words that begin a sentence and end at a colon, as in "NELL: oh" or "Old Tom: Oh". So "Listen: Run!" is taken to have one. What only might be a name, as in "Old man: run!" or "Look: a cake", is read whichever way drops the prompt.
 - **The film grows** to hold a sound, an event, a "Seen until" or a scene change that's put past its end, and the page warns of it. It doesn't shrink again, except by Undo or by setting its length, which can't cut any of them off.
 - **Times are in tenths of a second,** up to three hours. A paste with a later time is refused, and told so. Sounds are rounded outward, and events and scene changes later, so rounding can't break a rule. Events at the same moment go in the order that they were marked.
 - **A dot in a time is a decimal point,** so "1.05" is read as seconds, and not as 1:05.

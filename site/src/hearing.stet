@@ -12,7 +12,8 @@ const apostrophes = ["'", "’", "‘", "\u{2bc}"]
 pub fn plain_words(text: Str) -> List<Text> {
   var plain = unicode.name_key(text)
   for apostrophe in apostrophes { plain = plain.replace(apostrophe, "") }
-  unicode.split_where(plain, character => not unicode.is_word_char(character))
+  unicode
+    .split_where(plain, character => not unicode.is_word_char(character))
     .filter(word => not word.is_empty())
     .map(word => Text(word))
 }
@@ -65,8 +66,8 @@ pub fn has_phrase(words: [Text], phrase: [Text]) -> Bool {
 fn split_at_colons(text: Str) -> List<Text> {
   var parts = List<Text>()
   for part in text.replace("：", ":").split(':') {
-    is_within_time = parts.last()?.bytes.last() is some('0'..='9')
-      and part.bytes.first() is some('0'..='9')
+    is_within_time =
+      parts.last()?.bytes.last() is some('0'..='9') and part.bytes.first() is some('0'..='9')
     if is_within_time { parts[parts.size - 1].add(":{part}") } else { parts.push(part) }
   }
 
@@ -77,7 +78,8 @@ fn split_at_colons(text: Str) -> List<Text> {
 fn last_phrase(text: Str) -> List<Text> {
   words = spoken_words(text)
   last_end = words[..max(words.size - 1, 0)].find_last_where(word => {
-    word.trim().chars.list().last() is some(last) and not (unicode.is_word_char(last) or last == ',')
+    word.trim().chars.list().last() is some(last)
+      and not (unicode.is_word_char(last) or last == ',')
   })
 
   words[(last_end else -1) + 1..]
@@ -90,7 +92,8 @@ fn is_clearly_name(name: Str, speech: Str) -> Bool {
     return false
   }
 
-  not speech.is_blank() and (name == unicode.upper(name) or not starts_small(speech.trim()))
+  not speech.is_blank()
+    and not (name.chars.list().any(unicode.is_lower) and starts_small(speech.trim()))
 }
 
 fn starts_small(text: Str) -> Bool {
