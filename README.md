@@ -135,6 +135,15 @@ The brief leaves these open. Some of them are limits, which a volunteer has to w
 - **Some lines are taken for words,** under a subtitle's times, in a WebVTT name or comment, or on a NOTE line, since real dialogue looks the same. Those are lines whose plain seconds come after a word ("NELL 5 - 7") or run backward ("9 to 5"), and lines with just one time. So leave an empty line between a subtitle and a row.
 - **A line of only spaces doesn't end a subtitle,** unless what comes next is another subtitle, with or without its number or name, or a comment. A line such as "NOTE TO SELF" is taken for words there if the subtitle has none yet, or if a line below it could be a row. Anywhere else, a line of only spaces is an empty line.
 
+## Known limits
+
+- Replace also removes the sounds that were protected by hand.
+- A hyphenated word is timed as one, however long it is.
+- A printed line may be split across two pages, and on a phone the script's words can be cramped.
+- A line of only spaces ends a WebVTT comment, so a line below it that looks like a row becomes a sound.
+- Two descriptions with the very same "Start at" are explained as crowding, though shortening doesn't help.
+- Clicking Undo while a field holds a bad time shows the refusal, and takes back the edit before it.
+
 ## The code
 
 It's all in site/src, with each file's tests and styles beside it. The longer proofs are in site/src/proofs. The proofs folder at the top is the prover's own.
