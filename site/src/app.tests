@@ -1,5 +1,6 @@
 import json
 import test_tabs { css, open_tab }
+import ./helpers { enter, type_dialogue }
 import ./samples { busy_film, long_film }
 
 with test_tabs
@@ -35,6 +36,38 @@ test "a volunteer takes a new film from its dialogue to its script" {
   expect tab.texts(css(".script td strong")) == ["0:04.0", "0:30.0"]
   expect tab.texts(css(".freeze-note")) == ["Freeze the picture at film time 0:04.0 for 1.8 s"]
   expect tab.texts(css(".words")) == ["He drops the cup.", "Lightning."]
+}
+
+test "the example in README.md gives the script that's shown there" {
+  tab = open_tab("/")
+  tab.click("New film")
+  type_dialogue(tab, "0:04 - 0:07.5 Who's there?\n0:09 - 0:11 [Three slow knocks]")
+  tab.click("Use these times")
+
+  tab.click("Events")
+  tab.click("Mark event at 0:00.0")
+  enter(tab, "Seen at", "0:07")
+  tab.type("Long wording", "Nell creeps to the door with a pan.")
+  tab.type("Short wording", "Nell creeps closer.")
+  tab.click("Mark event at 0:00.0")
+  enter(tab, "Seen at", "0:10")
+  tab.type("Long wording", "A wolf.")
+  tab.click("Surprise")
+
+  tab.click("Script")
+  tab.click("Copy")
+  expect tab.copied() == """
+    Untitled film: audio description script
+    Read at 160 words a minute. The film runs for 1:00.0, with no freezes.
+
+    1. 0:11.0, for 3.3 s
+       (After [Three slow knocks])
+       Nell creeps to the door with a pan.
+
+    2. 0:14.3, for 1.1 s
+       A wolf.
+
+    """
 }
 
 test "every step fits a phone" {

@@ -1,7 +1,7 @@
 import random
-import test_tabs { BrowserTab, css, open_tab, wait }
+import test_tabs { BrowserTab, css, open_blank_tab, open_tab, wait }
 import ./film { Event, Film, read_film }
-import ./helpers { drawn_times, enter, open_with }
+import ./helpers { drawn_times, enter, open_with, type_dialogue }
 import ./samples { usual_film, with_changes }
 
 with test_tabs
@@ -136,6 +136,66 @@ test "a time that hasn't been entered is all that the keys undo and redo" {
   expect tab.value("Length") == "2:00.0"
   tab.press("ctrl+z")
   expect tab.value("Length") == "1:00.0" and saved_film(tab) == Film { title: "Harbor" }
+}
+
+test "the nudges of one pin are one edit, and so is the setting of one slider" {
+  tab = open_in_chromium(usual_film(600, [], [Event { at: 100 }, Event { at: 200 }]))
+  for (pin, nudges) in [("#pin-1", 3), ("#pin-2", 2)] {
+    tab.click(css(pin))
+    for _ in 0..nudges { tab.press("right") }
+  }
+
+  for times in [[103, 202], [103, 200], [100, 200]] {
+    expect saved_film(tab).events.map(event => Int(event.at)) == times
+    tab.press("ctrl+z")
+  }
+
+  tab.click("Limits")
+  tab.type("Start before an event by up to", "10")
+  tab.type("Start after an event by up to", "30")
+  tab.press("ctrl+z")
+  expect tab.texts(css(".amount"))[1..3] == ["1.0 s", "5.0 s"]
+}
+
+test "a finger's slide is an edit of its own, though the focus stays in a field" {
+  tab = open_blank_tab()
+  tab.add_touch_screen()
+  tab.visit("/")
+  tab.type("Film title", "Low")
+  slider = tab.bounding_box("Speaking rate")
+  tab.finger_down("Speaking rate", slider.width / 2.0, slider.height / 2.0)
+  tab.finger_move("Speaking rate", slider.width, slider.height / 2.0)
+  tab.finger_up()
+  expect tab.is_focused("Film title")
+  tab.press("s")
+  for (title, rate) in [("Lows", "240"), ("Low", "240"), ("Low", "160")] {
+    expect tab.value("Film title") == title and tab.value("Speaking rate") == rate
+    tab.press("ctrl+z")
+  }
+}
+
+test "a time that's refused isn't an edit, so Redo still works" {
+  tab = open_with(with_changes(usual_film(600, [], []), [200, 400]))
+  tab.type("Film title", "Harbor")
+  tab.click("Undo")
+  tab.click("Scenes")
+  enter(tab, "Time of the scene change at 0:40.0", "0:20")
+  expect tab.is_visible("There's already a scene change at 0:20.0.")
+  tab.click("Redo")
+  expect tab.value("Film title") == "Harbor"
+}
+
+test "a paste that replaces a sound that was protected by hand is one edit" {
+  tab = open_with(Film { title: "" })
+  tab.click("Soundtrack")
+  tab.click("Protect a sound")
+  tab.type("Words of the sound at 0:00.0", "Bang")
+  type_dialogue(tab, "4 - 7 Hello")
+  tab.click("Replace the 1 sound already there")
+  tab.click("Use these times")
+  expect tab.texts(css(".sound")) == ["Hello"]
+  tab.click("Undo")
+  expect tab.texts(css(".sound")) == ["Bang"]
 }
 
 type Edit =

@@ -386,3 +386,23 @@ test "and one that's merely crowded out is advised to shorten the others" {
     "The long wording needs 1.1 s. You chose 0:11.0, but in story order it comes after “Rain streaks the window.”. It would fit but for the descriptions around it, so try shortening those. Or choose another time.",
   ]
 }
+
+test "two descriptions that have the very same “Start at” are explained as crowding" {
+  boats = Event { at: 100, long: "Boats.", start_at: 200, importance: :essential }
+  tom = Event { at: 150, long: "Tom leaves.", start_at: 200 }
+  advice = "It would fit but for the descriptions around it, so try shortening those. Or choose another time."
+  tab = open_with(usual_film(600, [], [boats, tom]))
+  choose_event(tab, "Tom leaves.")
+  expect verdict_of(tab) == [
+    "It doesn't fit, and lacks 1.1 s",
+    "The long wording needs 1.1 s. You chose 0:20.0, but in story order it comes after “Boats.”. {advice}",
+  ]
+
+  tab.click("Essential")
+  choose_event(tab, "Boats.")
+  tab.click("Useful")
+  expect verdict_of(tab) == [
+    "It doesn't fit, and lacks 0.7 s",
+    "The long wording needs 0.7 s. You chose 0:20.0. From then, the free silence is 0.0 s. {advice}",
+  ]
+}

@@ -20,6 +20,13 @@ pub fn enter(tab: BrowserTab, field: Str, text: Str) {
 
 pub fn outcomes(tab: BrowserTab) -> List<Text> { tab.texts(css(".event-row .badge")) }
 
+// Opens the paste dialog, and types this in it.
+pub fn type_dialogue(tab: BrowserTab, text: Str) {
+  tab.click("Soundtrack")
+  tab.click("Paste dialogue")
+  tab.type("Dialogue times", text)
+}
+
 pub fn verdict_of(tab: BrowserTab) -> List<Text> { tab.texts(css(".verdict strong, .verdict p")) }
 
 // The film times at the left and right edges of each of these things on the timeline, as measured

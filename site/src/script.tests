@@ -21,6 +21,24 @@ test "a prompt is the end of a sound that has just finished" {
     == ["After “…there anybody in there?”", "", "0.5 s after [Knock]", ""]
 }
 
+// The prompt for an event at this time, after lines from 0:01 to 0:03 and from 0:04 to 0:07.
+fn prompt_at(at: Int, first: Str, second: Str) -> Text {
+  var film = usual_film(600, [], [Event { at, long: "A wolf." }])
+  if not first.is_empty() { film.add_sound(Sound { start: 10, end: 30, text: first }) }
+  film.add_sound(Sound { start: 40, end: 70, text: second })
+  write_script(fit(film)).lines[0].prompt
+}
+
+test "a sound is a prompt for two seconds after it ends" {
+  expect prompt_at(90, "", "Who is there?") == "2.0 s after “Who is there?”"
+  expect prompt_at(91, "", "Who is there?") == ""
+}
+
+test "a capitalized word before a colon is a name, and a doubtful name drops the prompt" {
+  expect prompt_at(70, "Listen: Run!", "Listen!") == "After “Listen!”"
+  expect prompt_at(70, "Old man: run!", "Old man!") == ""
+}
+
 test "there's no prompt where the narrator could take an earlier sound for it" {
   var film = film_with([], [Event { at: 45, short: "A bear", is_surprise: true }])
   for start in [10, 30] {
@@ -166,6 +184,19 @@ test "two freezes on one picture are read one after the other" {
   event = Event { at: 30, short: "a\nb", may_freeze: true }
   lines = write_script(fit(film_with([(0, 30), (31, 100)], [event, event]))).lines
   expect lines.map(line => (line.running_start, line.words)) == [(30, "a b"), (40, "a b")]
+}
+
+test "the limit on a freeze is for each description, so three can hold one picture" {
+  events = [
+    "A fat ginger cat stares at her.",
+    "Nell hides the pan behind her back.",
+    "Tom holds up a big sagging cake.",
+  ].map(long => Event { at: 100, long, may_freeze: true })
+  plan = fit(usual_film(600, [(0, 100), (101, 600)], events))
+  note = "Freeze the picture at film time 0:10.0 for 3.0 s"
+  expect write_script(plan).lines.map(line => (line.running_start, line.freeze_note()))
+    == [(100, note), (130, note), (160, note)]
+  expect introduction(plan).contains("The film runs for 1:09.0")
 }
 
 test "the preview starts each line when the script says" (sample: Sample, minute: Minute) {

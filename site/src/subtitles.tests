@@ -40,6 +40,16 @@ test "words that only look like layout or styling are kept" {
     == ["40-70 dialogue: The bottom line: we leave", "80-90 dialogue: If x < 3 then y > 2"]
 }
 
+test "four escapes are decoded, each of them once, and any other is kept" {
+  expect sounds_in("1 - 3 Tom&nbsp;&amp; Nell &lt;i&gt; can&#39;t")
+    == ["10-30 dialogue: Tom & Nell <i> can&#39;t"]
+  expect sounds_in("1 - 3 &amp;lt;") == ["10-30 dialogue: &lt;"]
+}
+
+test "a dot in a time is a decimal point" {
+  expect sounds_in("1.05 - 1.10 Hi") == ["10-11 dialogue: Hi"]
+}
+
 test "a plain list can be written in many ways" {
   text =
     "0:04-0:07.5 Hello\n8 to 9: [sighs] Well [coughs]\n\n10\t11.5\t(Thunder)\n12 – 13\n14, 15, Yes"
@@ -472,6 +482,17 @@ test "a line of only spaces can part two subtitles, or two rows" {
   ] {
     expect sounds_in(text) == ["10-30 dialogue: Hello", "50-70 dialogue: Bye"]
   }
+}
+
+test "a row below a subtitle and a line of only spaces is offered as the subtitle's words" {
+  expect read_pasted("1\n00:00:01,000 --> 00:00:03,000\nHello\n \n5 - 7 Bye").offer == Offer {
+    queries: [Query { line_number: 5, text: "5 - 7 Bye" }],
+    sounds: [Sound { start: 10, end: 30, text: "Hello 5 - 7 Bye" }],
+  }
+}
+
+test "a line of only spaces ends a WebVTT comment" {
+  expect sounds_in("WEBVTT\n\nNOTE check\n \n5 - 7 Bye") == ["50-70 dialogue: Bye"]
 }
 
 table Said  | text: Str {
