@@ -222,6 +222,13 @@ test "but there is for thousands, for one such time, and beside WebVTT's word ta
   }
 }
 
+test "a word tag needs only its opening bracket among clock times, and both among a subtitle's" {
+  expect sounds_in("1 --> 2\nAt 9:00 <10:00") == ["10-20 dialogue: At 9:00 <10:00"]
+  expect problems_in("1 --> 2\n00:09.000 <00:10.000") == [(2, :unclear)]
+  expect offered_in("1 --> 2\n1, 2, 5.000 <7.000") is none
+  expect offered_in("1 --> 2\n1, 2, 5.000 <7.000>") is not none
+}
+
 test "a letter in an end time doesn't cut the sound short" {
   expect problems_in("1 - 2O Hello\n0:04 - 0:07.5x") == [(1, :no_times), (2, :no_times)]
   expect sounds_in("8 to 9:Hello") == ["80-90 dialogue: Hello"]

@@ -12,6 +12,10 @@ const subrip_settings = ["X1", "X2", "Y1", "Y2"]
 
 pub data Timing { start: Time, end: Time, rest: Text }
 
+// A number or a time in a line. `before` goes back as far as the last number, and `after` runs to
+// the line's end.
+data Number { before: Str, text: Str, after: Str }
+
 // Two numbers that stand side by side, and so could be a start and an end.
 data Pair { start: Str, end: Str, has_separator: Bool, rest: Str }
 
@@ -52,23 +56,19 @@ pub fn starts_with_clock_time(line: Str) -> Bool { split_number(line).0.has(':')
 
 // Whether two times such as 0:04 and 0:07 stand together anywhere in this text.
 pub fn has_clock_times(text: Str) -> Bool {
-  pairs_in(text).any(pair => pair.start.has(':') and pair.end.has(':'))
-    or has_clock_times_between_marks(text)
+  numbers = numbers_in(text)
+  numbers.any(number => number.pair() is some(pair) and pair.start.has(':') and pair.end.has(':'))
+    or has_clock_times_between_marks(numbers)
 }
 
 // A word processor or a slip can turn an arrow into any other marks.
-fn has_clock_times_between_marks(text: Str) -> Bool {
-  var rest = text, follows_clock_time = false
-  while rest.bytes.find_in(digits) is some(at) {
-    between = rest[..at]
-    (number, after) = split_number(rest[at..])
-
-    // WebVTT can time each word of a subtitle, with a tag such as <00:01.500>.
-    is_clock_time = number.has(':') and not between.ends_with("<")
-    if is_clock_time and follows_clock_time and not has_letter(between) { return true }
-    if is_clock_time and is_run_together(number) { return true }
+fn has_clock_times_between_marks(numbers: [Number]) -> Bool {
+  var follows_clock_time = false
+  for number in numbers {
+    is_clock_time = number.text.has(':') and not number.could_be_word_tag()
+    if is_clock_time and follows_clock_time and not has_letter(number.before) { return true }
+    if is_clock_time and is_run_together(number.text) { return true }
     follows_clock_time = is_clock_time
-    rest = after
   }
 
   false
@@ -83,16 +83,16 @@ fn is_run_together(number: Str) -> Bool {
 pub fn has_subtitle_times(text: Str) -> Bool {
   // Dots between two times would otherwise make one number of them.
   spaced = text.replace("..", " ")
-  var rest = spaced[..], found = 0
-  while rest.bytes.find_in(digits) is some(at) {
-    (number, after) = split_number(rest[at..])
-    is_tag = rest[..at].ends_with("<") and after.starts_with(">")
-    if has_thousandths(number) and not is_tag { found += 1 }
-    rest = after
-  }
-
-  found >= 2
+  numbers_in(spaced).count(number => has_thousandths(number.text) and not number.is_word_tag()) >= 2
 }
+
+// WebVTT can time each word of a subtitle, with a tag such as <00:01.500>, which isn't a start or
+// an end. Among clock times, which speech has too, the opening bracket is enough to pass one over.
+fn Number.could_be_word_tag(self) -> Bool { @before.ends_with("<") }
+
+// Among a subtitle's times it takes both brackets, or a subtitle whose arrow has become "<" would
+// be lost.
+fn Number.is_word_tag(self) -> Bool { @could_be_word_tag() and @after.starts_with(">") }
 
 // Whether a line begins as a subtitle's times do, whatever has become of its arrow. Those have two
 // digits before the first colon, unlike a lap of 1:23.456.
@@ -149,29 +149,42 @@ fn Pair.is_rising(self) -> Bool {
     and start < end
 }
 
+fn numbers_in(text: Str) -> List<Number> {
+  claim if leading_pair(text) is some(first) { result.size > 0 and result[0].pair() == first }
+
+  var numbers = List<Number>(), rest = text
+  while rest.bytes.find_in(digits) is some(at) {
+    invariant if leading_pair(text) is some(first) {
+      if numbers.is_empty() { rest == text } else { numbers[0].pair() == first }
+    }
+
+    (number, after) = split_number(rest[at..])
+    numbers.push(Number { before: rest[..at], text: number, after })
+    rest = after
+  }
+
+  numbers
+}
+
 fn pairs_in(text: Str) -> List<Pair> {
   claim if leading_pair(text) is some(first) { result.first() == first }
 
-  var pairs = List<Pair>(), rest = text
-  while rest.bytes.find_in(digits) is some(at) {
-    invariant if leading_pair(text) is some(first) {
-      if pairs.is_empty() { rest == text } else { pairs[0] == first }
-    }
-
-    if leading_pair(rest[at..]) is some(pair) { pairs.push(pair) }
-    rest = split_number(rest[at..]).1
-  }
-
-  pairs
+  numbers_in(text).filter_map(number => number.pair())
 }
 
 fn leading_pair(text: Str) -> Pair? {
-  (start, after_start) = split_number(text)
-  between = without_mark(after_start).trim_start()
+  (number, after) = split_number(text)
+  if number.is_empty() { return none }
+  Number { before: "", text: number, after }.pair()
+}
+
+// The pair that begins with this number, if the next stands beside it.
+fn Number.pair(self) -> Pair? {
+  between = without_mark(@after).trim_start()
   separator = separators.first_where(it => between.starts_with(it)) else ""
   (end, rest) = split_number(between[separator.size..].trim_start())
-  if start.is_empty() or end.is_empty() { return none }
-  Pair { start, end, has_separator: not separator.is_empty(), rest }
+  if end.is_empty() { return none }
+  Pair { start: @text, end, has_separator: not separator.is_empty(), rest }
 }
 
 // Splits off the number or time that begins this text, less any colon or comma that ends it.
