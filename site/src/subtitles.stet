@@ -38,8 +38,25 @@ table Within     | is_prose: Bool {
   webvtt_comment | true
 }
 
-// A label is a subtitle's number or name.
-type Role = blank | sound(Timing) | words | label | comment | mistake(Mistake)
+// What a line is by its look and its place, before any numbers in it are weighed. A name or a
+// number stands above a subtitle's times, and only WebVTT has names.
+type Form = blank | arrow | name | number | comment | plain
+
+// What a line is taken for. A label is a subtitle's name or number, and padding is a line of only
+// spaces that doesn't end its subtitle.
+type Role = blank | padding | sound(Timing) | words | query | label | comment | mistake(Mistake)
+
+// The text has its spaces tidied, so a line of only spaces has none.
+data Line { text: Text, is_only_spaces: Bool }
+
+// What has been found so far. Each query is a problem too, until the offer is taken.
+data Reader {
+  is_webvtt: Bool,
+  within: Within = :nothing,
+  sounds: List<Sound> = [],
+  problems: List<Problem> = [],
+  queries: List<Query> = [],
+}
 
 // Whether a line may be saying when something is heard, whatever the lines around it are.
 spec fn may_hold_times(line: Str) -> Bool {
@@ -67,6 +84,8 @@ spec fn is_plain_row(line: Str) -> Bool {
       and not timings.has_doubtful_times(line)
       and not line.contains(arrow))
 }
+
+spec fn lines_of(text: Str) -> [Text] { split_lines(text).map(tidy) }
 
 // There's a sound for each line that may hold times, in order, and there are no others.
 spec fn has_times_of(lines: [Text], sounds: [Sound]) -> Bool {
@@ -108,118 +127,155 @@ pub fn read_pasted(text: Str) -> Pasted {
   // A list of good rows is never refused.
   claim if every line in lines_of(text) { is_plain_row(line) } { result.problems.is_empty() }
 
-  written = split_lines(text)
-  lines = written.map(tidy)
-  is_webvtt = lines.first_where(line => not line.is_empty())?.starts_with("WEBVTT") else false
-  var sounds = List<Sound>(), problems = List<Problem>(), within = Within.nothing
-  var queries = List<Query>()
+  lines = split_lines(text).map(line_of)
+  spec texts = lines_of(text)
+  var reader = Reader { is_webvtt: has_webvtt_header(lines) }
   for position, line in lines {
-    invariant queries.size <= problems.size
-      and every query in queries { query.line_number <= position }
-    invariant if problems.is_empty() { has_times_of(lines[..position], sounds) }
-    invariant if problems.size == queries.size {
-      are_queries_for(lines, problems, queries)
-        and has_times_of(unqueried(lines[..position], queries), sounds)
+    invariant reader.queries.size <= reader.problems.size
+      and every query in reader.queries { query.line_number <= position }
+    invariant if reader.problems.is_empty() { has_times_of(texts[..position], reader.sounds) }
+    invariant if reader.has_only_queries() {
+      are_queries_for(texts, reader.problems, reader.queries)
+        and has_times_of(unqueried(texts[..position], reader.queries), reader.sounds)
     }
 
-    invariant if every row in lines { is_plain_row(row) } {
-      problems.is_empty() and within == :nothing
+    invariant if every row in texts { is_plain_row(row) } {
+      reader.problems.is_empty() and reader.within == :nothing
     }
 
-    is_above_arrow = lines.get(position + 1)?.contains(arrow) else false
-    role = role_of(line, within, is_above_arrow, is_webvtt)
-    match role {
-      :sound(timing) =>
-        sounds.push(Sound { start: timing.start, end: timing.end, text: timing.rest })
-      :mistake(mistake) => problems.push(Problem { line_number: position + 1, mistake })
-      :blank | :words | :label | :comment => {}
-    }
-
-    proof leaves_out_a_query(lines, position, queries)
-    is_query =
-      role is :mistake(:unclear) and within == :subtitle and not timings.has_subtitle_times(line)
-    if is_query {
-      queries.push(Query { line_number: position + 1, text: line })
-    }
-
-    // After any other problem, there may be no sound for the words to go with.
-    if (role is :words or is_query) and problems.size == queries.size {
-      sounds[sounds.size - 1].text.add(" {line}")
-    }
-
-    is_padding = within == :subtitle
-      and is_only_spaces(written[position])
-      and not begins_anew(written[position + 1..], sounds.last()?.text else "", is_webvtt)
-    if not is_padding { within = within.after(line, role, is_webvtt) }
+    prove line.text == texts[position]
+    proof leaves_out_a_query(texts, position, reader.queries)
+    role = reader.role_of(line, lines[position + 1..])
+    reader.record(position + 1, line.text, role)
   }
 
-  if problems.is_empty() { return Pasted { sounds: sounds.map(finished) } }
-  if problems.size != queries.size { return Pasted { problems } }
-  Pasted { problems, offer: Offer { queries, sounds: sounds.map(finished) } }
+  Reader { problems, queries, .. } = reader
+  if not reader.has_only_queries() { return Pasted { problems } }
+  sounds = reader.sounds.map(finished)
+  if queries.is_empty() { return Pasted { sounds } }
+  Pasted { problems, offer: Offer { queries, sounds } }
 }
-
-spec fn lines_of(text: Str) -> [Text] { split_lines(text).map(tidy) }
 
 fn split_lines(text: Str) -> List<Text> {
   text.replace("\u{feff}", "").replace("\r\n", "\n").replace("\r", "\n").lines().map(it => Text(it))
 }
 
-fn is_only_spaces(line: Str) -> Bool { not line.is_empty() and words_in(line).is_empty() }
-
-// A line of only spaces may be within a subtitle, or part it from what follows. This says whether
-// the lines below one begin another subtitle or a comment, given what the subtitle has said so far.
-fn begins_anew(below: [Text], said: Str, is_webvtt: Bool) -> Bool {
-  first = tidy(below.first() else "")
-  if first.is_empty() { return false }
-  if first.contains(arrow) { return true }
-  if below.get(1) is some(second) and second.contains(arrow) {
-    if is_webvtt or first.parse_digits(10) is not none { return true }
-  }
-
-  // A subtitle can say "NOTE TO SELF". The words after that mustn't be left to be taken for a row.
-  if said.is_empty() or not has_comment_word(first) { return false }
-  end = below.find_where(line => line.is_empty() or line.contains(arrow)) else below.size
-  below[..end].all(line => read_timing(tidy(line)) is none)
+fn line_of(written: Str) -> Line {
+  text = tidy(written)
+  Line { is_only_spaces: text.is_empty() and not written.is_empty(), text }
 }
 
-fn has_comment_word(line: Str) -> Bool { comment_words.has(line.cut(' ').0) }
+fn has_webvtt_header(lines: [Line]) -> Bool {
+  lines.first_where(line => not line.text.is_empty())?.text.starts_with("WEBVTT") else false
+}
 
-fn role_of(line: Str, within: Within, is_above_arrow: Bool, is_webvtt: Bool) -> Role {
-  claim if may_hold_times(line) { result is :sound(_) | :mistake(_) }
+fn Reader.record(edit self, line_number: Int, line: Str, role: Role) {
+  match role {
+    :sound(timing) =>
+      @sounds.push(Sound { start: timing.start, end: timing.end, text: timing.rest })
+    :words => @add_words(line)
+    :query => {
+      @problems.push(Problem { line_number, mistake: :unclear })
+      @queries.push(Query { line_number, text: line })
+      @add_words(line)
+    }
+    :mistake(mistake) => @problems.push(Problem { line_number, mistake })
+    :blank | :padding | :label | :comment => {}
+  }
+
+  @within = @within.after(line, role, @is_webvtt)
+}
+
+// After a problem that isn't a query, there may be no sound for the words to go with.
+fn Reader.add_words(edit self, line: Str) {
+  if @has_only_queries() { @sounds[@sounds.size - 1].text.add(" {line}") }
+}
+
+// Whether every problem is a query, so that the paste can still be taken.
+fn Reader.has_only_queries(self) -> Bool { @problems.size == @queries.size }
+
+fn Reader.role_of(self, line: Line, below: [Line]) -> Role {
+  claim if may_hold_times(line.text) { result is :sound(_) | :query | :mistake(_) }
   claim if result is :sound(timing) {
-    may_hold_times(line) and is_read_from(line, timing.start, timing.end)
+    may_hold_times(line.text) and is_read_from(line.text, timing.start, timing.end)
   }
 
-  claim if is_plain_row(line) and within == :nothing and not is_above_arrow {
-    result is :sound(_) | :blank and not line.contains(arrow)
+  claim if result == :query { not timings.has_subtitle_times(line.text) }
+  claim if is_plain_row(line.text) and @within == :nothing and not is_arrow_next(below) {
+    result is :sound(_) | :blank and not line.text.contains(arrow)
   }
 
+  match form_of(line.text, below, @within, @is_webvtt) {
+    :blank => if line.is_only_spaces and @does_subtitle_go_on(below) { :padding } else { :blank }
+    :arrow => role_of_row(line.text)
+    form => role_without_arrow(line.text, form, @within)
+  }
+}
+
+fn form_of(line: Str, below: [Line], within: Within, is_webvtt: Bool) -> Form {
   if line.is_empty() { return :blank }
-
-  if line.contains(arrow) { return role_of_row(line) }
-
-  // In prose or as a name, "9:00 to 17:00" could be a row or just words.
-  is_name = is_above_arrow and is_webvtt and within == :nothing
-  if read_timing(line) is not none {
-    if not (within.is_prose or is_name) { return role_of_row(line) }
-    if is_name or timings.starts_with_clock_time(line) { return :mistake(:unclear) }
+  if line.contains(arrow) { return :arrow }
+  if is_arrow_next(below) {
+    if is_webvtt and within == :nothing { return :name }
+    if line.parse_digits(10) is not none { return :number }
   }
 
-  is_label = is_name or (is_above_arrow and line.parse_digits(10) is not none)
-  is_heading = within != :subtitle and has_comment_word(line)
+  if within != :subtitle and comment_words.has(line.cut(' ').0) { :comment } else { :plain }
+}
+
+fn is_arrow_next(below: [Line]) -> Bool { below.first()?.text.contains(arrow) else false }
+
+// A subtitle goes on past a line of only spaces, unless the next line would begin something else.
+fn Reader.does_subtitle_go_on(self, below: [Line]) -> Bool {
+  if @within != :subtitle { return false }
+  next = below.first() else return true
+  match form_of(next.text, below[1..], :nothing, @is_webvtt) {
+    :arrow | :name | :number => false
+    // A subtitle can say "NOTE TO SELF", and the words after that mustn't be taken for a row.
+    :comment => (@sounds.last()?.text.is_empty() else true) or has_row_before_break(below)
+    :blank | :plain => true
+  }
+}
+
+// Whether any of these lines begins with times, before an empty line or the next arrow.
+fn has_row_before_break(lines: [Line]) -> Bool {
+  for line in lines {
+    if line.is_only_spaces { continue }
+    if line.text.is_empty() or line.text.contains(arrow) { break }
+    if read_timing(line.text) is not none { return true }
+  }
+
+  false
+}
+
+fn role_without_arrow(line: Str, form: Form, within: Within) -> Role {
+  // In prose or as a name, "9:00 to 17:00" could be a row or just words.
+  if read_timing(line) is not none {
+    if not (within.is_prose or form == :name) { return role_of_row(line) }
+    if form == :name or timings.starts_with_clock_time(line) {
+      return role_if_unclear(line, within)
+    }
+  }
+
   runs_on = within.is_prose or (within != :nothing and not timings.has_digit(line))
-  if not (is_label or is_heading or runs_on) { return :mistake(why_unread(line)) }
+  if form == :plain and not runs_on { return :mistake(why_unread(line)) }
 
   // A name that a program made up, such as "5a3f0c12-1034", has no spaces.
-  is_code = is_name and not line.has(' ')
+  is_code = form == :name and not line.has(' ')
   if timings.has_clock_times(line)
       or timings.has_broken_arrow(line)
       or (timings.could_be_row(line) and not is_code) {
-    return :mistake(:unclear)
+    return role_if_unclear(line, within)
   }
 
-  if is_label { return :label }
-  if is_heading or within is :note_in_list | :webvtt_comment { :comment } else { :words }
+  if form is :name | :number { return :label }
+  if form == :comment or within is :note_in_list | :webvtt_comment { :comment } else { :words }
+}
+
+// Only a subtitle's words are queried, and never a line that may be a subtitle with a broken arrow.
+fn role_if_unclear(line: Str, within: Within) -> Role {
+  if within == :subtitle and not timings.has_subtitle_times(line) { return :query }
+  :mistake(:unclear)
 }
 
 fn role_of_row(line: Str) -> Role {
@@ -243,7 +299,7 @@ fn Within.after(self, line: Str, role: Role, is_webvtt: Bool) -> Within {
     // The words under a subtitle's broken times aren't further mistakes.
     :mistake(_) if line.contains(arrow) => :subtitle
     :comment => if is_webvtt { :webvtt_comment } else { :note_in_list }
-    :words | :mistake(:unclear) => self
+    :padding | :words | :query | :mistake(:unclear) => self
     :blank | :label | :sound(_) | :mistake(_) => :nothing
   }
 }
