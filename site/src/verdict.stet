@@ -1,13 +1,12 @@
 // Says where an event's description went, or why it didn't fit and what would help.
 import icons { Icon }
-import ./cues { Cue, held_back_until }
-import ./film { Event }
+import ./cues { Cue }
+import ./film { Event, Film }
 import ./plan { Entry, Plan }
 import ./player
 import ./project
-import ./scenes { scene_span }
+import ./reasons { Clash, Reason, find_reason }
 import ./shortfall { Shortfall }
-import ./story_order { Clash, find_clash }
 import ./timecode { show, show_length }
 
 pub view Verdict(entry: Entry) {
@@ -69,72 +68,59 @@ view LeftOut(seen: Event, shortfall: Shortfall) {
   }
 }
 
-fn explanation(plan: Plan, seen: Event, shortfall: Shortfall) -> Text {
-  needs = "The {shortfall.wording.name} wording needs {show_length(shortfall.needed)}."
-  reason = if find_clash(plan, position_of(plan, seen)) is some(clash) {
-    clash_in_words(seen, clash)
-  } else {
-    "{room_in_words(plan, seen, shortfall)}{cuts_in_words(plan, seen, shortfall)}"
+fn explanation(plan: Plan, event: Event, shortfall: Shortfall) -> Text {
+  reason = find_reason(plan, event, shortfall)
+  sentences = [
+    "The {shortfall.wording.name} wording needs {show_length(shortfall.needed)}.",
+    reason_in_words(plan.film, event, shortfall, reason),
+  ] + advice_in_words(plan.film, event, shortfall, reason)
+  sentences.join(" ")
+}
+
+fn reason_in_words(film: Film, event: Event, shortfall: Shortfall, reason: Reason) -> Text {
+  opening = event.start_at.map(start => "You chose {show(start)}, but") else "Near the event,"
+  in_scene = if film.scene_changes.is_empty() { "" } else { " in its scene" }
+  match reason {
+    :out_of_order(clash) => "{opening} it would be out of story order: {clash_in_words(clash)}."
+    :too_little_silence(room) => {
+      silence = match event.start_at {
+        some(start) => "You chose {show(start)}. From then, the free silence{in_scene} is {show_length(room.length())}"
+        none => "The longest free silence near the event{in_scene} is {show_length(room.length())}, at {show(room.start)}"
+      }
+
+      if shortfall.freeze == 0 { return "{silence}." }
+      "{silence}, and a freeze can add {show_length(shortfall.freeze)}."
+    }
+    :no_silence_near => "No silence is free near the event{in_scene}."
+    :outside_scene => "{opening} that's outside the event's scene."
+    :ahead_of_surprise(held_until) =>
+      "{opening} starting before {show(held_until)} could give a surprise away."
+    :still_speaking(other) => "{opening} in story order it comes after “{other.name()}”."
+    :no_silence_then => "{opening} there's no silence then."
   }
-
-  scene = if shortfall.is_scene_in_the_way { " A scene change is in the way." } else { "" }
-  "{needs} {reason}{scene}"
 }
 
-fn position_of(plan: Plan, seen: Event) -> Size {
-  plan.entries.find_where(entry => entry.event.id == seen.id) else panic("every event has an entry")
-}
-
-fn clash_in_words(seen: Event, clash: Clash) -> Text {
-  opening = seen.start_at.map(start => "You chose {show(start)}, but") else "Near the event,"
+fn clash_in_words(clash: Clash) -> Text {
   turn = if clash.comes_first { "first" } else { "later" }
-  other = "“{clash.other.name()}” comes {turn} in the story and starts at {show(clash.start)}"
-  "{opening} it would be out of story order: {other}. Try changing a time or an importance."
+  "“{clash.other.name()}” comes {turn} in the story and starts at {show(clash.start)}"
 }
 
-fn cuts_in_words(plan: Plan, seen: Event, shortfall: Shortfall) -> Text {
-  var text = ""
-  words_that_fit = plan.film.pace.words_within(shortfall.available())
-  if words_that_fit > 0 {
-    text.add(" There's time for {words_that_fit.with_noun("word", "words")}.")
+fn advice_in_words(film: Film, event: Event, shortfall: Shortfall, reason: Reason) -> List<Text> {
+  var advice = List<Text>()
+  if reason is :out_of_order(_) {
+    advice.push("Try changing a time or an importance.")
+  } else {
+    words = film.pace.words_within(shortfall.available())
+    if words > 0 {
+      advice.push("There's time for {words.with_noun("word", "words")}.")
+    }
+
+    if shortfall.is_crowded_out {
+      advice.push("It would fit but for the descriptions around it, so try shortening those.")
+      if event.start_at is not none { advice.push("Or choose another time.") }
+    }
   }
 
-  if shortfall.is_crowded_out {
-    text.add(" It would fit but for the descriptions around it, so try shortening those.")
-    if seen.start_at is not none { text.add(" Or choose another time.") }
-  }
-
-  text
-}
-
-fn room_in_words(plan: Plan, seen: Event, shortfall: Shortfall) -> Text {
-  in_scene = if plan.film.scene_changes.is_empty() { "" } else { " in its scene" }
-  silence = match (seen.start_at, shortfall.room) {
-    (none, none) => "No silence is free near the event{in_scene}"
-    (none, some(room)) => "The longest free silence near the event{in_scene} is {show_length(room.length())}, at {show(room.start)}"
-    (some(start), none) => "You chose {show(start)}, but {obstacle_in_words(plan, seen, start)}"
-    (some(start), some(room)) => "You chose {show(start)}. From then, the free silence{in_scene} is {show_length(room.length())}"
-  }
-
-  if shortfall.freeze == 0 { return "{silence}." }
-  "{silence}, and a freeze can add {show_length(shortfall.freeze)}."
-}
-
-// Why no wording, however short, could start at a chosen time that isn't out of story order.
-fn obstacle_in_words(plan: Plan, seen: Event, start: Int) -> Text {
-  scene = scene_span(plan.film.scene_changes, seen.at)
-  if not (scene.start <= start <= scene.end) { return "that's outside the event's scene" }
-
-  held_until = held_back_until(plan.film, seen)
-  if start < held_until {
-    return "starting before {show(held_until)} could give a surprise away"
-  }
-
-  earlier = plan.entries[..position_of(plan, seen)]
-  if earlier.last_where(it => it.cue() is some(cue) and cue.start <= start < cue.end)
-      is some(speaking) {
-    return "in story order it comes after “{speaking.event.name()}”"
-  }
-
-  "there's no silence then"
+  if shortfall.is_scene_in_the_way { advice.push("A scene change is in the way.") }
+  advice
 }
