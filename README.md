@@ -153,7 +153,7 @@ It's all in site/src, with each file's tests and styles beside it. The longer pr
 | What's entered | timecode, pace, film, scenes, timings, subtitles, example |
 | The fitting, in order | silences, cues, merit, search, shortfall, plan |
 | What comes of it | reasons, playback, cut, hearing, script, exports |
-| The page's state | project, player |
+| The page's state | project, edits, player |
 | The views | app, and the rest |
 
 It uses Stet's look, data_table, undo, uploads, icons, dialog, menus, tabs, toasts, tooltips and shortcuts. The script's headings are rows of its own, since data_table's groups go by a column's value and can be folded away, where two scenes may share a name and every line has to be printed. Two parts that might have fitted were left. extra/zoomable scales a picture both ways, where the timeline has to stretch only its time and keep its text the same size. extra/panes keeps its panes side by side, where these have to stack on a phone and on paper.

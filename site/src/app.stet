@@ -3,7 +3,8 @@ import icons { Icon }
 import widgets/dialog
 import widgets/toasts
 import widgets/tooltips
-import ./commands { handle_key, keep_undo_at_cursor }
+import ./commands { handle_key }
+import ./edits { EditScope }
 import ./files { FilmActions }
 import ./help { Help, Welcome }
 import ./preview { Preview }
@@ -17,14 +18,7 @@ import ./workbench { Workbench }
 with Voice = BrowserVoice {}
 
 view Page() {
-  <div
-    class="app"
-    on.keydown={handle_key(event)}
-    on.beforeinput={keep_undo_at_cursor(event)}
-    on.focusout={project.end_burst()}
-    // A field that's removed while it has the focus doesn't say that it was left.
-    on.focusin={project.end_burst()}
-  >
+  <EditScope class="app" on.keydown={handle_key(event)}>
     <TopBar/>
     <Welcome/>
     <main>
@@ -38,7 +32,7 @@ view Page() {
     <dialog.ConfirmDialog/>
     <toasts.ToastList/>
     <tooltips.Tooltips/>
-  </div>
+  </EditScope>
 }
 
 view TopBar() {
@@ -49,7 +43,7 @@ view TopBar() {
       aria-label="Film title"
       placeholder="Untitled film"
       value={project.film.title}
-      on.input={project.change(it => it.title = copy value, burst: "title")}
+      on.input={project.change(it => it.title = copy value, control: :focused)}
     />
     <FilmLength/>
     <FilmActions/>
@@ -57,8 +51,8 @@ view TopBar() {
       class="ghost icon"
       aria-label="Undo"
       data-tip="Undo"
-      disabled={not project.can_undo}
-      on.click={project.undo_change()}
+      disabled={not edits.can_undo}
+      on.click={project.undo_or_redo(:undo)}
     >
       <Icon name={icons.undo_2}/>
     </button>
@@ -66,8 +60,8 @@ view TopBar() {
       class="ghost icon"
       aria-label="Redo"
       data-tip="Redo"
-      disabled={not project.can_redo}
-      on.click={project.redo_change()}
+      disabled={not edits.can_redo}
+      on.click={project.undo_or_redo(:redo)}
     >
       <Icon name={icons.redo_2}/>
     </button>

@@ -1,6 +1,6 @@
 // The keyboard shortcuts. They're letters, so that Space and the arrows still work the controls.
-import browser
 import widgets/shortcuts { Command }
+import ./edits { Direction }
 import ./help
 import ./player
 import ./project
@@ -15,8 +15,7 @@ pub type Action =
   | mark_scene
   | next_event
   | previous_event
-  | undo
-  | redo
+  | history(Direction)
   | help
 
 pub const commands: List<Command<Action>> = [
@@ -27,33 +26,20 @@ pub const commands: List<Command<Action>> = [
   Command { id: :mark_scene, label: "Mark a scene change", keys: "s" },
   Command { id: :next_event, label: "Next event", keys: "n" },
   Command { id: :previous_event, label: "Previous event", keys: "p" },
-  Command { id: :undo, label: "Undo", keys: "mod+z" },
-  Command { id: :redo, label: "Redo", keys: "mod+shift+z" },
+  Command { id: :history(:undo), label: "Undo", keys: edits.undo_keys },
+  Command { id: :history(:redo), label: "Redo", keys: edits.redo_keys },
   Command { id: :help, label: "Help", keys: "?" },
 ]
 
 var listener = shortcuts.Listener()
 
-// The listener would leave these keys to the browser in a text field. But the browser keeps one
-// history for the whole page, and would take back typing in some other field. Ctrl+Y is its other
-// key for Redo.
-pub fn undo_or_redo(key: KeyEvent) -> Action? {
-  keys = try shortcuts.keys_of(key)
-  if key.ctrl and keys == "mod+y" { return :redo }
-  commands.first_where(command => command.id is :undo | :redo and command.keys == keys)?.id
-}
-
-// The browser's own Undo can still be had in a dialog, or from its menus.
-pub fn keep_undo_at_cursor(change: TextEvent) {
-  if not change.input_type.starts_with("history") { return }
-  field = browser.event_of(change.handle)?.target?.as<Element>() else return
-  if not field.matches(":focus") { change.prevent_default() }
-}
-
 pub fn handle_key(key: KeyEvent) {
-  chosen = undo_or_redo(key) else @listener.press(key, commands) else return
+  // The listener would leave Undo and Redo to the browser in a text field.
+  command = edits.direction_of(key).map(it => Action.history(it))
+    else @listener.press(key, commands)
+    else return
   key.prevent_default()
-  match chosen {
+  match command {
     :play => player.play_or_pause()
     :back => player.seek(player.running_time - tenths_per_second)
     :forward => player.seek(player.running_time + tenths_per_second)
@@ -61,8 +47,7 @@ pub fn handle_key(key: KeyEvent) {
     :mark_scene => workbench.mark_scene_change()
     :next_event => step_through_story(1)
     :previous_event => step_through_story(-1)
-    :undo => project.undo_change()
-    :redo => project.redo_change()
+    :history(direction) => project.undo_or_redo(direction)
     :help => help.open()
   }
 }

@@ -29,7 +29,7 @@ pub view EventEditor(entry: Entry) {
             autocomplete="off"
             placeholder="A note for yourself"
             value={entry.event.note}
-            on.input={change_event(@id, it => it.note = copy value, burst: "note")}
+            on.input={change_event(@id, it => it.note = copy value, control: :focused)}
           />
         </label>
         <button
@@ -105,7 +105,7 @@ view WordingField(entry: Entry, wording: Wording) {
   live is_used = entry.outcome is :placed(cue) and cue.wording == wording
 
   fn write(text: Str) {
-    change_event(entry.event.id, burst: wording.name, it => match wording {
+    change_event(entry.event.id, control: :focused, it => match wording {
       :long => it.long = text
       :short => it.short = text
     })

@@ -1,7 +1,7 @@
 // The events on the timeline. Dragging one refits the film as it goes.
 import icons { Icon }
 import page
-import ./commands { undo_or_redo }
+import ./edits
 import ./film { Event }
 import ./plan { Entry }
 import ./player
@@ -77,9 +77,8 @@ view Pin(entry: Entry) {
 
   // During a drag, that's the latest edit, so it's all that Undo takes back.
   fn press(key: KeyEvent) {
-    if project.is_moving and undo_or_redo(key) == :undo {
-      key.prevent_default()
-      key.stop_propagation()
+    if project.is_moving and edits.direction_of(key) == :undo {
+      edits.keep_key(key)
       return let_go(false)
     }
 
@@ -101,7 +100,7 @@ view Pin(entry: Entry) {
     // time.
     latest = project.film.length - (if key.repeat { entry.event.lasts } else { 0 })
     at = (entry.event.at + direction * step).clamp(0, latest)
-    project.move_event(entry.event.id, at, burst: "nudge")
+    project.move_event(entry.event.id, at, control: :focused)
   }
 
   <button

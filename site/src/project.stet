@@ -1,7 +1,7 @@
 // The film that's being worked on, which is saved in the browser, and its plan.
 import storage
-import extra/undo
 import widgets/toasts
+import ./edits { Control, Direction }
 import ./example { example_film }
 import ./film { Event, Film, Sound, read_film }
 import ./plan { fit }
@@ -9,8 +9,6 @@ import ./timecode { Time, show }
 
 // Undo would erase another tab's work, so the history ends there.
 live store = storage.slot("film", example_film(), from_text: read_film, on.outside_change: forget())
-var history = undo.History<Film>.new(max_steps: 200)
-var latest_burst = ""
 var chosen_id = 0
 
 // An event that's being dragged, and where it has got to. It isn't saved until it's dropped.
@@ -20,8 +18,6 @@ pub live film = with_move(@store.value, @move)
 pub live is_moving = @move is not none
 pub live plan = fit(@film)
 pub live is_unreadable = @store.is_unreadable
-pub live can_undo = @history.can_undo()
-pub live can_redo = @history.can_redo()
 
 // While there are any events, one of them is selected.
 pub live selected = @plan.entry(@chosen_id) else @plan.entries.first()
@@ -32,12 +28,11 @@ pub fn select(id: Int) { @chosen_id = id }
 
 pub fn select_first() { @chosen_id = 0 }
 
-// Changes that follow one another with the same `burst`, such as the keys typed in one field, are
-// undone together, until `end_burst` is called.
+// A change that names its `control` may be part of a longer edit, as edits.stet explains.
 //
 // A film grows to hold what's put in it. If that's a slip, descriptions would be placed past its
 // real end, so the page says so unless the change `sets_length` on purpose.
-pub fn change(make_change: fn(edit Film), burst: Str = "", sets_length: Bool = false) {
+pub fn change(make_change: fn(edit Film), control: Control? = none, sets_length: Bool = false) {
   cancel_move()
   @store.read_again()
   var changed = copy @store.value
@@ -53,24 +48,18 @@ pub fn change(make_change: fn(edit Film), burst: Str = "", sets_length: Bool = f
     )
   }
 
-  if burst.is_empty() or burst != @latest_burst { @history.record(@store.value) }
-  @latest_burst = burst
+  edits.record(@store.value, control)
   @store.set(changed)
 }
 
-pub fn end_burst() { @latest_burst = "" }
-
-pub fn change_event(id: Int, make_change: fn(edit Event), burst: Str = "") {
+pub fn change_event(id: Int, make_change: fn(edit Event), control: Control? = none) {
   // The event stays selected even if the change moves it away from the top of the list.
   select(id)
-  change(
-    it => it.change_event(id, make_change),
-    burst: if burst.is_empty() { "" } else { "{burst} {id}" },
-  )
+  change(it => it.change_event(id, make_change), control: control)
 }
 
-pub fn change_sound(sound: Sound, burst: Str = "") {
-  change(it => it.update_sound(sound), burst: burst)
+pub fn change_sound(sound: Sound, control: Control? = none) {
+  change(it => it.update_sound(sound), control: control)
 }
 
 pub fn add_event(at: Time) {
@@ -87,9 +76,9 @@ pub fn remove_event(id: Int) {
   }
 }
 
-pub fn move_event(id: Int, at: Time, burst: Str = "") {
+pub fn move_event(id: Int, at: Time, control: Control? = none) {
   var is_moved = true
-  change_event(id, event => is_moved = event.move_to(at), burst: burst)
+  change_event(id, event => is_moved = event.move_to(at), control: control)
   if not is_moved {
     toasts.show("A film can't be over three hours long.", kind: :error)
   }
@@ -109,24 +98,14 @@ fn with_move(take saved: Film, moved: (Int, Time)?) -> Film {
   saved
 }
 
-pub fn undo_change() {
+pub fn undo_or_redo(direction: Direction) {
   var restored = copy @store.value
-  if @history.undo(edit restored) { restore(restored) }
-}
-
-pub fn redo_change() {
-  var restored = copy @store.value
-  if @history.redo(edit restored) { restore(restored) }
-}
-
-fn restore(restored: Film) {
+  if not edits.step(direction, edit restored) { return }
   cancel_move()
-  end_burst()
   @store.set(restored)
 }
 
 fn forget() {
   cancel_move()
-  end_burst()
-  @history.clear()
+  edits.forget()
 }

@@ -49,7 +49,7 @@ view SceneCell(change: SceneChange, field: Str) {
         autocomplete="off"
         placeholder={numbered(project.film.scene_changes, change.at)}
         value={change.name}
-        on.input={project.change(it => it.name_scene(change.id, value), burst: "scene {change.id}")}
+        on.input={project.change(it => it.name_scene(change.id, value), control: :focused)}
       />
     }
     else => {

@@ -2,85 +2,69 @@
 import icons { Icon }
 import widgets/menus
 import widgets/toasts
+import ./edits
+import ./film { Film }
 import ./project { change }
 import ./time_field { TimeField }
 import ./timecode { Time, show, show_length }
 
-pub view Settings() {
-  live pace = project.film.pace
+table Setting | label: Str                          | least: Int | most: Int | step: Int {
+  rate        | "Speaking rate"                     | 80         | 240       | 5
+  early       | "Start before an event by up to"    | 0          | 100       | 5
+  late        | "Start after an event by up to"     | 0          | 100       | 5
+  freeze      | "Freeze for a description by up to" | 0          | 100       | 5
+  breath      | "Breath after each description"     | 0          | 10        | 1
+}
 
+fn Setting.amount_in(self, film: Film) -> Int {
+  match self {
+    :rate => film.pace.words_per_minute
+    :early => film.limits.early
+    :late => film.limits.late
+    :freeze => film.limits.longest_freeze
+    :breath => film.pace.breath
+  }
+}
+
+fn Setting.set_in(self, edit film: Film, amount: Int) {
+  match self {
+    :rate => film.pace.words_per_minute = amount
+    :early => film.limits.early = amount
+    :late => film.limits.late = amount
+    :freeze => film.limits.longest_freeze = amount
+    :breath => film.pace.breath = amount
+  }
+}
+
+pub view Settings() {
   <div class="settings">
-    <Slider
-      label="Speaking rate"
-      amount={@pace.words_per_minute}
-      shown="{@pace.words_per_minute} words a minute"
-      min="80"
-      max="240"
-      step="5"
-      on.slide={change(film => film.pace.words_per_minute = value, burst: "rate")}
-    />
+    <Slider setting={:rate}/>
     <menus.Popover popup_label="Limits">
       view label() { <Icon name={icons.sliders_horizontal}/> "Limits" }
-      <Limits/>
+      <div class="stack">
+        for setting in [Setting.early, :late, :freeze, :breath] { <Slider setting={setting}/> }
+      </div>
     </menus.Popover>
   </div>
 }
 
-view Limits() {
-  live limits = project.film.limits
+view Slider(setting: Setting) {
+  live amount = setting.amount_in(project.film)
+  live shown = if setting == :rate { "{@amount} words a minute" } else { show_length(@amount) }
 
-  <div class="stack">
-    <TimeSlider
-      label="Start before an event by up to"
-      time={@limits.early}
-      on.slide={change(film => film.limits.early = value, burst: "early")}
-    />
-    <TimeSlider
-      label="Start after an event by up to"
-      time={@limits.late}
-      on.slide={change(film => film.limits.late = value, burst: "late")}
-    />
-    <TimeSlider
-      label="Freeze for a description by up to"
-      time={@limits.longest_freeze}
-      on.slide={change(film => film.limits.longest_freeze = value, burst: "freeze")}
-    />
-    <Slider
-      label="Breath after each description"
-      amount={project.film.pace.breath}
-      shown={show_length(project.film.pace.breath)}
-      min="0"
-      max="10"
-      on.slide={change(film => film.pace.breath = value, burst: "breath")}
-    />
-  </div>
-}
-
-view TimeSlider(label: Str, time: Int, on.slide: Int) {
-  <Slider
-    label={label}
-    amount={time}
-    shown={show_length(time)}
-    min="0"
-    max="100"
-    step="5"
-    on.slide={on.slide(value)}
-  />
-}
-
-view Slider(label: Str, amount: Int, shown: Str, on.slide: Int, ...input) {
   <label class="slider">
-    <span>{label}</span>
-    <span class="amount">{shown}</span>
+    <span>{setting.label}</span>
+    <span class="amount">{@shown}</span>
     <input
       type="range"
-      aria-label={label}
-      aria-valuetext={shown}
-      ...
-      value={amount}
-      on.input={on.slide(value)}
-      // A finger doesn't move the focus, so it has left the slider whenever it's lifted.
-      on.pointerdown={if event.touch { project.end_burst() }}
+      aria-label={setting.label}
+      aria-valuetext={@shown}
+      min={setting.least}
+      max={setting.most}
+      step={setting.step}
+      value={@amount}
+      on.input={change(film => setting.set_in(edit film, value), control: :slider(setting.name))}
+      on.pointerdown={edits.press_slider(event)}
     />
   </label>
 }

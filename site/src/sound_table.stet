@@ -66,7 +66,7 @@ view SoundCell(sound: Sound, field: Str) {
         aria-label="Words of {name}"
         autocomplete="off"
         value={sound.text}
-        on.input={change_sound(Sound { ..sound, text: value }, burst: "sound {sound.id}")}
+        on.input={change_sound(Sound { ..sound, text: value }, control: :focused)}
       />
     }
     else => {

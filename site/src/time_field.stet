@@ -1,6 +1,6 @@
 // A field for a time in the film.
 import widgets/toasts
-import ./commands { undo_or_redo }
+import ./edits
 import ./timecode { Rounding, Time }
 
 // Text that isn't a time is turned down, and the field goes back to what it held.
@@ -40,7 +40,7 @@ view EnteredField(shown: Str, on.enter: Text, ...input) {
 
   fn press(key: KeyEvent) {
     if key.key == "Enter" { return enter() }
-    match undo_or_redo(key) {
+    match edits.direction_of(key) {
       some(:undo) => {
         @undone = replace(edit @typed, none)
         if @undone is none { return }
@@ -50,8 +50,7 @@ view EnteredField(shown: Str, on.enter: Text, ...input) {
       else => return
     }
 
-    key.prevent_default()
-    key.stop_propagation()
+    edits.keep_key(key)
   }
 
   // The browser sends no `change` for typing that Redo has put back.
