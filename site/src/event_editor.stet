@@ -79,9 +79,7 @@ view SeenUntil(seen: Event) {
 
 view StartAt(seen: Event) {
   fn set_start(start: Time) {
-    var is_taken = true
-    project.change(it => is_taken = it.choose_start(seen.id, start))
-    if not is_taken {
+    if not project.try_change(it => it.choose_start(seen.id, start)) {
       toasts.show(
         "“Start at” can't be past the film's end, which is {show(project.film.length)}.",
         kind: :error,

@@ -213,6 +213,14 @@ pub fn Film.change_event(edit self, id: Int, make_change: fn(edit Event)) {
   @length = max(@length, @events[position].until())
 }
 
+// Returns false if the event would then last past the end of the longest film.
+pub fn Film.move_event(edit self, id: Int, at: Time) -> Bool {
+  position = @events.find_where(event => event.id == id) else return true
+  if not @events[position].move_to(at) { return false }
+  @length = max(@length, @events[position].until())
+  true
+}
+
 // Returns false if the time is past the film's end.
 pub fn Film.choose_start(edit self, id: Int, start: Time) -> Bool {
   claim result == (start <= old @length)

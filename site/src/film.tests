@@ -22,7 +22,7 @@ test "a film grows to hold all of an event that lasts" {
   var film = Film { title: "", length: 100 }
   id = film.add_event(Event { at: 90, lasts: 30 })
   expect film.length == 120
-  film.change_event(id, event => _ = event.move_to(100))
+  expect film.move_event(id, 100)
   expect film.length == 130 and film.last_moment() == 130
 }
 
@@ -187,7 +187,7 @@ test "any film that's opened can be changed, and is then read back as it was sav
     match change {
       :add_event(at) => _ = film.add_event(Event { at })
       :add_sound(sound) => film.add_sound(sound)
-      :move_event(id, at) => film.change_event(id, event => _ = event.move_to(at))
+      :move_event(id, at) => _ = film.move_event(id, at)
       :choose_start(id, start) => _ = film.choose_start(id, start)
       :add_scene(at) => _ = film.add_scene_change(SceneChange { at })
       :move_scene(id, at) => _ = film.move_scene_change(id, at)

@@ -29,14 +29,30 @@ pub fn select(id: Int) { @chosen_id = id }
 pub fn select_first() { @chosen_id = 0 }
 
 // A change that names its `control` may be part of a longer edit, as edits.stet explains.
-//
-// A film grows to hold what's put in it. If that's a slip, descriptions would be placed past its
-// real end, so the page says so unless the change `sets_length` on purpose.
 pub fn change(make_change: fn(edit Film), control: Control? = none, sets_length: Bool = false) {
+  var changed = latest_film()
+  make_change(edit changed)
+  save(changed, control, sets_length)
+}
+
+// The same, for a change that the film may refuse. This returns false if it does.
+pub fn try_change(attempt: fn(edit Film) -> Bool, control: Control? = none) -> Bool {
+  var changed = latest_film()
+  if not attempt(edit changed) { return false }
+  save(changed, control)
+  true
+}
+
+// This has any work from another tab, and no drag that hasn't been dropped.
+fn latest_film() -> Film {
   cancel_move()
   @store.read_again()
-  var changed = copy @store.value
-  make_change(edit changed)
+  @store.value
+}
+
+// A film grows to hold what's put in it. If that's a slip, descriptions would be placed past its
+// real end, so the page says so unless the change `sets_length` on purpose.
+fn save(take changed: Film, control: Control?, sets_length: Bool = false) {
   if changed == @store.value { return }
 
   if changed.length > @store.value.length and not sets_length {
@@ -50,6 +66,10 @@ pub fn change(make_change: fn(edit Film), control: Control? = none, sets_length:
 
   edits.record(@store.value, control)
   @store.set(changed)
+}
+
+pub fn say_too_long() {
+  toasts.show("A film can't be over three hours long.", kind: :error)
 }
 
 pub fn change_event(id: Int, make_change: fn(edit Event), control: Control? = none) {
@@ -77,11 +97,8 @@ pub fn remove_event(id: Int) {
 }
 
 pub fn move_event(id: Int, at: Time, control: Control? = none) {
-  var is_moved = true
-  change_event(id, event => is_moved = event.move_to(at), control: control)
-  if not is_moved {
-    toasts.show("A film can't be over three hours long.", kind: :error)
-  }
+  select(id)
+  if not try_change(it => it.move_event(id, at), control: control) { say_too_long() }
 }
 
 pub fn try_move(id: Int, at: Time) { @move = (id, at) }
@@ -94,7 +111,7 @@ pub fn keep_move() {
 pub fn cancel_move() { @move = none }
 
 fn with_move(take saved: Film, moved: (Int, Time)?) -> Film {
-  if moved is some((id, at)) { saved.change_event(id, event => _ = event.move_to(at)) }
+  if moved is some((id, at)) { _ = saved.move_event(id, at) }
   saved
 }
 

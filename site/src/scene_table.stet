@@ -65,16 +65,12 @@ view SceneCell(change: SceneChange, field: Str) {
 }
 
 fn retime(id: Int, at: Time) {
-  var is_moved = true
-  project.change(it => is_moved = it.move_scene_change(id, at))
-  if not is_moved { say_taken(at) }
+  if not project.try_change(it => it.move_scene_change(id, at)) { say_taken(at) }
 }
 
 // Adds a change for the volunteer to name.
 pub fn add_scene_change(at: Time) {
-  var is_added = true
-  project.change(it => is_added = it.add_scene_change(SceneChange { at }))
-  if not is_added { return say_taken(at) }
+  if not project.try_change(it => it.add_scene_change(SceneChange { at })) { return say_taken(at) }
   if project.film.scene_changes.last() is some(added) { Window.focus("scene-{added.id}") }
 }
 

@@ -84,10 +84,7 @@ view SoundCell(sound: Sound, field: Str) {
 // A start that's past the end moves the whole sound, so the two can be typed in their usual order.
 fn set_start(sound: Sound, start: Time) {
   end = if start < sound.end { sound.end } else { start + sound.end - sound.start }
-  if end > longest_film {
-    return toasts.show("A film can't be over three hours long.", kind: :error)
-  }
-
+  if end > longest_film { return project.say_too_long() }
   change_sound(Sound { ..sound, start, end })
 }
 
