@@ -2,19 +2,15 @@
 import fields
 import ./cues { Cue, Side, freeze_side, is_allowed }
 import ./cut { are_in_turn, played_at, reached_at, spoken_at }
-import ./film { Film, SceneChange, Sound }
-import ./hearing { audible_words, closing_words, has_phrase, plain_words }
+import ./film { Film, SceneChange }
 import ./pace { words_in }
 import ./plan { Entry, Plan }
 import ./playback { running_length, total_freeze }
+import ./prompts { prompt_for }
 import ./scenes { Scene, scene_at }
 import ./timecode { show, show_length }
 
 part proofs/script
-
-// A sound that ended longer ago than this is no use as a prompt.
-const longest_wait = 20
-const prompt_words = 4
 
 pub data Line {
   key number: Int,
@@ -238,44 +234,6 @@ pub fn introduction(plan: Plan) -> Text {
   length = show(running_length(plan))
   if total_freeze(plan) == 0 { return "{pace} The film runs for {length}, with no freezes." }
   "{pace} The film runs for {length}, with {show_length(total_freeze(plan))} frozen. Start times include the freezes, and film times don't."
-}
-
-// A prompt says how long to wait, or a narrator who went by it could start a surprise early.
-// There's none if they have spoken since the sound, or could take something earlier for it.
-fn prompt_for(film: Film, cue: Cue, previous_end: Int) -> Text {
-  heard = film.sounds.filter(sound => previous_end < sound.end <= cue.start)
-  sound = heard.max_by(it => it.end) else return ""
-  (wait, ending) = (cue.start - sound.end, ending_of(sound))
-  if wait > longest_wait or has_come_before(sound, heard) { return "" }
-  if wait == 0 { "After {ending}" } else { "{show_length(wait)} after {ending}" }
-}
-
-// Whether the end of this sound, which is the last of those heard, can also be heard any sooner.
-fn has_come_before(sound: Sound, heard: [Sound]) -> Bool {
-  earlier = heard.filter(it => it.end < sound.end).sorted_by(it => it.start)
-
-  // The quote may begin with a speaker's name, or have only marks or a caption.
-  (quoted, closing) = (plain_words(ending_of(sound)), closing_words(sound.text))
-  named = closing[max(closing.size - quoted.size, 0)..]
-  if named.is_empty() {
-    return earlier.any(it => plain_words(ending_of(it)) == quoted)
-  }
-
-  // A sentence may run over several sounds, so all but the very last word is taken together.
-  var words = earlier.flat_map(it => audible_words(it.text))
-  for last in heard.filter(it => it.end == sound.end) {
-    said = audible_words(last.text)
-    words.extend(said[..max(said.size - 1, 0)])
-  }
-
-  has_phrase(words, named)
-}
-
-fn ending_of(sound: Sound) -> Text {
-  words = words_in(sound.text)
-  if sound.kind == :protected or words.is_empty() { return "[{sound.caption()}]" }
-  if words.size <= prompt_words { return "“{words.join(" ")}”" }
-  "“…{words[words.size - prompt_words..].join(" ")}”"
 }
 
 pub fn Line.freeze_note(self) -> Text {
