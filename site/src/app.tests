@@ -1,6 +1,5 @@
-import json
 import test_tabs { css, open_tab }
-import ./helpers { enter, type_dialogue }
+import ./helpers { enter, open_with, type_dialogue }
 import ./samples { busy_film, long_film }
 
 with test_tabs
@@ -19,8 +18,7 @@ test "the example's events are listed in story order, with what became of each" 
 test "a volunteer takes a new film from its dialogue to its script" {
   tab = open_tab("/")
   tab.click("New film")
-  tab.click("Paste dialogue")
-  tab.type("Dialogue times", "0 4 Hello there\n4.1 12 And hello to you\n20 25 [Thunder]")
+  type_dialogue(tab, "0 4 Hello there\n4.1 12 And hello to you\n20 25 [Thunder]")
   tab.click("Use these times")
 
   tab.click("Events")
@@ -92,8 +90,7 @@ test "a printout has just the script" {
 
 test "a half-hour film can be edited, and its whole script printed" {
   set_time_limit(120s)
-  tab = open_tab("/")
-  tab.store(:local, "film", json.encode(long_film(30)))
+  tab = open_with(long_film(30))
   expect tab.count(css(".event-row")) == 300
   tab.type("Long wording", "Dawn.")
   tab.click("Script")
@@ -105,8 +102,7 @@ test "a half-hour film can be edited, and its whole script printed" {
 // A page test's clock is simulated, so how long this takes has to be measured by hand.
 test "a film with fifteen scenes and many events that last is refitted at a key" {
   set_time_limit(120s)
-  tab = open_tab("/")
-  tab.store(:local, "film", json.encode(busy_film()))
+  tab = open_with(busy_film())
   expect [".sound", ".scene", ".pin", ".stay"].map(it => tab.count(css(it))) == [180, 15, 100, 34]
   tab.type("Long wording", "Dawn.")
   expect tab.texts(css(".cue"))[0] == "Dawn."

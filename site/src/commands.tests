@@ -46,9 +46,7 @@ fn open_in_chromium(film: Film) -> BrowserTab {
 
 test "the Undo key takes back a sound that was just added, and not the correction before it" {
   tab = open_in_chromium(Film { title: "" })
-  tab.click("Soundtrack")
-  tab.click("Paste dialogue")
-  tab.type("Dialogue times", "0:04 - 0:07 Who's there?")
+  type_dialogue(tab, "0:04 - 0:07 Who's there?")
   tab.click("Use these times")
   tab.click("Events")
   tab.type("Position", "70")

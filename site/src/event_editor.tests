@@ -1,7 +1,7 @@
 import test_tabs { css, open_tab }
 import ./film { Event, Film, Sound, SoundKind }
 import ./helpers { choose_event, enter, open_with, outcomes, verdict_of }
-import ./samples { boats_film, lighthouse_film, usual_film, with_changes }
+import ./samples { boats, lighthouse_film, rain, rainy_film, usual_film, with_changes }
 
 with test_tabs
 
@@ -148,12 +148,8 @@ test "deleting an event selects the next, until there are none" {
   expect tab.is_visible("No events yet")
 }
 
-fn rainy_film() -> Film {
-  usual_film(600, [(0, 200)], [Event { at: 50, long: "Rain streaks the window." }])
-}
-
 test "an event that lasts can wait for a silence, until it's made an instant again" {
-  tab = open_with(rainy_film())
+  tab = open_with(rainy_film([Event { ..rain, lasts: 0 }]))
   expect tab.value("Seen until") == "" and outcomes(tab) == ["Lacks 1.8 s"]
   enter(tab, "Seen until", "0:14.9")
   expect outcomes(tab) == ["Lacks 1.8 s"]
@@ -169,7 +165,7 @@ test "an event that lasts can wait for a silence, until it's made an instant aga
 }
 
 test "“Seen until” is later than “Seen at” by at most a minute, and the film grows to hold it" {
-  tab = open_with(rainy_film())
+  tab = open_with(rainy_film([Event { ..rain, lasts: 0 }]))
   enter(tab, "Seen until", "0:15")
   for (text, reason) in [
     ("0:05", "“Seen until” has to be later than “Seen at”, which is 0:05.0."),
@@ -188,7 +184,7 @@ test "“Seen until” is later than “Seen at” by at most a minute, and the 
 }
 
 test "a new time keeps how long the event lasts, and is refused if that would pass three hours" {
-  tab = open_with(rainy_film())
+  tab = open_with(rainy_film([Event { ..rain, lasts: 0 }]))
   enter(tab, "Seen until", "0:15")
   enter(tab, "Seen at", "0:55")
   expect tab.value("Seen until") == "1:05.0" and tab.value("Length") == "1:05.0"
@@ -214,7 +210,7 @@ test "the explanation says when a scene change is in the way, and a retimed one 
 }
 
 test "a description starts at its “Start at”, until that's cleared" {
-  tab = open_with(boats_film())
+  tab = open_with(usual_film(600, [], [boats]))
   expect tab.value("Start at") == ""
   for (text, time, distance) in [
     ("11.41", "0:11.5", "1.5 s after"),
@@ -236,7 +232,7 @@ test "a description starts at its “Start at”, until that's cleared" {
 }
 
 test "“Start at” can't be past the film's end, and the film's length can't cut it off" {
-  tab = open_with(boats_film())
+  tab = open_with(usual_film(600, [], [boats]))
   enter(tab, "Start at", "0:25")
   for (field, text, reason) in [
     ("Start at", "1:00.1", "“Start at” can't be past the film's end, which is 1:00.0."),
@@ -339,9 +335,9 @@ test "a wording that has only silent marks is treated as empty" {
 }
 
 test "two descriptions that a “Start at” puts out of story order are explained as that" {
-  boats = Event { at: 100, long: "Boats.", start_at: 400, importance: :essential }
+  first = Event { at: 100, long: "Boats.", start_at: 400, importance: :essential }
   tom = Event { at: 150, long: "Tom leaves." }
-  tab = open_with(usual_film(600, [], [boats, tom]))
+  tab = open_with(usual_film(600, [], [first, tom]))
   choose_event(tab, "Tom leaves.")
   expect verdict_of(tab) == [
     "It doesn't fit, and lacks 1.1 s",
@@ -377,9 +373,9 @@ test "but a “Start at” that's inside a sound is told that there's no silence
 }
 
 test "and one that's merely crowded out is advised to shorten the others" {
-  rain = Event { at: 100, long: "Rain streaks the window.", importance: :essential }
+  first = Event { at: 100, long: "Rain streaks the window.", importance: :essential }
   tom = Event { at: 110, long: "Tom leaves.", start_at: 110 }
-  tab = open_with(usual_film(600, [(0, 100), (130, 600)], [rain, tom]))
+  tab = open_with(usual_film(600, [(0, 100), (130, 600)], [first, tom]))
   choose_event(tab, "Tom leaves.")
   expect verdict_of(tab) == [
     "It doesn't fit, and lacks 1.1 s",
@@ -388,10 +384,10 @@ test "and one that's merely crowded out is advised to shorten the others" {
 }
 
 test "two descriptions that have the very same “Start at” are explained as crowding" {
-  boats = Event { at: 100, long: "Boats.", start_at: 200, importance: :essential }
+  first = Event { at: 100, long: "Boats.", start_at: 200, importance: :essential }
   tom = Event { at: 150, long: "Tom leaves.", start_at: 200 }
   advice = "It would fit but for the descriptions around it, so try shortening those. Or choose another time."
-  tab = open_with(usual_film(600, [], [boats, tom]))
+  tab = open_with(usual_film(600, [], [first, tom]))
   choose_event(tab, "Tom leaves.")
   expect verdict_of(tab) == [
     "It doesn't fit, and lacks 1.1 s",

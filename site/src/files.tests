@@ -1,7 +1,7 @@
 import test_tabs { BrowserTab, TestFile, css, open_tab }
 import ./exports { Format, write_as }
 import ./film { Event }
-import ./helpers { enter, open_with, outcomes }
+import ./helpers { enter, open_file, open_with, outcomes }
 import ./plan { fit }
 import ./samples { harbor_film, usual_film, with_changes }
 
@@ -28,11 +28,6 @@ test "the script is copied, and downloaded in each format" {
 
   tab.click("Copy")
   expect tab.copied() == files[0].text()
-}
-
-fn open_file(tab: BrowserTab, contents: [u8]) {
-  tab.add_file("film.json", "application/json", contents)
-  tab.type(css("header input[type=file]"), "film.json")
 }
 
 test "a new film starts empty on the first step, and can be undone" {

@@ -10,6 +10,11 @@ pub fn open_with(film: Film) -> BrowserTab {
   tab
 }
 
+pub fn open_file(tab: BrowserTab, contents: [u8]) {
+  tab.add_file("film.json", "application/json", contents)
+  tab.type(css("header input[type=file]"), "film.json")
+}
+
 pub fn choose_event(tab: BrowserTab, name: Str) { tab.click(css(".event-name", text: name)) }
 
 // Types in a field that waits for Enter.
@@ -20,10 +25,13 @@ pub fn enter(tab: BrowserTab, field: Str, text: Str) {
 
 pub fn outcomes(tab: BrowserTab) -> List<Text> { tab.texts(css(".event-row .badge")) }
 
-// Opens the paste dialog, and types this in it.
-pub fn type_dialogue(tab: BrowserTab, text: Str) {
+pub fn open_paste_dialog(tab: BrowserTab) {
   tab.click("Soundtrack")
   tab.click("Paste dialogue")
+}
+
+pub fn type_dialogue(tab: BrowserTab, text: Str) {
+  open_paste_dialog(tab)
   tab.type("Dialogue times", text)
 }
 

@@ -1,19 +1,13 @@
 import test_tabs { BrowserTab, css, open_tab }
 import ./film { Film, read_copy }
-import ./helpers { open_with, outcomes }
+import ./helpers { open_paste_dialog, open_with, outcomes, type_dialogue }
 import ./subtitles { read_pasted }
 
 with test_tabs
 
-fn start_pasting() -> BrowserTab {
-  tab = open_tab("/")
-  tab.click("Soundtrack")
-  tab.click("Paste dialogue")
-  tab
-}
-
 test "pasted times replace the soundtrack, lengthen the film, and can be undone" {
-  tab = start_pasting()
+  tab = open_tab("/")
+  open_paste_dialog(tab)
   expect tab.is_disabled("Use these times")
   tab.type("Dialogue times", "1:20 - 1:30 Bye\n0:00 - 0:09 Hello\n12 13 [Bang]")
   expect tab.texts(css(".findings p"))
@@ -30,8 +24,8 @@ test "pasted times replace the soundtrack, lengthen the film, and can be undone"
 }
 
 test "nothing is taken while a line can't be read" {
-  tab = start_pasting()
-  tab.type("Dialogue times", "1 2 Fine\n9 8 Backward\na\nb\nc\nd\ne")
+  tab = open_tab("/")
+  type_dialogue(tab, "1 2 Fine\n9 8 Backward\na\nb\nc\nd\ne")
   findings = tab.texts(css(".findings p"))
   expect findings[..2] == [
     "Line 2 has to end after it starts.",
@@ -43,7 +37,8 @@ test "nothing is taken while a line can't be read" {
 }
 
 test "a time past three hours is refused, and the advice says so" {
-  tab = start_pasting()
+  tab = open_tab("/")
+  open_paste_dialog(tab)
   for (typed, line_number) in [
     ("1\n10:00:01,000 --> 10:00:03,000\nHello", 2),
     ("2:59:58 - 3:00:00.1 Hello", 1),
@@ -60,7 +55,8 @@ test "a time past three hours is refused, and the advice says so" {
 }
 
 test "times that are being typed outlast Escape, until they're used or canceled" {
-  tab = start_pasting()
+  tab = open_tab("/")
+  open_paste_dialog(tab)
   for ending in ["Use these times", "Cancel"] {
     tab.type("Dialogue times", "1 - 2 Hello")
     tab.press("escape")
@@ -73,8 +69,8 @@ test "times that are being typed outlast Escape, until they're used or canceled"
 }
 
 test "numbered rows are turned down, and taken once their numbers are gone" {
-  tab = start_pasting()
-  tab.type("Dialogue times", "1 0:04 0:07 Hello\n0:09 0:11 There")
+  tab = open_tab("/")
+  type_dialogue(tab, "1 0:04 0:07 Hello\n0:09 0:11 There")
   expect tab.has_text(css(".findings p"), "Line 1 may have a row number")
   expect tab.is_disabled("Use these times")
 
@@ -86,7 +82,8 @@ test "numbered rows are turned down, and taken once their numbers are gone" {
 }
 
 test "a subtitle file is added to what's there, and only once" {
-  tab = start_pasting()
+  tab = open_tab("/")
+  open_paste_dialog(tab)
   tab.add_file("film.srt", "text/plain", "1\n00:00:01,000 --> 00:00:02,000\nHello\n".bytes)
   for _ in 0..2 {
     tab.type(css("dialog input[type=file]"), "film.srt")
@@ -113,14 +110,6 @@ const numbers_said = """
 
   """
 
-fn paste_into_new_film(text: Str) -> BrowserTab {
-  tab = open_tab("/")
-  tab.click("New film")
-  tab.click("Paste dialogue")
-  tab.type("Dialogue times", text)
-  tab
-}
-
 fn lines_shown(tab: BrowserTab) -> List<(Text, Text)> {
   (numbers, lines) = (tab.texts(css(".offer dt")), tab.texts(css(".offer dd")))
   List.filled_by(numbers.size, position => (numbers[position], lines[position]))
@@ -128,8 +117,10 @@ fn lines_shown(tab: BrowserTab) -> List<(Text, Text)> {
 
 test "subtitles that say numbers are shown, and one press takes them as words" {
   is_webvtt = each(false, true)
-  tab = paste_into_new_film(
-    if is_webvtt { "WEBVTT\n\n{numbers_said.replace(",000", ".000")}" } else { numbers_said }
+  tab = open_with(Film { title: "" })
+  type_dialogue(
+    tab,
+    if is_webvtt { "WEBVTT\n\n{numbers_said.replace(",000", ".000")}" } else { numbers_said },
   )
 
   above = if is_webvtt { 2 } else { 0 }
@@ -154,8 +145,8 @@ test "subtitles that say numbers are shown, and one press takes them as words" {
 }
 
 test "such a paste is added to the sounds that are there, or replaces them" {
-  tab = start_pasting()
-  tab.type("Dialogue times", numbers_said)
+  tab = open_tab("/")
+  type_dialogue(tab, numbers_said)
   replaces = each(false, true)
   if replaces { tab.click("Replace the 14 sounds already there") }
   tab.click(take_as_words)
@@ -167,7 +158,8 @@ test "such a paste is added to the sounds that are there, or replaces them" {
 }
 
 test "there's no offer while the paste has another problem, or a broken arrow" {
-  tab = paste_into_new_film(numbers_said.replace("00:00:11,000", "00:00:08,000"))
+  tab = open_with(Film { title: "" })
+  type_dialogue(tab, numbers_said.replace("00:00:11,000", "00:00:08,000"))
   expect tab.is_visible("Line 10 has to end after it starts.")
   expect not tab.is_visible(take_as_words) and tab.is_disabled("Use these times")
 
@@ -199,7 +191,8 @@ test "a good subtitle file can be taken word for word, whatever numbers are said
     }
   }
 
-  tab = paste_into_new_film(file)
+  tab = open_with(Film { title: "" })
+  type_dialogue(tab, file)
   expect doubted.size > 20 and lines_shown(tab) == doubted
   tab.click(take_as_words)
   tab.click("Save a copy")
@@ -215,9 +208,7 @@ test "a line of only spaces doesn't cut a subtitle short" {
   ] {
     for said in ["Who's there?", "10 to 50 people came."] {
       tab = open_with(Film { title: "" })
-      tab.click("Soundtrack")
-      tab.click("Paste dialogue")
-      tab.type("Dialogue times", "{above}{said}")
+      type_dialogue(tab, "{above}{said}")
       is_offered = said.starts_with("10")
       expect lines_shown(tab) == (if is_offered { [("Line {number}", said)] } else { [] })
       expect tab.is_disabled("Use these times") == is_offered

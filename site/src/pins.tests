@@ -1,25 +1,30 @@
 import test_tabs { BrowserTab, css, open_blank_tab, open_tab }
 import ./film { Event }
 import ./helpers { choose_event, drawn_times, enter, open_with, outcomes }
-import ./samples { boats_film, usual_film }
+import ./samples { boats, usual_film }
 
 with test_tabs
 
 const track = css("#track")
 
-// How far along the track a time in the example film is, in pixels.
-fn x_of(tab: BrowserTab, time: Int) -> F64 { tab.bounding_box(track).width * F64(time) / 730.0 }
+// How far along the track a time is, in pixels. The length is the example film's, unless it's
+// given.
+fn x_of(tab: BrowserTab, time: Int, length: Int = 730) -> F64 {
+  tab.bounding_box(track).width * F64(time) / F64(length)
+}
 
-fn drag_rain_to(tab: BrowserTab, time: Int) {
-  tab.point_at(track, x_of(tab, 238), 45.0)
+// Presses the pin that's at one time, and moves it through the others without letting go.
+fn drag_pin(tab: BrowserTab, from: Int, through: [Int], length: Int = 730) {
+  // A drag can lengthen the film, so these are measured first.
+  stops = through.map(time => x_of(tab, time, length: length))
+  tab.point_at(track, x_of(tab, from, length: length), 45.0)
   tab.pointer_down()
-  tab.point_at(track, x_of(tab, 300), 45.0)
-  tab.point_at(track, x_of(tab, time), 45.0)
+  for x in stops { tab.point_at(track, x, 45.0) }
 }
 
 test "a dragged event is refitted as it goes, past other events, and is one step to undo" {
   tab = open_tab("/")
-  drag_rain_to(tab, 700)
+  drag_pin(tab, 238, [300, 700])
   expect tab.value("Seen at") == "1:10.0" and outcomes(tab)[8] == "Long"
   expect tab.is_disabled("Undo")
 
@@ -32,7 +37,7 @@ test "a dragged event is refitted as it goes, past other events, and is one step
 
 test "Escape abandons a drag" {
   tab = open_tab("/")
-  drag_rain_to(tab, 700)
+  drag_pin(tab, 238, [300, 700])
   tab.press("escape")
   tab.point_at(track, x_of(tab, 600), 45.0)
   tab.pointer_up()
@@ -53,7 +58,7 @@ test "so does a touch that the browser cancels" {
 test "and so does the Undo key, which leaves the edit before it" {
   tab = open_tab("/")
   tab.type("Film title", "Harbor")
-  drag_rain_to(tab, 700)
+  drag_pin(tab, 238, [300, 700])
   tab.press("ctrl+z")
   tab.point_at(track, x_of(tab, 600), 45.0)
   tab.pointer_up()
@@ -62,8 +67,7 @@ test "and so does the Undo key, which leaves the edit before it" {
 
 test "an unsteady click moves nothing" {
   tab = open_tab("/")
-  tab.point_at(track, x_of(tab, 238), 45.0)
-  tab.pointer_down()
+  drag_pin(tab, 238, [])
   tab.point_at(track, x_of(tab, 238) + 3.0, 45.0)
   tab.pointer_up()
   expect tab.value("Seen at") == "0:23.8" and tab.is_disabled("Undo")
@@ -72,8 +76,7 @@ test "an unsteady click moves nothing" {
 test "a time that has been typed is kept when another event's pin is pressed" {
   tab = open_tab("/")
   tab.type("Seen at", "0:02")
-  tab.point_at(track, x_of(tab, 505), 45.0)
-  tab.pointer_down()
+  drag_pin(tab, 505, [])
   tab.pointer_up()
   expect tab.texts(css(".event-facts"))[0] == "0:02.0 · Essential"
   expect tab.value("What happens") == "Tom's cake"
@@ -125,14 +128,7 @@ test "the arrow keys nudge a pin, as far as the start of the film" {
   expect tab.value("Seen at") == "0:00.0"
 }
 
-// Takes hold of an event that's seen from 0:05 to 0:15 of a minute, and returns a tenth's width.
-fn grab_room(tab: BrowserTab) -> F64 {
-  tenth = tab.bounding_box(track).width / 600.0
-  tab.point_at(track, 50.0 * tenth, 45.0)
-  tab.pointer_down()
-  tenth
-}
-
+// The event is seen from 0:05 to 0:15 of a minute.
 fn open_room() -> BrowserTab {
   open_with(usual_film(600, [], [Event { at: 50, lasts: 100, note: "A room" }]))
 }
@@ -142,7 +138,7 @@ fn seen_times(tab: BrowserTab) -> List<Text> { [tab.value("Seen at"), tab.value(
 test "a drag or a nudge keeps how long an event lasts, and one Undo puts both times back" {
   tab = open_room()
   expect drawn_times(tab, ".stay", 600) == [(50, 150)]
-  tab.point_at(track, 70.0 * grab_room(tab), 45.0)
+  drag_pin(tab, 50, [70], length: 600)
   expect drawn_times(tab, ".stay", 600) == [(70, 170)]
   tab.pointer_up()
   expect seen_times(tab) == ["0:07.0", "0:17.0"]
@@ -155,8 +151,7 @@ test "a drag or a nudge keeps how long an event lasts, and one Undo puts both ti
 
 test "a drag that lengthens the film doesn't run away" {
   tab = open_room()
-  tenth = grab_room(tab)
-  for time in [560, 570, 580, 570, 580] { tab.point_at(track, F64(time) * tenth, 45.0) }
+  drag_pin(tab, 50, [560, 570, 580, 570, 580], length: 600)
   tab.pointer_up()
   expect seen_times(tab) == ["0:58.0", "1:08.0"] and tab.value("Length") == "1:08.0"
   expect tab.screen().contains("its length has gone from 1:00.0 to 1:08.0")
@@ -174,12 +169,9 @@ test "nor does an arrow key that's held down" {
 }
 
 test "moving an event leaves its “Start at”, and each is a step to undo" {
-  tab = open_with(boats_film())
+  tab = open_with(usual_film(600, [], [boats]))
   enter(tab, "Start at", "0:25")
-  tenth = tab.bounding_box(track).width / 600.0
-  tab.point_at(track, 100.0 * tenth, 45.0)
-  tab.pointer_down()
-  tab.point_at(track, 120.0 * tenth, 45.0)
+  drag_pin(tab, 100, [120], length: 600)
   tab.pointer_up()
   expect tab.value("Seen at") == "0:12.0" and drawn_times(tab, ".cue", 600) == [(250, 265)]
 

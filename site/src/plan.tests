@@ -1,5 +1,7 @@
 import ./film { Sound }
-import ./samples { Minute, Sample, film_with, lighthouse_film, usual_film, with_changes }
+import ./samples {
+  Minute, Sample, boats, film_with, lighthouse_film, rain, rainy_film, usual_film, with_changes,
+}
 
 fn shortfall_of(film: Film, id: Int) -> Shortfall {
   :left_out(shortfall) =
@@ -100,11 +102,6 @@ fn fates(film: Film) -> List<Text> {
   })
 }
 
-const rain = Event { at: 50, lasts: 250, long: "Rain streaks the window." }
-
-// People talk for the first 20 s of a minute.
-fn rainy_film(events: [Event]) -> Film { usual_film(600, [(0, 200)], events) }
-
 test "the limit on starting late is counted from when the event is last seen" {
   expect [0, 99, 100, 250].flat_map(lasts => fates(rainy_film([Event { ..rain, lasts }])))
     == ["lacks 18", "lacks 18", "long at 200", "long at 200"]
@@ -158,7 +155,7 @@ test "a description ends by the next scene change, breath included" {
 }
 
 test "and starts no earlier than the last that came at or before its event" {
-  film = usual_film(300, [(0, 80), (105, 300)], [Event { at: 100, long: "Boats at anchor." }])
+  film = usual_film(300, [(0, 80), (105, 300)], [boats])
   expect fates(film) == ["long at 90"]
   expect fates_with_change(film, [0, 90, 100, 101])
     == ["long at 90", "long at 90", "lacks 10, scene in the way", "long at 86"]
@@ -182,8 +179,6 @@ test "a change isn't blamed if the description is too long anyway, or is only cr
   expect fates_with_change(rainy_film([rain, Event { ..rain, importance: :extra }]), [220])
     == ["long at 200", "lacks 16, crowded out"]
 }
-
-const boats = Event { at: 100, long: "Boats at anchor." }
 
 test "a description starts just when it's chosen to, however far that is from its event" {
   for start_at in [115, 250, 40, 0, 585] {

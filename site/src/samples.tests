@@ -170,10 +170,14 @@ pub fn harbor_film() -> Film {
   film
 }
 
-// A minute with no sounds. The one event is at 0:10, and its wording takes 1.5 s.
-pub fn boats_film() -> Film {
-  usual_film(600, [], [Event { at: 100, long: "Boats at anchor." }])
-}
+// Its wording takes 1.5 s.
+pub const boats = Event { at: 100, long: "Boats at anchor." }
+
+// Its wording takes 1.8 s.
+pub const rain = Event { at: 50, lasts: 250, long: "Rain streaks the window." }
+
+// People talk for the first 20 s of a minute.
+pub fn rainy_film(events: [Event]) -> Film { usual_film(600, [(0, 200)], events) }
 
 // People talk from 0:04 to 0:11.2. The wordings take 4.8 s and 2.6 s.
 pub fn lighthouse_film(start_at: Time?, may_freeze: Bool = false) -> Film {

@@ -1,5 +1,5 @@
 import test_tabs { css, open_blank_tab, open_tab }
-import ./helpers { choose_event, enter, outcomes, verdict_of }
+import ./helpers { choose_event, enter, open_file, outcomes, type_dialogue, verdict_of }
 
 with test_tabs
 
@@ -84,14 +84,13 @@ test "whatever is done, the film is only lengthened on request, or with a warnin
   made = each(Edit.all)
   tab = open_tab("/")
   tab.type("Position", "740")
-  if made is :end_sound | :move_sound | :paste | :protect_at_end { tab.click("Soundtrack") }
+  if made is :end_sound | :move_sound | :protect_at_end { tab.click("Soundtrack") }
   match made {
     :move_event => enter(tab, "Seen at", "2:00")
     :end_sound => enter(tab, "End of the sound at 0:14.0", "2:00")
     :move_sound => enter(tab, "Start of the sound at 0:14.0", "1:57.5")
     :paste => {
-      tab.click("Paste dialogue")
-      tab.type("Dialogue times", "1:50 - 2:00 Bye")
+      type_dialogue(tab, "1:50 - 2:00 Bye")
       tab.click("Use these times")
     }
     :mark_at_end => tab.click("Mark event at 1:12.5")
@@ -99,8 +98,7 @@ test "whatever is done, the film is only lengthened on request, or with a warnin
     :set_length => enter(tab, "Length", "2:00")
     :open_longer => {
       saved = `{"title":"","length":1200,"sounds":[],"events":[{"id":1,"at":1200}]}`
-      tab.add_file("film.json", "application/json", saved.bytes)
-      tab.type(css("header input[type=file]"), "film.json")
+      open_file(tab, saved.bytes)
     }
   }
 
