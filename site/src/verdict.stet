@@ -68,7 +68,7 @@ view LeftOut(seen: Event, shortfall: Shortfall) {
   }
 }
 
-fn explanation(plan: Plan, event: Event, shortfall: Shortfall) -> Text {
+pub fn explanation(plan: Plan, event: Event, shortfall: Shortfall) -> Text {
   reason = find_reason(plan, event, shortfall)
   sentences = [
     "The {shortfall.wording.name} wording needs {show_length(shortfall.needed)}.",
