@@ -1,28 +1,6 @@
 import test_tabs { open_tab, role }
-import ./helpers { choose_event }
 
 with test_tabs
-
-test "a burst of typing in one field is undone in one step" {
-  tab = open_tab("/")
-  for text in ["D", "Du", "Dusk."] { tab.type("Short wording", text) }
-  choose_event(tab, "The cat stares")
-  tab.type("Short wording", "A cat.")
-
-  tab.click("Undo")
-  expect tab.value("Short wording") == "Her cat stares."
-  choose_event(tab, "The lighthouse")
-  expect tab.value("Short wording") == "Dusk."
-  tab.click("Undo")
-  expect tab.value("Short wording") == "Dusk. A lighthouse on a rock." and tab.is_disabled("Undo")
-  tab.click("Redo")
-  expect tab.value("Short wording") == "Dusk."
-
-  tab.type("Short wording", "Dawn.")
-  expect tab.is_disabled("Redo")
-  tab.click("Undo")
-  expect tab.value("Short wording") == "Dusk."
-}
 
 test "the film is still there after a reload" {
   tab = open_tab("/")

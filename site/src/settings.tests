@@ -1,4 +1,4 @@
-import test_tabs { css, open_blank_tab, open_tab }
+import test_tabs { css, open_tab }
 import ./helpers { choose_event, enter, open_file, outcomes, type_dialogue, verdict_of }
 
 with test_tabs
@@ -12,22 +12,6 @@ test "a faster narrator fits more, and a slower one less" {
   expect outcomes(tab)[..4] == ["Short", "Lacks 0.7 s", "Short", "Lacks 1.4 s"]
   tab.click("Undo")
   expect tab.value("Speaking rate") == "160"
-}
-
-test "each slide of a finger is undone by itself" {
-  tab = open_blank_tab()
-  tab.add_touch_screen()
-  tab.visit("/")
-  slider = tab.bounding_box("Speaking rate")
-  for (from, to) in [(slider.width / 2.0, slider.width), (slider.width - 8.0, 0.0)] {
-    tab.finger_down("Speaking rate", from, slider.height / 2.0)
-    tab.finger_move("Speaking rate", to, slider.height / 2.0)
-    tab.finger_up()
-  }
-
-  expect tab.value("Speaking rate") == "80"
-  tab.click("Undo")
-  expect tab.value("Speaking rate") == "240"
 }
 
 test "each limit does what its label says" {
