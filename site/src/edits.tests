@@ -17,7 +17,7 @@ fn saved_film(tab: BrowserTab) -> Film {
   read_film(tab.stored(:local, "film") else "") else panic("the saved film can't be read")
 }
 
-test "a burst of typing in one field is undone in one step" {
+test "typing in one field is one edit, and is undone in one step" {
   tab = open_tab("/")
   for text in ["D", "Du", "Dusk."] { tab.type("Short wording", text) }
   choose_event(tab, "The cat stares")
@@ -57,7 +57,7 @@ test "the Undo key takes back a sound that was just added, and not the correctio
   expect tab.count(css(".sound")) == 2 and tab.value("End of the sound at 0:04.0") == "0:09.5"
 }
 
-test "and so it does an event or a scene change" {
+test "the Undo key takes back a new event or scene change, and not the typing before it" {
   tab = open_in_chromium(Film { title: "" })
   tab.type("Film title", "Harbor")
   tab.click("Mark event at 0:00.0")

@@ -127,7 +127,7 @@ test "a file that isn't a film changes nothing" {
   expect tab.is_disabled("Undo")
 }
 
-test "nor does another program's file that has a title, and nothing is asked" {
+test "another program's file that has a title changes nothing, and nothing is asked" {
   tab = open_tab("/")
   tab.type("Film title", "Low Tide")
   before = outcomes(tab)
@@ -221,7 +221,7 @@ const harbor_copy = `{"title":"Test","length":300,"pace":{"words_per_minute":160
   + `"importance":"useful","is_surprise":false,"may_freeze":false}],`
   + `"scene_changes":[{"id":1,"at":88,"name":"The harbor"}]}`
 
-test "so does one that has scenes and an event that lasts" {
+test "an older copy with scenes and an event that lasts gives the downloads that it gave then" {
   tab = open_tab("/")
   open_file(tab, harbor_copy.bytes)
   texts = download_all(tab).map(file => file.text())

@@ -61,7 +61,7 @@ test "marks that stand alone take time just if one of them may be spoken" (
   expect spoken_words(event.long).join("").trim() == runs.join(" ")
 }
 
-test "each of them does so wherever it stands" {
+test "a lone mark is silent or spoken, whether it's before, between or after the words" {
   for (marks, expected) in [(silent_marks, 2), (spoken_signs, 5)] {
     for mark in marks.chars {
       expect Event { at: 0, long: "{mark} Tom {mark} waits {mark}" }.word_count(:long) == expected

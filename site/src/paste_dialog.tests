@@ -144,7 +144,7 @@ test "subtitles that say numbers are shown, and one press takes them as words" {
   expect tab.is_visible("No dialogue yet")
 }
 
-test "such a paste is added to the sounds that are there, or replaces them" {
+test "a paste that's taken as words is added to the sounds that are there, or replaces them" {
   tab = open_tab("/")
   type_dialogue(tab, numbers_said)
   replaces = each(false, true)

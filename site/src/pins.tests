@@ -44,7 +44,7 @@ test "Escape abandons a drag" {
   expect tab.value("Seen at") == "0:23.8" and tab.is_disabled("Undo")
 }
 
-test "so does a touch that the browser cancels" {
+test "a touch that the browser cancels abandons a drag" {
   tab = open_blank_tab()
   tab.add_touch_screen()
   tab.visit("/")
@@ -55,7 +55,7 @@ test "so does a touch that the browser cancels" {
   expect tab.value("Seen at") == "0:23.8" and tab.is_disabled("Undo")
 }
 
-test "and so does the Undo key, which leaves the edit before it" {
+test "the Undo key abandons a drag, and leaves the edit before it" {
   tab = open_tab("/")
   tab.type("Film title", "Harbor")
   drag_pin(tab, 238, [300, 700])
@@ -84,7 +84,7 @@ test "a time that has been typed is kept when another event's pin is pressed" {
 
 type Leaving = click(Text) | tap(Text) | drag | touch_drag
 
-test "and it's kept however the field is left" {
+test "a time that has been typed is kept however its field is left" {
   set_time_limit(5m)
   targets = [
     ".pin.lacking", ".cue:nth-of-type(3)", ".ruler", "#event-3 button", "[role=tab]:first-child",
@@ -157,7 +157,7 @@ test "a drag that lengthens the film doesn't run away" {
   expect tab.screen().contains("its length has gone from 1:00.0 to 1:08.0")
 }
 
-test "nor does an arrow key that's held down" {
+test "an arrow key that's held down stops at the film's end" {
   tab = open_with(usual_film(600, [], [Event { at: 497, lasts: 100, note: "A room" }]))
   tab.focus("A room at 0:49.7")
   tab.key_down("right")

@@ -59,7 +59,9 @@ test "a description that's cut to the time available is then placed" (sample: Sa
   expect_cuts_to_fit(sample.film(8))
 }
 
-test "and so it is in a minute of film, at any settings" (minute: Minute) {
+test "a description that's cut to the time available is placed, in a minute at any settings" (
+  minute: Minute,
+) {
   set_time_limit(5m)
   expect_cuts_to_fit(minute.film())
 }
@@ -128,7 +130,7 @@ fn wolf_film() -> Film {
   film
 }
 
-test "and so do a surprise's moment, and the limit on starting early" {
+test "a surprise's moment and the limit on starting early go by when an event is first seen" {
   expect fates(wolf_film()) == ["long at 120", "long at 131"]
   expect fates(usual_film(600, [(48, 600)], [rain])) == ["long at 30"]
   expect fates(usual_film(600, [(47, 600)], [rain])) == ["lacks 1"]
@@ -154,7 +156,7 @@ test "a description ends by the next scene change, breath included" {
   expect fates_with_change(film, [98, 97]) == ["short at 80", "lacks 1, scene in the way"]
 }
 
-test "and starts no earlier than the last that came at or before its event" {
+test "a description starts no earlier than its event's scene" {
   film = usual_film(300, [(0, 80), (105, 300)], [boats])
   expect fates(film) == ["long at 90"]
   expect fates_with_change(film, [0, 90, 100, 101])
@@ -189,20 +191,20 @@ test "a description starts just when it's chosen to, however far that is from it
   expect fates(usual_film(600, [], [Event { ..boats, start_at: 586 }])) == ["lacks 1"]
 }
 
-test "its wording, and what it lacks, go by the silence from that time on" {
+test "with a “Start at”, the wording and the time lacking go by the silence from then on" {
   expect fates(lighthouse_film(none)) == ["long at 112"]
   expect [0, 14, 20, 111].flat_map(start => fates(lighthouse_film(start)))
     == ["short at 0", "short at 14", "lacks 6", "lacks 26"]
 }
 
-test "the others are fitted around it" {
+test "other descriptions are fitted around one that has a “Start at”" {
   tom = Event { at: 120, long: "Tom leaves." }
   expect fates(usual_film(600, [], [boats, tom])) == ["long at 100", "long at 120"]
   expect fates(usual_film(600, [], [boats, Event { ..tom, start_at: 105 }]))
     == ["long at 90", "long at 105"]
 }
 
-test "it can be crowded out, or crowd out a lesser event" {
+test "a description that has a “Start at” can be crowded out, or crowd out a lesser one" {
   var film = usual_film(
     600,
     [(0, 100), (130, 600)],
@@ -219,7 +221,7 @@ test "it can be crowded out, or crowd out a lesser event" {
   expect fates(film) == ["lacks 8, crowded out", "long at 110"]
 }
 
-test "story order and closeness still go by when its event is seen" {
+test "with a “Start at”, story order and closeness still go by when the event is seen" {
   late = Event { ..boats, start_at: 250 }
   tom = Event { at: 120, long: "Tom leaves." }
   expect fates(usual_film(600, [], [late, tom])) == ["lacks 15, crowded out", "long at 120"]
@@ -227,7 +229,7 @@ test "story order and closeness still go by when its event is seen" {
     == ["long at 250", "lacks 11, crowded out"]
 }
 
-test "it's left out sooner than give a surprise away, leave its scene or freeze within a sound" {
+test "a “Start at” can't give a surprise away, leave its scene or freeze within a sound" {
   var film = wolf_film()
   film.events[0].start_at = 50
   expect fates(film) == ["lacks 11", "long at 120"]

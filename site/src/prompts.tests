@@ -62,7 +62,7 @@ fn prompt_after(texts: [Str], kind: SoundKind = :dialogue) -> Text {
   line.prompt
 }
 
-test "nor where its words have been heard, whatever their capitals, marks and speaker" {
+test "there's no prompt whose words have been heard, whatever their capitals, marks and speaker" {
   for (first, second) in [
     ("Happy birthday to you,", "Happy birthday to you."),
     ("Hello?", "Hello!"),
@@ -91,7 +91,7 @@ test "words before a colon are taken as heard, unless they're clearly a speaker'
   }
 }
 
-test "and a prompt isn't kept on the strength of anything that could be one" {
+test "a prompt isn't kept on the strength of anything that could be a speaker's name" {
   for second in [
     "Old man: Tom!",
     "nell: Tom!",
@@ -193,7 +193,7 @@ test "a narrator who goes by a prompt starts at the Start time" (minute: Minute)
   }
 }
 
-test "and so does one who goes at the first sound that matches it, where sounds repeat" (
+test "where sounds repeat, a narrator who goes at a prompt's first match starts on time" (
   minute: Minute,
 ) {
   set_time_limit(120s)

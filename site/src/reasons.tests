@@ -65,7 +65,9 @@ test "story order is the reason when it's in the way, and shortening is advised 
   expect_sound_advice(sample.film(6))
 }
 
-test "and so it is in a minute of film, at any settings" (minute: Minute) {
+test "story order and crowding are told apart in a minute of film, at any settings" (
+  minute: Minute,
+) {
   set_time_limit(5m)
   expect_sound_advice(minute.film())
 }

@@ -14,7 +14,7 @@ fn placeholder(tab: BrowserTab, time: Str) -> Text? {
   tab.attribute("Name of the scene at {time}", "placeholder")
 }
 
-test "a change is marked at the playhead by the button or the key, but not twice" {
+test "a scene change is marked at the playhead by the button or the key, but not twice" {
   tab = open_scenes([])
   expect tab.is_visible("No scene changes yet")
   tab.type("Position", "400")
@@ -33,7 +33,7 @@ test "a change is marked at the playhead by the button or the key, but not twice
   expect tab.count(css(".scene-table .time-field")) == 2
 }
 
-test "a change is retimed as an event is, but not to another's time" {
+test "a scene change is retimed as an event is, but not to another's time" {
   tab = open_scenes([200, 400])
   enter(tab, "Time of the scene change at 0:40.0", "0:20")
   expect tab.is_visible("There's already a scene change at 0:20.0.")
@@ -43,7 +43,7 @@ test "a change is retimed as an event is, but not to another's time" {
   expect placeholder(tab, "0:10.0") == "Scene 2" and placeholder(tab, "0:20.0") == "Scene 3"
 }
 
-test "the film grows to hold a change, and its length can't cut one off" {
+test "the film grows to hold a scene change, and its length can't cut one off" {
   tab = open_scenes([200])
   enter(tab, "Time of the scene change at 0:20.0", "1:30")
   expect tab.screen().contains("its length has gone from 1:00.0 to 1:30.0")
@@ -52,7 +52,7 @@ test "the film grows to hold a change, and its length can't cut one off" {
   expect tab.value("Length") == "1:30.0"
 }
 
-test "naming and deleting are each one step to undo and redo" {
+test "naming a scene and deleting its change are each one step to undo and redo" {
   tab = open_scenes([200])
   for text in ["T", "The", "The harbor"] { tab.type("Name of the scene at 0:20.0", text) }
   tab.click("Delete the scene change at 0:20.0")
@@ -65,7 +65,7 @@ test "naming and deleting are each one step to undo and redo" {
   expect tab.value("Name of the scene at 0:20.0") == "The harbor"
 }
 
-test "a new change is ready to be named, however far down the list it is" {
+test "a new scene is ready to be named, however far down the list it is" {
   tab = open_scenes(List.filled_by(60, scene => (scene + 1) * 5))
   tab.type("Position", "500")
   tab.click("Mark scene change at 0:50.0")

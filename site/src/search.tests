@@ -194,13 +194,13 @@ test "no arrangement is better than the one that's found" (sample: Sample) {
   expect score_found(film) == best and best_score_by_table(film) == best
 }
 
-test "nor is any in a minute of film, at any settings" (minute: Minute) {
+test "the best arrangement is found in a minute of film, at any settings" (minute: Minute) {
   set_time_limit(5m)
   film = minute.film()
   expect score_found(film) == best_score_by_table(film)
 }
 
-test "nor in the example, at the page's own settings and at each extreme" {
+test "the best arrangement is found in the example, at the usual settings and at each extreme" {
   set_time_limit(120s)
   var film = example_film()
   expect score_found(film) == best_score_by_table(film)
@@ -210,12 +210,12 @@ test "nor in the example, at the page's own settings and at each extreme" {
   expect score_found(film) == best_score_by_table(film)
 }
 
-test "nor in a film with fifty events" {
+test "the best arrangement is found in a film with fifty events" {
   set_time_limit(120s)
   expect score_found(long_film(5)) == best_score_by_table(long_film(5))
 }
 
-test "nor in one with fifteen scenes and a hundred events, a third of which last" {
+test "the best arrangement is found with fifteen scenes and a hundred events, some of which last" {
   set_time_limit(120s)
   expect score_found(busy_film()) == best_score_by_table(busy_film())
 }

@@ -85,7 +85,7 @@ test "a note doesn't swallow the rows below it" {
   expect problems_in("WEBVTT\n\nNOTE check these\n4 - 7 Hello") == [(4, :unclear)]
 }
 
-test "nor does a row that has an arrow" {
+test "a row that has an arrow doesn't swallow the rows below it" {
   expect sounds_in("0:01 --> 0:03 Hello\n5 - 7 There\n9 - 11 Again")
     == ["10-30 dialogue: Hello", "50-70 dialogue: There", "90-110 dialogue: Again"]
   expect sounds_in("0:01 --> 0:03 Hello\nthere") == ["10-30 dialogue: Hello there"]
@@ -144,7 +144,7 @@ test "a subtitle whose arrow has been changed isn't taken for words" {
   expect problems_in("0:01 --> 0:03\nHello\n2\n0:04 => 0:06\nThere") == [(4, :unclear)]
 }
 
-test "nor is one whose arrow has become letters or dots" {
+test "a subtitle whose arrow has become letters or dots isn't taken for words" {
   for line in ["00:00:05,000 --&gt; 00:00:07,000", "00:05.000...00:07.000"] {
     expect problems_in("1\n00:00:01,000 --> 00:00:03,000\nHello\n{line}\nBye") == [(4, :unclear)]
   }
@@ -154,7 +154,7 @@ test "nor is one whose arrow has become letters or dots" {
   }
 }
 
-test "nor is a row whose times a comma runs together" {
+test "a row whose times a comma runs together isn't taken for words" {
   expect problems_in("1 --> 2\nHello\n0:05,0:07,There") == [(3, :unclear)]
   expect sounds_in("1 --> 2\nAt 10:30,500 came") == ["10-20 dialogue: At 10:30,500 came"]
 }
@@ -205,7 +205,7 @@ test "there's no offer for a name or a comment, or beside any other problem" {
   }
 }
 
-test "nor for a subtitle whose arrow is broken, however that is" (marks: List<Char>) {
+test "there's no offer for a subtitle whose arrow is broken, however that is" (marks: List<Char>) {
   drawn = marks.filter(unicode.is_punctuation_or_symbol).map(mark => "{mark}").join("")
   between = each(drawn, "", "—>", "->", "to", "<")
   for line in [
@@ -216,7 +216,7 @@ test "nor for a subtitle whose arrow is broken, however that is" (marks: List<Ch
   }
 }
 
-test "but there is for thousands, for one such time, and beside WebVTT's word tags" {
+test "there's an offer for thousands, for one time to the thousandth, and beside word tags" {
   for line in ["1,000 to 2,000 men", "1:02.345 - 1:03.45", "1, 2, <00:01.500>3, <00:01.800>go!"] {
     expect offered_in("1 --> 2\n{line}") is not none
   }
@@ -234,7 +234,7 @@ test "a letter in an end time doesn't cut the sound short" {
   expect sounds_in("8 to 9:Hello") == ["80-90 dialogue: Hello"]
 }
 
-test "nor does any other slip in it" {
+test "a strange character or a stray mark in an end time doesn't cut the sound short" {
   expect problems_in("1 - 2\u{41e} Hi\n1 - 2½ Hi") == [(1, :no_times), (2, :no_times)]
   expect problems_in("0:04 - 0:07;9 Hi\n0:01,000 --> 0:03, 900") == [(1, :doubtful), (2, :doubtful)]
   expect sounds_in("8-9[Bang]\n10 - 11; Hi") == ["80-90 protected: Bang", "100-110 dialogue: ; Hi"]
@@ -289,7 +289,7 @@ fn advice_for(text: Str) -> List<Str> {
   read_pasted(text).problems.map(problem => problem.mistake.advice)
 }
 
-test "no text makes the reader panic" (words: Text) {
+test "no text makes reading a paste panic" (words: Text) {
   for text in [words, "1 --> 2\n{words}", "1 2 [{words}", "1{words}2"] { _ = read_pasted(text) }
 }
 
@@ -328,7 +328,9 @@ test "whatever three things follow one another, a paste has all their times or i
 
 type Mixture = List<Written> where it.size <= 12
 
-test "and so does a longer mixture, with any line ending" (parts: Mixture) {
+test "a long mixture of rows and subtitles has all its times or is refused, with any line ending" (
+  parts: Mixture,
+) {
   expect_nothing_lost(parts, each("\n", "\r\n", "\r"))
   expect_nothing_lost(parts.filter(part => part.is_fit_for_list), "\n")
 }
@@ -370,7 +372,7 @@ test "two clock times aren't lost, whatever marks stand between them" (marks: Li
   expect_kept_or_refused("{above}0:14 {between} 0:17\n0:20 --> 0:21")
 }
 
-test "nor are they when only dots and commas do, which a time can have in it" (
+test "two clock times aren't lost when only dots and commas stand between them" (
   are_dots: List<Bool>,
 ) {
   between = each(".", ",") + are_dots.map(is_dot => if is_dot { "." } else { "," }).join("")
@@ -380,7 +382,7 @@ test "nor are they when only dots and commas do, which a time can have in it" (
   }
 }
 
-test "nor is the second of two rows on a line, however each is written" {
+test "the second of two rows on a line isn't lost, however each is written" {
   forms = ["$1 - $2", "$1 $2", "$1 to $2", "$1.0-$2.0", "$1 - $2.0", "0:$1 - 0:$2", "0:$1 --> 0:$2"]
   for first in forms {
     for second in forms {
@@ -572,7 +574,7 @@ test "lines of only spaces, within subtitles or between them, change nothing tha
   expect pasted.problems.map(problem => text.lines()[problem.line_number - 1]) == doubted
 }
 
-test "with or without them, a subtitle's words never become another sound" (
+test "a subtitle's words never become another sound, with or without lines of only spaces" (
   lines: List<(Padding, Said?)>,
 ) {
   var text = "{each("1", "WEBVTT\n")}\n00:00:01.000 --> 00:00:03.000\n"

@@ -12,7 +12,7 @@ test "a finer time is rounded in the direction that's asked for" {
   expect read("59.99", :earlier) == 599 and read("59.99", :later) == 600
 }
 
-test "anything else is refused" {
+test "text that isn't a time, or is past three hours, is refused" {
   for text in ["", "soon", "-1", "1:60", "1:", ":5", "1.", "1.2.3", "1.5s", "0:00:04:12", "1.é"] {
     expect read(text, :later) is none
   }
@@ -32,4 +32,6 @@ test "a time reads back as it's shown" (time: Time, rounding: Rounding) {
   expect read(show_subtitle(time), rounding) == time
 }
 
-test "no text makes the reader panic" (text: Text, rounding: Rounding) { _ = read(text, rounding) }
+test "no text makes reading a time panic" (text: Text, rounding: Rounding) {
+  _ = read(text, rounding)
+}

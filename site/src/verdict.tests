@@ -62,7 +62,7 @@ test "the picture doesn't freeze where two sounds touch, whatever their kinds" {
   expect tab.texts(css(".clock")) == ["0:00.0 / 0:10.0"] and tab.count(css(".sound")) == 2
 }
 
-test "it may freeze in a gap of a tenth, and at the film's very start and very end" {
+test "the picture may freeze in a gap of a tenth, and at the film's very start and very end" {
   for (second_start, at, frozen_at) in [
     (41, 30, "0:04.0"), (40, 10, "0:00.0"), (40, 90, "0:10.0"),
   ] {
@@ -99,7 +99,7 @@ test "the explanation names a “Start at”, and counts from it" {
     == "It starts at 0:02.0, 2.0 s after the event is first seen. The picture freezes at 0:03.6 for 1.0 s, to let it finish."
 }
 
-test "and it says why nothing could start then" {
+test "the explanation says why nothing could begin at a “Start at”" {
   events = [
     Event { at: 100, note: "Wolf", long: "A wolf.", is_surprise: true, importance: :essential },
     Event { at: 200, long: "Tom leaves." },
@@ -157,7 +157,7 @@ test "two descriptions that a “Start at” puts out of story order are explain
   ]
 }
 
-test "but a “Start at” that's inside a sound is told that there's no silence then" {
+test "a “Start at” inside a sound is told that there's no silence then, whatever the order" {
   tab = open_tab("/")
   choose_event(tab, "Rain on the window")
   for (time, reason) in [
@@ -176,7 +176,7 @@ test "but a “Start at” that's inside a sound is told that there's no silence
   }
 }
 
-test "and one that's merely crowded out is advised to shorten the others" {
+test "a “Start at” that's merely crowded out is advised to shorten the others" {
   first = Event { at: 100, long: "Rain streaks the window.", importance: :essential }
   tom = Event { at: 110, long: "Tom leaves.", start_at: 110 }
   tab = open_with(usual_film(600, [(0, 100), (130, 600)], [first, tom]))
