@@ -33,7 +33,7 @@ pub fn Reach.within(self, scene: Span, running: Size = 0) -> Reach {
 
 // A description starts at the time that was chosen for it, or else near its event.
 pub spec fn is_on_time(film: Film, event: Event, start: Int) -> Bool {
-  if event.start_at is some(chosen) { return start == chosen }
+  if event.start_at is some(start_at) { return start == start_at }
   event.at - film.limits.early <= start <= event.at + event.lasts + film.limits.late
 }
 
@@ -87,8 +87,8 @@ pub fn reach_of(film: Film, event: Event) -> Reach {
       == (start >= 0 and is_on_time(film, event, start) and keeps_surprises(film, event, start))
   }
 
-  chosen = event.start_at else return usual_reach(film, event)
-  Reach { earliest: max(chosen, held_back_until(film, event)), latest: chosen }
+  start_at = event.start_at else return usual_reach(film, event)
+  Reach { earliest: max(start_at, held_back_until(film, event)), latest: start_at }
 }
 
 // The reach that an event has when no start is chosen for it.

@@ -19,8 +19,8 @@ pub view EventEditor(entry: Entry) {
         // Rounding this down could let a surprise out early.
         <TimeField time={entry.event.at} rounding={:later} on.set={project.move_event(@id, value)}/>
       </label>
-      <SeenUntil seen={entry.event}/>
-      <StartAt seen={entry.event}/>
+      <SeenUntil event={entry.event}/>
+      <StartAt event={entry.event}/>
       <div class="note">
         <label>
           "What happens"
@@ -43,43 +43,43 @@ pub view EventEditor(entry: Entry) {
       </div>
     </div>
     for wording in Wording.all { <WordingField entry={entry} wording={wording}/> }
-    <Choices chosen={entry.event}/>
+    <Choices event={entry.event}/>
     <Verdict entry={entry}/>
   </section>
 }
 
-view SeenUntil(seen: Event) {
+view SeenUntil(event: Event) {
   fn set_until(until: Time) {
-    if until <= seen.at {
+    if until <= event.at {
       return toasts.show(
-        "“Seen until” has to be later than “Seen at”, which is {show(seen.at)}.",
+        "“Seen until” has to be later than “Seen at”, which is {show(event.at)}.",
         kind: :error,
       )
     }
 
-    lasts = Stay.of(until - seen.at) else return toasts.show(
-      "“Seen until” can be at most a minute after “Seen at”, which is {show(seen.at)}.",
+    lasts = Stay.of(until - event.at) else return toasts.show(
+      "“Seen until” can be at most a minute after “Seen at”, which is {show(event.at)}.",
       kind: :error,
     )
 
-    change_event(seen.id, it => it.lasts = lasts)
+    change_event(event.id, it => it.lasts = lasts)
   }
 
   <label>
     "Seen until"
     <OptionalTimeField
-      time={if seen.lasts > 0 { seen.until() } else { none }}
+      time={if event.lasts > 0 { event.until() } else { none }}
       rounding={:later}
       placeholder="Optional"
       on.set={set_until(value)}
-      on.clear={change_event(seen.id, it => it.lasts = 0)}
+      on.clear={change_event(event.id, it => it.lasts = 0)}
     />
   </label>
 }
 
-view StartAt(seen: Event) {
+view StartAt(event: Event) {
   fn set_start(start: Time) {
-    if not project.try_change(it => it.choose_start(seen.id, start)) {
+    if not project.try_change(it => it.choose_start(event.id, start)) {
       toasts.show(
         "“Start at” can't be past the film's end, which is {show(project.film.length)}.",
         kind: :error,
@@ -90,11 +90,11 @@ view StartAt(seen: Event) {
   <label>
     "Start at"
     <OptionalTimeField
-      time={seen.start_at}
+      time={event.start_at}
       rounding={:later}
       placeholder="Optional"
       on.set={set_start(value)}
-      on.clear={change_event(seen.id, it => it.start_at = none)}
+      on.clear={change_event(event.id, it => it.start_at = none)}
     />
   </label>
 }
@@ -123,13 +123,16 @@ view WordingField(entry: Entry, wording: Wording) {
   </div>
 }
 
-view Choices(chosen: Event) {
+view Choices(event: Event) {
+  // In a checkbox's handler, `event` is the browser's.
+  live id = event.id
+
   <div class="choices">
     <div class="segmented" role="group" aria-label="Importance">
       for importance in Importance.all {
         <button
-          aria-pressed={chosen.importance == importance}
-          on.click={change_event(chosen.id, it => it.importance = importance)}
+          aria-pressed={event.importance == importance}
+          on.click={change_event(@id, it => it.importance = importance)}
         >
           {importance.label}
         </button>
@@ -138,16 +141,16 @@ view Choices(chosen: Event) {
     <label data-tip="Nothing from this event on is described before it's seen">
       <input
         type="checkbox"
-        checked={chosen.is_surprise}
-        on.change={change_event(chosen.id, it => it.is_surprise = checked)}
+        checked={event.is_surprise}
+        on.change={change_event(@id, it => it.is_surprise = checked)}
       />
       "Surprise"
     </label>
     <label data-tip="The picture may be held, if there's no other way to fit this in">
       <input
         type="checkbox"
-        checked={chosen.may_freeze}
-        on.change={change_event(chosen.id, it => it.may_freeze = checked)}
+        checked={event.may_freeze}
+        on.change={change_event(@id, it => it.may_freeze = checked)}
       />
       "May freeze"
     </label>

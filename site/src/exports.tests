@@ -240,19 +240,19 @@ test "a narrator who follows any download keeps every rule" (minute: Minute, for
     expect (reading.length - film.pace.breath) * film.pace.words_per_minute >= words * 600
     expect reading.start >= free_from
 
-    seen = frames[reading.start].0
-    if event.start_at is some(chosen) {
-      expect seen == chosen
+    film_time = frames[reading.start].0
+    if event.start_at is some(start_at) {
+      expect film_time == start_at
     } else {
-      expect event.at - film.limits.early <= seen <= event.at + event.lasts + film.limits.late
+      expect event.at - film.limits.early <= film_time <= event.at + event.lasts + film.limits.late
     }
 
-    expect not film.events.any(it => it.is_surprise and seen < it.at <= event.at)
+    expect not film.events.any(it => it.is_surprise and film_time < it.at <= event.at)
 
     // The listener has heard all that begins by the time of a surprise.
     if film.events.filter(it => it.is_surprise and it.at <= event.at).max_by(it => it.at)
         is some(surprise) {
-      expect not film.sounds.any(it => it.start <= surprise.at and seen < it.end)
+      expect not film.sounds.any(it => it.start <= surprise.at and film_time < it.end)
     }
 
     under = frames[reading.start..reading.start + reading.length]

@@ -18,8 +18,8 @@ data Grip { pointer: Int, client_x: F64, at: Int, length: Size, width: F64 }
 
 pub view Pins() {
   <div class="pins">
-    for seen in project.film.events {
-      if seen.lasts > 0 { <StayBar seen={seen}/> }
+    for event in project.film.events {
+      if event.lasts > 0 { <StayBar event={event}/> }
     }
     // A pin would lose the pointer if it changed places with another, so they aren't in story
     // order.
@@ -30,12 +30,12 @@ pub view Pins() {
 }
 
 // A bar from an event's pin to when it's last seen.
-view StayBar(seen: Event) {
+view StayBar(event: Event) {
   <span
     class="stay"
-    class.selected={project.is_selected(seen.id)}
-    style.left="{percent_of(seen.at, project.film.length)}%"
-    style.width="{percent_of(seen.lasts, project.film.length)}%"
+    class.selected={project.is_selected(event.id)}
+    style.left="{percent_of(event.at, project.film.length)}%"
+    style.width="{percent_of(event.lasts, project.film.length)}%"
   ></span>
 }
 

@@ -121,7 +121,7 @@ pub proof fn does_no_harm(plan: Plan, entry: Entry, cue: Cue, moment: Int) {
   }
 
   // A description that has a chosen start never starts at any other time.
-  claim if entry.event.start_at is some(chosen) { cue.start == chosen }
+  claim if entry.event.start_at is some(start_at) { cue.start == start_at }
 
   // The narrator has something to say, and time to say it at the chosen pace.
   spec words = entry.event.word_count(cue.wording)

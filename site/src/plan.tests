@@ -246,11 +246,11 @@ test "a “Start at” can't give a surprise away, leave its scene or freeze wit
 }
 
 test "the generated films have chosen starts that are placed, crowded out and refused" {
-  chosen = List
+  entries = List
     .filled_by(120, seed => Minute { seed: u32(seed), settings: none })
     .flat_map(minute => fit(minute.film()).entries.filter(it => it.event.start_at is not none))
-  expect chosen.count(it => it.outcome is :placed(cue) and cue.start < it.event.at - 20) >= 5
-  expect chosen.count(it => it.outcome is :placed(cue) and cue.start > it.event.until() + 50) >= 3
-  expect chosen.count(it => it.outcome is :left_out(why) and why.is_crowded_out) >= 5
-  expect chosen.count(it => it.outcome is :left_out(why) and why.is_scene_in_the_way) >= 5
+  expect entries.count(it => it.outcome is :placed(cue) and cue.start < it.event.at - 20) >= 5
+  expect entries.count(it => it.outcome is :placed(cue) and cue.start > it.event.until() + 50) >= 3
+  expect entries.count(it => it.outcome is :left_out(why) and why.is_crowded_out) >= 5
+  expect entries.count(it => it.outcome is :left_out(why) and why.is_scene_in_the_way) >= 5
 }

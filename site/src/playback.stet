@@ -40,10 +40,10 @@ pub fn frame_at(plan: Plan, running_time: Int) -> Frame {
   }
 
   // A description that has a chosen start has been under way since just then.
-  claim if result.narration is some(now) and now.event.start_at is some(chosen) {
+  claim if result.narration is some(now) and now.event.start_at is some(start_at) {
     now.elapsed >= 0
-      and chosen <= result.film_time
-      and result.film_time == min(chosen + now.elapsed, now.cue.end)
+      and start_at <= result.film_time
+      and result.film_time == min(start_at + now.elapsed, now.cue.end)
   }
 
   // The picture is the one at the film's time, unless it's being held at a change.

@@ -32,9 +32,9 @@ view Screen() {
       }
     </div>
     <div class="picture">
-      if @latest is some(seen) {
+      if @latest is some(event) {
         <small>"On screen"</small>
-        <p>{seen.name()}</p>
+        <p>{event.name()}</p>
       } else {
         <small>"Text preview"</small>
         <p>{project.film.name()}</p>

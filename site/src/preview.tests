@@ -109,7 +109,7 @@ test "an event is marked in film time, ready to be written" {
 
 test "the preview names the scene whose picture is showing, and only that scene's events" {
   tab = open_with(with_changes(harbor_film(), [250]))
-  for (position, scene, seen) in [
+  for (position, scene, on_screen) in [
     (87, "Scene 1", "She hides the letter."),
     (93, "Scene 1", "She hides the letter."),
     (97, "Scene 1", "She hides the letter."),
@@ -119,7 +119,7 @@ test "the preview names the scene whose picture is showing, and only that scene'
     (275, "Scene 3", "Test"),
   ] {
     tab.type("Position", "{position}")
-    expect tab.texts(css(".scene-name, .picture p")) == [scene, seen]
+    expect tab.texts(css(".scene-name, .picture p")) == [scene, on_screen]
   }
 
   expect tab.count(css(".scene-name")) == 1 and not tab.is_visible("On screen")

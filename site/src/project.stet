@@ -9,7 +9,7 @@ import ./timecode { Time, show }
 
 // Undo would erase another tab's work, so the history ends there.
 live store = storage.slot("film", example_film(), from_text: read_film, on.outside_change: forget())
-var chosen_id = 0
+var selected_id = 0
 
 // An event that's being dragged, and where it has got to. It isn't saved until it's dropped.
 var move: (Int, Time)? = none
@@ -20,13 +20,13 @@ pub live plan = fit(@film)
 pub live is_unreadable = @store.is_unreadable
 
 // While there are any events, one of them is selected.
-pub live selected = @plan.entry(@chosen_id) else @plan.entries.first()
+pub live selected = @plan.entry(@selected_id) else @plan.entries.first()
 
 pub fn is_selected(id: Int) -> Bool { @selected?.event.id == id }
 
-pub fn select(id: Int) { @chosen_id = id }
+pub fn select(id: Int) { @selected_id = id }
 
-pub fn select_first() { @chosen_id = 0 }
+pub fn select_first() { @selected_id = 0 }
 
 // A change that names its `control` may be part of a longer edit, as edits.stet explains.
 pub fn change(make_change: fn(edit Film), control: Control? = none, sets_length: Bool = false) {

@@ -77,18 +77,18 @@ fn expect_sound_advice(take film: Film) {
   plan = fit(film)
   for position, entry in plan.entries {
     :left_out(shortfall) = entry.outcome else continue
-    seen = entry.event
-    text = explanation(plan, seen, shortfall)
-    if seen.start_at is some(start) and film.sounds.any(it => it.start < start < it.end) {
+    event = entry.event
+    text = explanation(plan, event, shortfall)
+    if event.start_at is some(start) and film.sounds.any(it => it.start < start < it.end) {
       expect not text.contains("story order")
     }
 
     var is_out_of_order = false, named = List<Event>()
-    earliest = seen.start_at else (seen.at - film.limits.early)
-    latest = seen.start_at else (seen.until() + film.limits.late)
+    earliest = event.start_at else (event.at - film.limits.early)
+    latest = event.start_at else (event.until() + film.limits.late)
     for place, other in plan.entries {
       cue = other.cue() else continue
-      if seen.start_at is none and other.event.start_at is none { continue }
+      if event.start_at is none and other.event.start_at is none { continue }
       if (place < position and cue.start > latest) or (place > position and cue.start < earliest) {
         is_out_of_order = true
       }
@@ -101,7 +101,7 @@ fn expect_sound_advice(take film: Film) {
       }
     }
 
-    fits_alone = are_all_placed(film, [seen])
+    fits_alone = are_all_placed(film, [event])
     if fits_alone and is_out_of_order { expect named.size == 1 }
     other = named.first() else {
       expect text.contains("shortening") == fits_alone and not text.contains("out of story order")
@@ -112,10 +112,10 @@ fn expect_sound_advice(take film: Film) {
     expect not text.contains("shortening") and not text.contains("No silence")
 
     // The two really are at odds: the times that were chosen cross, or no cut would help.
-    if seen.start_at is not none {
+    if event.start_at is not none {
       expect is_out_of_order
     } else {
-      expect not are_all_placed(film, [seen, Event { ..other, long: "Cut", short: "" }])
+      expect not are_all_placed(film, [event, Event { ..other, long: "Cut", short: "" }])
     }
   }
 }

@@ -58,8 +58,8 @@ pub fn scene_span(changes: [SceneChange], time: Time) -> Span {
   }
 
   var end: Time = longest_film
-  for seen, change in changes {
-    invariant every other in changes[..seen] { not (time < other.at < end) }
+  for position, change in changes {
+    invariant every other in changes[..position] { not (time < other.at < end) }
     invariant end == longest_film or any other in changes { time < other.at and other.at == end }
 
     if time < change.at < end { end = change.at }

@@ -118,25 +118,25 @@ fn next_drafts(
 
 // When the descriptions after an event's could start: at any time from `earliest` on, and before
 // that only at the times that were chosen for them.
-type Openings { earliest: Int, chosen: List<Time> }
-  claim @chosen.is_sorted() and every start in @chosen { start < @earliest }
+type Openings { earliest: Int, early_starts: List<Time> }
+  claim @early_starts.is_sorted() and every start in @early_starts { start < @earliest }
 
 fn openings_after(film: Film, event: Event, later: [Event]) -> Openings {
   claim result.earliest == usual_reach(film, event).earliest
   claim every other in later {
-    if other.start_at is some(start) and start < result.earliest { result.chosen.has(start) }
+    if other.start_at is some(start) and start < result.earliest { result.early_starts.has(start) }
   }
 
   earliest = usual_reach(film, event).earliest
-  chosen = later.filter_map(other => other.start_at).filter(start => start < earliest)
-  Openings { earliest, chosen: chosen.sorted() }
+  early_starts = later.filter_map(other => other.start_at).filter(start => start < earliest)
+  Openings { earliest, early_starts: early_starts.sorted() }
 }
 
 fn Openings.first_from(self, time: Int) -> Int {
   claim time <= result <= max(time, @earliest)
-  claim every start in @chosen { not (time <= start < result) }
+  claim every start in @early_starts { not (time <= start < result) }
 
-  @chosen.get(@chosen.partition_point(start => start < time)) else max(time, @earliest)
+  @early_starts.get(@early_starts.partition_point(start => start < time)) else max(time, @earliest)
 }
 
 // A draft that keeps the narrator busy for longer than another has to be better than it. So in the
@@ -148,10 +148,10 @@ fn worth_keeping(drafts: [Draft]) -> List<Draft> {
 
   var kept = List<Draft>()
   sorted = drafts.sorted_by(draft => draft.free_from)
-  for seen, draft in sorted {
+  for position, draft in sorted {
     invariant merits_rise(kept)
-    invariant every other in kept { sorted[..seen].has(other) }
-    invariant every other in sorted[..seen] {
+    invariant every other in kept { sorted[..position].has(other) }
+    invariant every other in sorted[..position] {
       can_match(kept, other.free_from, other.merit.score())
     }
 
@@ -172,19 +172,19 @@ fn trace_back(film: Film, story: [Event], rounds: [List<Draft>]) -> List<Cue?> {
   claim is_arrangement(film, story, result)
   claim total_score(story, result) == best_score_in(rounds)
 
-  var cues = List<Cue?>.filled(story.size, none), chosen = rounds[story.size].size - 1
+  var cues = List<Cue?>.filled(story.size, none), on_path = rounds[story.size].size - 1
   for position in reverse 0..story.size {
     invariant every later in 0..story.size {
-      if cues[later] is some(cue) { rounds[position][chosen].free_from <= cue.start }
+      if cues[later] is some(cue) { rounds[position][on_path].free_from <= cue.start }
     }
 
-    invariant rounds[position][chosen].merit.score()
+    invariant rounds[position][on_path].merit.score()
         .plus(total_score(story[position..], cues[position..]))
       == best_score_in(rounds)
 
-    draft = rounds[position + 1][chosen]
+    draft = rounds[position + 1][on_path]
     cues[position] = draft.cue
-    chosen = draft.parent
+    on_path = draft.parent
   }
 
   cues

@@ -110,7 +110,7 @@ fn every_cue(film: Film, event: Event) -> List<Cue> {
   longest_freeze = if event.may_freeze { film.limits.longest_freeze } else { 0 }
   surprises = film.events.filter(other => other.is_surprise and other.at <= event.at)
   (first, last) = match event.start_at {
-    some(chosen) => (Int(chosen), Int(chosen))
+    some(start_at) => (Int(start_at), Int(start_at))
     none => (max(event.at - film.limits.early, 0), event.at + event.lasts + film.limits.late)
   }
 

@@ -140,9 +140,9 @@ fn longest_room(
   from = max(max(free.start, scene.start), reach.earliest)
   until = min(free.end, scene.end)
   for position, silence in silences {
-    invariant every seen in silences[..position] {
-      if max(seen.start, from) <= min(min(seen.end, until), reach.latest) {
-        longest is some(room) and min(seen.end, until) - max(seen.start, from) <= room.length()
+    invariant every passed in silences[..position] {
+      if max(passed.start, from) <= min(min(passed.end, until), reach.latest) {
+        longest is some(room) and min(passed.end, until) - max(passed.start, from) <= room.length()
       }
     }
 

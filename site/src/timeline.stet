@@ -42,7 +42,7 @@ pub view Timeline(children: view()) {
         if project.selected is some(entry) {
           match entry.event.start_at {
             some(start) => <div class="chosen-start" style.left="{across(start)}%"></div>
-            none => <ReachBand seen={entry.event}/>
+            none => <ReachBand event={entry.event}/>
           }
         }
         <Pins/>
@@ -123,8 +123,8 @@ view Ruler() {
 }
 
 // Shades the times at which the selected event's description may start.
-view ReachBand(seen: Event) {
-  reach = reach_of(project.film, seen).within(scene_span(project.film.scene_changes, seen.at))
+view ReachBand(event: Event) {
+  reach = reach_of(project.film, event).within(scene_span(project.film.scene_changes, event.at))
 
   if reach.earliest > reach.latest { return }
 

@@ -18,12 +18,12 @@ pub view Verdict(entry: Entry) {
   >
     match entry.outcome {
       :placed(cue) => {
-        <Placed seen={entry.event} cue={cue}/>
+        <Placed event={entry.event} cue={cue}/>
         <button class="small" on.click={player.audition(entry)}>
           <Icon name={icons.play}/>"Play it in context"
         </button>
       }
-      :left_out(shortfall) => <LeftOut seen={entry.event} shortfall={shortfall}/>
+      :left_out(shortfall) => <LeftOut event={entry.event} shortfall={shortfall}/>
       :unwritten => {
         <strong>"No words yet"</strong>
         <p>
@@ -34,35 +34,37 @@ pub view Verdict(entry: Entry) {
   </div>
 }
 
-view Placed(seen: Event, cue: Cue) {
+view Placed(event: Event, cue: Cue) {
   <strong>"The {cue.wording.name} wording fits"</strong>
   <p>
-    "It starts at {show(cue.start)}, {distance_in_words(seen, cue.start)}."
+    "It starts at {show(cue.start)}, {distance_in_words(event, cue.start)}."
     if cue.freeze > 0 {
       " The picture freezes at {show(cue.end)} for {show_length(cue.freeze)}, to let it finish."
     }
   </p>
 }
 
-fn distance_in_words(seen: Event, start: Int) -> Text {
-  distance = start - seen.at
+fn distance_in_words(event: Event, start: Int) -> Text {
+  distance = start - event.at
   if distance == 0 { return "right on the event" }
-  moment = if seen.lasts > 0 { "the event is first seen" } else { "the event" }
+  moment = if event.lasts > 0 { "the event is first seen" } else { "the event" }
   "{show_length(distance.abs())} {if distance < 0 { "before" } else { "after" }} {moment}"
 }
 
-view LeftOut(seen: Event, shortfall: Shortfall) {
-  live would_freeze_help = not seen.may_freeze
+view LeftOut(event: Event, shortfall: Shortfall) {
+  live would_freeze_help = not event.may_freeze
     and shortfall.room is not none
     and shortfall.lacks() <= project.film.limits.longest_freeze
+
+  fn allow_freeze() { project.change_event(event.id, it => it.may_freeze = true) }
 
   <strong>"It doesn't fit, and lacks {show_length(shortfall.lacks())}"</strong>
   <div class="gauge" aria-hidden="true">
     <span style.width="{100 * shortfall.available() / shortfall.needed}%"></span>
   </div>
-  <p>{explanation(project.plan, seen, shortfall)}</p>
+  <p>{explanation(project.plan, event, shortfall)}</p>
   if @would_freeze_help {
-    <button class="small" on.click={project.change_event(seen.id, it => it.may_freeze = true)}>
+    <button class="small" on.click={allow_freeze()}>
       <Icon name={icons.snowflake}/>"Allow a freeze"
     </button>
   }

@@ -22,7 +22,7 @@ spec fn can_match(drafts: [Draft], free_from: Int, score: Score) -> Bool {
 // No later description could start from `from` until just before `to`.
 spec fn is_idle(film: Film, event: Event, later: [Event], from: Int, to: Int) -> Bool {
   to <= max(from, usual_reach(film, event).earliest) and every other in later {
-    if other.start_at is some(chosen) { not (from <= chosen < to) }
+    if other.start_at is some(start_at) { not (from <= start_at < to) }
   }
 }
 
