@@ -43,7 +43,7 @@ view TopBar() {
       aria-label="Film title"
       placeholder="Untitled film"
       value={project.film.title}
-      on.input={project.change(it => it.title = copy value, control: :focused)}
+      on.input={project.update(it => it.title = copy value, control: :focused)}
     />
     <FilmLength/>
     <FilmActions/>

@@ -1,10 +1,10 @@
-// The form for the selected event. Each change is fitted as it's made.
+// The form for the selected event. Each update is fitted as it's made.
 import icons { Icon }
 import widgets/toasts
 import ./cues { time_needed }
 import ./film { Event, Importance, Stay, Wording }
 import ./plan { Entry }
-import ./project { change_event }
+import ./project { update_event }
 import ./time_field { OptionalTimeField, TimeField }
 import ./timecode { Time, show, show_length }
 import ./verdict { Verdict }
@@ -29,7 +29,7 @@ pub view EventEditor(entry: Entry) {
             autocomplete="off"
             placeholder="A note for yourself"
             value={entry.event.note}
-            on.input={change_event(@id, it => it.note = copy value, control: :focused)}
+            on.input={update_event(@id, it => it.note = copy value, control: :focused)}
           />
         </label>
         <button
@@ -62,7 +62,7 @@ view SeenUntil(event: Event) {
       kind: :error,
     )
 
-    change_event(event.id, it => it.lasts = lasts)
+    update_event(event.id, it => it.lasts = lasts)
   }
 
   <label>
@@ -72,14 +72,14 @@ view SeenUntil(event: Event) {
       rounding={:later}
       placeholder="Optional"
       on.set={set_until(value)}
-      on.clear={change_event(event.id, it => it.lasts = 0)}
+      on.clear={update_event(event.id, it => it.lasts = 0)}
     />
   </label>
 }
 
 view StartAt(event: Event) {
   fn set_start(start: Time) {
-    if not project.try_change(it => it.choose_start(event.id, start)) {
+    if not project.try_update(it => it.choose_start(event.id, start)) {
       toasts.show(
         "“Start at” can't be past the film's end, which is {show(project.film.length)}.",
         kind: :error,
@@ -94,7 +94,7 @@ view StartAt(event: Event) {
       rounding={:later}
       placeholder="Optional"
       on.set={set_start(value)}
-      on.clear={change_event(event.id, it => it.start_at = none)}
+      on.clear={update_event(event.id, it => it.start_at = none)}
     />
   </label>
 }
@@ -103,7 +103,7 @@ view WordingField(entry: Entry, wording: Wording) {
   live is_used = entry.outcome is :placed(cue) and cue.wording == wording
 
   fn write(text: Str) {
-    change_event(entry.event.id, control: :focused, it => match wording {
+    update_event(entry.event.id, control: :focused, it => match wording {
       :long => it.long = text
       :short => it.short = text
     })
@@ -132,7 +132,7 @@ view Choices(event: Event) {
       for importance in Importance.all {
         <button
           aria-pressed={event.importance == importance}
-          on.click={change_event(@id, it => it.importance = importance)}
+          on.click={update_event(@id, it => it.importance = importance)}
         >
           {importance.label}
         </button>
@@ -142,7 +142,7 @@ view Choices(event: Event) {
       <input
         type="checkbox"
         checked={event.is_surprise}
-        on.change={change_event(@id, it => it.is_surprise = checked)}
+        on.change={update_event(@id, it => it.is_surprise = checked)}
       />
       "Surprise"
     </label>
@@ -150,7 +150,7 @@ view Choices(event: Event) {
       <input
         type="checkbox"
         checked={event.may_freeze}
-        on.change={change_event(@id, it => it.may_freeze = checked)}
+        on.change={update_event(@id, it => it.may_freeze = checked)}
       />
       "May freeze"
     </label>

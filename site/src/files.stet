@@ -77,7 +77,7 @@ fn switch_to(next: Film) -> Bool {
   }
 
   player.pause()
-  project.change(film => film = next, sets_length: true)
+  project.update(film => film = next, sets_length: true)
   project.select_first()
   player.seek(0)
   true

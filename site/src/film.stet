@@ -207,9 +207,9 @@ pub fn Film.add_new_sounds(edit self, sounds: [Sound]) {
 }
 
 // There may be no such event, if another tab has removed it.
-pub fn Film.change_event(edit self, id: Int, make_change: fn(edit Event)) {
+pub fn Film.update_event(edit self, id: Int, apply: fn(edit Event)) {
   position = @events.find_where(event => event.id == id) else return
-  make_change(edit @events[position])
+  apply(edit @events[position])
   @length = max(@length, @events[position].until())
 }
 
@@ -227,7 +227,7 @@ pub fn Film.choose_start(edit self, id: Int, start: Time) -> Bool {
   claim result or identical(self, old self)
 
   if start > @length { return false }
-  @change_event(id, event => event.start_at = start)
+  @update_event(id, event => event.start_at = start)
   true
 }
 

@@ -10,7 +10,7 @@ test "a film grows to hold what's added to it" {
   expect film.length == 120
   id = film.add_event(Event { at: 130 })
   expect film.length == 130
-  film.change_event(id, event => event.at = 140)
+  film.update_event(id, event => event.at = 140)
   expect film.length == 140 and film.last_moment() == 140
   film.remove_event(id)
   expect film.length == 140 and film.last_moment() == 120
@@ -86,7 +86,7 @@ test "a saved film opens, unless its length or either list is missing or is some
   }
 }
 
-type Change =
+type Update =
   | add_event(Time)
   | add_sound(Sound)
   | move_event(u8, Time)
@@ -98,15 +98,15 @@ type Change =
 // Otherwise the next visit would find the example in place of the volunteer's work.
 test "any film that's opened can be changed, and is then read back as it was saved" (
   given: Film,
-  changes: List<Change>,
+  updates: List<Update>,
 ) {
   var saved = Film { ..given, length: timecode.longest_film }
   saved.sounds.truncate(1)
   saved.events.truncate(1)
   saved.scene_changes.truncate(1)
   var film = read_copy(json.encode(saved)) else panic("it was refused")
-  for change in changes {
-    match change {
+  for update in updates {
+    match update {
       :add_event(at) => _ = film.add_event(Event { at })
       :add_sound(sound) => film.add_sound(sound)
       :move_event(id, at) => _ = film.move_event(id, at)

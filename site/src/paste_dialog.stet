@@ -32,7 +32,7 @@ pub view PasteDialog(on.close) {
   }
 
   fn add_to_film(sounds: [Sound]) {
-    project.change(film => {
+    project.update(film => {
       if @replaces { film.sounds.clear() }
       film.add_new_sounds(sounds)
     })

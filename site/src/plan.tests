@@ -73,7 +73,7 @@ fn expect_cuts_to_fit(film: Film) {
     if words == 0 { continue }
 
     var cut = copy film
-    cut.change_event(entry.event.id, event => event.short = "word ".repeat(words))
+    cut.update_event(entry.event.id, event => event.short = "word ".repeat(words))
     expect fit(cut).entry(entry.event.id)?.outcome is some(:placed(_))
   }
 }

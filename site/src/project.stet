@@ -28,18 +28,18 @@ pub fn select(id: Int) { @selected_id = id }
 
 pub fn select_first() { @selected_id = 0 }
 
-// A change that names its `control` may be part of a longer edit, as edits.stet explains.
-pub fn change(make_change: fn(edit Film), control: Control? = none, sets_length: Bool = false) {
-  var changed = latest_film()
-  make_change(edit changed)
-  save(changed, control, sets_length)
+// An update that names its `control` may be part of a longer edit, as edits.stet explains.
+pub fn update(apply: fn(edit Film), control: Control? = none, sets_length: Bool = false) {
+  var updated = latest_film()
+  apply(edit updated)
+  save(updated, control, sets_length)
 }
 
-// The same, for a change that the film may refuse. This returns false if it does.
-pub fn try_change(attempt: fn(edit Film) -> Bool, control: Control? = none) -> Bool {
-  var changed = latest_film()
-  if not attempt(edit changed) { return false }
-  save(changed, control)
+// The same, for an update that the film may refuse. This returns false if it does.
+pub fn try_update(attempt: fn(edit Film) -> Bool, control: Control? = none) -> Bool {
+  var updated = latest_film()
+  if not attempt(edit updated) { return false }
+  save(updated, control)
   true
 }
 
@@ -51,12 +51,12 @@ fn latest_film() -> Film {
 }
 
 // A film grows to hold what's put in it. If that's a slip, descriptions would be placed past its
-// real end, so the page says so unless the change `sets_length` on purpose.
-fn save(take changed: Film, control: Control?, sets_length: Bool = false) {
-  if changed == @store.value { return }
+// real end, so the page says so unless the update `sets_length` on purpose.
+fn save(take updated: Film, control: Control?, sets_length: Bool = false) {
+  if updated == @store.value { return }
 
-  if changed.length > @store.value.length and not sets_length {
-    lengths = "from {show(@store.value.length)} to {show(changed.length)}"
+  if updated.length > @store.value.length and not sets_length {
+    lengths = "from {show(@store.value.length)} to {show(updated.length)}"
     toasts.show(
       "That's past the film's end, so its length has gone {lengths}. Check that it's right.",
       kind: :warning,
@@ -65,32 +65,32 @@ fn save(take changed: Film, control: Control?, sets_length: Bool = false) {
   }
 
   edits.record(@store.value, control)
-  @store.set(changed)
+  @store.set(updated)
 }
 
 pub fn say_too_long() {
   toasts.show("A film can't be over three hours long.", kind: :error)
 }
 
-pub fn change_event(id: Int, make_change: fn(edit Event), control: Control? = none) {
-  // The event stays selected even if the change moves it away from the top of the list.
+pub fn update_event(id: Int, apply: fn(edit Event), control: Control? = none) {
+  // The event stays selected even if the update moves it away from the top of the list.
   select(id)
-  change(it => it.change_event(id, make_change), control: control)
+  update(it => it.update_event(id, apply), control: control)
 }
 
-pub fn change_sound(sound: Sound, control: Control? = none) {
-  change(it => it.update_sound(sound), control: control)
+pub fn update_sound(sound: Sound, control: Control? = none) {
+  update(it => it.update_sound(sound), control: control)
 }
 
 pub fn add_event(at: Time) {
-  change(it => _ = it.add_event(Event { at }))
+  update(it => _ = it.add_event(Event { at }))
   if @film.events.last() is some(added) { select(added.id) }
 }
 
 // The selection moves to a neighbor, so that the volunteer keeps their place in the story.
 pub fn remove_event(id: Int) {
   position = @plan.entries.find_where(entry => entry.event.id == id) else return
-  change(it => it.remove_event(id))
+  update(it => it.remove_event(id))
   if (@plan.entries.get(position) else @plan.entries.last()) is some(neighbor) {
     select(neighbor.event.id)
   }
@@ -98,7 +98,7 @@ pub fn remove_event(id: Int) {
 
 pub fn move_event(id: Int, at: Time, control: Control? = none) {
   select(id)
-  if not try_change(it => it.move_event(id, at), control: control) { say_too_long() }
+  if not try_update(it => it.move_event(id, at), control: control) { say_too_long() }
 }
 
 pub fn try_move(id: Int, at: Time) { @move = (id, at) }

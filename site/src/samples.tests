@@ -54,7 +54,7 @@ pub fn Sample.film(self, most_events: Size) -> Film {
   }
 
   for (position, start) in @starts[..min(@starts.size, 3)] {
-    film.change_event(position + 1, event => event.start_at = start)
+    film.update_event(position + 1, event => event.start_at = start)
   }
 
   with_changes(film, @scene_changes[..min(@scene_changes.size, 2)].map(at => Int(at)))

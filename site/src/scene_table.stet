@@ -49,14 +49,14 @@ view SceneCell(change: SceneChange, field: Str) {
         autocomplete="off"
         placeholder={numbered(project.film.scene_changes, change.at)}
         value={change.name}
-        on.input={project.change(it => it.name_scene(change.id, value), control: :focused)}
+        on.input={project.update(it => it.name_scene(change.id, value), control: :focused)}
       />
     }
     else => {
       <button
         class="ghost icon small"
         aria-label="Delete the scene change at {time}"
-        on.click={project.change(it => it.remove_scene_change(change.id))}
+        on.click={project.update(it => it.remove_scene_change(change.id))}
       >
         <Icon name={icons.trash}/>
       </button>
@@ -65,12 +65,12 @@ view SceneCell(change: SceneChange, field: Str) {
 }
 
 fn retime(id: Int, at: Time) {
-  if not project.try_change(it => it.move_scene_change(id, at)) { say_taken(at) }
+  if not project.try_update(it => it.move_scene_change(id, at)) { say_taken(at) }
 }
 
 // Adds a change for the volunteer to name.
 pub fn add_scene_change(at: Time) {
-  if not project.try_change(it => it.add_scene_change(SceneChange { at })) { return say_taken(at) }
+  if not project.try_update(it => it.add_scene_change(SceneChange { at })) { return say_taken(at) }
   if project.film.scene_changes.last() is some(added) { Window.focus("scene-{added.id}") }
 }
 

@@ -4,7 +4,7 @@ import widgets/menus
 import widgets/toasts
 import ./edits
 import ./film { Film }
-import ./project { change }
+import ./project { update }
 import ./time_field { TimeField }
 import ./timecode { Time, show, show_length }
 
@@ -63,7 +63,7 @@ view Slider(setting: Setting) {
       max={setting.most}
       step={setting.step}
       value={@amount}
-      on.input={change(film => setting.set_in(edit film, value), control: :slider(setting.name))}
+      on.input={update(film => setting.set_in(edit film, value), control: :slider(setting.name))}
       on.pointerdown={edits.press_slider(event)}
     />
   </label>
@@ -84,7 +84,7 @@ pub view FilmLength() {
       return toasts.show("The film has {last} as late as {show(needed)}.", kind: :error)
     }
 
-    change(film => film.length = length, sets_length: true)
+    update(film => film.length = length, sets_length: true)
   }
 
   <label class="length">

@@ -4,7 +4,7 @@ import extra/data_table
 import widgets/toasts
 import ./film { Sound, SoundKind }
 import ./player
-import ./project { change_sound }
+import ./project { update_sound }
 import ./time_field { TimeField }
 import ./timecode { Time, longest_film, show, tenths_per_second }
 
@@ -55,7 +55,7 @@ view SoundCell(sound: Sound, field: Str) {
       <select
         aria-label="Kind of {name}"
         value={sound.kind}
-        on.change={change_sound(Sound { ..sound, kind: value })}
+        on.change={update_sound(Sound { ..sound, kind: value })}
       >
         for kind in SoundKind.all { <option value={kind.name}>{kind.label}</option> }
       </select>
@@ -66,14 +66,14 @@ view SoundCell(sound: Sound, field: Str) {
         aria-label="Words of {name}"
         autocomplete="off"
         value={sound.text}
-        on.input={change_sound(Sound { ..sound, text: value }, control: :focused)}
+        on.input={update_sound(Sound { ..sound, text: value }, control: :focused)}
       />
     }
     else => {
       <button
         class="ghost icon small"
         aria-label="Delete {name}"
-        on.click={project.change(it => it.remove_sound(sound.id))}
+        on.click={project.update(it => it.remove_sound(sound.id))}
       >
         <Icon name={icons.trash}/>
       </button>
@@ -85,7 +85,7 @@ view SoundCell(sound: Sound, field: Str) {
 fn set_start(sound: Sound, start: Time) {
   end = if start < sound.end { sound.end } else { start + sound.end - sound.start }
   if end > longest_film { return project.say_too_long() }
-  change_sound(Sound { ..sound, start, end })
+  update_sound(Sound { ..sound, start, end })
 }
 
 fn set_end(sound: Sound, end: Time) {
@@ -93,7 +93,7 @@ fn set_end(sound: Sound, end: Time) {
     return toasts.show("A sound has to end after it starts.", kind: :error)
   }
 
-  change_sound(Sound { ..sound, end })
+  update_sound(Sound { ..sound, end })
 }
 
 // Protects a second from the playhead on, or else the film's last, for the volunteer to name and
@@ -101,7 +101,7 @@ fn set_end(sound: Sound, end: Time) {
 pub fn protect_sound() {
   player.pause()
   start = min(player.frame.film_time, max(project.film.length - tenths_per_second, 0))
-  project.change(it => it.add_sound(Sound {
+  project.update(it => it.add_sound(Sound {
     start,
     end: start + tenths_per_second,
     kind: :protected,

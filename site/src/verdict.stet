@@ -56,7 +56,7 @@ view LeftOut(event: Event, shortfall: Shortfall) {
     and shortfall.room is not none
     and shortfall.lacks() <= project.film.limits.longest_freeze
 
-  fn allow_freeze() { project.change_event(event.id, it => it.may_freeze = true) }
+  fn allow_freeze() { project.update_event(event.id, it => it.may_freeze = true) }
 
   <strong>"It doesn't fit, and lacks {show_length(shortfall.lacks())}"</strong>
   <div class="gauge" aria-hidden="true">
