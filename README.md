@@ -150,7 +150,7 @@ It's all in site/src, with each file's tests and styles beside it. The longer pr
 
 | Part | Files |
 |-|-|
-| What's entered | timecode, pace, film, scenes, timings, subtitles, example |
+| What's entered | timecode, spacing, pace, film, scenes, timings, subtitles, example |
 | The fitting, in order | silences, cues, merit, search, shortfall, plan |
 | What comes of it | reasons, playback, cut, prompts, script, exports |
 | The page's state | project, edits, player |

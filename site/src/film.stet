@@ -1,7 +1,8 @@
 // All that the volunteer enters about a film: what's heard, what's seen, and how to narrate it.
 import fields
 import json { Json }
-import ./pace { Pace, count_words, is_silent, spoken_words, words_in }
+import ./pace { Pace, count_words, is_silent, spoken_words }
+import ./spacing { tidy }
 import ./timecode { Time, longest_film, tenths_per_minute }
 
 pub table SoundKind | label: Str {
@@ -81,10 +82,10 @@ pub fn Event.word_count(self, wording: Wording) -> Size {
 
 // What to call the event in a list. A wording that has nothing to say is as good as empty.
 pub fn Event.name(self) -> Text {
-  note = words_in(@note)
-  if not note.is_empty() { return note.join(" ") }
+  note = tidy(@note)
+  if not note.is_empty() { return note }
   for wording in [@short, @long] {
-    if not is_silent(wording) { return words_in(wording).join(" ") }
+    if not is_silent(wording) { return tidy(wording) }
   }
 
   "Untitled event"
@@ -152,8 +153,8 @@ fn are_rising(ids: [Int]) -> Bool {
 }
 
 pub fn Film.name(self) -> Text {
-  words = words_in(@title)
-  if words.is_empty() { "Untitled film" } else { words.join(" ") }
+  title = tidy(@title)
+  if title.is_empty() { "Untitled film" } else { title }
 }
 
 // The film can't be shorter than this without cutting off a sound, an event, a chosen start or a

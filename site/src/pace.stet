@@ -1,6 +1,7 @@
 // How long the narrator takes to say something.
 import json { Json }
 import unicode
+import ./spacing { words_in }
 import ./timecode { tenths_per_minute }
 
 pub type WordsPerMinute = Int where 80 <= it <= 240
@@ -11,9 +12,6 @@ pub data Pace is Json {
   // A pause after each description, so that its last word doesn't run into the next sound.
   breath: Breath = 3,
 }
-
-// Text that's pasted from a document can have no-break, thin or wide spaces between its words.
-pub fn words_in(text: Str) -> List<Str> { unicode.words(text) }
 
 // A hyphen or an apostrophe is part of a word.
 const joiners = ["-", "\u{2010}", "\u{2011}", "'", "’"]

@@ -1,15 +1,5 @@
 import ./film { Event }
 
-test "words are split at any kind of space" {
-  expect words_in("  A gull\nlands,\u{a0}wet. ") == ["A", "gull", "lands,", "wet."]
-  expect words_in(" \n\u{a0}").is_empty()
-
-  // Words that were counted as one would get too little time, and run into the next line.
-  for space in ["\u{b}", "\u{85}", "\u{2003}", "\u{2009}", "\u{2028}", "\u{202f}", "\u{3000}"] {
-    expect words_in("A{space}gull{space}") == ["A", "gull"]
-  }
-}
-
 test "the spoken words join up into the text again" (text: Text) {
   expect spoken_words(text).join("").trim() == words_in(text).join(" ")
 }

@@ -5,7 +5,8 @@
 import unicode
 import ./cues { Cue }
 import ./film { Film, Sound }
-import ./pace { spoken_words, words_in }
+import ./pace { spoken_words }
+import ./spacing { words_in }
 import ./timecode { show_length }
 
 // A sound that ended longer ago than this is no use as a prompt.

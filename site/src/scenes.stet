@@ -1,8 +1,8 @@
 // The scenes that a film's changes divide it into. The changes may be in any order.
 import fields
 import ./film { SceneChange }
-import ./pace { words_in }
 import ./silences { Span }
+import ./spacing { tidy }
 import ./timecode { Time, longest_film }
 
 pub data Scene { start: Time, name: Text }
@@ -16,8 +16,8 @@ pub fn scene_at(changes: [SceneChange], time: Time) -> Scene? {
 
   if changes.is_empty() { return none }
   start = scene_start(changes, time)
-  words = words_in(changes.first_where(change => change.at == start)?.name else "")
-  Scene { start, name: if words.is_empty() { numbered(changes, time) } else { words.join(" ") } }
+  name = tidy(changes.first_where(change => change.at == start)?.name else "")
+  Scene { start, name: if name.is_empty() { numbered(changes, time) } else { name } }
 }
 
 // What the scene at this time is called if it has no name. A change at 0:00 only names the first.

@@ -3,11 +3,11 @@ import fields
 import ./cues { Cue, Side, freeze_side, is_allowed }
 import ./cut { are_in_turn, played_at, reached_at, spoken_at }
 import ./film { Film, SceneChange }
-import ./pace { words_in }
 import ./plan { Entry, Plan }
 import ./playback { running_length, total_freeze }
 import ./prompts { prompt_for }
 import ./scenes { Scene, scene_at }
+import ./spacing { tidy, words_in }
 import ./timecode { show, show_length }
 
 part proofs/script
@@ -102,7 +102,7 @@ pub fn write_script(plan: Plan) -> Script {
         number: lines.size + 1,
         running_start: cue.start + frozen_so_far,
         cue,
-        words: words_in(event.text(cue.wording)).join(" "),
+        words: tidy(event.text(cue.wording)),
         prompt: prompt_for(plan.film, cue, lines.last()?.cue.end else 0),
         scene,
         side: freeze_side(plan.film, event, cue),

@@ -2,7 +2,7 @@
 //
 // A line that's lost here would be talked over, so whatever isn't understood is reported.
 import ./film { Sound }
-import ./pace { words_in }
+import ./spacing { tidy }
 import ./timings { Timing, arrow, read_timing }
 
 part proofs/subtitles
@@ -334,5 +334,3 @@ fn without(text: Str, open: u8, close: u8) -> Text {
 
   kept + rest
 }
-
-fn tidy(text: Str) -> Text { words_in(text).join(" ") }

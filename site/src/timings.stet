@@ -1,6 +1,6 @@
 // Finds the times in one line of a paste, and the numbers that could be mistaken for them.
 import unicode
-import ./pace { words_in }
+import ./spacing { words_in }
 import ./timecode { Time }
 
 pub const arrow = "-->"
