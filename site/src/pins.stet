@@ -67,7 +67,7 @@ view Pin(entry: Entry) {
     fraction = percent_of(held.at, held.length) / 100.0 + distance / held.width
     at = min(time_at(fraction, held.length), longest_film - entry.event.lasts)
     project.select(entry.event.id)
-    project.try_move(entry.event.id, at)
+    project.show_move(entry.event.id, at)
   }
 
   fn let_go(is_kept: Bool) {

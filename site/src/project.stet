@@ -101,7 +101,7 @@ pub fn move_event(id: Int, at: Time, control: Control? = none) {
   if not try_update(it => it.move_event(id, at), control: control) { say_too_long() }
 }
 
-pub fn try_move(id: Int, at: Time) { @move = (id, at) }
+pub fn show_move(id: Int, at: Time) { @move = (id, at) }
 
 pub fn keep_move() {
   (id, at) = @move else return

@@ -1,5 +1,7 @@
-// Why a description is left out. shortfall.stet measures what it lacks, and verdict.stet words
-// both.
+// Why a description is left out.
+//
+// Its Shortfall says how much time it lacks, and whether other descriptions or a scene change are
+// in the way. verdict.stet puts that and the reason into words.
 import ./cues { Cue, freeze_allowed, held_back_until }
 import ./film { Event, Film }
 import ./plan { Plan }
