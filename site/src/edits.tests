@@ -193,6 +193,15 @@ test "a time that's refused isn't an edit, so Redo still works" {
   expect tab.value("Film title") == "Harbor"
 }
 
+test "clicking Undo while a field holds a bad time refuses it, and takes back the edit before" {
+  tab = open_in_chromium(Film { title: "" })
+  tab.type("Film title", "Harbor")
+  tab.type("Length", "soon")
+  tab.click("Undo")
+  expect tab.is_visible("“soon” isn't a time. Write one like 1:02.5, up to three hours.")
+  expect tab.value("Film title") == "" and tab.value("Length") == "1:00.0"
+}
+
 test "a paste that replaces a sound that was protected by hand is one edit" {
   tab = open_with(Film { title: "" })
   tab.click("Soundtrack")
